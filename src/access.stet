@@ -1,0 +1,74 @@
+// Who is calling, and which rows they may reach. A statement takes each table from one of these
+// functions, and the library adds the owner's condition, so a handler can't forget it.
+
+import json { Json }
+import keys
+import sql { Row }
+import server/auth
+import server/http { MaybeStaff, SignedIn, Staff }
+import server/row_ids { Id }
+import server/tables
+
+// ## Callers
+// Librarians are the server library's Staff.
+
+// In order of rank, since the library knows a role by its number.
+pub type Role = reader | librarian
+pub Role is Json
+pub Role is Row
+
+// The first migration adds this account, which is a librarian.
+const admin_id: Str = "1"
+
+data TokenOwner is Row { id: Int, role: Role }
+
+// The admin's token is a setting. Every other is stored, as its hash.
+pub fn sign_in(request: http.SignInRequest, admin_token: keys.Key) -> auth.SignIn<Text> {
+  proof = auth.verify_key("ADMIN_TOKEN", request.bearer(), admin_token) catch e {
+    return auth.key_unavailable(e)
+  }
+
+  if proof is not none {
+    return auth.by_proof_lookup(proof, _ => :found(copy admin_id, Int(Role.librarian)))
+  }
+
+  auth.by_hash(request.bearer(), hash => {
+    owner = Accounts.whole().find_by_token<TokenOwner>("token_hash", hash) else return :unknown
+    :found("{owner.id}", Int(owner.role))
+  })
+}
+
+// ## Accounts
+
+pub type Accounts {}
+
+Accounts is tables.OfMember {
+  name = "account"
+  member_column = "id"
+}
+
+pub fn accounts_for_staff(staff: Staff<Text>) -> sql.Writable<Accounts, sql.Everyone> {
+  Accounts.whole().for_staff(staff)
+}
+
+// ## The timetable
+// Anyone who is signed in may read it, and only librarians may change it.
+
+pub type Stops {}
+pub data Stop is Json, Row { id: Id<Stops>, name: Text }
+
+Stops is tables.Unowned {
+  name = "stop"
+  Public = Stop
+}
+
+pub Stops is row_ids.Table {
+  Key = Int
+  fn column() -> row_ids.Column { Stops.whole().ids_in("id") }
+}
+
+pub fn stops() -> sql.Rows<Stop> { Stops.readable() }
+
+pub fn stops_for_staff(staff: Staff<Text>) -> sql.Writable<Stops, sql.Everyone> {
+  Stops.whole().for_staff(staff)
+}
