@@ -4,6 +4,7 @@
 import json { Json }
 import keys
 import sql { Row }
+import time { Date, TimeOfDay }
 import server/auth
 import server/http { MaybeStaff, SignedIn, Staff }
 import server/row_ids { Id }
@@ -72,3 +73,52 @@ pub fn stops() -> sql.Rows<Stop> { Stops.readable() }
 pub fn stops_for_staff(staff: Staff<Text>) -> sql.Writable<Stops, sql.Everyone> {
   Stops.whole().for_staff(staff)
 }
+
+pub type Trips {}
+pub data Trip is Json, Row { id: Id<Trips>, name: Text }
+
+Trips is tables.Unowned {
+  name = "trip"
+  Public = Trip
+}
+
+pub Trips is row_ids.Table {
+  Key = Int
+  fn column() -> row_ids.Column { Trips.whole().ids_in("id") }
+}
+
+pub fn trips() -> sql.Rows<Trip> { Trips.readable() }
+
+pub fn trips_for_staff(staff: Staff<Text>) -> sql.Writable<Trips, sql.Everyone> {
+  Trips.whole().for_staff(staff)
+}
+
+pub type Visits {}
+
+pub data PublishedVisit is Json, Row {
+  id: Int,
+  trip_id: Int,
+  stop_id: Int,
+  date: Date,
+  time: TimeOfDay,
+  arrives_at: Moment,
+  is_canceled: Bool,
+}
+
+Visits is tables.Unowned {
+  name = "visit"
+  Public = PublishedVisit
+}
+
+pub fn visits() -> sql.Rows<PublishedVisit> { Visits.readable() }
+
+pub fn visits_for_staff(staff: Staff<Text>) -> sql.Writable<Visits, sql.Everyone> {
+  Visits.whole().for_staff(staff)
+}
+
+// ## Turns
+
+pub type TurnLock {}
+TurnLock is tables.Shared { name = "turn_lock" }
+
+pub fn turn_lock() -> sql.Writable<TurnLock, sql.Everyone> { TurnLock.rows() }

@@ -26,5 +26,30 @@ pub Migrations is db.Schema {
       "create_stop",
       "create table stop (id bigserial primary key, name text not null unique)",
     ),
+    db.step(
+      "create_turn_lock",
+      """
+        create table turn_lock (id bigint primary key);
+        insert into turn_lock values (1)
+        """,
+    ),
+    db.step(
+      "create_trip",
+      """
+        create table trip (id bigserial primary key, name text not null);
+        create table visit (
+          id bigserial primary key,
+          trip_id bigint not null references trip,
+          stop_id bigint not null references stop,
+          date date not null,
+          time time not null,
+          arrives_at timestamptz not null,
+          is_canceled boolean not null default false,
+          unique (id, date));
+        create unique index one_place_at_a_time on visit (arrives_at) where not is_canceled;
+        create index visit_by_trip on visit (trip_id);
+        create index visit_by_date on visit (date)
+        """,
+    ),
   ]
 }

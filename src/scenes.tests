@@ -40,3 +40,27 @@ pub fn add_reader(name: Str) -> Reader {
 pub fn add_stop(name: Str) -> Int {
   created_id(librarian().post("/stops", json.object().put("name", name).finish()))
 }
+
+pub fn march(day: Int) -> Text { "2027-03-{day.zero_pad(2)}" }
+
+data SentVisit is json.Json { stop_id: Int, date: Text, time: Text }
+
+// Each call is a stop and a day in March. The first is at 10:00, the next at 11:00, and so on.
+pub fn try_publish(calls: [(Int, Int)]) -> Reply {
+  var visits = List<SentVisit>()
+  for at, (stop_id, day) in calls {
+    visits.push(SentVisit { stop_id, date: march(day), time: "{10 + at}:00" })
+  }
+
+  librarian().post("/trips", json.object().put("name", "Round").put("visits", visits).finish())
+}
+
+pub data Published { id: Int, visits: List<Int> }
+
+pub fn publish(calls: [(Int, Int)]) -> Published {
+  reply = try_publish(calls)
+  Published {
+    id: created_id(reply),
+    visits: List.filled_by(calls.size, at => reply.int_at("visits.{at}.id")),
+  }
+}

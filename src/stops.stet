@@ -25,3 +25,8 @@ fn add_stop(staff: Staff<Text>, edit tx: Tx, new: NewStop) -> Created<Stop> {
     """)
   Created(added else fail error.conflict("Another stop has that name.", code: "name_taken"))
 }
+
+pub fn check_exist(edit tx: Tx, ids: [Int]) {
+  known = tx.all<Int>("select id from {access.stops()} where id = any({ids})")
+  error.check(ids.all(id => known.has(id)), "There is no such stop.", code: "unknown_stop")
+}

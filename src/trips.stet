@@ -1,0 +1,102 @@
+// The published routes. A trip is one journey of the bus, from the library and back.
+import error
+import json { Json }
+import sql { Row }
+import time { Date, TimeOfDay }
+import server/db { Page, Tx }
+import server/http { Created, SignedIn, Staff }
+import server/row
+import server/row_ids { Id }
+import server/verbs { Verbs }
+import ./access { PublishedVisit, Trip, Trips }
+import ./inputs { Name, Paging }
+import ./local_time
+import ./stops
+import ./turns { Turn }
+
+pub fn add_routes(edit router: http.Router<Text>) {
+  router.read("GET /trips", list_trips)
+  router.query("GET /trips/:id", show_trip)
+  router.change("POST /trips", publish_trip)
+  router.change("POST /trips/:id/visits", add_visit)
+  router.read("GET /visits", list_visits)
+}
+
+data Itinerary is Json { id: Id<Trips>, name: Text, visits: List<PublishedVisit> }
+
+fn itinerary(edit tx: Tx, id: Int) -> Itinerary {
+  trip = error.found(tx.find<Trip>(access.trips(), id))
+  visits = tx.all<PublishedVisit>(
+    "select * from {access.visits()} where trip_id = {id} order by arrives_at, id"
+  )
+  Itinerary { id: trip.id, name: trip.name, visits }
+}
+
+fn list_trips(_: SignedIn<Text>, paging: Paging) -> Page<Trip> {
+  db.page<Trip>(access.trips(), "id", paging.page())
+}
+
+fn show_trip(_: SignedIn<Text>, edit tx: Tx, id: Int) -> Itinerary { itinerary(edit tx, id) }
+
+data VisitFilter is http.Query { stop_id: Int? = none }
+
+fn list_visits(_: SignedIn<Text>, filter: VisitFilter, paging: Paging) -> Page<PublishedVisit> {
+  var rows = access.visits().where("date >= {local_time.today()}")
+  if filter.stop_id is some(stop_id) { rows = rows.where("stop_id = {stop_id}") }
+  db.page<PublishedVisit>(rows, "arrives_at, id", paging.page())
+}
+
+data NewVisit is Json { stop_id: Int, date: Date, time: TimeOfDay }
+type NewVisits = List<NewVisit> where not it.is_empty(), "can't be empty"
+data NewTrip is Json { name: Name, visits: NewVisits }
+
+fn publish_trip(staff: Staff<Text>, edit tx: Tx, new: NewTrip) -> Created<Itinerary> {
+  turn = turns.wait(edit tx)
+  id = row.required(
+    tx.execute_one<Int>(
+      "insert into {access.trips_for_staff(staff)} (name) values ({new.name}) returning id"
+    )
+  )
+  publish_visits(staff, edit tx, turn, id, new.visits)
+  Created(itinerary(edit tx, id))
+}
+
+fn add_visit(staff: Staff<Text>, edit tx: Tx, id: Int, new: NewVisit) -> Created<Itinerary> {
+  turn = turns.wait(edit tx)
+  _ = error.found(tx.find<Trip>(access.trips(), id))
+  publish_visits(staff, edit tx, turn, id, [new])
+  Created(itinerary(edit tx, id))
+}
+
+data VisitRow is Row { trip_id: Int, stop_id: Int, date: Date, time: TimeOfDay, arrives_at: Moment }
+
+fn publish_visits(staff: Staff<Text>, edit tx: Tx, turn: Turn, trip_id: Int, visits: [NewVisit]) {
+  stops.check_exist(edit tx, visits.map(visit => visit.stop_id))
+  rows = visits.map(visit => {
+    arrives_at = local_time.moment_at(visit.date, visit.time)
+      else fail error.bad_request("The clocks skip that time.", code: "no_such_time")
+    error.check(arrives_at >= turn.now, "A visit can't be in the past.", code: "in_the_past")
+    VisitRow { trip_id, stop_id: visit.stop_id, date: visit.date, time: visit.time, arrives_at }
+  })
+
+  added = tx.insert_all(access.visits_for_staff(staff), rows, on_conflict: "do nothing")
+  if added < rows.size {
+    fail error.conflict("The bus has another visit at that time.", code: "bus_busy")
+  }
+
+  if shares_a_day(edit tx, trip_id) {
+    fail error.conflict("The bus is on another trip on one of those days.", code: "bus_busy")
+  }
+}
+
+// A trip takes the bus from the day of its first visit that's going ahead to that of its last.
+fn shares_a_day(edit tx: Tx, trip_id: Int) -> Bool {
+  visits = access.visits().where("not is_canceled")
+  other = tx.one<Int>("""
+    select trip_id from {visits} where trip_id <> {trip_id} group by trip_id
+    having min(date) <= (select max(visit.date) from {visits} where visit.trip_id = {trip_id})
+      and max(date) >= (select min(visit.date) from {visits} where visit.trip_id = {trip_id})
+    limit 1
+    """)
+  other is not none
+}

@@ -1,0 +1,50 @@
+import keys { KeyChecks }
+import tasks
+import server/scenarios
+import ./scenes { add_reader, add_stop, librarian, publish, test_keys, try_publish, with_server }
+
+with scenarios
+with Keys, KeyChecks = test_keys()
+
+test "readers see a trip's visits in order, in the library's time" {
+  with_server(() => {
+    (elle, inland, coast) = (add_reader("elle"), add_stop("Máze"), add_stop("Návuotna"))
+    trip = publish([(coast, 3), (inland, 2)])
+    shown = elle.client.get("/trips/{trip.id}")
+    expect shown.int_at("visits.0.stop_id") == inland
+    expect shown.text_at("visits.1.time") == "10:00:00"
+    expect shown.text_at("visits.1.arrives_at") == "2027-03-03T09:00:00.000Z"
+    expect elle.client.get("/visits?stop_id={coast}").int_at("items.size") == 1
+  })
+}
+
+test "the bus is never in two places at once" {
+  with_server(() => {
+    stop = add_stop("Máze")
+    trip = publish([(stop, 2), (stop, 6)])
+    expect try_publish([(stop, 4)]).text_at("code") == "bus_busy"
+    expect try_publish([(stop, 6), (stop, 8)]).text_at("code") == "bus_busy"
+
+    extra = `{"stop_id":1,"date":"2027-03-04","time":"12:00"}`
+    expect librarian().post("/trips/{trip.id}/visits", extra).int_at("visits.size") == 3
+    expect librarian().post("/trips/{trip.id}/visits", extra).text_at("code") == "bus_busy"
+
+    statuses = tasks.map_index(2, i => try_publish([(stop, 10 + i), (stop, 15 + i)]).status())
+    expect statuses.sorted() == [201, 409]
+    expect librarian().get("/trips").int_at("items.size") == 2
+  })
+}
+
+test "a visit needs a known stop and a time that will come" {
+  with_server(() => {
+    stop = add_stop("Máze")
+    expect try_publish([]).status() == 400
+    expect try_publish([(stop + 1, 2)]).text_at("code") == "unknown_stop"
+
+    path = "/trips/{publish([(stop, 2)]).id}/visits"
+    past = librarian().post(path, `{"stop_id":1,"date":"2027-03-01","time":"09:30"}`)
+    expect past.text_at("code") == "in_the_past"
+    skipped = librarian().post(path, `{"stop_id":1,"date":"2027-03-28","time":"02:30"}`)
+    expect skipped.text_at("code") == "no_such_time"
+  })
+}
