@@ -1,14 +1,17 @@
 // Who is calling, and which rows they may reach. A statement takes each table from one of these
 // functions, and the library adds the owner's condition, so a handler can't forget it.
 
+import error
 import json { Json }
 import keys
 import sql { Row }
 import time { Date, TimeOfDay }
 import server/auth
+import server/db { Tx }
 import server/http { MaybeStaff, SignedIn, Staff }
 import server/row_ids { Id }
 import server/tables
+import server/verbs
 
 // ## Callers
 // Librarians are the server library's Staff.
@@ -39,6 +42,22 @@ pub fn sign_in(request: http.SignInRequest, admin_token: keys.Key) -> auth.SignI
   })
 }
 
+// The reader whom a path names. The caller is that reader, or a librarian who acts for them.
+pub check Reader { pub readonly id: Int }
+
+data ReaderInPath { reader_id: Int }
+
+pub Reader is verbs.Caller<Text> {
+  checks = ["the reader or a librarian"]
+
+  fn admit(take by: MaybeStaff<Text>, given: ReaderInPath, edit tx: Tx) -> Reader {
+    id = tx.one<Int>("select id from {visible_accounts(by)} where id = {given.reader_id}")
+    Reader { id: error.found(id) }
+  }
+}
+
+fn Reader.owner(self) -> auth.Owner { http.any_owner("{@id}") }
+
 // ## Accounts
 
 pub type Accounts {}
@@ -46,6 +65,15 @@ pub type Accounts {}
 Accounts is tables.OfMember {
   name = "account"
   member_column = "id"
+}
+
+pub fn own_account(caller: SignedIn<Text>) -> sql.Rows<Accounts> {
+  Accounts.readable(caller.owner())
+}
+
+fn visible_accounts(user: MaybeStaff<Text>) -> sql.Rows<Accounts> {
+  if user.staff is some(staff) { return accounts_for_staff(staff).read_only() }
+  own_account(user.caller)
 }
 
 pub fn accounts_for_staff(staff: Staff<Text>) -> sql.Writable<Accounts, sql.Everyone> {
@@ -115,6 +143,17 @@ pub fn visits() -> sql.Rows<PublishedVisit> { Visits.readable() }
 pub fn visits_for_staff(staff: Staff<Text>) -> sql.Writable<Visits, sql.Everyone> {
   Visits.whole().for_staff(staff)
 }
+
+// ## What belongs to a reader
+
+pub type Stays {}
+
+Stays is tables.OfMember {
+  name = "stay"
+  member_column = "reader_id"
+}
+
+pub fn Reader.stays(self) -> sql.Writable<Stays> { Stays.writable(@owner()) }
 
 // ## Turns
 

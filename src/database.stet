@@ -51,5 +51,16 @@ pub Migrations is db.Schema {
         create index visit_by_date on visit (date)
         """,
     ),
+    db.step(
+      "create_stay",
+      """
+        create table stay (
+          reader_id bigint not null references account,
+          stop_id bigint not null references stop,
+          first_day date not null,
+          last_day date check (last_day >= first_day),
+          primary key (reader_id, first_day))
+        """,
+    ),
   ]
 }

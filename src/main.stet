@@ -12,6 +12,7 @@ import ./access { Role }
 import ./accounts
 import ./database
 import ./local_time
+import ./readers
 import ./stops
 import ./trips
 
@@ -19,6 +20,7 @@ fn add_routes(edit router: http.Router<Text>) {
   accounts.add_routes(edit router)
   stops.add_routes(edit router)
   trips.add_routes(edit router)
+  readers.add_routes(edit router)
   router.health("/healthz", () => true)
 }
 

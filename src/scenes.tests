@@ -2,8 +2,9 @@
 // network and clock. It starts on Monday 2027-03-01, at 10:00 in Norway.
 import json
 import keys { FakeKeys }
+import time
 import server/db { Schema }
-import server/scenarios { Reply, TestClient, as_user }
+import server/scenarios { Reply, TestClient, as_user, kill, start, wait }
 import server/test_db
 import ./database
 import ./main
@@ -64,3 +65,26 @@ pub fn publish(calls: [(Int, Int)]) -> Published {
     visits: List.filled_by(calls.size, at => reply.int_at("visits.{at}.id")),
   }
 }
+
+// Skips to a day in March before the clocks change. Time passes quickest while the server is off.
+pub fn go_to(day: Int, after_midnight: Duration = 10h) {
+  midnight = time.parse("{march(day)}T00:00:00+01:00") else panic("March has no such day")
+  kill()
+  wait(midnight + after_midnight - Clock.now())
+  start([])
+}
+
+data SentStay is json.Json { stop_id: Int, first_day: Text, last_day: Text }
+
+// Each stay is a stop, and its first and last days in March.
+pub fn Reader.try_stay_at(self, stays: [(Int, Int, Int)]) -> Reply {
+  sent = stays.map(((stop_id, first, last)) => SentStay {
+    stop_id,
+    first_day: march(first),
+    last_day: march(last),
+  })
+
+  @client.put("/readers/{@id}/stays", json.object().put("stays", sent).finish())
+}
+
+pub fn Reader.stay_at(self, stays: [(Int, Int, Int)]) { expect @try_stay_at(stays).status() == 200 }
