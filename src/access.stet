@@ -12,6 +12,7 @@ import server/http { MaybeStaff, SignedIn, Staff }
 import server/row_ids { Id }
 import server/tables
 import server/verbs
+import ./rules/editions { Language }
 
 // ## Callers
 // Librarians are the server library's Staff.
@@ -142,6 +143,55 @@ pub fn visits() -> sql.Rows<PublishedVisit> { Visits.readable() }
 
 pub fn visits_for_staff(staff: Staff<Text>) -> sql.Writable<Visits, sql.Everyone> {
   Visits.whole().for_staff(staff)
+}
+
+// ## The catalog
+// Anyone who is signed in may read it, and only librarians may change it.
+
+pub type Books {}
+pub data Book is Row { id: Id<Books>, title: Text, author: Text? }
+pub Book is Json { writes_null = true }
+
+Books is tables.Unowned {
+  name = "book"
+  Public = Book
+}
+
+pub Books is row_ids.Table {
+  Key = Int
+  fn column() -> row_ids.Column { Books.whole().ids_in("id") }
+}
+
+pub fn books() -> sql.Rows<Book> { Books.readable() }
+
+pub fn books_for_staff(staff: Staff<Text>) -> sql.Writable<Books, sql.Everyone> {
+  Books.whole().for_staff(staff)
+}
+
+pub type Copies {}
+
+pub data CatalogCopy is Json, Row {
+  id: Id<Copies>,
+  book_id: Int,
+  language: Language,
+  barcode: Text,
+  is_retired: Bool,
+}
+
+Copies is tables.Unowned {
+  name = "book_copy"
+  Public = CatalogCopy
+}
+
+pub Copies is row_ids.Table {
+  Key = Int
+  fn column() -> row_ids.Column { Copies.whole().ids_in("id") }
+}
+
+pub fn copies() -> sql.Rows<CatalogCopy> { Copies.readable() }
+
+pub fn copies_for_staff(staff: Staff<Text>) -> sql.Writable<Copies, sql.Everyone> {
+  Copies.whole().for_staff(staff)
 }
 
 // ## What belongs to a reader

@@ -62,5 +62,18 @@ pub Migrations is db.Schema {
           primary key (reader_id, first_day))
         """,
     ),
+    db.step(
+      "create_book",
+      """
+        create table book (id bigserial primary key, title text not null, author text);
+        create table book_copy (
+          id bigserial primary key,
+          book_id bigint not null references book,
+          language text not null,
+          barcode text not null unique,
+          is_retired boolean not null default false,
+          unique (book_id, language, id))
+        """,
+    ),
   ]
 }

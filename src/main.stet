@@ -10,6 +10,7 @@ import server/db { Db, Tx }
 import server/http
 import ./access { Role }
 import ./accounts
+import ./catalog
 import ./database
 import ./local_time
 import ./readers
@@ -21,6 +22,7 @@ fn add_routes(edit router: http.Router<Text>) {
   stops.add_routes(edit router)
   trips.add_routes(edit router)
   readers.add_routes(edit router)
+  catalog.add_routes(edit router)
   router.health("/healthz", () => true)
 }
 

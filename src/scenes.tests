@@ -88,3 +88,12 @@ pub fn Reader.try_stay_at(self, stays: [(Int, Int, Int)]) -> Reply {
 }
 
 pub fn Reader.stay_at(self, stays: [(Int, Int, Int)]) { expect @try_stay_at(stays).status() == 200 }
+
+pub fn add_book(title: Str) -> Int {
+  created_id(librarian().post("/books", json.object().put("title", title).finish()))
+}
+
+pub fn add_copy(book_id: Int, language: Str, barcode: Str) -> Int {
+  body = json.object().put("language", language).put("barcode", barcode).finish()
+  created_id(librarian().post("/books/{book_id}/copies", body))
+}

@@ -1,0 +1,27 @@
+import keys { KeyChecks }
+import server/scenarios
+import ./scenes { add_book, add_copy, add_reader, librarian, test_keys, with_server }
+
+with scenarios
+with Keys, KeyChecks = test_keys()
+
+test "readers find the books that the library has in their language" {
+  with_server(() => {
+    (elle, poems, tales) = (add_reader("elle"), add_book("Poems"), add_book("Tales"))
+    _ = (add_copy(poems, "sme", "P1"), add_copy(tales, "sme", "T1"), add_copy(tales, "sma", "T2"))
+    expect elle.client.get("/books?language=sme").int_at("items.size") == 2
+    expect elle.client.get("/books?language=sma").text_at("items.0.title") == "Tales"
+    expect elle.client.get("/books?language=smj").int_at("items.size") == 0
+    expect elle.client.get("/copies?book_id={tales}").int_at("items.size") == 2
+    expect elle.client.get("/copies?barcode=T2").text_at("items.0.language") == "sma"
+  })
+}
+
+test "a copy has its own barcode, and one particular language" {
+  with_server(() => {
+    path = "/books/{add_book("Poems")}/copies"
+    expect librarian().post(path, `{"barcode":"P1","language":"smi"}`).status() == 400
+    expect librarian().post(path, `{"barcode":"P1","language":"sms"}`).status() == 201
+    expect librarian().post(path, `{"barcode":"P1","language":"sme"}`).status() == 409
+  })
+}
