@@ -1,0 +1,86 @@
+// When a book is due. A due date is always the day of a visit, so there's none without a chance to
+// return the book.
+import time { Date }
+import ./meetings { Stay, Visit, are_in_order, can_attend }
+
+// While no visit suits, `unscheduled` remembers the last due date. Without that, a cancellation
+// and then an earlier trip would bring the date forward.
+pub type Due = at(Visit) | unscheduled(not_before: Date)
+
+pub fn Due.visit(self) -> Visit? {
+  if self is :at(visit) { visit } else { none }
+}
+
+// The borrower may keep the book until this day at least.
+pub fn Due.earliest(self) -> Date {
+  match self {
+    :at(visit) => visit.date
+    :unscheduled(not_before) => not_before
+  }
+}
+
+pub fn Due.is_overdue(self, today: Date) -> Bool {
+  claim result == (self is :at(visit) and not visit.is_canceled and visit.date < today)
+
+  visit = @visit() else return false
+  not visit.is_canceled and today > visit.date
+}
+
+// Today's visits are no fair chance, since the bus may have gone before the reader hears of it.
+spec fn is_chance(stays: [Stay], visit: Visit, today: Date, not_before: Date) -> Bool {
+  can_attend(stays, visit) and visit.date > today and visit.date >= not_before
+}
+
+fn first_chance(stays: [Stay], visits: [Visit], today: Date, not_before: Date) -> Due {
+  claim (result is :at(_)) == any visit in visits { is_chance(stays, visit, today, not_before) }
+  claim if result is :at(found) {
+    visits.has(found) and is_chance(stays, found, today, not_before)
+  }
+
+  claim if result is :at(found) and are_in_order(visits) {
+    every visit in visits {
+      if is_chance(stays, visit, today, not_before) { found.arrives_at <= visit.arrives_at }
+    }
+  }
+
+  found = visits.first_where(visit => {
+    visit.date > today and visit.date >= not_before and meetings.is_meeting(stays, visit)
+  })
+
+  :at(found else return :unscheduled(not_before))
+}
+
+// Returns when a book that's lent on that day is due. `visits` is in order of arrival.
+pub fn for_new_loan(stays: [Stay], visits: [Visit], lent_on: Date) -> Due {
+  claim (result is :at(_))
+    == any visit in visits { can_attend(stays, visit) and visit.date > lent_on }
+  claim if result is :at(visit) {
+    visits.has(visit) and can_attend(stays, visit) and visit.date > lent_on
+  }
+
+  first_chance(stays, visits, lent_on, lent_on)
+}
+
+// Returns when the book is due now that the timetable or the borrower's stays have changed. The
+// visit in `self` has to say whether it's canceled now.
+pub fn Due.revised(self, stays: [Stay], visits: [Visit], today: Date) -> Due {
+  // Nothing brings a due date forward.
+  claim result.earliest() >= @earliest()
+  claim if self is :at(was) and result is :at(now) { now.date >= was.date }
+
+  // No change makes a book overdue, and a visit that was canceled never counts against a reader.
+  claim result.is_overdue(today) == @is_overdue(today)
+  claim if self is :at(was) and was.is_canceled { not result.is_overdue(today) }
+
+  // A due date that's still to come is a chance to return the book, and a new one gives notice.
+  claim if result is :at(visit) and not @is_overdue(today) { can_attend(stays, visit) }
+  claim if result is :at(visit) and result != self { visits.has(visit) and visit.date > today }
+
+  // A date only moves when it has to, and a book has one whenever a visit suits.
+  claim if self is :at(visit) and can_attend(stays, visit) { result == self }
+  claim if any visit in visits { is_chance(stays, visit, today, @earliest()) } { result is :at(_) }
+
+  if @is_overdue(today) { return self }
+  if self is :at(visit) and meetings.is_meeting(stays, visit) { return self }
+  first_chance(stays, visits, today, @earliest())
+}

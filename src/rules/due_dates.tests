@@ -1,0 +1,34 @@
+import ./samples { canceled, coast, inland, march, stay, visit }
+
+test "a book is due at the borrower's next meeting, wherever they are by then" {
+  stays = [stay(inland, 1, 10), stay(coast, 11)]
+  visits = [visit(2, inland), visit(3, coast), visit(16, inland), visit(17, coast)]
+  expect for_new_loan(stays, visits, march(2)) == :at(visit(17, coast))
+  expect for_new_loan(stays, visits, march(17)) == :unscheduled(march(17))
+}
+
+test "a book is overdue from the day after its visit, and never without one" {
+  expect not Due.at(visit(9, coast)).is_overdue(march(9))
+  expect Due.at(visit(9, coast)).is_overdue(march(10))
+  expect not Due.unscheduled(march(9)).is_overdue(march(31))
+}
+
+test "a cancellation skips earlier visits, even one that's published afterward" {
+  stays = [stay(coast)]
+  stranded = Due.at(canceled(visit(20, coast))).revised(stays, [], march(2))
+  expect stranded.revised(stays, [visit(9, coast)], march(3)) == :unscheduled(march(20))
+  expect stranded.revised(stays, [visit(9, coast), visit(20, coast)], march(3))
+    == :at(visit(20, coast))
+}
+
+test "a visit that's canceled afterward gives a new chance that's still to come" {
+  due = Due.at(canceled(visit(9, coast)))
+  visits = [visit(12, coast), visit(15, coast), visit(20, coast)]
+  expect due.revised([stay(coast)], visits, march(15)) == :at(visit(20, coast))
+}
+
+test "moving away postpones a due date, but doesn't excuse one that has passed" {
+  due = Due.at(visit(9, coast))
+  expect due.revised([stay(inland)], [visit(20, inland)], march(9)) == :at(visit(20, inland))
+  expect due.revised([stay(inland)], [visit(20, inland)], march(10)) == due
+}
