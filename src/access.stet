@@ -5,7 +5,6 @@ import error
 import json { Json }
 import keys
 import sql { Row }
-import time { Date, TimeOfDay }
 import server/auth
 import server/db { Tx }
 import server/http { MaybeStaff, SignedIn, Staff }
@@ -13,6 +12,7 @@ import server/row_ids { Id }
 import server/tables
 import server/verbs
 import ./rules/editions { Language }
+import ./rules/meetings { Visit }
 
 // ## Callers
 // Librarians are the server library's Staff.
@@ -124,22 +124,12 @@ pub fn trips_for_staff(staff: Staff<Text>) -> sql.Writable<Trips, sql.Everyone> 
 
 pub type Visits {}
 
-pub data PublishedVisit is Json, Row {
-  id: Int,
-  trip_id: Int,
-  stop_id: Int,
-  date: Date,
-  time: TimeOfDay,
-  arrives_at: Moment,
-  is_canceled: Bool,
-}
-
 Visits is tables.Unowned {
   name = "visit"
-  Public = PublishedVisit
+  Public = Visit
 }
 
-pub fn visits() -> sql.Rows<PublishedVisit> { Visits.readable() }
+pub fn visits() -> sql.Rows<Visit> { Visits.readable() }
 
 pub fn visits_for_staff(staff: Staff<Text>) -> sql.Writable<Visits, sql.Everyone> {
   Visits.whole().for_staff(staff)

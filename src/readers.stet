@@ -5,10 +5,10 @@ import server/db { Tx }
 import server/http
 import server/row
 import server/verbs { Verbs }
-import ./access { PublishedVisit, Reader }
+import ./access { Reader }
 import ./facts
 import ./local_time
-import ./rules/meetings { Stay }
+import ./rules/meetings { Stay, Visit }
 import ./stops
 import ./turns
 
@@ -47,7 +47,7 @@ fn replace_stays(reader: Reader, edit tx: Tx, new: Preferences) -> Preferences {
   show_stays(reader, edit tx)
 }
 
-data NextVisit { visit: PublishedVisit? }
+data NextVisit { visit: Visit? }
 NextVisit is Json { writes_null = true }
 
 fn show_next_visit(reader: Reader, edit tx: Tx) -> NextVisit {
@@ -55,5 +55,5 @@ fn show_next_visit(reader: Reader, edit tx: Tx) -> NextVisit {
   stays = stays_of(edit tx, reader)
   next = meetings.next(stays, facts.visits_from(edit tx, today), today)
     else return NextVisit { visit: none }
-  NextVisit { visit: row.required(tx.find<PublishedVisit>(access.visits(), next.id)) }
+  NextVisit { visit: row.required(tx.find<Visit>(access.visits(), next.id)) }
 }

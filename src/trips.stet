@@ -8,9 +8,10 @@ import server/http { Created, SignedIn, Staff }
 import server/row
 import server/row_ids { Id }
 import server/verbs { Verbs }
-import ./access { PublishedVisit, Trip, Trips }
+import ./access { Trip, Trips }
 import ./inputs { Name, Paging }
 import ./local_time
+import ./rules/meetings { Visit }
 import ./stops
 import ./turns { Turn }
 
@@ -22,13 +23,12 @@ pub fn add_routes(edit router: http.Router<Text>) {
   router.read("GET /visits", list_visits)
 }
 
-data Itinerary is Json { id: Id<Trips>, name: Text, visits: List<PublishedVisit> }
+data Itinerary is Json { id: Id<Trips>, name: Text, visits: List<Visit> }
 
 fn itinerary(edit tx: Tx, id: Int) -> Itinerary {
   trip = error.found(tx.find<Trip>(access.trips(), id))
-  visits = tx.all<PublishedVisit>(
-    "select * from {access.visits()} where trip_id = {id} order by arrives_at, id"
-  )
+  visits =
+    tx.all<Visit>("select * from {access.visits()} where trip_id = {id} order by arrives_at, id")
   Itinerary { id: trip.id, name: trip.name, visits }
 }
 
@@ -40,10 +40,10 @@ fn show_trip(_: SignedIn<Text>, edit tx: Tx, id: Int) -> Itinerary { itinerary(e
 
 data VisitFilter is http.Query { stop_id: Int? = none }
 
-fn list_visits(_: SignedIn<Text>, filter: VisitFilter, paging: Paging) -> Page<PublishedVisit> {
+fn list_visits(_: SignedIn<Text>, filter: VisitFilter, paging: Paging) -> Page<Visit> {
   var rows = access.visits().where("date >= {local_time.today()}")
   if filter.stop_id is some(stop_id) { rows = rows.where("stop_id = {stop_id}") }
-  db.page<PublishedVisit>(rows, "arrives_at, id", paging.page())
+  db.page<Visit>(rows, "arrives_at, id", paging.page())
 }
 
 data NewVisit is Json { stop_id: Int, date: Date, time: TimeOfDay }

@@ -1,18 +1,20 @@
 // When a reader meets the bus.
 import json { Json }
 import sql { Row }
-import time { Date }
+import time { Date, TimeOfDay }
 
-// One call of the bus at a stop. `date` is the day of `arrives_at` in the library's time zone.
+// One call of the bus at a stop. `date` and `time` are `arrives_at` in the library's time zone.
 pub data Visit {
   id: Int,
   trip_id: Int,
   stop_id: Int,
   date: Date,
+  time: TimeOfDay,
   arrives_at: Moment,
   is_canceled: Bool,
 }
 
+pub Visit is Json
 pub Visit is Row
 
 // A dated stop preference. Both days are included, and a stay with no last day doesn't end.

@@ -9,12 +9,14 @@ pub fn march(day: Int) -> Date { Date.of(2027, 3, day) else panic("March has no 
 
 // Each day has a trip of its own, unless `trip_id` says otherwise.
 pub fn visit(day: Int, stop_id: Int, trip_id: Int? = none) -> Visit {
+  arrives_at = march(day).start_of_day() + 1h * (9 + stop_id)
   Visit {
     id: day * 10 + stop_id,
     trip_id: trip_id else day,
     stop_id,
     date: march(day),
-    arrives_at: march(day).start_of_day() + 1h * (9 + stop_id),
+    time: time.time_of_day(arrives_at),
+    arrives_at,
     is_canceled: false,
   }
 }
