@@ -57,6 +57,10 @@ pub Reader is verbs.Caller<Text> {
   }
 }
 
+pub fn reader_for_staff(staff: Staff<Text>, edit tx: Tx, id: Int) -> Reader? {
+  Reader { id: try tx.one<Int>("select id from {accounts_for_staff(staff)} where id = {id}") }
+}
+
 fn Reader.owner(self) -> auth.Owner { http.any_owner("{@id}") }
 
 // ## Accounts
@@ -194,6 +198,22 @@ Stays is tables.OfMember {
 }
 
 pub fn Reader.stays(self) -> sql.Writable<Stays> { Stays.writable(@owner()) }
+
+pub type Loans {}
+
+Loans is tables.OfMember {
+  name = "loan"
+  member_column = "reader_id"
+}
+
+pub fn visible_loans(user: MaybeStaff<Text>) -> sql.Rows<Loans> {
+  if user.staff is some(staff) { return loans_for_staff(staff).read_only() }
+  Loans.readable(user.caller.owner())
+}
+
+pub fn loans_for_staff(staff: Staff<Text>) -> sql.Writable<Loans, sql.Everyone> {
+  Loans.whole().for_staff(staff)
+}
 
 // ## Turns
 

@@ -75,5 +75,25 @@ pub Migrations is db.Schema {
           unique (book_id, language, id))
         """,
     ),
+    // earliest_due is the due date. While there is no due visit, it keeps the last one.
+    db.step(
+      "create_loan",
+      """
+        create table loan (
+          id bigserial primary key,
+          reader_id bigint not null references account,
+          copy_id bigint not null references book_copy,
+          lent_on date not null,
+          due_visit_id bigint,
+          earliest_due date not null,
+          returned_on date,
+          constraint due_at_a_visit foreign key (due_visit_id, earliest_due)
+            references visit (id, date));
+        create unique index lent_to_one_reader on loan (copy_id) where returned_on is null;
+        create index loan_by_reader on loan (reader_id, id);
+        create index loan_by_copy on loan (copy_id, id);
+        create index loan_by_visit on loan (due_visit_id)
+        """,
+    ),
   ]
 }

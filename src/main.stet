@@ -12,6 +12,7 @@ import ./access { Role }
 import ./accounts
 import ./catalog
 import ./database
+import ./loans
 import ./local_time
 import ./readers
 import ./stops
@@ -23,6 +24,7 @@ fn add_routes(edit router: http.Router<Text>) {
   trips.add_routes(edit router)
   readers.add_routes(edit router)
   catalog.add_routes(edit router)
+  loans.add_routes(edit router)
   router.health("/healthz", () => true)
 }
 

@@ -97,3 +97,40 @@ pub fn add_copy(book_id: Int, language: Str, barcode: Str) -> Int {
   body = json.object().put("language", language).put("barcode", barcode).finish()
   created_id(librarian().post("/books/{book_id}/copies", body))
 }
+
+// Two stops, a reader who stays at each all March, and one book with one copy, in North Sámi.
+pub data SmallLibrary {
+  inland: Int,
+  coast: Int,
+  elle: Reader,
+  niila: Reader,
+  book_id: Int,
+  copy_id: Int,
+}
+
+pub fn small_library() -> SmallLibrary {
+  (inland, coast) = (add_stop("Máze"), add_stop("Návuotna"))
+  (elle, niila) = (add_reader("elle"), add_reader("niila"))
+  elle.stay_at([(inland, 1, 31)])
+  niila.stay_at([(coast, 1, 31)])
+  book_id = add_book("Poems")
+  SmallLibrary { inland, coast, elle, niila, book_id, copy_id: add_copy(book_id, "sme", "P1") }
+}
+
+pub fn Reader.try_borrow(self, copy_id: Int) -> Reply {
+  librarian().post("/loans", json.object().put("reader_id", @id).put("copy_id", copy_id).finish())
+}
+
+pub fn Reader.borrow(self, copy_id: Int) -> Int { created_id(@try_borrow(copy_id)) }
+
+pub fn take_back(loan_id: Int) {
+  expect librarian().post("/loans/{loan_id}/return", "").status() == 200
+}
+
+// Sums up a reply by its status and the date of one of its visits, as in "due 2027-03-17".
+fn summary(reply: Reply, visit: Str) -> Text {
+  status = reply.text_at("status")
+  if reply.json_at(visit) == "null" { status } else { "{status} {reply.text_at("{visit}.date")}" }
+}
+
+pub fn Reader.loan(self, id: Int) -> Text { summary(@client.get("/loans/{id}"), "due") }

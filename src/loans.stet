@@ -1,0 +1,146 @@
+// Lending copies and taking them back.
+import error
+import json { Json }
+import sql { Row }
+import time { Date }
+import server/db { Page, Tx }
+import server/http { Created, MaybeStaff, Staff }
+import server/verbs { Verbs }
+import ./access { CatalogCopy, Loans }
+import ./facts { StoredDue }
+import ./inputs { Paging }
+import ./local_time
+import ./rules/due_dates
+import ./rules/editions { Language }
+import ./rules/meetings { Stay, Visit }
+import ./turns
+
+pub fn add_routes(edit router: http.Router<Text>) {
+  router.query("GET /loans", list_loans)
+  router.query("GET /loans/:id", show_loan)
+  router.change("POST /loans", create_loan)
+  router.change("POST /loans/:id/return", record_return)
+}
+
+type Status = due | unscheduled | overdue | returned
+
+data Loan {
+  id: Int,
+  reader_id: Int,
+  copy_id: Int,
+  book_id: Int,
+  language: Language,
+  status: Status,
+  lent_on: Date,
+  due: Visit?,
+  returned_on: Date?,
+}
+
+Loan is Json { writes_null = true }
+
+data LoanRow is Row {
+  id: Int,
+  reader_id: Int,
+  copy_id: Int,
+  book_id: Int,
+  language: Language,
+  lent_on: Date,
+  due: StoredDue,
+  returned_on: Date?,
+}
+
+fn with_editions(loans: sql.Rows<Loans>) -> sql.Rows<LoanRow> {
+  """
+    select loan.*, book_copy.book_id, book_copy.language
+    from {loans} join {access.copies()} on book_copy.id = loan.copy_id
+    """
+}
+
+fn show_all(edit tx: Tx, rows: [LoanRow], today: Date) -> List<Loan> {
+  visits = facts.visits_by_id(edit tx, rows.filter_map(loan => loan.due.due_visit_id))
+  rows.map(loan => {
+    due = visits.due(loan.due)
+    status: Status = if loan.returned_on is not none {
+      :returned
+    } else if due.is_overdue(today) {
+      :overdue
+    } else if due is :at(_) {
+      :due
+    } else {
+      :unscheduled
+    }
+
+    LoanRow { id, reader_id, copy_id, book_id, language, lent_on, returned_on, .. } = loan
+    Loan {
+      id,
+      reader_id,
+      copy_id,
+      book_id,
+      language,
+      status,
+      lent_on,
+      due: due.visit(),
+      returned_on,
+    }
+  })
+}
+
+fn find(edit tx: Tx, loans: sql.Rows<Loans>, id: Int) -> Loan {
+  found = error.found(tx.find<LoanRow>(with_editions(loans), id))
+  show_all(edit tx, [found], local_time.today())[0]
+}
+
+data Filter is http.Query { reader_id: Int? = none, copy_id: Int? = none, status: Status? = none }
+
+fn list_loans(user: MaybeStaff<Text>, edit tx: Tx, filter: Filter, paging: Paging) -> Page<Loan> {
+  today = local_time.today()
+  var rows = with_editions(access.visible_loans(user))
+  if filter.reader_id is some(reader_id) { rows = rows.where("reader_id = {reader_id}") }
+  if filter.copy_id is some(copy_id) { rows = rows.where("copy_id = {copy_id}") }
+  if filter.status is some(status) {
+    rows = rows.where(match status {
+      :due => "returned_on is null and due_visit_id is not null and earliest_due >= {today}"
+      :overdue => "returned_on is null and due_visit_id is not null and earliest_due < {today}"
+      :unscheduled => "returned_on is null and due_visit_id is null"
+      :returned => "returned_on is not null"
+    })
+  }
+
+  page = tx.page<LoanRow>(rows, "id desc", paging.page())
+  Page { items: show_all(edit tx, page.items, today), next: page.next }
+}
+
+fn show_loan(user: MaybeStaff<Text>, edit tx: Tx, id: Int) -> Loan {
+  find(edit tx, access.visible_loans(user), id)
+}
+
+data NewLoan is Json { reader_id: Int, copy_id: Int }
+
+fn create_loan(staff: Staff<Text>, edit tx: Tx, new: NewLoan) -> Created<Loan> {
+  turn = turns.wait(edit tx)
+  reader = access.reader_for_staff(staff, edit tx, new.reader_id)
+    else fail error.bad_request("There is no such reader.", code: "unknown_reader")
+  _ = tx.find<CatalogCopy>(access.copies(), new.copy_id)
+    else fail error.bad_request("There is no such copy.", code: "unknown_copy")
+
+  stays = tx.all<Stay>("select * from {reader.stays()}")
+  due = due_dates.for_new_loan(stays, facts.visits_from(edit tx, turn.today), turn.today)
+  stored = StoredDue.of(due)
+  id = tx.execute_one<Int>("""
+    insert into {access.loans_for_staff(staff)} (reader_id, copy_id, lent_on, due_visit_id, earliest_due)
+    values ({reader.id}, {new.copy_id}, {turn.today}, {stored.due_visit_id}, {stored.earliest_due})
+    on conflict (copy_id) where returned_on is null do nothing returning id
+    """)
+    else fail error.conflict("That copy hasn't been returned.", code: "on_loan")
+  Created(find(edit tx, access.loans_for_staff(staff).read_only(), id))
+}
+
+fn record_return(staff: Staff<Text>, edit tx: Tx, id: Int) -> Loan {
+  turn = turns.wait(edit tx)
+  loans = access.loans_for_staff(staff)
+  loan = find(edit tx, loans.read_only(), id)
+  if loan.status is :returned { return loan }
+
+  tx.execute("update {loans} set returned_on = {turn.today} where id = {id}")
+  find(edit tx, loans.read_only(), id)
+}

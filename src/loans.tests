@@ -1,0 +1,54 @@
+import keys { KeyChecks }
+import tasks
+import server/scenarios
+import ./scenes {
+  go_to, librarian, march, publish, small_library, take_back, test_keys, with_server,
+}
+
+with scenarios
+with Keys, KeyChecks = test_keys()
+
+test "a book is due when the bus reaches its reader's next stop, and overdue the day after" {
+  with_server(() => {
+    library = small_library()
+    (elle, inland, coast) = (library.elle, library.inland, library.coast)
+    elle.stay_at([(inland, 1, 10), (coast, 11, 31)])
+    _ = publish([(coast, 3), (inland, 16), (coast, 17)])
+    id = elle.borrow(library.copy_id)
+    expect elle.loan(id) == "due {march(17)}"
+
+    go_to(17, 23h + 59m)
+    expect elle.loan(id) == "due {march(17)}"
+    expect librarian().get("/loans?status=overdue").int_at("items.size") == 0
+    expect librarian().get("/loans?status=due").int_at("items.size") == 1
+
+    go_to(18, 1m)
+    expect elle.loan(id) == "overdue {march(17)}"
+    expect librarian().get("/loans?status=overdue").int_at("items.0.id") == id
+    expect library.niila.client.get("/loans").int_at("items.size") == 0
+
+    take_back(id)
+    expect elle.loan(id) == "returned {march(17)}"
+    expect librarian().get("/loans?status=overdue").int_at("items.size") == 0
+  })
+}
+
+test "a book has no due date while no visit reaches its reader" {
+  with_server(() => {
+    library = small_library()
+    _ = publish([(library.coast, 3)])
+    id = library.elle.borrow(library.copy_id)
+    go_to(27)
+    expect library.elle.loan(id) == "unscheduled"
+    expect librarian().get("/loans?status=unscheduled").int_at("items.size") == 1
+  })
+}
+
+test "when a copy is lent to two readers at once, only one gets it" {
+  with_server(() => {
+    library = small_library()
+    readers = [library.elle, library.niila]
+    statuses = tasks.map_index(2, i => readers[i].try_borrow(library.copy_id).status())
+    expect statuses.sorted() == [201, 409]
+  })
+}
