@@ -7,4 +7,6 @@ limits src/main.stet
 
   // One file says which rows a statement can reach. Plain SQL can reach any (stet doc POSTGRES).
   only src/access may use server/tables
+  only src/facts, src/planning may use src/access.everyones_stays, src/access.everyones_loans
+  only src/planning may use src/facts.stays_by_reader, src/facts.open_loans
   nobody may use db.unchecked

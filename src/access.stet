@@ -215,6 +215,14 @@ pub fn loans_for_staff(staff: Staff<Text>) -> sql.Writable<Loans, sql.Everyone> 
   Loans.whole().for_staff(staff)
 }
 
+// ## Planning
+// One reader's change can move another's dates, so planning reaches everyone's rows whoever the
+// caller is. package.stet keeps these functions from the modules that have routes.
+
+pub fn everyones_stays() -> sql.Rows<Stays> { Stays.whole().shared().read_only() }
+
+pub fn everyones_loans() -> sql.Writable<Loans, sql.Everyone> { Loans.whole().shared() }
+
 // ## Turns
 
 pub type TurnLock {}

@@ -1,5 +1,6 @@
 // The tables, and the rules that the database itself keeps.
 import server/db
+import server/db_rules
 import server/idempotency_sql
 
 pub type Migrations {}
@@ -93,6 +94,15 @@ pub Migrations is db.Schema {
         create index loan_by_reader on loan (reader_id, id);
         create index loan_by_copy on loan (copy_id, id);
         create index loan_by_visit on loan (due_visit_id)
+        """,
+    ),
+    db_rules.on_update("due_date_never_advances", "loan", "new.earliest_due >= old.earliest_due"),
+    db_rules.always(
+      "due_visit_goes_ahead",
+      "loan",
+      """
+        returned_on is not null
+        or not exists (select 1 from visit where visit.id = loan.due_visit_id and is_canceled)
         """,
     ),
   ]

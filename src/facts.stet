@@ -4,7 +4,7 @@ import time { Date }
 import server/db { Tx }
 import ./access
 import ./rules/due_dates { Due }
-import ./rules/meetings { Visit }
+import ./rules/meetings { Stay, Visit }
 
 // Returns the visits that are going ahead on that day or later, in order of arrival.
 pub fn visits_from(edit tx: Tx, day: Date) -> List<Visit> {
@@ -34,4 +34,37 @@ pub fn StoredDue.of(due: Due) -> StoredDue {
 
 pub fn VisitsById.due(self, stored: StoredDue) -> Due {
   :at(@get(stored.due_visit_id else return :unscheduled(stored.earliest_due)))
+}
+
+pub data OpenLoan { id: Int, reader_id: Int, copy_id: Int, due: Due }
+data OpenLoanRow is Row { id: Int, reader_id: Int, copy_id: Int, due: StoredDue }
+
+pub fn open_loans(edit tx: Tx, book_ids: [Int]) -> List<OpenLoan> {
+  rows = tx.all<OpenLoanRow>("""
+    select * from {access.everyones_loans()} where returned_on is null
+      and copy_id in (select book_copy.id from {access.copies()} where book_id = any({book_ids}))
+    """)
+  visits = visits_by_id(edit tx, rows.filter_map(loan => loan.due.due_visit_id))
+  rows.map(loan => OpenLoan {
+    id: loan.id,
+    reader_id: loan.reader_id,
+    copy_id: loan.copy_id,
+    due: visits.due(loan.due),
+  })
+}
+
+pub type StaysByReader { stays: Map<Int, List<Stay>> }
+data StayRow is Row { reader_id: Int, stay: Stay }
+
+pub fn stays_by_reader(edit tx: Tx, reader_ids: [Int]) -> StaysByReader {
+  var stays = Map.of(reader_ids, id => (id, List<Stay>()))
+  rows = tx.all<StayRow>(
+    "select * from {access.everyones_stays()} where reader_id = any({stays.keys()})"
+  )
+  for found in rows { stays.get_or_insert(found.reader_id, []).push(found.stay) }
+  StaysByReader { stays }
+}
+
+pub fn StaysByReader.of_reader(self, reader_id: Int) -> [Stay] {
+  @stays.get(reader_id) else panic("each reader who was asked for has a list")
 }

@@ -10,6 +10,7 @@ import server/db { Db, Tx }
 import server/http
 import ./access { Role }
 import ./accounts
+import ./cancellations
 import ./catalog
 import ./database
 import ./loans
@@ -25,6 +26,7 @@ fn add_routes(edit router: http.Router<Text>) {
   readers.add_routes(edit router)
   catalog.add_routes(edit router)
   loans.add_routes(edit router)
+  cancellations.add_routes(edit router)
   router.health("/healthz", () => true)
 }
 

@@ -8,6 +8,7 @@ import server/verbs { Verbs }
 import ./access { Reader }
 import ./facts
 import ./local_time
+import ./planning
 import ./rules/meetings { Stay, Visit }
 import ./stops
 import ./turns
@@ -40,10 +41,11 @@ fn replace_stays(reader: Reader, edit tx: Tx, new: Preferences) -> Preferences {
     fail error.bad_request("Two stays share a day.", code: "stays_overlap")
   }
 
-  _ = turns.wait(edit tx)
+  turn = turns.wait(edit tx)
   stops.check_exist(edit tx, new.stays.map(stay => stay.stop_id))
   tx.execute("delete from {reader.stays()}")
   _ = tx.insert_all(reader.stays(), new.stays)
+  planning.update(edit tx, turn, :reader(reader.id))
   show_stays(reader, edit tx)
 }
 

@@ -134,3 +134,9 @@ fn summary(reply: Reply, visit: Str) -> Text {
 }
 
 pub fn Reader.loan(self, id: Int) -> Text { summary(@client.get("/loans/{id}"), "due") }
+
+pub fn cancel(visit_id: Int) -> Reply {
+  reply = librarian().post("/visits/{visit_id}/cancel", "")
+  expect reply.status() == 200
+  reply
+}

@@ -11,6 +11,7 @@ import server/verbs { Verbs }
 import ./access { Trip, Trips }
 import ./inputs { Name, Paging }
 import ./local_time
+import ./planning
 import ./rules/meetings { Visit }
 import ./stops
 import ./turns { Turn }
@@ -87,6 +88,8 @@ fn publish_visits(staff: Staff<Text>, edit tx: Tx, turn: Turn, trip_id: Int, vis
   if shares_a_day(edit tx, trip_id) {
     fail error.conflict("The bus is on another trip on one of those days.", code: "bus_busy")
   }
+
+  planning.update(edit tx, turn, :timetable)
 }
 
 // A trip takes the bus from the day of its first visit that's going ahead to that of its last.

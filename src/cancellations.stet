@@ -1,0 +1,42 @@
+// Canceling visits. That can be done afterward, since a storm doesn't wait for the librarian. It
+// can't be undone, but a new visit can be published in the same place.
+import error
+import json { Json }
+import sql
+import time { Date }
+import server/db { Tx }
+import server/http { Staff }
+import server/verbs { Verbs }
+import ./access { Trip, Visits }
+import ./planning
+import ./rules/meetings { Visit }
+import ./turns
+
+pub fn add_routes(edit router: http.Router<Text>) {
+  router.change("POST /visits/:id/cancel", cancel_visit)
+  router.change("POST /trips/:id/cancel", cancel_trip)
+}
+
+data Cancellation is Json { visits: List<Visit> }
+
+fn cancel_visit(staff: Staff<Text>, edit tx: Tx, id: Int) -> Cancellation {
+  _ = error.found(tx.find<Visit>(access.visits(), id))
+  cancel_all(edit tx, access.visits_for_staff(staff).where("id = {id}"))
+}
+
+// For a trip that's cut short, `from` is the first day that's lost.
+data Extent is Json { from: Date? = none }
+
+fn cancel_trip(staff: Staff<Text>, edit tx: Tx, id: Int, extent: Extent) -> Cancellation {
+  _ = error.found(tx.find<Trip>(access.trips(), id))
+  var visits = access.visits_for_staff(staff).where("trip_id = {id}")
+  if extent.from is some(from) { visits = visits.where("date >= {from}") }
+  cancel_all(edit tx, visits)
+}
+
+fn cancel_all(edit tx: Tx, visits: sql.Writable<Visits, sql.Everyone>) -> Cancellation {
+  turn = turns.wait(edit tx)
+  canceled = tx.execute_all<Visit>("update {visits} set is_canceled = true returning *")
+  planning.update(edit tx, turn, :timetable)
+  Cancellation { visits: canceled.sorted_by(visit => visit.arrives_at) }
+}

@@ -1,0 +1,74 @@
+import keys { KeyChecks }
+import tasks
+import server/scenarios
+import ./scenes { cancel, go_to, librarian, march, publish, small_library, test_keys, with_server }
+
+with scenarios
+with Keys, KeyChecks = test_keys()
+
+test "a cancellation only postpones a due date, whatever is published afterward" {
+  with_server(() => {
+    library = small_library()
+    (elle, inland) = (library.elle, library.inland)
+    (first, second) = (publish([(inland, 9)]), publish([(inland, 16)]))
+    id = elle.borrow(library.copy_id)
+    _ = cancel(first.visits[0])
+    expect elle.loan(id) == "due {march(16)}"
+
+    _ = cancel(second.visits[0])
+    _ = publish([(inland, 12)])
+    expect elle.loan(id) == "unscheduled"
+
+    _ = publish([(inland, 16)])
+    expect elle.loan(id) == "due {march(16)}"
+  })
+}
+
+test "a book stops being overdue when its visit turns out not to have happened" {
+  with_server(() => {
+    library = small_library()
+    trip = publish([(library.inland, 9), (library.inland, 11), (library.inland, 16)])
+    id = library.elle.borrow(library.copy_id)
+    go_to(11)
+    expect library.elle.loan(id) == "overdue {march(9)}"
+    _ = cancel(trip.visits[0])
+    expect library.elle.loan(id) == "due {march(16)}"
+  })
+}
+
+test "a due date follows a reader who moves, but never to an earlier day" {
+  with_server(() => {
+    library = small_library()
+    _ = publish([(library.coast, 5), (library.inland, 9), (library.coast, 20)])
+    id = library.elle.borrow(library.copy_id)
+    library.elle.stay_at([(library.coast, 2, 31)])
+    expect library.elle.loan(id) == "due {march(20)}"
+  })
+}
+
+test "a trip is canceled whole, or from some day on" {
+  with_server(() => {
+    library = small_library()
+    trip = publish([(library.coast, 5), (library.inland, 6), (library.coast, 7)])
+    expect librarian().post("/trips/{trip.id}/cancel", `{"form":"2027-03-06"}`).status() == 400
+    expect librarian()
+        .post("/trips/{trip.id}/cancel", `{"from":"2027-03-06"}`)
+        .int_at("visits.size")
+      == 2
+    expect librarian().get("/trips/{trip.id}").json_at("visits.0.is_canceled") == "false"
+    expect librarian().post("/trips/{trip.id}/cancel", `{}`).int_at("visits.size") == 3
+  })
+}
+
+test "a loan that races a cancellation isn't left due at the canceled visit" {
+  with_server(() => {
+    library = small_library()
+    trip = publish([(library.inland, 9), (library.inland, 16)])
+    lender = each(0, 1)
+    _ = tasks.map_index(2, i => {
+      if i == lender { library.elle.try_borrow(library.copy_id) } else { cancel(trip.visits[0]) }
+    })
+
+    expect library.elle.loan(1) == "due {march(16)}"
+  })
+}
