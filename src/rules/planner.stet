@@ -1,0 +1,131 @@
+// Plans how scarce copies pass between readers. Requests are served oldest first, and each gets the
+// earliest pickup that delays no older one. So a copy needn't sit idle all summer for a reader who
+// is back in the autumn.
+import time { Date }
+import ./due_dates
+import ./editions { Edition }
+import ./meetings { Stay, Visit, can_attend }
+import ./schedules { BookCopy, Promise, Schedule }
+
+// `visits` is in order of arrival. A trip is under way from the start of its first day.
+pub data Timetable { visits: List<Visit>, now: Moment, today: Date, trip_under_way: Int? }
+
+// `promised` is what the last plan gave this request.
+pub data Request { id: Int, edition: Edition, stays: List<Stay>, promised: Promise? }
+
+// The promise is for what was asked for, and the reader can both collect and return it.
+spec fn suits(promise: Promise, book: BookCopy, request: Request, timetable: Timetable) -> Bool {
+  promise.request_id == request.id
+    and book.edition.book_id == request.edition.book_id
+    and book.edition.language == request.edition.language
+    and timetable.visits.has(promise.pickup)
+    and promise.pickup.date >= timetable.today
+    and can_attend(request.stays, promise.pickup)
+    and if promise.due is some(due) {
+      can_attend(request.stays, due) and due.date > promise.pickup.date
+    } else {
+      true
+    }
+}
+
+// Returns a schedule for each copy. `requests` has the oldest first.
+pub fn plan(copies: [BookCopy], requests: [Request], timetable: Timetable) -> List<Schedule> {
+  claim result.size == copies.size and every at, schedule in result { schedule.book == copies[at] }
+  claim every schedule in result {
+    every promise in schedule.promises {
+      any request in requests { suits(promise, schedule.book, request, timetable) }
+    }
+  }
+
+  var planned = copies.map(book => Schedule(book))
+  for request in requests {
+    (at, promise) = earliest_promise(planned, request, timetable) else continue
+    planned[at].add(promise)
+  }
+
+  planned
+}
+
+// Returns the promise, and the position of the schedule that has room for it.
+fn earliest_promise(
+  planned: [Schedule],
+  request: Request,
+  timetable: Timetable,
+) -> (Size, Promise)? {
+  claim if result is some((at, promise)) {
+    at < planned.size
+      and planned[at].has_room_for(promise)
+      and suits(promise, planned[at].book, request, timetable)
+  }
+
+  for index, pickup in timetable.visits {
+    if not request.can_collect_at(pickup, timetable) { continue }
+
+    due = due_dates.for_new_loan(request.stays, timetable.visits[index..], pickup.date).visit()
+    at = choose_copy(planned, request, pickup, due, timetable) else continue
+    return (at, Promise { request_id: request.id, copy_id: planned[at].book.id, pickup, due })
+  }
+
+  none
+}
+
+// Nothing new is promised at a visit whose time has come. But the bus may be late, so what was
+// promised there stands for the rest of the day.
+fn Request.can_collect_at(self, visit: Visit, timetable: Timetable) -> Bool {
+  meetings.is_meeting(@stays, visit)
+    and visit.date >= timetable.today
+    and (visit.arrives_at > timetable.now or @promised?.pickup.id == visit.id)
+}
+
+// Prefers the copy that was promised before, so that packing lists change as little as they can.
+fn choose_copy(
+  planned: [Schedule],
+  request: Request,
+  pickup: Visit,
+  due: Visit?,
+  timetable: Timetable,
+) -> Size? {
+  claim if result is some(at) {
+    at < planned.size
+      and planned[at].book.edition == request.edition
+      and planned[at].has_room_for(Promise {
+        request_id: request.id,
+        copy_id: planned[at].book.id,
+        pickup,
+        due,
+      })
+  }
+
+  kept = planned.find_where(schedule => {
+    request.promised?.copy_id == schedule.book.id
+      and can_serve(schedule, request, pickup, due, timetable)
+  })
+
+  kept else planned.find_where(schedule => can_serve(schedule, request, pickup, due, timetable))
+}
+
+fn can_serve(
+  schedule: Schedule,
+  request: Request,
+  pickup: Visit,
+  due: Visit?,
+  timetable: Timetable,
+) -> Bool {
+  schedule.book.edition == request.edition
+    and can_reach(schedule.book, pickup, timetable)
+    and schedule.has_room_for(Promise {
+      request_id: request.id,
+      copy_id: schedule.book.id,
+      pickup,
+      due,
+    })
+}
+
+// A copy can't join a trip that has left without it, and nobody knows when an overdue one is back.
+fn can_reach(book: BookCopy, visit: Visit, timetable: Timetable) -> Bool {
+  match book.whereabouts {
+    :on_shelf => timetable.trip_under_way != visit.trip_id
+    :aboard => true
+    :lent(due) => not due.is_overdue(timetable.today)
+  }
+}
