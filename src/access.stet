@@ -215,6 +215,24 @@ pub fn loans_for_staff(staff: Staff<Text>) -> sql.Writable<Loans, sql.Everyone> 
   Loans.whole().for_staff(staff)
 }
 
+pub type Requests {}
+
+Requests is tables.OfMember {
+  name = "request"
+  member_column = "reader_id"
+}
+
+pub fn Reader.requests(self) -> sql.Writable<Requests> { Requests.writable(@owner()) }
+
+pub fn visible_requests(user: MaybeStaff<Text>) -> sql.Rows<Requests> {
+  if user.staff is some(staff) { return requests_for_staff(staff) }
+  Requests.readable(user.caller.owner())
+}
+
+pub fn requests_for_staff(staff: Staff<Text>) -> sql.Rows<Requests> {
+  Requests.whole().for_staff(staff).read_only()
+}
+
 // ## Planning
 // One reader's change can move another's dates, so planning reaches everyone's rows whoever the
 // caller is. package.stet keeps these functions from the modules that have routes.

@@ -91,7 +91,7 @@ pub Migrations is db.Schema {
           constraint due_at_a_visit foreign key (due_visit_id, earliest_due)
             references visit (id, date));
         create unique index lent_to_one_reader on loan (copy_id) where returned_on is null;
-        create index loan_by_reader on loan (reader_id, id);
+        create unique index loan_by_reader on loan (reader_id, id);
         create index loan_by_copy on loan (copy_id, id);
         create index loan_by_visit on loan (due_visit_id)
         """,
@@ -103,6 +103,24 @@ pub Migrations is db.Schema {
       """
         returned_on is not null
         or not exists (select 1 from visit where visit.id = loan.due_visit_id and is_canceled)
+        """,
+    ),
+    // A request is open until a loan fulfills it.
+    db.step(
+      "create_request",
+      """
+        create table request (
+          id bigserial primary key,
+          reader_id bigint not null references account,
+          book_id bigint not null references book,
+          language text not null,
+          requested_on date not null,
+          loan_id bigint,
+          unique (book_id, language, id),
+          foreign key (reader_id, loan_id) references loan (reader_id, id));
+        create unique index requested_once on request (reader_id, book_id, language)
+          where loan_id is null;
+        create index request_by_reader on request (reader_id, id)
         """,
     ),
   ]

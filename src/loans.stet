@@ -120,7 +120,7 @@ fn create_loan(staff: Staff<Text>, edit tx: Tx, new: NewLoan) -> Created<Loan> {
   turn = turns.wait(edit tx)
   reader = access.reader_for_staff(staff, edit tx, new.reader_id)
     else fail error.bad_request("There is no such reader.", code: "unknown_reader")
-  _ = tx.find<CatalogCopy>(access.copies(), new.copy_id)
+  book = tx.find<CatalogCopy>(access.copies(), new.copy_id)
     else fail error.bad_request("There is no such copy.", code: "unknown_copy")
 
   stays = tx.all<Stay>("select * from {reader.stays()}")
@@ -132,6 +132,11 @@ fn create_loan(staff: Staff<Text>, edit tx: Tx, new: NewLoan) -> Created<Loan> {
     on conflict (copy_id) where returned_on is null do nothing returning id
     """)
     else fail error.conflict("That copy hasn't been returned.", code: "on_loan")
+
+  tx.execute("""
+    update {reader.requests()} set loan_id = {id}
+    where book_id = {book.book_id} and language = {book.language} and loan_id is null
+    """)
   Created(find(edit tx, access.loans_for_staff(staff).read_only(), id))
 }
 

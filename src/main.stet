@@ -16,6 +16,7 @@ import ./database
 import ./loans
 import ./local_time
 import ./readers
+import ./requests
 import ./stops
 import ./trips
 
@@ -27,6 +28,7 @@ fn add_routes(edit router: http.Router<Text>) {
   catalog.add_routes(edit router)
   loans.add_routes(edit router)
   cancellations.add_routes(edit router)
+  requests.add_routes(edit router)
   router.health("/healthz", () => true)
 }
 

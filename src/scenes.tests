@@ -140,3 +140,14 @@ pub fn cancel(visit_id: Int) -> Reply {
   expect reply.status() == 200
   reply
 }
+
+pub fn Reader.try_ask_for(self, book_id: Int, language: Str = "sme") -> Reply {
+  body = json.object().put("book_id", book_id).put("language", language).finish()
+  @client.post("/readers/{@id}/requests", body)
+}
+
+pub fn Reader.ask_for(self, book_id: Int, language: Str = "sme") -> Int {
+  created_id(@try_ask_for(book_id, language))
+}
+
+pub fn Reader.withdraw(self, id: Int) -> Reply { @client.delete("/readers/{@id}/requests/{id}") }

@@ -1,0 +1,124 @@
+// Readers' requests for a book in one language.
+import error
+import json { Json }
+import sql { Row }
+import time { Date }
+import server/db { Page, Tx }
+import server/http { Created, MaybeStaff }
+import server/row
+import server/verbs { Verbs }
+import ./access { Book, Reader, Requests }
+import ./inputs { Paging }
+import ./rules/editions { Edition, Language }
+import ./turns
+
+pub fn add_routes(edit router: http.Router<Text>) {
+  router.query("GET /requests", list_requests)
+  router.query("GET /requests/:id", show_request)
+  router.change("POST /readers/:reader_id/requests", create_request)
+  router.change("DELETE /readers/:reader_id/requests/:id", withdraw_request)
+}
+
+const max_open_requests = 100
+
+pub type Status = waiting | fulfilled
+Status is Row
+
+data RequestRow is Row {
+  id: Int,
+  reader_id: Int,
+  book_id: Int,
+  language: Language,
+  requested_on: Date,
+  status: Status,
+  loan_id: Int?,
+}
+
+fn with_status(requests: sql.Rows<Requests>) -> sql.Rows<RequestRow> {
+  """
+    select request.*,
+      case when loan_id is not null then 'fulfilled'
+        else 'waiting' end as status
+    from {requests}
+    """
+}
+
+pub data Request {
+  id: Int,
+  reader_id: Int,
+  book_id: Int,
+  language: Language,
+  requested_on: Date,
+  status: Status,
+  loan_id: Int?,
+}
+
+pub Request is Json { writes_null = true }
+
+fn show_all(rows: [RequestRow]) -> List<Request> {
+  rows.map(found => Request {
+    id: found.id,
+    reader_id: found.reader_id,
+    book_id: found.book_id,
+    language: found.language,
+    requested_on: found.requested_on,
+    status: found.status,
+    loan_id: found.loan_id,
+  })
+}
+
+fn find(edit tx: Tx, requests: sql.Rows<Requests>, id: Int) -> Request {
+  found = error.found(tx.find<RequestRow>(with_status(requests), id))
+  show_all([found])[0]
+}
+
+data Filter is http.Query { reader_id: Int? = none, book_id: Int? = none, status: Status? = none }
+
+fn list_requests(
+  user: MaybeStaff<Text>,
+  edit tx: Tx,
+  filter: Filter,
+  paging: Paging,
+) -> Page<Request> {
+  var rows = with_status(access.visible_requests(user))
+  if filter.reader_id is some(reader_id) { rows = rows.where("reader_id = {reader_id}") }
+  if filter.book_id is some(book_id) { rows = rows.where("book_id = {book_id}") }
+  if filter.status is some(status) { rows = rows.where("status = {status}") }
+
+  page = tx.page<RequestRow>(rows, "id desc", paging.page())
+  Page { items: show_all(page.items), next: page.next }
+}
+
+fn show_request(user: MaybeStaff<Text>, edit tx: Tx, id: Int) -> Request {
+  find(edit tx, access.visible_requests(user), id)
+}
+
+// The library needn't have a copy in that language yet. The request waits for one.
+fn create_request(reader: Reader, edit tx: Tx, wanted: Edition) -> Created<Request> {
+  turn = turns.wait(edit tx)
+  _ = tx.find<Book>(access.books(), wanted.book_id)
+    else fail error.bad_request("There is no such book.", code: "unknown_book")
+
+  open = row.required(tx.one<Int>("select count(*) from {reader.requests()} where loan_id is null"))
+  if open >= max_open_requests {
+    fail error.conflict("The reader has too many open requests.", code: "too_many_requests")
+  }
+
+  id = tx.execute_one<Int>("""
+    insert into {reader.requests()} (book_id, language, requested_on)
+    values ({wanted.book_id}, {wanted.language}, {turn.today})
+    on conflict (reader_id, book_id, language) where loan_id is null do nothing returning id
+    """)
+    else fail error.conflict("The reader has already asked for that.", code: "already_requested")
+  Created(find(edit tx, reader.requests().read_only(), id))
+}
+
+fn withdraw_request(reader: Reader, edit tx: Tx, id: Int) {
+  _ = turns.wait(edit tx)
+  request = find(edit tx, reader.requests().read_only(), id)
+  if request.status is :fulfilled {
+    fail error.conflict("The book has already been lent.", code: "fulfilled")
+  }
+
+  tx.must_change("delete from {reader.requests()} where id = {id}")
+}
