@@ -8,5 +8,7 @@ limits src/main.stet
   // One file says which rows a statement can reach. Plain SQL can reach any (stet doc POSTGRES).
   only src/access may use server/tables
   only src/facts, src/planning may use src/access.everyones_stays, src/access.everyones_loans
-  only src/planning may use src/facts.stays_by_reader, src/facts.open_loans
+  only src/facts, src/planning may use src/access.everyones_requests, src/access.everyones_promises
+  only src/facts, src/planning may use src/access.copies_for_planning
+  only src/planning may use src/facts.stays_by_reader, src/facts.open_loans, src/facts.open_requests
   nobody may use db.unchecked

@@ -233,6 +233,14 @@ pub fn requests_for_staff(staff: Staff<Text>) -> sql.Rows<Requests> {
   Requests.whole().for_staff(staff).read_only()
 }
 
+pub type Promises {}
+Promises is tables.Shared { name = "promise" }
+
+// Whoever may see a request may see its promise.
+pub fn promises_for(requests: sql.Rows<Requests>) -> sql.Rows<Promises> {
+  Promises.rows().where("request_id in (select request.id from {requests})").read_only()
+}
+
 // ## Planning
 // One reader's change can move another's dates, so planning reaches everyone's rows whoever the
 // caller is. package.stet keeps these functions from the modules that have routes.
@@ -240,6 +248,12 @@ pub fn requests_for_staff(staff: Staff<Text>) -> sql.Rows<Requests> {
 pub fn everyones_stays() -> sql.Rows<Stays> { Stays.whole().shared().read_only() }
 
 pub fn everyones_loans() -> sql.Writable<Loans, sql.Everyone> { Loans.whole().shared() }
+
+pub fn everyones_requests() -> sql.Rows<Requests> { Requests.whole().shared().read_only() }
+
+pub fn everyones_promises() -> sql.Writable<Promises, sql.Everyone> { Promises.rows() }
+
+pub fn copies_for_planning() -> sql.Writable<Copies, sql.Everyone> { Copies.whole().shared() }
 
 // ## Turns
 

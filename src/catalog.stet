@@ -7,7 +7,9 @@ import server/row
 import server/verbs { Verbs }
 import ./access { Book, CatalogCopy }
 import ./inputs { Name, Paging }
+import ./planning
 import ./rules/editions { Language }
+import ./turns
 
 pub fn add_routes(edit router: http.Router<Text>) {
   router.read("GET /books", list_books)
@@ -50,6 +52,7 @@ fn list_copies(_: SignedIn<Text>, filter: CopyFilter, paging: Paging) -> Page<Ca
 data NewCopy is Json { barcode: Name, language: Language }
 
 fn create_copy(staff: Staff<Text>, edit tx: Tx, id: Int, new: NewCopy) -> Created<CatalogCopy> {
+  turn = turns.wait(edit tx)
   _ = error.found(tx.find<Book>(access.books(), id))
   added = tx.execute_one<CatalogCopy>("""
     insert into {access.copies_for_staff(staff)} (book_id, language, barcode)
@@ -57,5 +60,6 @@ fn create_copy(staff: Staff<Text>, edit tx: Tx, id: Int, new: NewCopy) -> Create
     on conflict (barcode) do nothing returning *
     """)
     else fail error.conflict("Another copy has that barcode.", code: "barcode_taken")
+  planning.update(edit tx, turn, :book(id))
   Created(added)
 }

@@ -123,5 +123,29 @@ pub Migrations is db.Schema {
         create index request_by_reader on request (reader_id, id)
         """,
     ),
+    // The exclusion makes a range of the copy's id, so that it needs no extension.
+    db.step(
+      "create_promise",
+      """
+        alter table book_copy add column aboard_trip_id bigint references trip;
+        create table promise (
+          request_id bigint primary key,
+          copy_id bigint not null,
+          book_id bigint not null,
+          language text not null,
+          pickup_visit_id bigint not null references visit,
+          due_visit_id bigint references visit,
+          starts_at timestamptz not null,
+          ends_at timestamptz check (ends_at > starts_at),
+          constraint edition_requested foreign key (book_id, language, request_id)
+            references request (book_id, language, id) on delete cascade,
+          constraint edition_of_copy foreign key (book_id, language, copy_id)
+            references book_copy (book_id, language, id),
+          constraint promised_to_one_reader exclude using gist (
+            int8range(copy_id, copy_id, '[]') with &&, tstzrange(starts_at, ends_at) with &&));
+        create index promise_by_copy on promise (copy_id);
+        create index promise_by_pickup on promise (pickup_visit_id)
+        """,
+    ),
   ]
 }

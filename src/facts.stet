@@ -2,15 +2,36 @@
 import sql { Row }
 import time { Date }
 import server/db { Tx }
-import ./access
+import ./access { Promises }
 import ./rules/due_dates { Due }
+import ./rules/editions { Edition }
 import ./rules/meetings { Stay, Visit }
+import ./rules/planner { Timetable }
+import ./rules/schedules { Promise }
+import ./turns { Turn }
 
 // Returns the visits that are going ahead on that day or later, in order of arrival.
 pub fn visits_from(edit tx: Tx, day: Date) -> List<Visit> {
   tx.all<Visit>(
     "select * from {access.visits()} where not is_canceled and date >= {day} order by arrives_at"
   )
+}
+
+// Trips share no days, so there's at most one.
+pub fn trip_under_way(edit tx: Tx, today: Date) -> Int? {
+  tx.one<Int>("""
+    select trip_id from {access.visits()} where not is_canceled
+    group by trip_id having min(date) <= {today} and max(date) >= {today}
+    """)
+}
+
+pub fn timetable(edit tx: Tx, turn: Turn) -> Timetable {
+  Timetable {
+    visits: visits_from(edit tx, turn.today),
+    now: turn.now,
+    today: turn.today,
+    trip_under_way: trip_under_way(edit tx, turn.today),
+  }
 }
 
 // The visits that some rows refer to, including any that have passed or been canceled.
@@ -67,4 +88,62 @@ pub fn stays_by_reader(edit tx: Tx, reader_ids: [Int]) -> StaysByReader {
 
 pub fn StaysByReader.of_reader(self, reader_id: Int) -> [Stay] {
   @stays.get(reader_id) else panic("each reader who was asked for has a list")
+}
+
+pub data StoredCopy is Row { id: Int, edition: Edition, aboard_trip_id: Int? }
+
+pub fn copies(edit tx: Tx, book_ids: [Int]) -> List<StoredCopy> {
+  tx.all<StoredCopy>("""
+    select * from {access.copies_for_planning()}
+    where book_id = any({book_ids}) and not is_retired order by id
+    """)
+}
+
+pub data StoredPromise is Row {
+  request_id: Int,
+  copy_id: Int,
+  pickup_visit_id: Int,
+  due_visit_id: Int?,
+}
+
+pub fn StoredPromise.of(promise: Promise) -> StoredPromise {
+  StoredPromise {
+    request_id: promise.request_id,
+    copy_id: promise.copy_id,
+    pickup_visit_id: promise.pickup.id,
+    due_visit_id: promise.due?.id,
+  }
+}
+
+// Returns the promises by their requests' ids, with their visits as those are now.
+pub fn promises(edit tx: Tx, wanted: sql.Rows<Promises>) -> Map<Int, Promise> {
+  rows = tx.all<StoredPromise>("select * from {wanted} order by starts_at, request_id")
+  visit_ids =
+    rows.map(stored => stored.pickup_visit_id) + rows.filter_map(stored => stored.due_visit_id)
+  visits = visits_by_id(edit tx, visit_ids)
+  Map.of(rows, stored => (stored.request_id, visits.promise(stored)))
+}
+
+fn VisitsById.promise(self, stored: StoredPromise) -> Promise {
+  Promise {
+    request_id: stored.request_id,
+    copy_id: stored.copy_id,
+    pickup: @get(stored.pickup_visit_id),
+    due: stored.due_visit_id.map(id => @get(id)),
+  }
+}
+
+pub data OpenRequest { id: Int, reader_id: Int, edition: Edition, promised: Promise? = none }
+OpenRequest is Row { skip promised }
+
+// Returns the oldest first.
+pub fn open_requests(edit tx: Tx, book_ids: [Int]) -> List<OpenRequest> {
+  var requests = tx.all<OpenRequest>("""
+    select * from {access.everyones_requests()}
+    where loan_id is null and book_id = any({book_ids}) order by id
+    """)
+  stored =
+    promises(edit tx, access.everyones_promises().read_only().where("book_id = any({book_ids})"))
+  for edit request in requests { request.promised = stored.get(request.id) }
+  requests
 }

@@ -10,9 +10,11 @@ import ./access { CatalogCopy, Loans }
 import ./facts { StoredDue }
 import ./inputs { Paging }
 import ./local_time
-import ./rules/due_dates
+import ./planning
+import ./rules/due_dates { Due }
 import ./rules/editions { Language }
 import ./rules/meetings { Stay, Visit }
+import ./rules/schedules
 import ./turns
 
 pub fn add_routes(edit router: http.Router<Text>) {
@@ -125,6 +127,16 @@ fn create_loan(staff: Staff<Text>, edit tx: Tx, new: NewLoan) -> Created<Loan> {
 
   stays = tx.all<Stay>("select * from {reader.stays()}")
   due = due_dates.for_new_loan(stays, facts.visits_from(edit tx, turn.today), turn.today)
+
+  // A promise that has lapsed since the last update mustn't stand in the way.
+  planning.update(edit tx, turn, :book(book.book_id))
+  if breaks_a_promise(staff, edit tx, new, due) {
+    fail error.conflict(
+      "That copy wouldn't be back in time for another reader.",
+      code: "promised_to_another",
+    )
+  }
+
   stored = StoredDue.of(due)
   id = tx.execute_one<Int>("""
     insert into {access.loans_for_staff(staff)} (reader_id, copy_id, lent_on, due_visit_id, earliest_due)
@@ -137,9 +149,17 @@ fn create_loan(staff: Staff<Text>, edit tx: Tx, new: NewLoan) -> Created<Loan> {
     update {reader.requests()} set loan_id = {id}
     where book_id = {book.book_id} and language = {book.language} and loan_id is null
     """)
+  planning.update(edit tx, turn, :book(book.book_id))
   Created(find(edit tx, access.loans_for_staff(staff).read_only(), id))
 }
 
+fn breaks_a_promise(staff: Staff<Text>, edit tx: Tx, new: NewLoan, due: Due) -> Bool {
+  others = access.requests_for_staff(staff).where("reader_id <> {new.reader_id}")
+  promises = facts.promises(edit tx, access.promises_for(others).where("copy_id = {new.copy_id}"))
+  promises.any((_, promise) => not schedules.is_back_by(due.visit(), promise.pickup))
+}
+
+// A copy that's returned while a trip is under way is taken to be on the bus.
 fn record_return(staff: Staff<Text>, edit tx: Tx, id: Int) -> Loan {
   turn = turns.wait(edit tx)
   loans = access.loans_for_staff(staff)
@@ -147,5 +167,10 @@ fn record_return(staff: Staff<Text>, edit tx: Tx, id: Int) -> Loan {
   if loan.status is :returned { return loan }
 
   tx.execute("update {loans} set returned_on = {turn.today} where id = {id}")
+  trip_id = facts.trip_under_way(edit tx, turn.today)
+  tx.must_change(
+    "update {access.copies_for_staff(staff)} set aboard_trip_id = {trip_id} where id = {loan.copy_id}"
+  )
+  planning.update(edit tx, turn, :book(loan.book_id))
   find(edit tx, loans.read_only(), id)
 }

@@ -1,31 +1,92 @@
-// Brings due dates up to date. Every change that could move one ends by calling `update`, in the
-// same transaction, so nobody sees the change without what follows from it.
+// Brings due dates and promises up to date. Every change that could move one ends by calling
+// `update` in the same transaction, so nobody sees the change without what follows from it.
+import sql { Row }
 import server/db { Tx }
 import ./access
-import ./facts { StoredDue }
+import ./facts { OpenLoan, OpenRequest, StaysByReader, StoredCopy, StoredDue, StoredPromise }
+import ./rules/due_dates { Due }
+import ./rules/editions { Edition }
+import ./rules/planner { Timetable }
+import ./rules/schedules { BookCopy, Promise, Whereabouts }
 import ./turns { Turn }
 
 // What has changed. Books don't affect each other, so only those that it touches are looked at.
-pub type Change = timetable | reader(Int)
+pub type Change = timetable | reader(Int) | book(Int)
 
 pub fn update(edit tx: Tx, turn: Turn, change: Change) {
   book_ids = books_touched(edit tx, change)
-  visits = facts.visits_from(edit tx, turn.today)
-  loans = facts.open_loans(edit tx, book_ids)
-  stays = facts.stays_by_reader(edit tx, loans.map(loan => loan.reader_id))
+  timetable = facts.timetable(edit tx, turn)
+  if timetable.trip_under_way is some(trip_id) { note_what_was_packed(edit tx, trip_id) }
+  forget_kept_promises(edit tx, book_ids)
 
-  for loan in loans {
-    due = loan.due.revised(stays.of_reader(loan.reader_id), visits, turn.today)
-    if due != loan.due { save_due(edit tx, loan.id, StoredDue.of(due)) }
+  loans = facts.open_loans(edit tx, book_ids)
+  requests = facts.open_requests(edit tx, book_ids)
+  reader_ids = loans.map(loan => loan.reader_id) + requests.map(request => request.reader_id)
+  stays = facts.stays_by_reader(edit tx, reader_ids)
+  dues = revise_loans(edit tx, loans, stays, timetable)
+  copies = facts.copies(edit tx, book_ids)
+    .map(stored => locate(stored, dues.get(stored.id), timetable))
+    .group_by(book => book.edition)
+
+  var moves = Moves {}
+  for edition, queue in requests.group_by(request => request.edition) {
+    promises = plan_edition(copies.get(edition) else [], queue, stays, timetable)
+    for request in queue { moves.note(request, promises.get(request.id)) }
   }
+
+  moves.save(edit tx)
 }
 
 fn books_touched(edit tx: Tx, change: Change) -> List<Int> {
   var loans = access.everyones_loans().where("returned_on is null")
-  if change is :reader(id) { loans = loans.where("reader_id = {id}") }
-  tx.all<Int>(
-    "select distinct book_id from {access.copies()} where id in (select loan.copy_id from {loans})"
-  )
+  var requests = access.everyones_requests().where("loan_id is null")
+  match change {
+    :timetable => {}
+    :book(id) => return [id]
+    :reader(id) => {
+      loans = loans.where("reader_id = {id}")
+      requests = requests.where("reader_id = {id}")
+    }
+  }
+
+  tx.all<Int>("""
+    select book_id from {access.copies()} where id in (select loan.copy_id from {loans})
+    union select book_id from {requests}
+    """)
+}
+
+// A copy that was packed stays aboard, even if the promise that it was packed for is moved.
+fn note_what_was_packed(edit tx: Tx, trip_id: Int) {
+  tx.execute("""
+    update {access.copies_for_planning()} set aboard_trip_id = {trip_id}
+    where aboard_trip_id is distinct from {trip_id} and id in (
+      select promise.copy_id from {access.everyones_promises()}
+      join {access.visits()} on visit.id = promise.pickup_visit_id where visit.trip_id = {trip_id})
+    """)
+}
+
+fn forget_kept_promises(edit tx: Tx, book_ids: [Int]) {
+  tx.execute("""
+    delete from {access.everyones_promises()} where book_id = any({book_ids}) and request_id in (
+      select request.id from {access.everyones_requests()} where request.loan_id is not null)
+    """)
+}
+
+// Returns when each copy that's on loan is now due, by the copy's id.
+fn revise_loans(
+  edit tx: Tx,
+  loans: [OpenLoan],
+  stays: StaysByReader,
+  timetable: Timetable,
+) -> Map<Int, Due> {
+  var dues = Map<Int, Due>()
+  for loan in loans {
+    due = loan.due.revised(stays.of_reader(loan.reader_id), timetable.visits, timetable.today)
+    dues[loan.copy_id] = due
+    if due != loan.due { save_due(edit tx, loan.id, StoredDue.of(due)) }
+  }
+
+  dues
 }
 
 fn save_due(edit tx: Tx, loan_id: Int, due: StoredDue) {
@@ -33,4 +94,63 @@ fn save_due(edit tx: Tx, loan_id: Int, due: StoredDue) {
     update {access.everyones_loans()}
     set due_visit_id = {due.due_visit_id}, earliest_due = {due.earliest_due} where id = {loan_id}
     """)
+}
+
+fn locate(stored: StoredCopy, lent_until: Due?, timetable: Timetable) -> BookCopy {
+  whereabouts: Whereabouts = if lent_until is some(due) {
+    :lent(due)
+  } else if stored.aboard_trip_id is some(trip_id) and timetable.trip_under_way == trip_id {
+    :aboard
+  } else {
+    :on_shelf
+  }
+
+  BookCopy { id: stored.id, edition: stored.edition, whereabouts }
+}
+
+// Returns the promises by their requests' ids.
+fn plan_edition(
+  copies: [BookCopy],
+  queue: [OpenRequest],
+  stays: StaysByReader,
+  timetable: Timetable,
+) -> Map<Int, Promise> {
+  requests = queue.map(request => planner.Request {
+    id: request.id,
+    edition: request.edition,
+    stays: stays.of_reader(request.reader_id),
+    promised: request.promised,
+  })
+
+  promises = planner.plan(copies, requests, timetable).flat_map(schedule => copy schedule.promises)
+  Map.of(promises, promise => (promise.request_id, promise))
+}
+
+// The edition and the times are there for the table's constraints.
+data PromiseRow is Row {
+  promise: StoredPromise,
+  edition: Edition,
+  starts_at: Moment,
+  ends_at: Moment?,
+}
+
+// How the new plan differs from the stored one.
+type Moves { dropped: List<Int> = [], added: List<PromiseRow> = [] }
+
+fn Moves.note(edit self, request: OpenRequest, planned: Promise?) {
+  if planned == request.promised { return }
+
+  @dropped.push(request.id)
+  promise = planned else return
+  @added.push(PromiseRow {
+    promise: StoredPromise.of(promise),
+    edition: request.edition,
+    starts_at: promise.pickup.arrives_at,
+    ends_at: promise.due?.arrives_at,
+  })
+}
+
+fn Moves.save(self, edit tx: Tx) {
+  tx.execute("delete from {access.everyones_promises()} where request_id = any({@dropped})")
+  _ = tx.insert_all(access.everyones_promises(), @added)
 }

@@ -8,8 +8,11 @@ import server/http { Created, MaybeStaff }
 import server/row
 import server/verbs { Verbs }
 import ./access { Book, Reader, Requests }
+import ./facts
 import ./inputs { Paging }
+import ./planning
 import ./rules/editions { Edition, Language }
+import ./rules/meetings { Visit }
 import ./turns
 
 pub fn add_routes(edit router: http.Router<Text>) {
@@ -21,7 +24,7 @@ pub fn add_routes(edit router: http.Router<Text>) {
 
 const max_open_requests = 100
 
-pub type Status = waiting | fulfilled
+pub type Status = waiting | promised | fulfilled
 Status is Row
 
 data RequestRow is Row {
@@ -38,8 +41,9 @@ fn with_status(requests: sql.Rows<Requests>) -> sql.Rows<RequestRow> {
   """
     select request.*,
       case when loan_id is not null then 'fulfilled'
+        when promise.request_id is not null then 'promised'
         else 'waiting' end as status
-    from {requests}
+    from {requests} left join {access.promises_for(requests)} on promise.request_id = request.id
     """
 }
 
@@ -50,12 +54,17 @@ pub data Request {
   language: Language,
   requested_on: Date,
   status: Status,
+  copy_id: Int?,
+  pickup: Visit?,
+  due: Visit?,
   loan_id: Int?,
 }
 
 pub Request is Json { writes_null = true }
 
-fn show_all(rows: [RequestRow]) -> List<Request> {
+fn show_all(edit tx: Tx, requests: sql.Rows<Requests>, rows: [RequestRow]) -> List<Request> {
+  ids = rows.map(found => found.id)
+  promises = facts.promises(edit tx, access.promises_for(requests).where("request_id = any({ids})"))
   rows.map(found => Request {
     id: found.id,
     reader_id: found.reader_id,
@@ -63,13 +72,16 @@ fn show_all(rows: [RequestRow]) -> List<Request> {
     language: found.language,
     requested_on: found.requested_on,
     status: found.status,
+    copy_id: promises.get(found.id)?.copy_id,
+    pickup: promises.get(found.id)?.pickup,
+    due: promises.get(found.id)?.due,
     loan_id: found.loan_id,
   })
 }
 
 fn find(edit tx: Tx, requests: sql.Rows<Requests>, id: Int) -> Request {
   found = error.found(tx.find<RequestRow>(with_status(requests), id))
-  show_all([found])[0]
+  show_all(edit tx, requests, [found])[0]
 }
 
 data Filter is http.Query { reader_id: Int? = none, book_id: Int? = none, status: Status? = none }
@@ -80,13 +92,14 @@ fn list_requests(
   filter: Filter,
   paging: Paging,
 ) -> Page<Request> {
-  var rows = with_status(access.visible_requests(user))
+  requests = access.visible_requests(user)
+  var rows = with_status(requests)
   if filter.reader_id is some(reader_id) { rows = rows.where("reader_id = {reader_id}") }
   if filter.book_id is some(book_id) { rows = rows.where("book_id = {book_id}") }
   if filter.status is some(status) { rows = rows.where("status = {status}") }
 
   page = tx.page<RequestRow>(rows, "id desc", paging.page())
-  Page { items: show_all(page.items), next: page.next }
+  Page { items: show_all(edit tx, requests, page.items), next: page.next }
 }
 
 fn show_request(user: MaybeStaff<Text>, edit tx: Tx, id: Int) -> Request {
@@ -110,15 +123,17 @@ fn create_request(reader: Reader, edit tx: Tx, wanted: Edition) -> Created<Reque
     on conflict (reader_id, book_id, language) where loan_id is null do nothing returning id
     """)
     else fail error.conflict("The reader has already asked for that.", code: "already_requested")
+  planning.update(edit tx, turn, :book(wanted.book_id))
   Created(find(edit tx, reader.requests().read_only(), id))
 }
 
 fn withdraw_request(reader: Reader, edit tx: Tx, id: Int) {
-  _ = turns.wait(edit tx)
+  turn = turns.wait(edit tx)
   request = find(edit tx, reader.requests().read_only(), id)
   if request.status is :fulfilled {
     fail error.conflict("The book has already been lent.", code: "fulfilled")
   }
 
   tx.must_change("delete from {reader.requests()} where id = {id}")
+  planning.update(edit tx, turn, :book(request.book_id))
 }

@@ -151,3 +151,10 @@ pub fn Reader.ask_for(self, book_id: Int, language: Str = "sme") -> Int {
 }
 
 pub fn Reader.withdraw(self, id: Int) -> Reply { @client.delete("/readers/{@id}/requests/{id}") }
+
+pub fn Reader.request(self, id: Int) -> Text { summary(@client.get("/requests/{id}"), "pickup") }
+
+// Four trips, which are inland on 2, 9, 16 and 23 March, and at the coast a day later.
+pub fn SmallLibrary.publish_weekly(self) -> List<Published> {
+  [2, 9, 16, 23].map(day => publish([(@inland, day), (@coast, day + 1)]))
+}

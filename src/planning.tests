@@ -1,0 +1,80 @@
+import keys { KeyChecks }
+import tasks
+import server/scenarios
+import ./scenes {
+  add_copy, cancel, go_to, librarian, march, publish, small_library, take_back, test_keys,
+  with_server,
+}
+
+with scenarios
+with Keys, KeyChecks = test_keys()
+
+test "a scarce copy passes from one reader to the next" {
+  with_server(() => {
+    library = small_library()
+    (elle, niila) = (library.elle, library.niila)
+    (first, second) = (elle.ask_for(library.book_id), niila.ask_for(library.book_id))
+    expect elle.request(first) == "waiting"
+
+    _ = library.publish_weekly()
+    expect elle.request(first) == "promised {march(2)}"
+    expect niila.request(second) == "promised {march(10)}"
+
+    go_to(2)
+    expect niila.try_borrow(library.copy_id).text_at("code") == "promised_to_another"
+    loan = elle.borrow(library.copy_id)
+    go_to(9, 10h + 5m)
+    take_back(loan)
+    expect niila.request(second) == "promised {march(10)}"
+
+    go_to(10)
+    expect niila.loan(niila.borrow(library.copy_id)) == "due {march(17)}"
+    expect niila.request(second) == "fulfilled"
+  })
+}
+
+test "promises follow new copies, changes of stop and withdrawals" {
+  with_server(() => {
+    library = small_library()
+    (elle, niila, _) = (library.elle, library.niila, library.publish_weekly())
+    south = niila.ask_for(library.book_id, "sma")
+    expect niila.request(south) == "waiting"
+    copy_id = add_copy(library.book_id, "sma", "P2")
+    expect niila.client.get("/requests/{south}").int_at("copy_id") == copy_id
+
+    (first, second) = (elle.ask_for(library.book_id), niila.ask_for(library.book_id))
+    expect elle.withdraw(first).status() == 204
+    expect niila.request(second) == "promised {march(3)}"
+    niila.stay_at([(library.inland, 12, 31)])
+    expect niila.request(second) == "promised {march(16)}"
+  })
+}
+
+test "readers who ask at once are promised different turns" {
+  with_server(() => {
+    library = small_library()
+    (readers, _) = ([library.elle, library.niila], library.publish_weekly())
+    library.niila.stay_at([(library.inland, 1, 31)])
+    dates = tasks.map_index(2, i => readers[i].try_ask_for(library.book_id).text_at("pickup.date"))
+    expect dates.sorted() == [march(2), march(9)]
+  })
+}
+
+test "a visit that's added on the road can hand out what was packed, and nothing else" {
+  with_server(() => {
+    library = small_library()
+    (niila, trip) = (library.niila, library.publish_weekly()[0])
+    _ = add_copy(library.book_id, "sma", "P2")
+    packed = niila.ask_for(library.book_id)
+
+    go_to(2)
+    left_behind = niila.ask_for(library.book_id, "sma")
+    _ = cancel(trip.visits[1])
+    expect niila.request(packed) == "promised {march(10)}"
+
+    extra = `{"stop_id":2,"date":"2027-03-04","time":"12:00"}`
+    expect librarian().post("/trips/{trip.id}/visits", extra).status() == 201
+    expect niila.request(packed) == "promised {march(4)}"
+    expect niila.request(left_behind) == "promised {march(10)}"
+  })
+}
