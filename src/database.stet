@@ -2,6 +2,7 @@
 import server/db
 import server/db_rules
 import server/idempotency_sql
+import server/jobs_sql
 
 pub type Migrations {}
 
@@ -147,5 +148,6 @@ pub Migrations is db.Schema {
         create index promise_by_pickup on promise (pickup_visit_id)
         """,
     ),
+    jobs_sql.create_calls_table,
   ]
 }

@@ -2,6 +2,7 @@
 // `update` in the same transaction, so nobody sees the change without what follows from it.
 import sql { Row }
 import server/db { Tx }
+import server/jobs_sql
 import ./access
 import ./facts { OpenLoan, OpenRequest, StaysByReader, StoredCopy, StoredDue, StoredPromise }
 import ./rules/due_dates { Due }
@@ -11,7 +12,15 @@ import ./rules/schedules { BookCopy, Promise, Whereabouts }
 import ./turns { Turn }
 
 // What has changed. Books don't affect each other, so only those that it touches are looked at.
-pub type Change = timetable | reader(Int) | book(Int)
+pub type Change = timetable | time | reader(Int) | book(Int)
+
+// Plans also go stale by themselves, when a day ends with a book not collected or not returned.
+pub fn follow_the_clock() {
+  jobs_sql.every("update the plan", 15m, tx => {
+    turn = turns.wait(edit tx)
+    update(edit tx, turn, :time)
+  })
+}
 
 pub fn update(edit tx: Tx, turn: Turn, change: Change) {
   book_ids = books_touched(edit tx, change)
@@ -41,7 +50,7 @@ fn books_touched(edit tx: Tx, change: Change) -> List<Int> {
   var loans = access.everyones_loans().where("returned_on is null")
   var requests = access.everyones_requests().where("loan_id is null")
   match change {
-    :timetable => {}
+    :timetable | :time => {}
     :book(id) => return [id]
     :reader(id) => {
       loans = loans.where("reader_id = {id}")

@@ -1,6 +1,6 @@
 import keys { KeyChecks }
 import tasks
-import server/scenarios
+import server/scenarios { becomes_true }
 import ./scenes {
   add_copy, cancel, go_to, librarian, march, publish, small_library, take_back, test_keys,
   with_server,
@@ -76,5 +76,30 @@ test "a visit that's added on the road can hand out what was packed, and nothing
     expect librarian().post("/trips/{trip.id}/visits", extra).status() == 201
     expect niila.request(packed) == "promised {march(4)}"
     expect niila.request(left_behind) == "promised {march(10)}"
+  })
+}
+
+test "a missed pickup moves to the next meeting, with nobody's help" {
+  with_server(() => {
+    library = small_library()
+    _ = library.publish_weekly()
+    id = library.elle.ask_for(library.book_id)
+    go_to(2, 23h + 40m)
+    expect not becomes_true(19m, () => library.elle.request(id) != "promised {march(2)}")
+    expect becomes_true(20m, () => library.elle.request(id) == "promised {march(9)}")
+  })
+}
+
+test "an overdue copy is promised to nobody until it's back" {
+  with_server(() => {
+    library = small_library()
+    _ = library.publish_weekly()
+    (loan, id) = (library.elle.borrow(library.copy_id), library.niila.ask_for(library.book_id))
+    expect library.niila.request(id) == "promised {march(3)}"
+    go_to(3, 1h)
+    expect becomes_true(16m, () => library.niila.request(id) == "waiting")
+    go_to(9)
+    take_back(loan)
+    expect library.niila.request(id) == "promised {march(10)}"
   })
 }
