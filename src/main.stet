@@ -15,6 +15,7 @@ import ./catalog
 import ./database
 import ./loans
 import ./local_time
+import ./packing
 import ./planning
 import ./readers
 import ./requests
@@ -30,6 +31,7 @@ fn add_routes(edit router: http.Router<Text>) {
   loans.add_routes(edit router)
   cancellations.add_routes(edit router)
   requests.add_routes(edit router)
+  packing.add_routes(edit router)
   router.background(planning.follow_the_clock)
   router.health("/healthz", () => true)
 }

@@ -1,0 +1,83 @@
+// What a trip has to take along, pass on and bring back.
+import error
+import json { Json }
+import sql { Row }
+import time { Date, TimeOfDay }
+import server/db { Tx }
+import server/http { Staff }
+import server/verbs { Verbs }
+import ./access { Trip }
+import ./rules/editions { Language }
+
+pub fn add_routes(edit router: http.Router<Text>) {
+  router.query("GET /trips/:id/packing-list", show_packing_list)
+}
+
+// - `pack`: take it from the library, and hand it to the reader.
+// - `collect`: the reader is due to return it.
+// - `pass_on`: hand it to the reader, after collecting it earlier on this trip.
+type Action = pack | collect | pass_on
+Action is Row
+
+data Line is Json, Row {
+  action: Action,
+  visit_id: Int,
+  date: Date,
+  time: TimeOfDay,
+  stop: Text,
+  reader_id: Int,
+  reader: Text,
+  copy_id: Int,
+  barcode: Text,
+  title: Text,
+  language: Language,
+}
+
+data PackingList is Json { trip: Trip, lines: List<Line> }
+
+// One copy changing hands at a visit.
+data Handover is Row { visit_id: Int?, reader_id: Int, copy_id: Int, is_return: Bool }
+
+fn handovers(staff: Staff<Text>) -> sql.Rows<Handover> {
+  requests = access.requests_for_staff(staff)
+  promises = access.promises_for(requests)
+  """
+    select pickup_visit_id as visit_id, reader_id, copy_id, false as is_return
+    from {promises} join {requests} on request.id = promise.request_id
+    union all
+    select due_visit_id, reader_id, copy_id, true
+    from {promises} join {requests} on request.id = promise.request_id
+    union all
+    select due_visit_id, reader_id, copy_id, true
+    from {access.loans_for_staff(staff)} where returned_on is null
+    """
+}
+
+fn show_packing_list(staff: Staff<Text>, edit tx: Tx, id: Int) -> PackingList {
+  trip = error.found(tx.find<Trip>(access.trips(), id))
+  var lines = tx.all<Line>("""
+    with handover as (select * from {handovers(staff)})
+    select case when is_return then 'collect' else 'pack' end as action,
+      visit.id as visit_id, visit.date, visit.time, stop.name as stop,
+      reader_id, account.name as reader, copy_id, barcode, title, language
+    from handover
+    join {access.visits()} on visit.id = handover.visit_id
+    join {access.stops()} on stop.id = visit.stop_id
+    join {access.accounts_for_staff(staff)} on account.id = handover.reader_id
+    join {access.copies()} on book_copy.id = handover.copy_id
+    join {access.books()} on book.id = book_copy.book_id
+    where visit.trip_id = {id}
+    order by visit.arrives_at, is_return desc, barcode
+    """)
+
+  var collected = Set<Int>()
+  for edit line in lines {
+    if line.action is :collect {
+      collected.add(line.copy_id)
+    } else if collected.has(line.copy_id) {
+      line.action = :pass_on
+    }
+  }
+
+  PackingList { trip, lines }
+}
