@@ -241,6 +241,17 @@ pub fn promises_for(requests: sql.Rows<Requests>) -> sql.Rows<Promises> {
   Promises.rows().where("request_id in (select request.id from {requests})").read_only()
 }
 
+pub type Delays {}
+Delays is tables.Shared { name = "delay" }
+
+// Whoever may see a request may see which canceled visits have delayed it.
+pub fn delays_for(requests: sql.Rows<Requests>) -> sql.Rows<Delays> {
+  Delays.rows()
+    .where("request_id in (select request.id from {requests})")
+    .where("visit_id in (select visit.id from {visits()} where visit.is_canceled)")
+    .read_only()
+}
+
 // ## Planning
 // One reader's change can move another's dates, so planning reaches everyone's rows whoever the
 // caller is. package.stet keeps these functions from the modules that have routes.
@@ -252,6 +263,8 @@ pub fn everyones_loans() -> sql.Writable<Loans, sql.Everyone> { Loans.whole().sh
 pub fn everyones_requests() -> sql.Rows<Requests> { Requests.whole().shared().read_only() }
 
 pub fn everyones_promises() -> sql.Writable<Promises, sql.Everyone> { Promises.rows() }
+
+pub fn everyones_delays() -> sql.Writable<Delays, sql.Everyone> { Delays.rows() }
 
 pub fn copies_for_planning() -> sql.Writable<Copies, sql.Everyone> { Copies.whole().shared() }
 

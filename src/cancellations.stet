@@ -9,6 +9,7 @@ import server/http { Staff }
 import server/verbs { Verbs }
 import ./access { Trip, Visits }
 import ./planning
+import ./requests { Request }
 import ./rules/meetings { Visit }
 import ./turns
 
@@ -17,11 +18,11 @@ pub fn add_routes(edit router: http.Router<Text>) {
   router.change("POST /trips/:id/cancel", cancel_trip)
 }
 
-data Cancellation is Json { visits: List<Visit> }
+data Cancellation is Json { visits: List<Visit>, delayed_requests: List<Request> }
 
 fn cancel_visit(staff: Staff<Text>, edit tx: Tx, id: Int) -> Cancellation {
   _ = error.found(tx.find<Visit>(access.visits(), id))
-  cancel_all(edit tx, access.visits_for_staff(staff).where("id = {id}"))
+  cancel_all(staff, edit tx, access.visits_for_staff(staff).where("id = {id}"))
 }
 
 // For a trip that's cut short, `from` is the first day that's lost.
@@ -31,12 +32,19 @@ fn cancel_trip(staff: Staff<Text>, edit tx: Tx, id: Int, extent: Extent) -> Canc
   _ = error.found(tx.find<Trip>(access.trips(), id))
   var visits = access.visits_for_staff(staff).where("trip_id = {id}")
   if extent.from is some(from) { visits = visits.where("date >= {from}") }
-  cancel_all(edit tx, visits)
+  cancel_all(staff, edit tx, visits)
 }
 
-fn cancel_all(edit tx: Tx, visits: sql.Writable<Visits, sql.Everyone>) -> Cancellation {
+fn cancel_all(
+  staff: Staff<Text>,
+  edit tx: Tx,
+  visits: sql.Writable<Visits, sql.Everyone>,
+) -> Cancellation {
   turn = turns.wait(edit tx)
   canceled = tx.execute_all<Visit>("update {visits} set is_canceled = true returning *")
   planning.update(edit tx, turn, :timetable)
-  Cancellation { visits: canceled.sorted_by(visit => visit.arrives_at) }
+  Cancellation {
+    visits: canceled.sorted_by(visit => visit.arrives_at),
+    delayed_requests: requests.delayed_by(staff, edit tx, canceled.map(visit => visit.id)),
+  }
 }

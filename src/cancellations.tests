@@ -1,6 +1,6 @@
 import keys { KeyChecks }
 import tasks
-import server/scenarios
+import server/scenarios { becomes_true }
 import ./scenes { cancel, go_to, librarian, march, publish, small_library, test_keys, with_server }
 
 with scenarios
@@ -70,5 +70,42 @@ test "a loan that races a cancellation isn't left due at the canceled visit" {
     })
 
     expect library.elle.loan(1) == "due {march(16)}"
+  })
+}
+
+test "a cancellation reports each request that it delays, until the delay is over" {
+  with_server(() => {
+    library = small_library()
+    (elle, niila, trips) = (library.elle, library.niila, library.publish_weekly())
+    _ = scenes.add_copy(library.book_id, "sma", "P2")
+    (first, second) = (elle.ask_for(library.book_id), niila.ask_for(library.book_id))
+    unaffected = niila.ask_for(library.book_id, "sma")
+
+    delayed = json.decode<Cancellation>(cancel(trips[0].visits[0]).body).delayed_requests
+    expect delayed.map(request => (request.id, request.pickup?.id))
+      == [(first, some(trips[1].visits[0])), (second, some(trips[2].visits[1]))]
+    expect time.date(delayed[1].delayed_by[0].promised_for).text() == march(10)
+    expect cancel(trips[0].visits[0]).int_at("delayed_requests.size") == 2
+    expect niila.client.get("/requests?delayed=true").int_at("items.size") == 1
+    expect niila.client.get("/requests?delayed=false").int_at("items.0.id") == unaffected
+
+    _ = publish([(library.inland, 2)])
+    expect librarian().get("/requests?delayed=true").int_at("items.size") == 0
+  })
+}
+
+test "canceling a return visit delays the next reader, even if it's recorded days later" {
+  with_server(() => {
+    library = small_library()
+    (niila, trips) = (library.niila, library.publish_weekly())
+    (_, id) = (library.elle.borrow(library.copy_id), niila.ask_for(library.book_id))
+    if each(false, true) {
+      go_to(5)
+      expect becomes_true(16m, () => niila.request(id) == "waiting")
+      expect librarian().get("/requests?delayed=true").int_at("items.size") == 0
+    }
+
+    expect cancel(trips[0].visits[0]).int_at("delayed_requests.0.id") == id
+    expect niila.request(id) == "promised {march(10)}"
   })
 }

@@ -149,5 +149,17 @@ pub Migrations is db.Schema {
         """,
     ),
     jobs_sql.create_calls_table,
+    // A request that was postponed since a visit was canceled, or passed without its handover.
+    db.step(
+      "create_delay",
+      """
+        create table delay (
+          request_id bigint not null references request on delete cascade,
+          visit_id bigint not null references visit,
+          promised_for timestamptz not null,
+          primary key (request_id, visit_id));
+        create index delay_by_visit on delay (visit_id)
+        """,
+    ),
   ]
 }

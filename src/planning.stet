@@ -5,6 +5,7 @@ import server/db { Tx }
 import server/jobs_sql
 import ./access
 import ./facts { OpenLoan, OpenRequest, StaysByReader, StoredCopy, StoredDue, StoredPromise }
+import ./rules/delays { Delay, Step }
 import ./rules/due_dates { Due }
 import ./rules/editions { Edition }
 import ./rules/planner { Timetable }
@@ -37,13 +38,23 @@ pub fn update(edit tx: Tx, turn: Turn, change: Change) {
     .map(stored => locate(stored, dues.get(stored.id), timetable))
     .group_by(book => book.edition)
 
+  old_dues = Map.of(loans, loan => (loan.copy_id, loan.due))
   var moves = Moves {}
   for edition, queue in requests.group_by(request => request.edition) {
     promises = plan_edition(copies.get(edition) else [], queue, stays, timetable)
     for request in queue { moves.note(request, promises.get(request.id)) }
+
+    before = queue.filter_map(request => request.promised)
+    returns = before.filter_map(was => Step {
+      copy_id: was.copy_id,
+      visit: try old_dues.get(was.copy_id)?.visit(),
+    })
+
+    for delay in delays.find(before, returns, promises, turn.today) { moves.note_delay(delay) }
   }
 
   moves.save(edit tx)
+  forget_ended_delays(edit tx, book_ids)
 }
 
 fn books_touched(edit tx: Tx, change: Change) -> List<Int> {
@@ -78,6 +89,17 @@ fn forget_kept_promises(edit tx: Tx, book_ids: [Int]) {
   tx.execute("""
     delete from {access.everyones_promises()} where book_id = any({book_ids}) and request_id in (
       select request.id from {access.everyones_requests()} where request.loan_id is not null)
+    """)
+}
+
+// A delay ends when the reader has the book, or is again promised it as early as before.
+fn forget_ended_delays(edit tx: Tx, book_ids: [Int]) {
+  tx.execute("""
+    delete from {access.everyones_delays()} where exists (
+      select 1 from {access.everyones_requests()}
+      left join {access.everyones_promises()} on promise.request_id = request.id
+      where request.id = delay.request_id and request.book_id = any({book_ids})
+        and (request.loan_id is not null or promise.starts_at <= delay.promised_for))
     """)
 }
 
@@ -143,8 +165,10 @@ data PromiseRow is Row {
   ends_at: Moment?,
 }
 
+data DelayRow is Row { request_id: Int, visit_id: Int, promised_for: Moment }
+
 // How the new plan differs from the stored one.
-type Moves { dropped: List<Int> = [], added: List<PromiseRow> = [] }
+type Moves { dropped: List<Int> = [], added: List<PromiseRow> = [], delayed: List<DelayRow> = [] }
 
 fn Moves.note(edit self, request: OpenRequest, planned: Promise?) {
   if planned == request.promised { return }
@@ -159,7 +183,15 @@ fn Moves.note(edit self, request: OpenRequest, planned: Promise?) {
   })
 }
 
+fn Moves.note_delay(edit self, delay: Delay) {
+  (request_id, promised_for) = (delay.was.request_id, delay.was.pickup.arrives_at)
+  for visit_id in delay.visit_ids {
+    @delayed.push(DelayRow { request_id, visit_id, promised_for })
+  }
+}
+
 fn Moves.save(self, edit tx: Tx) {
   tx.execute("delete from {access.everyones_promises()} where request_id = any({@dropped})")
   _ = tx.insert_all(access.everyones_promises(), @added)
+  _ = tx.insert_all(access.everyones_delays(), @delayed, on_conflict: "do nothing")
 }

@@ -4,7 +4,7 @@ import json { Json }
 import sql { Row }
 import time { Date }
 import server/db { Page, Tx }
-import server/http { Created, MaybeStaff }
+import server/http { Created, MaybeStaff, Staff }
 import server/row
 import server/verbs { Verbs }
 import ./access { Book, Reader, Requests }
@@ -47,6 +47,10 @@ fn with_status(requests: sql.Rows<Requests>) -> sql.Rows<RequestRow> {
     """
 }
 
+// A canceled visit, and when the book had been promised before that.
+pub data Delay is Json, Row { visit_id: Int, promised_for: Moment }
+data DelayRow is Row { request_id: Int, delay: Delay }
+
 pub data Request {
   id: Int,
   reader_id: Int,
@@ -57,6 +61,7 @@ pub data Request {
   copy_id: Int?,
   pickup: Visit?,
   due: Visit?,
+  delayed_by: List<Delay>,
   loan_id: Int?,
 }
 
@@ -65,6 +70,12 @@ pub Request is Json { writes_null = true }
 fn show_all(edit tx: Tx, requests: sql.Rows<Requests>, rows: [RequestRow]) -> List<Request> {
   ids = rows.map(found => found.id)
   promises = facts.promises(edit tx, access.promises_for(requests).where("request_id = any({ids})"))
+  delays = tx.all<DelayRow>("""
+    select * from {access.delays_for(requests)}
+    where request_id = any({ids}) order by promised_for, visit_id
+    """)
+    .group_by(found => found.request_id)
+
   rows.map(found => Request {
     id: found.id,
     reader_id: found.reader_id,
@@ -75,6 +86,7 @@ fn show_all(edit tx: Tx, requests: sql.Rows<Requests>, rows: [RequestRow]) -> Li
     copy_id: promises.get(found.id)?.copy_id,
     pickup: promises.get(found.id)?.pickup,
     due: promises.get(found.id)?.due,
+    delayed_by: (delays.get(found.id) else []).map(stored => stored.delay),
     loan_id: found.loan_id,
   })
 }
@@ -84,7 +96,20 @@ fn find(edit tx: Tx, requests: sql.Rows<Requests>, id: Int) -> Request {
   show_all(edit tx, requests, [found])[0]
 }
 
-data Filter is http.Query { reader_id: Int? = none, book_id: Int? = none, status: Status? = none }
+pub fn delayed_by(staff: Staff<Text>, edit tx: Tx, visit_ids: [Int]) -> List<Request> {
+  requests = access.requests_for_staff(staff)
+  delays = access.delays_for(requests).where("visit_id = any({visit_ids})")
+  delayed = with_status(requests).where("id in (select delay.request_id from {delays})")
+  rows = tx.all<RequestRow>("select * from {delayed} order by id")
+  show_all(edit tx, requests, rows)
+}
+
+data Filter is http.Query {
+  reader_id: Int? = none,
+  book_id: Int? = none,
+  status: Status? = none,
+  delayed: Bool? = none,
+}
 
 fn list_requests(
   user: MaybeStaff<Text>,
@@ -97,6 +122,11 @@ fn list_requests(
   if filter.reader_id is some(reader_id) { rows = rows.where("reader_id = {reader_id}") }
   if filter.book_id is some(book_id) { rows = rows.where("book_id = {book_id}") }
   if filter.status is some(status) { rows = rows.where("status = {status}") }
+  if filter.delayed is some(is_delayed) {
+    rows = rows.where(
+      "(id in (select delay.request_id from {access.delays_for(requests)})) = {is_delayed}"
+    )
+  }
 
   page = tx.page<RequestRow>(rows, "id desc", paging.page())
   Page { items: show_all(edit tx, requests, page.items), next: page.next }
