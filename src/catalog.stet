@@ -16,6 +16,7 @@ pub fn add_routes(edit router: http.Router<Text>) {
   router.change("POST /books", create_book)
   router.read("GET /copies", list_copies)
   router.change("POST /books/:id/copies", create_copy)
+  router.change("POST /copies/:id/retire", retire_copy)
 }
 
 data BookFilter is http.Query { language: Language? = none }
@@ -62,4 +63,16 @@ fn create_copy(staff: Staff<Text>, edit tx: Tx, id: Int, new: NewCopy) -> Create
     else fail error.conflict("Another copy has that barcode.", code: "barcode_taken")
   planning.update(edit tx, turn, :book(id))
   Created(added)
+}
+
+// For a copy that's lost or worn out, so that it's promised to nobody. A loan of it stays open.
+fn retire_copy(staff: Staff<Text>, edit tx: Tx, id: Int) -> CatalogCopy {
+  turn = turns.wait(edit tx)
+  retired = error.found(
+    tx.execute_one<CatalogCopy>(
+      "update {access.copies_for_staff(staff)} set is_retired = true where id = {id} returning *"
+    )
+  )
+  planning.update(edit tx, turn, :book(retired.book_id))
+  retired
 }

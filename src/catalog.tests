@@ -25,3 +25,14 @@ test "a copy has its own barcode, and one particular language" {
     expect librarian().post(path, `{"barcode":"P1","language":"sme"}`).status() == 409
   })
 }
+
+test "a retired copy is neither promised nor lent" {
+  with_server(() => {
+    library = scenes.small_library()
+    (elle, _) = (library.elle, library.publish_weekly())
+    (id, spare) = (elle.ask_for(library.book_id), add_copy(library.book_id, "sme", "P2"))
+    expect librarian().post("/copies/{library.copy_id}/retire", "").status() == 200
+    expect elle.client.get("/requests/{id}").int_at("copy_id") == spare
+    expect elle.try_borrow(library.copy_id).text_at("code") == "retired"
+  })
+}

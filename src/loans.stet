@@ -124,6 +124,9 @@ fn create_loan(staff: Staff<Text>, edit tx: Tx, new: NewLoan) -> Created<Loan> {
     else fail error.bad_request("There is no such reader.", code: "unknown_reader")
   book = tx.find<CatalogCopy>(access.copies(), new.copy_id)
     else fail error.bad_request("There is no such copy.", code: "unknown_copy")
+  if book.is_retired {
+    fail error.conflict("That copy is retired.", code: "retired")
+  }
 
   stays = tx.all<Stay>("select * from {reader.stays()}")
   due = due_dates.for_new_loan(stays, facts.visits_from(edit tx, turn.today), turn.today)
