@@ -52,3 +52,14 @@ test "when a copy is lent to two readers at once, only one gets it" {
     expect statuses.sorted() == [201, 409]
   })
 }
+
+test "a retry gets the first reply, even if that was lost" {
+  set_time_limit(120s)
+  with_server(() => {
+    _ = small_library()
+    (desk, body) = (librarian().with_header("idempotency-key", "k"), `{"reader_id":2,"copy_id":1}`)
+    _ = simulate(only: [:lost_reply], () => desk.post("/loans", body))
+    expect desk.post("/loans", body).status() == 201
+    expect librarian().get("/loans").int_at("items.size") == 1
+  })
+}

@@ -1,6 +1,6 @@
 import keys { KeyChecks }
 import tasks
-import server/scenarios { becomes_true }
+import server/scenarios { becomes_true, wait }
 import ./scenes {
   add_copy, cancel, go_to, librarian, march, publish, small_library, take_back, test_keys,
   with_server,
@@ -85,8 +85,10 @@ test "a missed pickup moves to the next meeting, with nobody's help" {
     _ = library.publish_weekly()
     id = library.elle.ask_for(library.book_id)
     go_to(2, 23h + 40m)
-    expect not becomes_true(19m, () => library.elle.request(id) != "promised {march(2)}")
-    expect becomes_true(20m, () => library.elle.request(id) == "promised {march(9)}")
+    wait(19m)
+    expect library.elle.request(id) == "promised {march(2)}"
+    wait(17m)
+    expect library.elle.request(id) == "promised {march(9)}"
   })
 }
 
