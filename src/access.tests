@@ -19,6 +19,7 @@ fn with_timetable(scene: fn()) {
 fn set_up_reader(name: Str) -> Customer {
   (reader, book_id) = (add_reader(name), add_book("Poems"))
   reader.stay_at([(1, 1, 31)])
+  _ = publish([(1, 20 + book_id)])  // Each trip needs a day of its own.
   for language in ["sme", "sma"] {
     _ = reader.borrow(add_copy(book_id, language, "{language}{book_id}"))
     _ = reader.ask_for(book_id, language)
