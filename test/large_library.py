@@ -1,0 +1,158 @@
+#!/usr/bin/env python3
+"""Runs two copies of the built server on one database, with a year's timetable and long queues.
+
+SCALE multiplies the number of readers and books.
+"""
+import datetime
+import json
+import os
+import subprocess
+import time
+import urllib.error
+import urllib.request
+from concurrent.futures import ThreadPoolExecutor
+
+ADMIN = "an-admin-token-for-this-script"
+PORTS = [int(os.environ["PORT"]) + i for i in range(2)]
+READERS = BOOKS = 150 * int(os.environ.get("SCALE", "1"))
+STOPS = 40
+START = datetime.date.today() + datetime.timedelta(days=3)
+slowest = {}
+
+
+def day(n):
+    return str(START + datetime.timedelta(days=n))
+
+
+def call(method, path, body=None, server=0):
+    request = urllib.request.Request(
+        f"http://127.0.0.1:{PORTS[server % 2]}{path}",
+        data=None if body is None else json.dumps(body, separators=(",", ":")).encode(),
+        method=method,
+        headers={"authorization": f"Bearer {ADMIN}", "content-type": "application/json"},
+    )
+    began = time.monotonic()
+    try:
+        with urllib.request.urlopen(request, timeout=60) as reply:
+            text = reply.read()
+    except urllib.error.HTTPError as error:
+        raise AssertionError(f"{method} {path}: {error.code} {error.read()}") from None
+    route = method + " " + "".join(c for c in path.split("?")[0] if not c.isdigit())
+    slowest[route] = max(slowest.get(route, 0), time.monotonic() - began)
+    return json.loads(text)
+
+
+def every(path):
+    page = call("GET", path)
+    yield from page["items"]
+    while page.get("next"):
+        page = call("GET", f"{path}&after={page['next']}")
+        yield from page["items"]
+
+
+def wait_until_up(server):
+    for _ in range(300):
+        try:
+            return call("GET", "/me", server=server)
+        except OSError:
+            time.sleep(0.1)
+    raise AssertionError("the server didn't start")
+
+
+def publish_a_year():
+    for stop in range(STOPS):
+        call("POST", "/stops", {"name": f"Stop {stop}"})
+    for week in range(52):
+        visits = [
+            {"stop_id": 1 + i, "date": day(7 * week + i // 8), "time": f"{10 + i % 8}:00"}
+            for i in range(STOPS)
+        ]
+        call("POST", "/trips", {"name": f"Week {week}", "visits": visits})
+
+
+def stock_the_shelves():
+    for n in range(BOOKS):
+        book = call("POST", "/books", {"title": f"Book {n}"})["id"]
+        for copy in range(5 if n == 0 else 1):
+            call("POST", f"/books/{book}/copies", {"barcode": f"{n}-{copy}", "language": "sme"})
+
+
+def add_borrower(n):
+    reader = call("POST", "/accounts", {"name": f"Reader {n}", "role": "reader"}, n)["id"]
+    seasons = [
+        {"stop_id": 1 + (n + 7 * i) % STOPS, "first_day": day(46 * i), "last_day": day(46 * i + 45)}
+        for i in range(8)
+    ]
+    call("PUT", f"/readers/{reader}/stays", {"stays": seasons}, n)
+    call("POST", "/loans", {"reader_id": reader, "copy_id": 1 + n}, n)
+    return reader
+
+
+def ask_for_books(reader):
+    # Everybody wants the first book.
+    for book in {1, 1 + reader % BOOKS, 1 + reader * 7 % BOOKS}:
+        call("POST", f"/readers/{reader}/requests", {"book_id": book, "language": "sme"}, reader)
+
+
+def promises():
+    """Returns each request's pickup time, after checking that no copy has two readers at once."""
+    def back_at(holder):
+        return holder["due"]["arrives_at"] if holder["due"] else "never"
+
+    free_from = {loan["copy_id"]: back_at(loan) for loan in every("/loans?limit=100")}
+    found = sorted(every("/requests?status=promised"), key=lambda r: r["pickup"]["arrives_at"])
+    for request in found:
+        assert free_from.get(request["copy_id"], "") <= request["pickup"]["arrives_at"], request
+        free_from[request["copy_id"]] = back_at(request)
+    return {request["id"]: request["pickup"]["arrives_at"] for request in found}
+
+
+def cancel_the_first_trip():
+    before = promises()
+    assert len(before) > 2 * READERS - 10
+    reported = {request["id"] for request in call("POST", "/trips/1/cancel", {})["delayed_requests"]}
+    after = promises()
+    assert reported and reported == {id for id in before if after.get(id, "never") > before[id]}
+    assert all(loan["due"]["trip_id"] == 2 for loan in every("/loans?limit=100"))
+    assert call("GET", "/trips/1/packing-list")["lines"] == []
+    assert len(call("GET", "/trips/2/packing-list")["lines"]) > READERS
+
+
+def send_the_largest_bodies(reader):
+    visits = [
+        {"stop_id": 1, "date": day(400 + i // 12), "time": f"{10 + i % 12}:00"} for i in range(1300)
+    ]
+    trip = call("POST", "/trips", {"name": "Nearly 64 KiB", "visits": visits})["id"]
+    stays = [{"stop_id": 1, "first_day": day(400 + i), "last_day": day(400 + i)} for i in range(100)]
+    call("PUT", f"/readers/{reader}/stays", {"stays": stays})
+    assert call("GET", f"/readers/{reader}/next-visit")["visit"]["date"] == day(400)
+    assert len(call("POST", f"/trips/{trip}/cancel", {})["visits"]) == len(visits)
+
+
+def main():
+    servers = []
+    try:
+        for port in PORTS:
+            with open(f"{port}.log", "w") as log:
+                settings = {**os.environ, "PORT": str(port), "ADMIN_TOKEN": ADMIN}
+                servers.append(subprocess.Popen([os.environ["PROGRAM"]], env=settings, stderr=log))
+        for server in range(len(PORTS)):
+            wait_until_up(server)
+
+        publish_a_year()
+        stock_the_shelves()
+        with ThreadPoolExecutor(8) as pool:
+            readers = list(pool.map(add_borrower, range(READERS)))
+            list(pool.map(ask_for_books, readers))
+        cancel_the_first_trip()
+        send_the_largest_bodies(readers[0])
+    finally:
+        for server in servers:
+            server.terminate()
+        for server in servers:
+            server.wait()
+        for route, seconds in sorted(slowest.items()):
+            print(f"{seconds:6.2f} s  {route}")
+
+
+main()
