@@ -47,7 +47,10 @@ pub fn main() {
   }
 
   time_zone = settings.give(local_time.zone_from_settings())
-  http_config = http.Config { max_body: 65_536, staff_role: Int(Role.librarian) }
+
+  // A change to the timetable plans every book again. For a few thousand readers that nears the
+  // default CPU limit, and a cancellation mustn't be refused for that.
+  http_config = http.Config { max_body: 65_536, cpu: 5s, staff_role: Int(Role.librarian) }
 
   // Check the settings first, since a migration can't be undone.
   http_config.validate(host)
