@@ -4,7 +4,7 @@
 SPEC.md leaves these open. Each says what the service does until the owner decides.
 
 - **Is there a shortest loan?** No. A book is due at the borrower's first meeting with the bus on a later day, even if that's tomorrow.
-- **May anything bring a due date forward?** No. The spec only says that a cancellation can't, but a replacement visit or a change of stops would surprise a reader just as much. So a copy can stay out longer than it needs to.
+- **May anything bring a due date forward?** No. The spec only says that a cancellation can't, but a replacement visit or a change of stops would surprise a reader just as much. So a copy can stay out longer than it needs to. If a mistyped visit has pushed a due date far off, return the copy and lend it again.
 - **Does a reader who misses a pickup lose their place?** No. The request moves to their next meeting, until they or a librarian withdraw it.
 - **Is there more than one bus?** No. Two trips can't share a day.
 
@@ -15,3 +15,18 @@ SPEC.md leaves these open. Each says what the service does until the owner decid
 4. I'm only promised the book that I asked for, in exactly the language that I asked for.
 5. I'm only asked to collect a book at a visit that's going ahead, at the stop that I use that day.
 6. No other reader can see or change where I stay, or what I ask for and borrow.
+
+## Other rules that a user would notice
+- A trip's packing closes at the start of its first day. After that it's only promised copies that were packed for it, or that come back on it. So a trip that's published on its own first day has nothing to pack.
+- A copy that's returned on a day of a trip is taken to be on the bus.
+- Nothing new is promised at a visit whose time has come. What was promised there stands until the day ends, since the bus may be late.
+- A copy can be promised at the very visit where it's due back, but it can't be lent until its return is recorded.
+- A copy that's overdue, or has no due date, is promised to nobody. Nor does anyone follow a reader who has no visit to return it at.
+- A missed pickup, or a promise of a copy that has become overdue, is planned again within about 15 minutes of midnight.
+- A librarian may lend a copy on any day, with or without a request, unless it wouldn't be due back in time for another reader's promise.
+- Changing stays afterward doesn't excuse an overdue book. Canceling its due visit afterward does.
+- A visit can't be published in the past, moved or restored. Cancel it and publish another.
+- A request may be for a language that the library has no copy in. It waits for one.
+- A reader has one open request for each book and language. A withdrawn request is deleted.
+- A request stops counting as delayed once it's fulfilled, or promised as early as before. One that had no promise isn't delayed.
+- Retiring a copy can't be undone, and leaves a loan of it open.

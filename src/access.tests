@@ -48,6 +48,7 @@ test "each route keeps readers apart" {
     :shared("GET /trips/:id"),
     :shared("GET /visits"),
     :shared("GET /books"),
+    :shared("GET /books/:id"),
     :shared("GET /copies"),
     :shared_input("POST /readers/:reader_id/requests", "book_id"),
   ])

@@ -13,6 +13,7 @@ import ./turns
 
 pub fn add_routes(edit router: http.Router<Text>) {
   router.read("GET /books", list_books)
+  router.query("GET /books/:id", show_book)
   router.change("POST /books", create_book)
   router.read("GET /copies", list_copies)
   router.change("POST /books/:id/copies", create_copy)
@@ -30,6 +31,10 @@ fn list_books(_: SignedIn<Text>, filter: BookFilter, paging: Paging) -> Page<Boo
   }
 
   db.page<Book>(rows, "id", paging.page())
+}
+
+fn show_book(_: SignedIn<Text>, edit tx: Tx, id: Int) -> Book {
+  error.found(tx.find<Book>(access.books(), id))
 }
 
 data NewBook is Json { title: Name, author: Name? = none }

@@ -12,6 +12,7 @@ test "readers find the books that the library has in their language" {
     expect elle.client.get("/books?language=sme").int_at("items.size") == 2
     expect elle.client.get("/books?language=sma").text_at("items.0.title") == "Tales"
     expect elle.client.get("/books?language=smj").int_at("items.size") == 0
+    expect elle.client.get("/books/{poems}").text_at("title") == "Poems"
     expect elle.client.get("/copies?book_id={tales}").int_at("items.size") == 2
     expect elle.client.get("/copies?barcode=T2").text_at("items.0.language") == "sma"
   })

@@ -13,6 +13,8 @@ pub fn Due.visit(self) -> Visit? {
 
 // The borrower may keep the book until this day at least.
 pub fn Due.earliest(self) -> Date {
+  claim if self is :at(visit) { result == visit.date }
+
   match self {
     :at(visit) => visit.date
     :unscheduled(not_before) => not_before
@@ -31,17 +33,27 @@ spec fn is_chance(stays: [Stay], visit: Visit, today: Date, not_before: Date) ->
   can_attend(stays, visit) and visit.date > today and visit.date >= not_before
 }
 
+spec fn skips_no_chance(
+  due: Due,
+  stays: [Stay],
+  visits: [Visit],
+  today: Date,
+  not_before: Date,
+) -> Bool {
+  every visit in visits {
+    if is_chance(stays, visit, today, not_before) {
+      due is :at(found) and found.arrives_at <= visit.arrives_at
+    }
+  }
+}
+
 fn first_chance(stays: [Stay], visits: [Visit], today: Date, not_before: Date) -> Due {
   claim (result is :at(_)) == any visit in visits { is_chance(stays, visit, today, not_before) }
   claim if result is :at(found) {
     visits.has(found) and is_chance(stays, found, today, not_before)
   }
 
-  claim if result is :at(found) and are_in_order(visits) {
-    every visit in visits {
-      if is_chance(stays, visit, today, not_before) { found.arrives_at <= visit.arrives_at }
-    }
-  }
+  claim if are_in_order(visits) { skips_no_chance(result, stays, visits, today, not_before) }
 
   found = visits.first_where(visit => {
     visit.date > today and visit.date >= not_before and meetings.is_meeting(stays, visit)
@@ -57,6 +69,8 @@ pub fn for_new_loan(stays: [Stay], visits: [Visit], lent_on: Date) -> Due {
   claim if result is :at(visit) {
     visits.has(visit) and can_attend(stays, visit) and visit.date > lent_on
   }
+
+  claim if are_in_order(visits) { skips_no_chance(result, stays, visits, lent_on, lent_on) }
 
   first_chance(stays, visits, lent_on, lent_on)
 }
@@ -79,6 +93,9 @@ pub fn Due.revised(self, stays: [Stay], visits: [Visit], today: Date) -> Due {
   // A date only moves when it has to, and a book has one whenever a visit suits.
   claim if self is :at(visit) and can_attend(stays, visit) { result == self }
   claim if any visit in visits { is_chance(stays, visit, today, @earliest()) } { result is :at(_) }
+  claim if result != self and are_in_order(visits) {
+    skips_no_chance(result, stays, visits, today, @earliest())
+  }
 
   if @is_overdue(today) { return self }
   if self is :at(visit) and meetings.is_meeting(stays, visit) { return self }
