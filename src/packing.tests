@@ -1,6 +1,9 @@
 import keys { KeyChecks }
-import server/scenarios
-import ./scenes { cancel, librarian, small_library, test_keys, with_server }
+import server/scenarios { becomes_true }
+import ./scenes {
+  Published, SmallLibrary, add_book, add_copy, cancel, go_to, librarian, march, publish_at,
+  small_library, take_back, test_keys, with_server,
+}
 
 with scenarios
 with Keys, KeyChecks = test_keys()
@@ -33,5 +36,140 @@ test "a copy on loan can pass between two readers at one visit" {
     library.niila.stay_at([(library.inland, 1, 31)])
     _ = (library.niila.borrow(library.copy_id), library.elle.ask_for(library.book_id))
     expect list_for(trips[0].id) == "collect P1 niila Máze, pass_on P1 elle Máze"
+  })
+}
+
+// ## Returns that have been recorded
+// Trip A is on 8 March and trip B on the 22nd. Both are inland at 10:30 and at the coast at 14:00.
+
+fn SmallLibrary.publish_a_and_b(self) -> (Published, Published) {
+  trips = [8, 22].map(day => publish_at([(@inland, day, "10:30"), (@coast, day, "14:00")]))
+  (trips[0], trips[1])
+}
+
+// Returns Elle's loan.
+fn SmallLibrary.lend_to_elle_before_niila(self) -> Int {
+  loan = @elle.borrow(@copy_id)
+  _ = @niila.ask_for(@book_id)
+  loan
+}
+
+fn timed_list(trip: Published) -> Text {
+  list = json.decode<PackingList>(librarian().get("/trips/{trip.id}/packing-list").body)
+  list.lines
+    .map(line => "{line.action.name} {line.barcode} {line.reader} {"{line.time}".first_bytes(5)}")
+    .join(", ")
+}
+
+test "a copy is still passed on once its return is recorded" {
+  with_server(() => {
+    library = small_library()
+    (a, _) = library.publish_a_and_b()
+    loan = library.lend_to_elle_before_niila()
+    expect timed_list(a) == "collect P1 elle 10:30, pass_on P1 niila 14:00"
+
+    go_to(8, 10h + 35m)
+    take_back(loan)
+    expect timed_list(a) == "pass_on P1 niila 14:00"
+    go_to(8, 11h)  // This restarts the server.
+    expect timed_list(a) == "pass_on P1 niila 14:00"
+  })
+}
+
+test "a copy is passed on at the visit where its return was recorded" {
+  with_server(() => {
+    library = small_library()
+    (a, _) = library.publish_a_and_b()
+    library.niila.stay_at([(library.inland, 1, 31)])
+    loan = library.lend_to_elle_before_niila()
+    go_to(8, 10h + 35m)
+    take_back(loan)
+    expect timed_list(a) == "pass_on P1 niila 10:30"
+  })
+}
+
+test "a copy that's returned between trips is packed" {
+  with_server(() => {
+    library = small_library()
+    (a, _) = library.publish_a_and_b()
+    loan = library.lend_to_elle_before_niila()
+    go_to(6)
+    take_back(loan)
+    expect timed_list(a) == "pack P1 niila 14:00"
+    go_to(8, 10h + 35m)
+    expect timed_list(a) == "pack P1 niila 14:00"
+  })
+}
+
+test "an overdue copy is passed on by the trip that collects it" {
+  with_server(() => {
+    library = small_library()
+    (a, _) = library.publish_a_and_b()
+    _ = publish_at([(library.inland, 4, "10:30")])
+    (loan, request) = (library.elle.borrow(library.copy_id), library.niila.ask_for(library.book_id))
+    go_to(8)
+    expect library.elle.loan(loan) == "overdue {march(4)}"
+    expect becomes_true(16m, () => library.niila.request(request) == "waiting")
+
+    go_to(8, 10h + 35m)
+    take_back(loan)
+    expect timed_list(a) == "pass_on P1 niila 14:00"
+  })
+}
+
+test "a copy that's returned early is passed on by the trip that collects it" {
+  with_server(() => {
+    library = small_library()
+    (a, _) = library.publish_a_and_b()
+    library.elle.stay_at([(library.inland, 9, 31)])
+    loan = library.lend_to_elle_before_niila()
+    expect library.elle.loan(loan) == "due {march(22)}"
+    go_to(8, 10h + 35m)
+    take_back(loan)
+    expect timed_list(a) == "pass_on P1 niila 14:00"
+  })
+}
+
+test "a copy from the shelf is packed, beside one that was collected" {
+  with_server(() => {
+    library = small_library()
+    (a, _) = library.publish_a_and_b()
+    (loan, stories) = (library.lend_to_elle_before_niila(), add_book("Stories"))
+    _ = (add_copy(stories, "sme", "S1"), library.niila.ask_for(stories))
+    go_to(8, 10h + 35m)
+    take_back(loan)
+    expect timed_list(a) == "pass_on P1 niila 14:00, pack S1 niila 14:00"
+  })
+}
+
+test "a copy that was collected on an earlier trip is packed" {
+  with_server(() => {
+    library = small_library()
+    (_, b) = library.publish_a_and_b()
+    loan = library.lend_to_elle_before_niila()
+    go_to(8, 10h + 35m)
+    take_back(loan)
+    go_to(9, 12h)
+    expect becomes_true(16m, () => timed_list(b) == "pack P1 niila 14:00")
+    go_to(22)
+    expect timed_list(b) == "pack P1 niila 14:00"
+  })
+}
+
+test "a copy is packed, lent, collected and passed on in one trip" {
+  with_server(() => {
+    library = small_library()
+    (inland, coast) = (library.inland, library.coast)
+    a = publish_at([(inland, 8, "10:30"), (inland, 9, "10:30"), (coast, 9, "14:00")])
+    _ = publish_at([(inland, 22, "10:30"), (coast, 22, "14:00")])
+    _ = (library.elle.ask_for(library.book_id), library.niila.ask_for(library.book_id))
+    expect timed_list(a) == "pack P1 elle 10:30, collect P1 elle 10:30, pass_on P1 niila 14:00"
+
+    go_to(8, 10h + 35m)
+    loan = library.elle.borrow(library.copy_id)
+    expect timed_list(a) == "collect P1 elle 10:30, pass_on P1 niila 14:00"
+    go_to(9, 10h + 35m)
+    take_back(loan)
+    expect timed_list(a) == "pass_on P1 niila 14:00"
   })
 }

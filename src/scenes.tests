@@ -46,25 +46,37 @@ pub fn march(day: Int) -> Text { "2027-03-{day.zero_pad(2)}" }
 
 data SentVisit is json.Json { stop_id: Int, date: Text, time: Text }
 
-// Each call is a stop and a day in March. The first is at 10:00, the next at 11:00, and so on.
-pub fn try_publish(calls: [(Int, Int)]) -> Reply {
-  var visits = List<SentVisit>()
-  for at, (stop_id, day) in calls {
-    visits.push(SentVisit { stop_id, date: march(day), time: "{10 + at}:00" })
-  }
+// A stop, a day in March and a time.
+pub type TimedCall = (Int, Int, Text)
 
+fn SentVisit.of(call: TimedCall) -> SentVisit {
+  (stop_id, day, at) = call
+  SentVisit { stop_id, date: march(day), time: at }
+}
+
+fn try_publish_at(calls: [TimedCall]) -> Reply {
+  visits = calls.map(call => SentVisit.of(call))
   librarian().post("/trips", json.object().put("name", "Round").put("visits", visits).finish())
 }
 
 pub data Published { id: Int, visits: List<Int> }
 
-pub fn publish(calls: [(Int, Int)]) -> Published {
-  reply = try_publish(calls)
+pub fn publish_at(calls: [TimedCall]) -> Published {
+  reply = try_publish_at(calls)
   Published {
     id: created_id(reply),
     visits: List.filled_by(calls.size, at => reply.int_at("visits.{at}.id")),
   }
 }
+
+// Each call is a stop and a day in March. The first is at 10:00, the next at 11:00, and so on.
+fn hourly(calls: [(Int, Int)]) -> List<TimedCall> {
+  List.filled_by(calls.size, at => (calls[at].0, calls[at].1, "{10 + at}:00"))
+}
+
+pub fn try_publish(calls: [(Int, Int)]) -> Reply { try_publish_at(hourly(calls)) }
+
+pub fn publish(calls: [(Int, Int)]) -> Published { publish_at(hourly(calls)) }
 
 // Skips to a day in March before the clocks change. Time passes quickest while the server is off.
 pub fn go_to(day: Int, after_midnight: Duration = 10h) {
