@@ -69,6 +69,10 @@ pub fn publish_at(calls: [TimedCall]) -> Published {
   }
 }
 
+pub fn try_add_visit(trip_id: Int, call: TimedCall) -> Reply {
+  librarian().post("/trips/{trip_id}/visits", json.encode(SentVisit.of(call)))
+}
+
 // Each call is a stop and a day in March. The first is at 10:00, the next at 11:00, and so on.
 fn hourly(calls: [(Int, Int)]) -> List<TimedCall> {
   List.filled_by(calls.size, at => (calls[at].0, calls[at].1, "{10 + at}:00"))

@@ -1,0 +1,189 @@
+// Runs random days on the road through the whole server. After each step, every trip's list has to
+// say where each promised copy will really be: among that trip's returns, or at the library. It
+// goes by its own diary of the returns, and by the loans and promises that readers are shown.
+import json { Json }
+import keys { KeyChecks }
+import server/scenarios { wait }
+import ./rules/meetings { Visit }
+import ./scenes { Reader, librarian, test_keys, with_server }
+
+with scenarios
+with Keys, KeyChecks = test_keys()
+
+type Who = Int where 0 <= it <= 3
+type Stop = Int where 1 <= it <= 2
+type CopyId = Int where 1 <= it <= 3  // Each is the only copy of the book with that id.
+type TripId = Int where 1 <= it <= 3
+type Days = Int where 0 <= it <= 2
+type Pick = Int where 0 <= it <= 3
+
+type Action =
+  | ask(Who, CopyId)
+  | borrow(Who, CopyId)
+  | give_back(CopyId)
+  | hand_out
+  | add_visit(TripId, Stop, Days)
+  | cancel(Pick)
+  | cancel_today
+  | next_day
+
+data ShownLoan { id: Int, copy_id: Int, status: Text, due: Visit? }
+data ShownPromise { reader_id: Int, copy_id: Int, pickup: Visit, due: Visit? }
+data ShownLine { action: Text, visit_id: Int, reader_id: Int, copy_id: Int }
+data LoanPage is Json { items: List<ShownLoan> }
+data PromisePage is Json { items: List<ShownPromise> }
+data ShownList is Json { lines: List<ShownLine> }
+data ShownTrip is Json { visits: List<Visit> }
+
+fn open_loans() -> List<ShownLoan> {
+  json.decode<LoanPage>(librarian().get("/loans").body).items
+    .filter(loan => loan.status != "returned")
+}
+
+fn promises() -> List<ShownPromise> {
+  json.decode<PromisePage>(librarian().get("/requests?status=promised").body).items
+}
+
+fn visits_going_ahead() -> List<Visit> {
+  [1, 2, 3]
+    .flat_map(id => json.decode<ShownTrip>(librarian().get("/trips/{id}").body).visits)
+    .filter(visit => not visit.is_canceled)
+    .sorted_by(visit => visit.arrives_at)
+}
+
+data Collected { trip_id: Int, day: Int }
+
+type Diary {
+  readers: List<Reader>,
+  visits: List<Visit>,  // those that haven't been canceled
+  today: Int = 1,
+  added_visits: Int = 0,
+  among_returns: Map<Int, Collected> = Map(),  // by the copy's id
+}
+
+fn Diary.trip_on(self, day: Int) -> Int? {
+  before = try @visits.last_where(visit => visit.date.day <= day)
+  after = try @visits.first_where(visit => visit.date.day >= day)
+  if before.trip_id == after.trip_id { before.trip_id } else { none }
+}
+
+fn Diary.lend(edit self, reader_id: Int, copy_id: Int) {
+  reader = @readers.first_where(known => known.id == reader_id) else panic("no such reader")
+  status = reader.try_borrow(copy_id).status()
+  expect status is 201 | 409
+  if status == 201 { _ = @among_returns.swap_remove(copy_id) }
+}
+
+fn Diary.take_back(edit self, loan: ShownLoan) {
+  scenes.take_back(loan.id)
+  trip_id = @trip_on(@today) else return
+  @among_returns[loan.copy_id] = Collected { trip_id, day: @today }
+}
+
+fn Diary.cancel(edit self, visits: [Visit]) {
+  for visit in visits { _ = scenes.cancel(visit.id) }
+  @visits = visits_going_ahead()
+}
+
+fn Diary.act(edit self, action: Action) {
+  match action {
+    :ask(who, copy_id) => expect @readers[who].try_ask_for(copy_id).status() is 201 | 409
+    :borrow(who, copy_id) => @lend(@readers[who].id, copy_id)
+    :give_back(copy_id) => for loan in open_loans() {
+      if loan.copy_id == copy_id { @take_back(loan) }
+    }
+    :hand_out => for promise in promises() {
+      if promise.pickup.date.day == @today { @lend(promise.reader_id, promise.copy_id) }
+    }
+    :add_visit(trip_id, stop, days) => {
+      @added_visits += 1
+      call = (stop, @today + days, "16:{@added_visits.zero_pad(2)}")
+      expect scenes.try_add_visit(trip_id, call).status() is 201 | 409
+      @visits = visits_going_ahead()
+    }
+    // From yesterday on, since a cancellation can be recorded afterward.
+    :cancel(pick) => if @visits.filter(visit => visit.date.day >= @today - 1).get(pick)
+        is some(it) {
+      @cancel([it])
+    }
+    :cancel_today => @cancel(@visits.filter(visit => visit.date.day == @today))
+    :next_day => {
+      @today += 1
+      scenes.go_to(@today, 9h)
+      wait(20s)  // for the job
+    }
+  }
+}
+
+// `dues` has the visits at which the copy is still to come back.
+fn Diary.comes_back_before(self, promise: ShownPromise, dues: [Visit]) -> Bool {
+  trip_id = promise.pickup.trip_id
+  if @among_returns.get(promise.copy_id) is some(collected) {
+    if collected.trip_id == trip_id and @trip_on(collected.day) == trip_id { return true }
+  }
+
+  dues.any(due => due.trip_id == trip_id and due.arrives_at <= promise.pickup.arrives_at)
+}
+
+fn Diary.check_lists(self) {
+  (loans, promised) = (open_loans(), promises())
+  handovers = [1, 2, 3]
+    .flat_map(id => json.decode<ShownList>(librarian().get("/trips/{id}/packing-list").body).lines)
+    .filter(line => line.action != "collect")
+  expect handovers.size == promised.size
+
+  for promise in promised {
+    ShownPromise { reader_id, copy_id, pickup, .. } = promise
+    dues = loans.filter(loan => loan.copy_id == copy_id).filter_map(loan => loan.due)
+      + promised.filter(other => other.copy_id == copy_id).filter_map(other => other.due)
+    action = if @comes_back_before(promise, dues) { "pass_on" } else { "pack" }
+    expect handovers.has(ShownLine { action, visit_id: pickup.id, reader_id, copy_id })
+  }
+}
+
+// Three trips of two days, with a day off between them. Every copy is lent, and has a queue.
+fn busy_library() -> Diary {
+  library = scenes.small_library()
+  for id in 2..=3 {
+    _ = scenes.add_copy(scenes.add_book("Book {id}"), "sme", "P{id}")
+  }
+
+  readers: List<Reader> = [
+    library.elle,
+    library.niila,
+    scenes.add_reader("sunna"),
+    scenes.add_reader("ante"),
+  ]
+  readers[2].stay_at([(library.inland, 1, 31)])
+  readers[3].stay_at([(library.coast, 1, 31)])
+  for day in [2, 5, 8] {
+    _ = scenes.publish([(library.inland, day), (library.inland, day + 1), (library.coast, day + 1)])
+  }
+
+  var diary = Diary { readers, visits: visits_going_ahead() }
+  for who in 0..3 {
+    diary.act(:borrow(who, who + 1))
+    for later in 1..=3 { diary.act(:ask((who + later) % 4, who + 1)) }
+  }
+
+  diary
+}
+
+fn check_history(actions: [Action]) {
+  with_server(() => {
+    var diary = busy_library()
+    for action in actions {
+      diary.act(action)
+      diary.check_lists()
+    }
+  })
+}
+
+test "a list always says where each copy will be" (
+  starts_on_the_road: Bool,
+  actions: [Action; 16],
+) {
+  set_time_limit(5m)
+  opening: List<Action> = if starts_on_the_road { [:next_day] } else { [] }
+  check_history(opening + actions[..])
+}
