@@ -7,6 +7,7 @@ SPEC.md leaves these open. Each says what the service does until the owner decid
 - **May anything bring a due date forward?** No. The spec only says that a cancellation can't, but a replacement visit or a change of stops would surprise a reader just as much. So a copy can stay out longer than it needs to. If a mistyped visit has pushed a due date far off, return the copy and lend it again.
 - **Does a reader who misses a pickup lose their place?** No. The request moves to their next meeting, until they or a librarian withdraw it.
 - **Is there more than one bus?** No. Two trips can't share a day.
+- **What if a trip's days change after a return is recorded?** The copy is only passed on if that was a day of the trip then, and still is. So it's packed if the trip is given that day afterward, or if all its visits up to and including that day are canceled. In both cases the bus is taken not to have left yet, so `pass_on` would leave the copy at the library.
 
 ## Rules that must always hold
 1. My book is never overdue before I've had a scheduled chance to return it.
@@ -15,6 +16,8 @@ SPEC.md leaves these open. Each says what the service does until the owner decid
 4. I'm only promised the book that I asked for, in exactly the language that I asked for.
 5. I'm only asked to collect a book at a visit that's going ahead, at the stop that I use that day.
 6. No other reader can see or change where I stay, or what I ask for and borrow.
+7. A trip's list never tells me to take from the library a copy that comes back on that trip before it's handed out.
+8. A trip's list never tells me to pass on a copy that I have to take from the library.
 
 ## Other rules that a user would notice
 - A trip's packing closes at the start of its first day. After that it's only promised copies that were packed for it, or that come back on it. So a trip that's published on its own first day has nothing to pack.

@@ -61,7 +61,7 @@ A librarian may do all that a reader may, for any reader. A language is one of t
 ## How it decides
 - **Due dates.** A loan's `due` is the first visit, on a later day, to the stop that its reader uses that day. It's overdue once that day has ended. With no such visit it's `unscheduled`, and can't be overdue. If the visit is canceled, or the reader moves away before it, the book is due at their first meeting after today that's no earlier than the old date.
 - **Promises.** Requests are served oldest first. Each gets the earliest `pickup` at which a copy is free until the reader can return it, without delaying an older request. The plan is made again at each change, so a promise can move either way.
-- **Packing lists.** The lines are in the order of the visits. `pack` means take the copy from the library, `collect` that a reader is due to return it, and `pass_on` that it goes to the next reader after being collected on that trip.
+- **Packing lists.** The lines are in the order of the visits. `pack` means take the copy from the library, `collect` that a reader is due to return it, and `pass_on` that it goes to the next reader after being collected on that trip, whether that return is still to come or has been recorded. A return that's recorded on a day of a trip counts as collected on it, also if it's early or overdue. A copy that was collected on an earlier trip is packed.
 - **Delays.** A request's `delayed_by` lists the canceled visits that postponed it, and when it had been `promised_for`. That includes another reader's visit, if the copy was to come from them.
 
 ## What's proved, and what isn't

@@ -161,5 +161,21 @@ pub Migrations is db.Schema {
         create index delay_by_visit on delay (visit_id)
         """,
     ),
+    // The trip that was under way when the return was recorded. The date alone can't tell, since a
+    // trip can be given that day afterward.
+    db.step(
+      "add_returned_on_trip",
+      "alter table loan add column returned_on_trip_id bigint references trip",
+    ).ignorable(),
+    db.step(
+      "fill_returned_on_trip",
+      """
+        update loan set returned_on_trip_id = days.trip_id
+        from (
+          select trip_id, min(date) as first_day, max(date) as last_day
+          from visit where not is_canceled group by trip_id) as days
+        where returned_on between first_day and last_day
+        """,
+    ).ignorable(),
   ]
 }

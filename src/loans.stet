@@ -169,8 +169,10 @@ fn record_return(staff: Staff<Text>, edit tx: Tx, id: Int) -> Loan {
   loan = find(edit tx, loans.read_only(), id)
   if loan.status is :returned { return loan }
 
-  tx.execute("update {loans} set returned_on = {turn.today} where id = {id}")
   trip_id = facts.trip_under_way(edit tx, turn.today)
+  tx.execute(
+    "update {loans} set returned_on = {turn.today}, returned_on_trip_id = {trip_id} where id = {id}"
+  )
   tx.must_change(
     "update {access.copies_for_staff(staff)} set aboard_trip_id = {trip_id} where id = {loan.copy_id}"
   )

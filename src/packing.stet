@@ -15,7 +15,8 @@ pub fn add_routes(edit router: http.Router<Text>) {
 
 // - `pack`: take it from the library, and hand it to the reader.
 // - `collect`: the reader is due to return it.
-// - `pass_on`: hand it to the reader, after collecting it earlier on this trip.
+// - `pass_on`: hand it to the reader, after collecting it earlier on this trip. That return may
+//   be still to come, or already recorded.
 type Action = pack | collect | pass_on
 Action is Row
 
@@ -53,6 +54,20 @@ fn handovers(staff: Staff<Text>) -> sql.Rows<Handover> {
     """
 }
 
+// Returns those of the copies that were returned on the trip, and haven't been lent since. If all
+// of its visits up to that day have been canceled, the bus hadn't left, so the copy is at the
+// library.
+fn already_collected(staff: Staff<Text>, edit tx: Tx, trip_id: Int, copy_ids: [Int]) -> Set<Int> {
+  loans = access.loans_for_staff(staff)
+  Set.of(tx.all<Int>("""
+    select copy_id from {loans}
+    where id in (select max(id) from {loans} where copy_id = any({copy_ids}) group by copy_id)
+      and returned_on_trip_id = {trip_id}
+      and returned_on >= (
+        select min(date) from {access.visits()} where trip_id = {trip_id} and not is_canceled)
+    """))
+}
+
 fn show_packing_list(staff: Staff<Text>, edit tx: Tx, id: Int) -> PackingList {
   trip = error.found(tx.find<Trip>(access.trips(), id))
   var lines = tx.all<Line>("""
@@ -70,7 +85,7 @@ fn show_packing_list(staff: Staff<Text>, edit tx: Tx, id: Int) -> PackingList {
     order by visit.arrives_at, is_return desc, barcode
     """)
 
-  var collected = Set<Int>()
+  var collected = already_collected(staff, edit tx, id, lines.map(line => line.copy_id))
   for edit line in lines {
     if line.action is :collect {
       collected.add(line.copy_id)

@@ -2,7 +2,7 @@ import keys { KeyChecks }
 import server/scenarios { becomes_true }
 import ./scenes {
   Published, SmallLibrary, add_book, add_copy, cancel, go_to, librarian, march, publish_at,
-  small_library, take_back, test_keys, with_server,
+  small_library, take_back, test_keys, try_add_visit, with_server, with_upgraded_server,
 }
 
 with scenarios
@@ -171,5 +171,72 @@ test "a copy is packed, lent, collected and passed on in one trip" {
     go_to(9, 10h + 35m)
     take_back(loan)
     expect timed_list(a) == "pass_on P1 niila 14:00"
+  })
+}
+
+test "a copy that's back at the library is packed, though the trip then leaves on that day" {
+  with_server(() => {
+    library = small_library()
+    (a, _) = library.publish_a_and_b()
+    loan = library.lend_to_elle_before_niila()
+    go_to(7)
+    take_back(loan)
+    expect try_add_visit(a.id, (library.inland, 7, "16:00")).status() == 201
+    expect timed_list(a) == "pack P1 niila 14:00"
+  })
+}
+
+test "a collected copy is passed on whatever is canceled, unless the bus hadn't left" {
+  with_server(() => {
+    library = small_library()
+    (inland, coast) = (library.inland, library.coast)
+    a = publish_at([(inland, 8, "10:30"), (inland, 8, "12:00"), (coast, 9, "14:00")])
+    loan = library.lend_to_elle_before_niila()
+    go_to(8)
+    take_back(loan)
+    _ = cancel(a.visits[0])
+    expect timed_list(a) == "pass_on P1 niila 14:00"
+    _ = cancel(a.visits[1])
+    expect timed_list(a) == "pack P1 niila 14:00"
+  })
+}
+
+test "only a copy's latest return says where it is" {
+  with_server(() => {
+    library = small_library()
+    a = publish_at([(library.inland, 8, "10:30"), (library.coast, 9, "14:00")])
+    go_to(8)
+    take_back(library.elle.borrow(library.copy_id))
+    _ = cancel(a.visits[0])
+    take_back(library.lend_to_elle_before_niila())
+    expect try_add_visit(a.id, (library.inland, 8, "16:00")).status() == 201
+    expect timed_list(a) == "pack P1 niila 14:00"
+  })
+}
+
+test "returns that were recorded before an upgrade count too" {
+  // The trip is under way. P1 came back today, and P2 the day before it left.
+  old_rows: sql.Sql = """
+    insert into account (name, role) values ('elle', 'reader'), ('niila', 'reader');
+    insert into stop (name) values ('Máze');
+    insert into stay values (3, 1, '2027-03-01', null);
+    insert into trip (name) values ('Round');
+    insert into visit (trip_id, stop_id, date, time, arrives_at)
+      values (1, 1, '2027-03-01', '14:00', '2027-03-01T13:00Z');
+    insert into book (title) values ('Poems');
+    insert into book_copy (book_id, language, barcode, aboard_trip_id)
+      values (1, 'sme', 'P1', 1), (1, 'sma', 'P2', 1);
+    insert into loan (reader_id, copy_id, lent_on, due_visit_id, earliest_due, returned_on) values
+      (2, 1, '2027-02-01', 1, '2027-03-01', '2027-03-01'),
+      (2, 2, '2027-02-01', 1, '2027-03-01', '2027-02-28');
+    insert into request (reader_id, book_id, language, requested_on)
+      values (3, 1, 'sme', '2027-02-02'), (3, 1, 'sma', '2027-02-02');
+    insert into promise values
+      (1, 1, 1, 'sme', 1, null, '2027-03-01T13:00Z', null),
+      (2, 2, 1, 'sma', 1, null, '2027-03-01T13:00Z', null)
+    """
+  with_upgraded_server(15, [old_rows], () => {
+    expect timed_list(Published { id: 1, visits: [1] })
+      == "pass_on P1 niila 14:00, pack P2 niila 14:00"
   })
 }

@@ -2,6 +2,7 @@
 // network and clock. It starts on Monday 2027-03-01, at 10:00 in Norway.
 import json
 import keys { FakeKeys }
+import sql
 import time
 import server/db { Schema }
 import server/scenarios { Reply, TestClient, as_user, kill, start, wait }
@@ -17,6 +18,11 @@ pub fn test_keys() -> FakeKeys {
 }
 
 pub fn with_server(scene: fn()) { test_db.run(main.main, database.Migrations.steps, scene) }
+
+// Starts the server on rows that were written when there were only that many migrations.
+pub fn with_upgraded_server(migrations: Size, inserts: [sql.Sql], scene: fn()) {
+  test_db.run(main.main, database.Migrations.steps[..migrations], inserts: inserts, scene)
+}
 
 fn with_token(name: Str, token: Str) -> TestClient {
   as_user(name).with_header("authorization", "Bearer {token}")
