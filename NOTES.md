@@ -1,12 +1,8 @@
 # Notes
 
 ## Open questions
-SPEC.md leaves these open. Each says what the service does until the owner decides.
+Each says what the service does until the owner decides.
 
-- **Is there a shortest loan?** No. A book is due at the borrower's first meeting with the bus on a later day, even if that's tomorrow.
-- **May anything bring a due date forward?** No. The spec only says that a cancellation can't, but a replacement visit or a change of stops would surprise a reader just as much. So a copy can stay out longer than it needs to. If a mistyped visit has pushed a due date far off, return the copy and lend it again.
-- **Does a reader who misses a pickup lose their place?** No. The request moves to their next meeting, until they or a librarian withdraw it.
-- **Is there more than one bus?** No. Two trips can't share a day.
 - **What if a trip's days change after a return is recorded?** The copy is only passed on if that was a day of the trip then, and still is. So it's packed if the trip is given that day afterward, or if all its visits up to and including that day are canceled. In both cases the bus is taken not to have left yet, so `pass_on` would leave the copy at the library.
 
 ## Rules that must always hold
@@ -20,6 +16,10 @@ SPEC.md leaves these open. Each says what the service does until the owner decid
 8. A trip's list never tells me to pass on a copy that I have to take from the library.
 
 ## Other rules that a user would notice
+- There's no shortest loan. A book is due at the borrower's first meeting with the bus on a later day, even if that's tomorrow.
+- Nothing brings a due date forward, not even a replacement visit or a change of stops. If a mistyped visit has pushed a due date far off, return the copy and lend it again.
+- A reader who misses a pickup keeps their place. The request moves to their next meeting, until they or a librarian withdraw it.
+- There's one bus, so two trips can't share a day.
 - A trip's packing closes at the start of its first day. After that it's only promised copies that were packed for it, or that come back on it. So a trip that's published on its own first day has nothing to pack.
 - A copy that's returned on a day of a trip is taken to be on the bus.
 - Nothing new is promised at a visit whose time has come. What was promised there stands until the day ends, since the bus may be late.
