@@ -177,5 +177,45 @@ pub Migrations is db.Schema {
         where returned_on between first_day and last_day
         """,
     ).ignorable(),
+    db.step("index_promise_by_due", "create index promise_by_due on promise (due_visit_id)"),
+    // This rule and the next also tie a promise's times to its visits. Without that,
+    // promised_to_one_reader could compare other times than those that readers are shown.
+    db_rules.always(
+      "pickup_is_a_meeting",
+      "promise",
+      """
+        exists (
+          select 1 from visit, request, stay
+          where visit.id = promise.pickup_visit_id
+            and request.id = promise.request_id and stay.reader_id = request.reader_id
+            and not visit.is_canceled and visit.arrives_at = promise.starts_at
+            and stay.stop_id = visit.stop_id
+            and visit.date between stay.first_day and coalesce(stay.last_day, visit.date))
+        """,
+    ).ignorable(),
+    db_rules.always(
+      "promised_return_is_a_meeting",
+      "promise",
+      """
+        (due_visit_id is null and ends_at is null) or exists (
+          select 1 from visit, request, stay
+          where visit.id = promise.due_visit_id
+            and request.id = promise.request_id and stay.reader_id = request.reader_id
+            and not visit.is_canceled and visit.arrives_at = promise.ends_at
+            and stay.stop_id = visit.stop_id
+            and visit.date between stay.first_day and coalesce(stay.last_day, visit.date))
+        """,
+    ).ignorable(),
+    db_rules.always(
+      "promise_follows_loan",
+      "promise",
+      """
+        not exists (
+          select 1 from loan
+          where loan.copy_id = promise.copy_id and loan.returned_on is null and not exists (
+            select 1 from visit
+            where visit.id = loan.due_visit_id and visit.arrives_at <= promise.starts_at))
+        """,
+    ).ignorable(),
   ]
 }

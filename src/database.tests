@@ -33,3 +33,62 @@ test "the database refuses a write that would break a rule" {
     expect refusal("update promise set copy_id = 2, language = 'sma'").contains("edition_requested")
   })
 }
+
+// Elle has the copy until visit 1, on 2 March. Niila is promised it from visit 2 until visit 4.
+fn with_a_loan_and_a_promise(scene: fn()) {
+  with_server(() => {
+    library = small_library()
+    _ = library.publish_weekly()
+    _ = (library.elle.borrow(library.copy_id), library.niila.ask_for(library.book_id))
+    scene()
+  })
+}
+
+test "the database refuses a pickup that's canceled, or that its reader won't be at" {
+  with_a_loan_and_a_promise(() => {
+    rule = "pickup_is_a_meeting"
+    expect refusal("update visit set is_canceled = true where id = 2").contains(rule)
+    expect refusal("update visit set stop_id = 1 where id = 2").contains(rule)
+    expect refusal("update stay set first_day = '2027-03-04' where reader_id = 3").contains(rule)
+    expect refusal("update promise set starts_at = '2027-03-04T10:00Z'").contains(rule)
+    expect refusal("update promise set pickup_visit_id = 1, starts_at = '2027-03-02T09:00Z'")
+      .contains(rule)
+    expect refusal("update stay set first_day = '2027-03-03' where reader_id = 3") == "accepted"
+
+    expect refusal("update promise set due_visit_id = null, ends_at = null") == "accepted"
+    expect refusal("update stay set first_day = '2027-03-01', last_day = '2027-03-02'")
+      .contains(rule)
+    expect refusal("delete from stay where reader_id = 3").contains(rule)
+    expect refusal("update request set reader_id = 2").contains(rule)
+  })
+}
+
+test "the database refuses a promise that counts on a return which its reader can't make" {
+  with_a_loan_and_a_promise(() => {
+    rule = "promised_return_is_a_meeting"
+    expect refusal("update visit set is_canceled = true where id = 4").contains(rule)
+    expect refusal("update visit set stop_id = 1 where id = 4").contains(rule)
+    expect refusal("update stay set last_day = '2027-03-09'").contains(rule)
+    expect refusal("update promise set ends_at = '2027-03-04T10:00Z'").contains(rule)
+    expect refusal("update promise set due_visit_id = null").contains(rule)
+    expect refusal("update stay set last_day = '2027-03-10'") == "accepted"
+    expect refusal("update stay set last_day = null") == "accepted"
+  })
+}
+
+test "the database refuses a promise and a loan that overlap" {
+  with_a_loan_and_a_promise(() => {
+    rule = "promise_follows_loan"
+    expect refusal("update loan set due_visit_id = 3, earliest_due = '2027-03-09'").contains(rule)
+    expect refusal("update loan set due_visit_id = null").contains(rule)
+    expect refusal("update visit set arrives_at = '2027-03-03T10:01Z' where id = 1").contains(rule)
+
+    expect refusal("update loan set due_visit_id = null, returned_on = '2027-03-01'") == "accepted"
+    expect refusal("update loan set returned_on = null").contains(rule)
+    expect refusal("""
+      insert into loan (reader_id, copy_id, lent_on, earliest_due)
+      values (2, 1, '2027-03-01', '2027-03-01')
+      """)
+      .contains(rule)
+  })
+}
