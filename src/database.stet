@@ -6,6 +6,17 @@ import server/jobs_sql
 
 pub type Migrations {}
 
+// This is part of two steps, so it mustn't be edited either.
+const coming_dues_are_meetings: Literal = """
+  not exists (
+    select 1 from loan, visit
+    where loan.reader_id = old.reader_id and loan.returned_on is null
+      and visit.id = loan.due_visit_id and visit.arrives_at > now() and not exists (
+        select 1 from stay
+        where stay.reader_id = loan.reader_id and stay.stop_id = visit.stop_id
+          and visit.date between stay.first_day and coalesce(stay.last_day, visit.date)))
+  """
+
 // At startup the server runs any of these that it hasn't run before. To change a table, add a step
 // at the end, and never edit one that has run.
 pub Migrations is db.Schema {
@@ -217,5 +228,39 @@ pub Migrations is db.Schema {
             where visit.id = loan.due_visit_id and visit.arrives_at <= promise.starts_at))
         """,
     ).ignorable(),
+    db_rules.always(
+      "promise_is_wanted_and_in_stock",
+      "promise",
+      """
+        exists (select 1 from request where request.id = promise.request_id and loan_id is null)
+        and exists (select 1 from book_copy where book_copy.id = promise.copy_id and not is_retired)
+        """,
+    ).ignorable(),
+    // A due visit isn't always a meeting, since a reader may change their stays once it has passed.
+    // So it's checked when it's set, and whenever a stay changes before the bus arrives.
+    db_rules.on_insert(
+      "first_due_is_a_meeting",
+      "loan",
+      """
+        new.due_visit_id is null or exists (
+          select 1 from visit, stay
+          where visit.id = new.due_visit_id and stay.reader_id = new.reader_id
+            and visit.date > new.lent_on and stay.stop_id = visit.stop_id
+            and visit.date between stay.first_day and coalesce(stay.last_day, visit.date))
+        """,
+    ).ignorable(),
+    db_rules.on_update(
+      "revised_due_is_a_meeting",
+      "loan",
+      """
+        new.due_visit_id is null or new.due_visit_id = old.due_visit_id or exists (
+          select 1 from visit, stay
+          where visit.id = new.due_visit_id and stay.reader_id = new.reader_id
+            and visit.date > new.lent_on and stay.stop_id = visit.stop_id
+            and visit.date between stay.first_day and coalesce(stay.last_day, visit.date))
+        """,
+    ).ignorable(),
+    db_rules.on_update("due_follows_changed_stay", "stay", coming_dues_are_meetings).ignorable(),
+    db_rules.on_delete("due_follows_deleted_stay", "stay", coming_dues_are_meetings).ignorable(),
   ]
 }

@@ -3,7 +3,8 @@ import keys { KeyChecks }
 import sql
 import server/scenarios
 import server/test_db
-import ./scenes { add_copy, small_library, test_keys, with_server }
+import ./rules/samples { march }
+import ./scenes { add_copy, go_to, small_library, test_keys, with_server }
 
 with scenarios
 with Keys, KeyChecks = test_keys()
@@ -90,5 +91,53 @@ test "the database refuses a promise and a loan that overlap" {
       values (2, 1, '2027-03-01', '2027-03-01')
       """)
       .contains(rule)
+  })
+}
+
+test "the database refuses a promise of a retired copy, or for a fulfilled request" {
+  with_a_loan_and_a_promise(() => {
+    rule = "promise_is_wanted_and_in_stock"
+    expect refusal("update book_copy set is_retired = true").contains(rule)
+    expect refusal("update loan set reader_id = 3, returned_on = '2027-03-01'") == "accepted"
+    expect refusal("update request set loan_id = 1").contains(rule)
+  })
+}
+
+// Lends the copy to Elle on one day, until a visit on another.
+fn loan_to_elle(lent_on: Int, visit_id: Int, due_on: Int) -> sql.Statement {
+  """
+    insert into loan (reader_id, copy_id, lent_on, due_visit_id, earliest_due)
+    values (2, 1, {march(lent_on)}, {visit_id}, {march(due_on)})
+    """
+}
+
+test "the database refuses a due date that's no chance to return the book" {
+  with_server(() => {
+    library = small_library()
+    _ = library.publish_weekly()
+    library.elle.stay_at([(library.inland, 9, 16)])
+
+    // Before her stay, at the coast, after her stay, and on the day of the loan.
+    for (lent_on, visit_id, due_on) in [(1, 1, 2), (1, 4, 10), (1, 7, 23), (9, 3, 9)] {
+      expect refusal(loan_to_elle(lent_on, visit_id, due_on)).contains("first_due_is_a_meeting")
+    }
+
+    expect refusal(loan_to_elle(1, 3, 9)) == "accepted"
+
+    rule = "revised_due_is_a_meeting"
+    expect refusal("update loan set due_visit_id = 4, earliest_due = '2027-03-10'").contains(rule)
+    expect refusal("update loan set due_visit_id = null") == "accepted"
+    expect refusal("update loan set due_visit_id = 7, earliest_due = '2027-03-23'").contains(rule)
+    expect refusal("update loan set due_visit_id = 5, earliest_due = '2027-03-16'") == "accepted"
+  })
+}
+
+test "the database refuses to leave a book due where its reader no longer stays" {
+  with_a_loan_and_a_promise(() => {
+    expect refusal("update stay set stop_id = 2").contains("due_follows_changed_stay")
+    expect refusal("delete from stay where reader_id = 2").contains("due_follows_deleted_stay")
+
+    go_to(3)
+    expect refusal("delete from stay where reader_id = 2") == "accepted"
   })
 }
