@@ -28,6 +28,25 @@ spec fn suits(promise: Promise, book: BookCopy, request: Request, timetable: Tim
     }
 }
 
+// An older request has a lower id.
+spec fn are_oldest_first(requests: [Request]) -> Bool {
+  every j in 0..requests.size {
+    every i in 0..j { requests[i].id < requests[j].id }
+  }
+}
+
+spec fn serves_nobody_twice(planned: [Schedule]) -> Bool {
+  every a, one in planned {
+    every b, other in planned {
+      every i, first in one.promises {
+        every j, second in other.promises {
+          if first.request_id == second.request_id { a == b and i == j }
+        }
+      }
+    }
+  }
+}
+
 // Returns a schedule for each copy. `requests` has the oldest first.
 pub fn plan(copies: [BookCopy], requests: [Request], timetable: Timetable) -> List<Schedule> {
   claim result.size == copies.size and every at, schedule in result { schedule.book == copies[at] }
@@ -37,8 +56,18 @@ pub fn plan(copies: [BookCopy], requests: [Request], timetable: Timetable) -> Li
     }
   }
 
+  claim if are_oldest_first(requests) { serves_nobody_twice(result) }
+
   var planned = copies.map(book => Schedule(book))
-  for request in requests {
+  for place, request in requests {
+    invariant every schedule in planned {
+      every promise in schedule.promises {
+        any i in 0..place { requests[i].id == promise.request_id }
+      }
+    }
+
+    invariant if are_oldest_first(requests) { serves_nobody_twice(planned) }
+
     (at, promise) = earliest_promise(planned, request, timetable) else continue
     planned[at].add(promise)
   }
