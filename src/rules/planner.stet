@@ -1,10 +1,12 @@
 // Plans how scarce copies pass between readers. Requests are served oldest first, and each gets the
 // earliest pickup that delays no older one. So a copy needn't sit idle all summer for a reader who
 // is back in the autumn.
+part plan_claims
+
 import time { Date }
 import ./due_dates
 import ./editions { Edition }
-import ./meetings { Stay, Visit, can_attend }
+import ./meetings { Stay, Visit, are_in_order, can_attend }
 import ./schedules { BookCopy, Promise, Schedule }
 
 // `visits` is in order of arrival. A trip is under way from the start of its first day.
@@ -12,40 +14,6 @@ pub data Timetable { visits: List<Visit>, now: Moment, today: Date, trip_under_w
 
 // `promised` is what the last plan gave this request.
 pub data Request { id: Int, edition: Edition, stays: List<Stay>, promised: Promise? }
-
-// The promise is for what was asked for, and the reader can both collect and return it.
-spec fn suits(promise: Promise, book: BookCopy, request: Request, timetable: Timetable) -> Bool {
-  promise.request_id == request.id
-    and book.edition.book_id == request.edition.book_id
-    and book.edition.language == request.edition.language
-    and timetable.visits.has(promise.pickup)
-    and promise.pickup.date >= timetable.today
-    and can_attend(request.stays, promise.pickup)
-    and if promise.due is some(due) {
-      can_attend(request.stays, due) and due.date > promise.pickup.date
-    } else {
-      true
-    }
-}
-
-// An older request has a lower id.
-spec fn are_oldest_first(requests: [Request]) -> Bool {
-  every j in 0..requests.size {
-    every i in 0..j { requests[i].id < requests[j].id }
-  }
-}
-
-spec fn serves_nobody_twice(planned: [Schedule]) -> Bool {
-  every a, one in planned {
-    every b, other in planned {
-      every i, first in one.promises {
-        every j, second in other.promises {
-          if first.request_id == second.request_id { a == b and i == j }
-        }
-      }
-    }
-  }
-}
 
 // Returns a schedule for each copy. `requests` has the oldest first.
 pub fn plan(copies: [BookCopy], requests: [Request], timetable: Timetable) -> List<Schedule> {
@@ -58,6 +26,11 @@ pub fn plan(copies: [BookCopy], requests: [Request], timetable: Timetable) -> Li
 
   claim if are_oldest_first(requests) { serves_nobody_twice(result) }
 
+  // Only an older request can keep a reader waiting for a copy that could reach them.
+  claim if are_oldest_first(requests) and are_in_order(timetable.visits) {
+    every request in requests { waits_no_longer_than_needed(request, result, timetable) }
+  }
+
   var planned = copies.map(book => Schedule(book))
   for place, request in requests {
     invariant every schedule in planned {
@@ -67,6 +40,9 @@ pub fn plan(copies: [BookCopy], requests: [Request], timetable: Timetable) -> Li
     }
 
     invariant if are_oldest_first(requests) { serves_nobody_twice(planned) }
+    invariant if are_oldest_first(requests) and are_in_order(timetable.visits) {
+      every i in 0..place { waits_no_longer_than_needed(requests[i], planned, timetable) }
+    }
 
     (at, promise) = earliest_promise(planned, request, timetable) else continue
     planned[at].add(promise)
@@ -87,7 +63,25 @@ fn earliest_promise(
       and suits(promise, planned[at].book, request, timetable)
   }
 
+  claim if has_only_older(planned, request) and are_in_order(timetable.visits) {
+    every schedule in planned {
+      every pickup in timetable.visits {
+        if could_have(request, schedule, pickup, timetable) {
+          result is some((_, promise)) and promise.pickup.arrives_at <= pickup.arrives_at
+        }
+      }
+    }
+  }
+
   for index, pickup in timetable.visits {
+    invariant if has_only_older(planned, request) and are_in_order(timetable.visits) {
+      every schedule in planned {
+        every i in 0..index {
+          not could_have(request, schedule, timetable.visits[i], timetable)
+        }
+      }
+    }
+
     if not request.can_collect_at(pickup, timetable) { continue }
 
     due = due_dates.for_new_loan(request.stays, timetable.visits[index..], pickup.date).visit()
