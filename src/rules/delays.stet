@@ -9,25 +9,68 @@ pub data Step { copy_id: Int, visit: Visit }
 
 pub data Delay { was: Promise, visit_ids: List<Int> }
 
-// Compares two plans for one edition. `returns` has the loans' due visits that the old plan counted
-// on, and `after` has the new promises by their requests' ids.
+spec fn is_as_early(was: Promise, after: Map<Int, Promise>) -> Bool {
+  after.get(was.request_id) is some(now) and now.pickup.arrives_at <= was.pickup.arrives_at
+}
+
+// The copy had to change hands at this visit on its way to the reader.
+spec fn is_on_the_way(copy_id: Int, visit: Visit, was: Promise) -> Bool {
+  copy_id == was.copy_id and visit.arrives_at <= was.pickup.arrives_at
+}
+
+spec fn Delay.blames_if_canceled(self, copy_id: Int, visit: Visit) -> Bool {
+  not (visit.is_canceled and is_on_the_way(copy_id, visit, @was)) or @visit_ids.has(visit.id)
+}
+
+// Compares two plans for one edition. `loan_ends` has the loans' due visits that the old plan
+// counted on, and `after` has the new promises by their requests' ids.
 pub fn find(
   before: [Promise],
-  returns: [Step],
+  loan_ends: [Step],
   after: Map<Int, Promise>,
   today: Date,
 ) -> List<Delay> {
-  lost = (before.flat_map(promise => steps_of(promise)) + returns).filter(
-    step => step.visit.is_canceled or step.visit.date < today
-  )
+  // The requests that are postponed are reported, and no others.
+  claim every delay in result { before.has(delay.was) and not is_as_early(delay.was, after) }
+  claim every was in before {
+    is_as_early(was, after) or any delay in result { delay.was == was }
+  }
+
+  // No canceled handover on the copy's way is left out of the reasons.
+  claim every delay in result {
+    (every step in loan_ends { delay.blames_if_canceled(step.copy_id, step.visit) })
+      and every promise in before {
+        delay.blames_if_canceled(promise.copy_id, promise.pickup)
+          and if promise.due is some(due) {
+            delay.blames_if_canceled(promise.copy_id, due)
+          } else {
+            true
+          }
+      }
+  }
+
+  lost =
+    (steps_of(before) + loan_ends).filter(step => step.visit.is_canceled or step.visit.date < today)
   before
     .filter(was => is_postponed(was, after.get(was.request_id)))
     .map(was => Delay { was, visit_ids: reasons(was, lost) })
 }
 
-fn steps_of(promise: Promise) -> List<Step> {
-  var steps: List<Step> = [Step { copy_id: promise.copy_id, visit: promise.pickup }]
-  if promise.due is some(visit) { steps.push(Step { copy_id: promise.copy_id, visit }) }
+fn steps_of(promises: [Promise]) -> List<Step> {
+  claim every promise in promises {
+    result.has(Step { copy_id: promise.copy_id, visit: promise.pickup })
+  }
+
+  claim every promise in promises {
+    if promise.due is some(visit) { result.has(Step { copy_id: promise.copy_id, visit }) }
+  }
+
+  var steps = List<Step>()
+  for promise in promises {
+    steps.push(Step { copy_id: promise.copy_id, visit: promise.pickup })
+    if promise.due is some(visit) { steps.push(Step { copy_id: promise.copy_id, visit }) }
+  }
+
   steps
 }
 
@@ -38,6 +81,10 @@ fn is_postponed(was: Promise, now: Promise?) -> Bool {
 // If nothing was lost on the copy's own way to the reader, then an older request that lost
 // something has taken their turn, or their own loan has grown too long for it.
 fn reasons(was: Promise, lost: [Step]) -> List<Int> {
+  claim every step in lost {
+    if is_on_the_way(step.copy_id, step.visit, was) { result.has(step.visit.id) }
+  }
+
   on_the_way = lost.filter(
     step => step.copy_id == was.copy_id and step.visit.arrives_at <= was.pickup.arrives_at
   )
