@@ -60,7 +60,7 @@ fn SentVisit.of(call: TimedCall) -> SentVisit {
   SentVisit { stop_id, date: march(day), time: at }
 }
 
-fn try_publish_at(calls: [TimedCall]) -> Reply {
+pub fn try_publish_at(calls: [TimedCall]) -> Reply {
   visits = calls.map(call => SentVisit.of(call))
   librarian().post("/trips", json.object().put("name", "Round").put("visits", visits).finish())
 }

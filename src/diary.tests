@@ -1,0 +1,288 @@
+// Takes random actions on the whole server, and keeps its own record of what they did.
+// histories.tests checks the rules against that.
+import json { Json }
+import time { Date }
+import server/scenarios { Reply, wait }
+import ./rules/editions { Edition, Language }
+import ./rules/meetings { Visit }
+import ./scenes { Reader, librarian }
+
+pub type Who = Int where 0 <= it <= 3
+pub type Stop = Int where 1 <= it <= 2
+pub type Days = Int where 1 <= it <= 4
+pub type DaysAhead = Int where 0 <= it <= 4
+pub type Hour = Int where 0 <= it <= 23
+
+// Which of some things, counting around if there are fewer.
+pub type Pick = Int where 0 <= it <= 11
+
+pub data Call { stop: Stop, days_ahead: DaysAhead, hour: Hour }
+pub type Calls = List<Call> where 1 <= it.size <= 3
+
+pub type Action =
+  | ask(Who, edition: Pick)
+  | withdraw(request: Pick)
+  | borrow(Who, book: Pick)
+  | give_back(loan: Pick)
+  | move(Who, Stop)
+  | move_for(Who, Stop, Days, afterward: Stop?)
+  | add_copy(edition: Pick)
+  | retire(book: Pick)
+  | publish(Calls)
+  | add_visit(beside: Pick, Call)
+  | cancel(visit: Pick)
+  | cancel_nearby(visit: Pick)
+  | cut_short(from: Pick)
+  | drive_on(is_early: Bool)
+  | serve_next_visit
+  | pass(Days)
+
+const catalog = [
+  Edition { book_id: 1, language: :sme },
+  Edition { book_id: 1, language: :sma },
+  Edition { book_id: 2, language: :sme },
+]
+
+const last_day = 27  // The clocks change on the 28th.
+
+fn choose<T: Copy>(items: [T], pick: Pick) -> T? {
+  if items.is_empty() { none } else { items[pick % items.size] }
+}
+
+// ## What the server shows
+
+pub data ShownLoan {
+  id: Int,
+  reader_id: Int,
+  copy_id: Int,
+  status: Text,
+  lent_on: Date,
+  due: Visit?,
+}
+
+pub data ShownRequest {
+  id: Int,
+  reader_id: Int,
+  book_id: Int,
+  language: Language,
+  status: Text,
+  copy_id: Int?,
+  pickup: Visit?,
+  due: Visit?,
+}
+
+pub fn ShownRequest.edition(self) -> Edition { Edition { book_id: @book_id, language: @language } }
+
+data LoanPage is Json { items: List<ShownLoan> }
+data RequestPage is Json { items: List<ShownRequest> }
+data ShownTrip is Json { visits: List<Visit> }
+
+// The open loans and requests, oldest first.
+pub data Shown { loans: List<ShownLoan> = [], requests: List<ShownRequest> = [] }
+
+pub fn look() -> Shown {
+  loans = json.decode<LoanPage>(librarian().get("/loans").body).items
+  requests = json.decode<RequestPage>(librarian().get("/requests").body).items
+  Shown {
+    loans: loans.filter(loan => loan.status != "returned").reversed(),
+    requests: requests.filter(request => request.status != "fulfilled").reversed(),
+  }
+}
+
+// ## What was done
+
+pub data Lent { id: Int, reader_id: Int, copy_id: Int }
+pub data Asked { id: Int, reader_id: Int, edition: Edition }
+pub data Stocked { id: Int, edition: Edition, is_retired: Bool = false }
+
+pub data Diary {
+  readers: List<Reader>,
+  today: Int = 1,
+  visits: List<Visit> = [],  // those that haven't been canceled, in order
+  copies: List<Stocked> = [],
+  loans: List<Lent> = [],
+  requests: List<Asked> = [],
+  stop_by_reader_and_day: Map<(Int, Int), Int?> = Map(),
+}
+
+pub fn Diary.meetings(self, reader_id: Int) -> List<Visit> {
+  @visits.filter(visit => {
+    (@stop_by_reader_and_day.get((reader_id, Int(visit.date.day))) else none) == visit.stop_id
+  })
+}
+
+pub fn Diary.stocked(self, copy_id: Int) -> Stocked { @copies[copy_id - 1] }
+
+fn Diary.reader(self, id: Int) -> Reader {
+  @readers.first_where(reader => reader.id == id) else panic("no such reader")
+}
+
+// From yesterday on, since a cancellation can be recorded afterward.
+fn Diary.nearby_visits(self) -> List<Visit> {
+  @visits.filter(visit => @today - 1 <= visit.date.day <= @today + 3)
+}
+
+pub fn Diary.act(edit self, action: Action) {
+  match action {
+    :ask(who, pick) => @ask(@readers[who], choose(catalog, pick) else return)
+    :withdraw(pick) => {
+      request = choose(@requests, pick) else return
+      expect @reader(request.reader_id).withdraw(request.id).status() == 204
+      @requests.retain(other => other != request)
+    }
+    :borrow(who, pick) => _ = @lend(@readers[who].id, choose(@copies, pick) else return)
+    :give_back(pick) => @take_back((choose(@loans, pick) else return).id)
+    :move(who, stop) => @stay_at(@readers[who], [(stop, @today, 31)])
+    :move_for(who, stop, days, afterward) => {
+      var stays: List<(Int, Int, Int)> = [(stop, @today, @today + days - 1)]
+      if afterward is some(next) { stays.push((next, @today + days, 31)) }
+      @stay_at(@readers[who], stays)
+    }
+    :add_copy(pick) => {
+      edition = choose(catalog, pick) else return
+      id = scenes.add_copy(edition.book_id, edition.language.name, "P{@copies.size + 1}")
+      @copies.push(Stocked { id, edition })
+    }
+    :retire(pick) => {
+      edit book = @copies[pick % @copies.size]
+      expect librarian().post("/copies/{book.id}/retire", "").status() == 200
+      book.is_retired = true
+    }
+    :publish(calls) => @note_visits(scenes.try_publish_at(calls.map(call => @timed(call))))
+    :add_visit(pick, call) => {
+      beside = choose(@nearby_visits(), pick) else return
+      @note_visits(scenes.try_add_visit(beside.trip_id, @timed(call)))
+    }
+    :cancel(pick) => @cancel(choose(@visits, pick) else return)
+    :cancel_nearby(pick) => @cancel(choose(@nearby_visits(), pick) else return)
+    :cut_short(pick) => @cut_short(choose(@nearby_visits(), pick) else return)
+    :drive_on(is_early) => _ = @drive_on(if is_early { 30m } else { 0m })
+    :serve_next_visit => @serve(@drive_on(0m) else return)
+    :pass(days) => if @today + days <= last_day { @go_to(@today + days, 8h) }
+  }
+}
+
+fn Diary.ask(edit self, reader: Reader, edition: Edition) {
+  reply = reader.try_ask_for(edition.book_id, edition.language.name)
+  if @requests.any(request => request.reader_id == reader.id and request.edition == edition) {
+    expect reply.text_at("code") == "already_requested"
+  } else {
+    @requests.push(Asked { id: scenes.created_id(reply), reader_id: reader.id, edition })
+  }
+}
+
+// Returns whether the loan was allowed.
+fn Diary.lend(edit self, reader_id: Int, book: Stocked) -> Bool {
+  reply = @reader(reader_id).try_borrow(book.id)
+  if reply.status() == 409 { return false }
+
+  @loans.push(Lent { id: scenes.created_id(reply), reader_id, copy_id: book.id })
+  @requests.retain(request => request.reader_id != reader_id or request.edition != book.edition)
+  true
+}
+
+fn Diary.take_back(edit self, loan_id: Int) {
+  scenes.take_back(loan_id)
+  @loans.retain(loan => loan.id != loan_id)
+}
+
+// The days before today are kept, since they say what chances the reader has had.
+fn Diary.stay_at(edit self, reader: Reader, stays: [(Int, Int, Int)]) {
+  reader.stay_at(stays)
+  for day in @today..=31 {
+    @stop_by_reader_and_day[(reader.id, day)] =
+      stays.first_where(((_, first, last)) => first <= day <= last).map(stay => stay.0)
+  }
+}
+
+fn Diary.timed(self, call: Call) -> scenes.TimedCall {
+  (call.stop, min(@today + call.days_ahead, last_day), "{call.hour.zero_pad(2)}:00")
+}
+
+fn Diary.note_visits(edit self, reply: Reply) {
+  if reply.status() != 201 {
+    expect reply.text_at("code") is "bus_busy" | "in_the_past"
+    return
+  }
+
+  for visit in json.decode<ShownTrip>(reply.body).visits {
+    if not visit.is_canceled { @visits.push_unique(visit) }
+  }
+
+  @visits.sort_by(visit => visit.arrives_at)
+}
+
+fn Diary.cancel(edit self, visit: Visit) {
+  _ = scenes.cancel(visit.id)
+  @visits.retain(other => other != visit)
+}
+
+fn Diary.cut_short(edit self, from: Visit) {
+  body = json.object().put("from", from.date.text()).finish()
+  expect librarian().post("/trips/{from.trip_id}/cancel", body).status() == 200
+  @visits.retain(visit => visit.trip_id != from.trip_id or visit.date < from.date)
+}
+
+// Goes on until that long before the next visit, and returns the visit.
+fn Diary.drive_on(edit self, margin: Duration) -> Visit? {
+  now = Clock.now()
+  next = try @visits.first_where(visit => visit.arrives_at - margin > now)
+  @go_to(next.date.day, max(1h * next.time.hour - margin, 0m))
+  next
+}
+
+// Takes back what's due at the visit, and hands out what's promised there, which has to work.
+fn Diary.serve(edit self, visit: Visit) {
+  for loan in look().loans {
+    if loan.due is some(due) and due.arrives_at <= visit.arrives_at { @take_back(loan.id) }
+  }
+
+  while look().requests.first_where(request => request.pickup == visit) is some(request) {
+    expect @lend(request.reader_id, @stocked(request.copy_id else panic("a promise has a copy")))
+  }
+}
+
+fn Diary.go_to(edit self, day: Int, after_midnight: Duration) {
+  scenes.go_to(day, after_midnight)
+  if day != @today { wait(20s) }  // for the job
+  @today = day
+}
+
+// Four trips of two days, and a book that has loans and queues, so that a short history has
+// something to disturb.
+pub fn busy_library() -> Diary {
+  (inland, coast) = (scenes.add_stop("Máze"), scenes.add_stop("Návuotna"))
+  _ = (scenes.add_book("Poems"), scenes.add_book("Tales"))
+  var diary = Diary {
+    readers: ["elle", "niila", "sunna", "ante"].map(name => scenes.add_reader(name)),
+  }
+
+  for day in [2, 5, 9, 14] {
+    diary.note_visits(scenes.try_publish_at([
+      (inland, day, "10:00"),
+      (coast, day, "14:00"),
+      (1 + day % 2, day + 1, "10:00"),
+    ]))
+  }
+
+  opening: List<Action> = [
+    :add_copy(0),
+    :add_copy(0),
+    :add_copy(1),
+    :add_copy(2),
+    :move(0, 1),
+    :move(1, 2),
+    :move(2, 1),
+    :move_for(3, 2, 4, 1),
+    :borrow(0, 0),
+    :borrow(1, 2),
+    :ask(1, 0),
+    :ask(2, 0),
+    :ask(3, 0),
+    :ask(0, 0),
+    :ask(2, 1),
+    :ask(3, 1),
+  ]
+  for action in opening { diary.act(action) }
+  diary
+}
