@@ -111,6 +111,12 @@ pub fn Diary.meetings(self, reader_id: Int) -> List<Visit> {
   })
 }
 
+pub fn Diary.trip_under_way(self) -> Int? {
+  before = try @visits.last_where(visit => visit.date.day <= @today)
+  after = try @visits.first_where(visit => visit.date.day >= @today)
+  if before.trip_id == after.trip_id { before.trip_id } else { none }
+}
+
 pub fn Diary.stocked(self, copy_id: Int) -> Stocked { @copies[copy_id - 1] }
 
 fn Diary.reader(self, id: Int) -> Reader {
@@ -130,7 +136,7 @@ pub fn Diary.act(edit self, action: Action) {
       expect @reader(request.reader_id).withdraw(request.id).status() == 204
       @requests.retain(other => other != request)
     }
-    :borrow(who, pick) => _ = @lend(@readers[who].id, choose(@copies, pick) else return)
+    :borrow(who, pick) => @borrow(@readers[who], choose(@copies, pick) else return)
     :give_back(pick) => @take_back((choose(@loans, pick) else return).id)
     :move(who, stop) => @stay_at(@readers[who], [(stop, @today, 31)])
     :move_for(who, stop, days, afterward) => {
@@ -156,8 +162,8 @@ pub fn Diary.act(edit self, action: Action) {
     :cancel(pick) => @cancel(choose(@visits, pick) else return)
     :cancel_nearby(pick) => @cancel(choose(@nearby_visits(), pick) else return)
     :cut_short(pick) => @cut_short(choose(@nearby_visits(), pick) else return)
-    :drive_on(is_early) => _ = @drive_on(if is_early { 30m } else { 0m })
-    :serve_next_visit => @serve(@drive_on(0m) else return)
+    :drive_on(is_early) => @drive_on(if is_early { 30m } else { 0m })
+    :serve_next_visit => @drive_on(0m)  // The caller goes on with serve_one_reader.
     :pass(days) => if @today + days <= last_day { @go_to(@today + days, 8h) }
   }
 }
@@ -171,14 +177,28 @@ fn Diary.ask(edit self, reader: Reader, edition: Edition) {
   }
 }
 
-// Returns whether the loan was allowed.
-fn Diary.lend(edit self, reader_id: Int, book: Stocked) -> Bool {
-  reply = @reader(reader_id).try_borrow(book.id)
-  if reply.status() == 409 { return false }
+pub fn ends_by(due: Visit?, pickup: Visit) -> Bool {
+  due is some(visit) and visit.arrives_at <= pickup.arrives_at
+}
 
-  @loans.push(Lent { id: scenes.created_id(reply), reader_id, copy_id: book.id })
-  @requests.retain(request => request.reader_id != reader_id or request.edition != book.edition)
-  true
+fn Diary.reason_to_refuse(self, reader_id: Int, book: Stocked) -> Str? {
+  due = @meetings(reader_id).first_where(visit => visit.date.day > @today)
+  pickups = look().requests
+    .filter(request => request.copy_id == book.id and request.reader_id != reader_id)
+    .filter_map(request => request.pickup)
+  if book.is_retired { return "retired" }
+  if not pickups.all(pickup => ends_by(due, pickup)) { return "promised_to_another" }
+  if @loans.any(loan => loan.copy_id == book.id) { "on_loan" } else { none }
+}
+
+fn Diary.borrow(edit self, reader: Reader, book: Stocked) {
+  code = @reason_to_refuse(reader.id, book) else return @lend(reader, book)
+  expect reader.try_borrow(book.id).text_at("code") == code
+}
+
+fn Diary.lend(edit self, reader: Reader, book: Stocked) {
+  @loans.push(Lent { id: reader.borrow(book.id), reader_id: reader.id, copy_id: book.id })
+  @requests.retain(request => request.reader_id != reader.id or request.edition != book.edition)
 }
 
 fn Diary.take_back(edit self, loan_id: Int) {
@@ -223,23 +243,32 @@ fn Diary.cut_short(edit self, from: Visit) {
   @visits.retain(visit => visit.trip_id != from.trip_id or visit.date < from.date)
 }
 
-// Goes on until that long before the next visit, and returns the visit.
-fn Diary.drive_on(edit self, margin: Duration) -> Visit? {
+// Goes on until that long before the next visit.
+fn Diary.drive_on(edit self, margin: Duration) {
   now = Clock.now()
-  next = try @visits.first_where(visit => visit.arrives_at - margin > now)
+  next = @visits.first_where(visit => visit.arrives_at - margin > now) else return
   @go_to(next.date.day, max(1h * next.time.hour - margin, 0m))
-  next
 }
 
-// Takes back what's due at the visit, and hands out what's promised there, which has to work.
-fn Diary.serve(edit self, visit: Visit) {
-  for loan in look().loans {
-    if loan.due is some(due) and due.arrives_at <= visit.arrives_at { @take_back(loan.id) }
+// Takes back a book that's due by now, or else hands out one that's promised by now, which has to
+// work. Returns false if there's none. It does one at a time since each makes a new plan.
+pub fn Diary.serve_one_reader(edit self, shown: Shown) -> Bool {
+  now = Clock.now()
+  for loan in shown.loans {
+    if loan.due is some(due) and due.arrives_at <= now {
+      @take_back(loan.id)
+      return true
+    }
   }
 
-  while look().requests.first_where(request => request.pickup == visit) is some(request) {
-    expect @lend(request.reader_id, @stocked(request.copy_id else panic("a promise has a copy")))
+  for request in shown.requests {
+    if request.pickup is some(pickup) and pickup.arrives_at <= now and request.copy_id is some(id) {
+      @lend(@reader(request.reader_id), @stocked(id))
+      return true
+    }
   }
+
+  false
 }
 
 fn Diary.go_to(edit self, day: Int, after_midnight: Duration) {

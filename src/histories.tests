@@ -3,7 +3,9 @@
 import keys { KeyChecks }
 import time { Date }
 import server/scenarios
-import ./diary { Action, Asked, Diary, Lent, Shown, ShownLoan, ShownRequest, busy_library, look }
+import ./diary {
+  Action, Asked, Diary, Lent, Shown, ShownLoan, ShownRequest, busy_library, ends_by, look,
+}
 import ./rules/meetings { Visit }
 import ./scenes { test_keys, with_server }
 
@@ -16,6 +18,10 @@ type History {
   before: Shown = Shown {},
   shown: Shown = Shown {},
   latest_due_by_loan: Map<Int, Date> = Map(),
+  trip_id: Int? = none,      // the trip that's under way
+  aboard: Set<Int> = Set(),  // the copies that are surely on it
+  // Copies and their trips, including any trip that has since been called off for a while.
+  ever_aboard: Set<(Int, Int)> = Set(),
 }
 
 fn History.check(edit self) {
@@ -33,7 +39,36 @@ fn History.check(edit self) {
   }) == @diary.requests
 
   for loan in copy @shown.loans { @check_loan(loan) }
-  for request in @shown.requests { @check_promise(request) }
+  @follow_the_bus()
+  for request in @shown.requests {
+    @check_promise(request)
+    @check_wait(request)
+  }
+}
+
+fn History.follow_the_bus(edit self) {
+  if @trip_id != @diary.trip_under_way() { @aboard = Set() }
+  @trip_id = @diary.trip_under_way()
+  trip_id = @trip_id else return
+  packed = @before.requests
+    .filter(request => request.pickup?.trip_id == trip_id)
+    .filter_map(request => request.copy_id)
+  collected = @before.loans
+    .filter(was => not @shown.loans.any(loan => loan.id == was.id))
+    .map(loan => loan.copy_id)
+  for copy_id in packed + collected {
+    @aboard.add(copy_id)
+    @ever_aboard.add((copy_id, trip_id))
+  }
+}
+
+fn History.pickup_before(self, request: ShownRequest) -> Visit? {
+  (try @before.requests.first_where(was => was.id == request.id)).pickup
+}
+
+fn History.is_in_time(self, request: ShownRequest, pickup: Visit) -> Bool {
+  pickup.date.day >= @diary.today
+    and (pickup.arrives_at > Clock.now() or @pickup_before(request) == pickup)
 }
 
 // Rules 1 and 2.
@@ -43,6 +78,11 @@ fn History.check_loan(edit self, loan: ShownLoan) {
   if loan.status == "overdue" { expect chances.any(visit => visit.date.day < today) }
 
   latest = @latest_due_by_loan.get(loan.id) else loan.lent_on
+  kept =
+    chances.first_where(visit => @before.loans.any(was => was.id == loan.id and was.due == visit))
+  next = chances.first_where(visit => visit.date.day > today and visit.date >= latest)
+  expect loan.due == (kept else next)
+
   if loan.due is some(due) {
     expect due.date >= latest and chances.has(due)
     expect loan.status == if due.date.day < today { "overdue" } else { "due" }
@@ -51,10 +91,6 @@ fn History.check_loan(edit self, loan: ShownLoan) {
     expect loan.status == "unscheduled"
     expect not chances.any(visit => visit.date.day > today and visit.date >= latest)
   }
-}
-
-fn ends_by(due: Visit?, pickup: Visit) -> Bool {
-  due is some(visit) and visit.arrives_at <= pickup.arrives_at
 }
 
 // Whether the other request's promise, if it has one, leaves its copy free for that time.
@@ -78,8 +114,38 @@ fn History.check_promise(self, request: ShownRequest) {
   expect book.edition == request.edition() and not book.is_retired
 
   meetings = @diary.meetings(request.reader_id)
-  expect meetings.has(pickup) and pickup.date.day >= @diary.today
+  expect meetings.has(pickup) and @is_in_time(request, pickup)
   expect request.due == meetings.first_where(visit => visit.date > pickup.date)
+  if pickup.trip_id == @trip_id and not @shown.loans.any(loan => loan.copy_id == book.id) {
+    expect @ever_aboard.has((book.id, pickup.trip_id))
+  }
+}
+
+fn History.can_be_at(self, copy_id: Int, pickup: Visit) -> Bool {
+  if @shown.loans.first_where(loan => loan.copy_id == copy_id) is some(lent) {
+    return lent.status == "due" and ends_by(lent.due, pickup)
+  }
+
+  pickup.trip_id != @trip_id or @aboard.has(copy_id)
+}
+
+// A server that promised nothing would keep rules 3 to 5. So at each meeting before the reader's
+// pickup, every copy that could be there has to be needed for an older request.
+fn History.check_wait(self, request: ShownRequest) {
+  meetings = @diary.meetings(request.reader_id)
+  books = @diary.copies.filter(book => book.edition == request.edition() and not book.is_retired)
+  for sooner in meetings.filter(visit => @is_in_time(request, visit)) {
+    if sooner == request.pickup { return }
+
+    due = meetings.first_where(visit => visit.date > sooner.date)
+    for book in books.filter(book => @can_be_at(book.id, sooner)) {
+      expect @shown.requests.any(
+        other => other.id < request.id
+          and other.copy_id == book.id
+          and not leaves_free(other, sooner, due)
+      )
+    }
+  }
 }
 
 fn check_history(actions: [Action]) {
@@ -89,6 +155,9 @@ fn check_history(actions: [Action]) {
     for action in actions {
       history.diary.act(action)
       history.check()
+      if action is :serve_next_visit {
+        while history.diary.serve_one_reader(history.shown) { history.check() }
+      }
     }
   })
 }
