@@ -60,6 +60,8 @@ pub data ShownLoan {
   due: Visit?,
 }
 
+pub data ShownDelay { visit_id: Int, promised_for: Moment }
+
 pub data ShownRequest {
   id: Int,
   reader_id: Int,
@@ -69,6 +71,7 @@ pub data ShownRequest {
   copy_id: Int?,
   pickup: Visit?,
   due: Visit?,
+  delayed_by: List<ShownDelay>,
 }
 
 pub fn ShownRequest.edition(self) -> Edition { Edition { book_id: @book_id, language: @language } }
@@ -76,6 +79,7 @@ pub fn ShownRequest.edition(self) -> Edition { Edition { book_id: @book_id, lang
 data LoanPage is Json { items: List<ShownLoan> }
 data RequestPage is Json { items: List<ShownRequest> }
 data ShownTrip is Json { visits: List<Visit> }
+pub data Cancellation is Json { visits: List<Visit>, delayed_requests: List<ShownRequest> }
 
 // The open loans and requests, oldest first.
 pub data Shown { loans: List<ShownLoan> = [], requests: List<ShownRequest> = [] }
@@ -83,6 +87,7 @@ pub data Shown { loans: List<ShownLoan> = [], requests: List<ShownRequest> = [] 
 pub fn look() -> Shown {
   loans = json.decode<LoanPage>(librarian().get("/loans").body).items
   requests = json.decode<RequestPage>(librarian().get("/requests").body).items
+  expect requests.all(request => request.status != "fulfilled" or request.delayed_by.is_empty())
   Shown {
     loans: loans.filter(loan => loan.status != "returned").reversed(),
     requests: requests.filter(request => request.status != "fulfilled").reversed(),
@@ -103,6 +108,7 @@ pub data Diary {
   loans: List<Lent> = [],
   requests: List<Asked> = [],
   stop_by_reader_and_day: Map<(Int, Int), Int?> = Map(),
+  cancellation: Cancellation? = none,  // the reply to the latest step, if it was one
 }
 
 pub fn Diary.meetings(self, reader_id: Int) -> List<Visit> {
@@ -129,6 +135,7 @@ fn Diary.nearby_visits(self) -> List<Visit> {
 }
 
 pub fn Diary.act(edit self, action: Action) {
+  @cancellation = none
   match action {
     :ask(who, pick) => @ask(@readers[who], choose(catalog, pick) else return)
     :withdraw(pick) => {
@@ -233,13 +240,15 @@ fn Diary.note_visits(edit self, reply: Reply) {
 }
 
 fn Diary.cancel(edit self, visit: Visit) {
-  _ = scenes.cancel(visit.id)
+  @cancellation = json.decode<Cancellation>(scenes.cancel(visit.id).body)
   @visits.retain(other => other != visit)
 }
 
 fn Diary.cut_short(edit self, from: Visit) {
   body = json.object().put("from", from.date.text()).finish()
-  expect librarian().post("/trips/{from.trip_id}/cancel", body).status() == 200
+  reply = librarian().post("/trips/{from.trip_id}/cancel", body)
+  expect reply.status() == 200
+  @cancellation = json.decode<Cancellation>(reply.body)
   @visits.retain(visit => visit.trip_id != from.trip_id or visit.date < from.date)
 }
 

@@ -4,7 +4,8 @@ import keys { KeyChecks }
 import time { Date }
 import server/scenarios
 import ./diary {
-  Action, Asked, Diary, Lent, Shown, ShownLoan, ShownRequest, busy_library, ends_by, look,
+  Action, Asked, Diary, Lent, Shown, ShownDelay, ShownLoan, ShownRequest, busy_library, ends_by,
+  look,
 }
 import ./rules/meetings { Visit }
 import ./scenes { test_keys, with_server }
@@ -22,6 +23,9 @@ type History {
   aboard: Set<Int> = Set(),  // the copies that are surely on it
   // Copies and their trips, including any trip that has since been called off for a while.
   ever_aboard: Set<(Int, Int)> = Set(),
+  // Visits that passed without their handover, which become delays if they're canceled afterward.
+  missed_by_request: Map<Int, List<ShownDelay>> = Map(),
+  lost_pickups: Set<(Int, Moment)> = Set(),  // with their requests' ids
 }
 
 fn History.check(edit self) {
@@ -40,9 +44,17 @@ fn History.check(edit self) {
 
   for loan in copy @shown.loans { @check_loan(loan) }
   @follow_the_bus()
-  for request in @shown.requests {
+  for request in copy @shown.requests {
     @check_promise(request)
     @check_wait(request)
+    @note_what_was_missed(request)
+    @check_delays(request)
+  }
+
+  if @diary.cancellation is some(reply) {
+    expect reply.delayed_requests == @shown.requests.filter(
+      request => request.delayed_by.any(delay => @just_canceled(delay) is not none)
+    )
   }
 }
 
@@ -62,13 +74,13 @@ fn History.follow_the_bus(edit self) {
   }
 }
 
-fn History.pickup_before(self, request: ShownRequest) -> Visit? {
-  (try @before.requests.first_where(was => was.id == request.id)).pickup
+fn History.as_it_was(self, request: ShownRequest) -> ShownRequest? {
+  @before.requests.first_where(was => was.id == request.id)
 }
 
 fn History.is_in_time(self, request: ShownRequest, pickup: Visit) -> Bool {
   pickup.date.day >= @diary.today
-    and (pickup.arrives_at > Clock.now() or @pickup_before(request) == pickup)
+    and (pickup.arrives_at > Clock.now() or @as_it_was(request)?.pickup == pickup)
 }
 
 // Rules 1 and 2.
@@ -144,6 +156,66 @@ fn History.check_wait(self, request: ShownRequest) {
           and other.copy_id == book.id
           and not leaves_free(other, sooner, due)
       )
+    }
+  }
+}
+
+fn is_promised_by(request: ShownRequest, moment: Moment) -> Bool {
+  request.pickup is some(pickup) and pickup.arrives_at <= moment
+}
+
+// Returns the pickup that the request had, if the latest step postponed it.
+fn History.lost_pickup(self, request: ShownRequest) -> Visit? {
+  was = try @as_it_was(request)?.pickup
+  if is_promised_by(request, was.arrives_at) { none } else { was }
+}
+
+fn History.just_canceled(self, delay: ShownDelay) -> Visit? {
+  (try @diary.cancellation).visits.first_where(visit => visit.id == delay.visit_id)
+}
+
+fn History.is_canceled(self, delay: ShownDelay) -> Bool {
+  not @diary.visits.any(visit => visit.id == delay.visit_id)
+}
+
+fn History.note_what_was_missed(edit self, request: ShownRequest) {
+  var missed = (@missed_by_request.get(request.id) else []).filter(
+    delay => not is_promised_by(request, delay.promised_for)
+  )
+  if @lost_pickup(request) is some(pickup) {
+    @lost_pickups.add((request.id, pickup.arrives_at))
+    loans = @before.loans.filter(loan => loan.copy_id == @as_it_was(request)?.copy_id)
+    for visit in loans.filter_map(loan => loan.due) + [pickup] {
+      if visit.date.day < @diary.today {
+        missed.push(ShownDelay { visit_id: visit.id, promised_for: pickup.arrives_at })
+      }
+    }
+  }
+
+  @missed_by_request[request.id] = missed
+}
+
+fn History.check_delays(self, request: ShownRequest) {
+  earlier = @as_it_was(request)?.delayed_by else []
+
+  // Each delay is real. Only a visit that has passed can be blamed for an earlier step's.
+  for delay in request.delayed_by {
+    expect @lost_pickups.has((request.id, delay.promised_for))
+    expect @is_canceled(delay) and not is_promised_by(request, delay.promised_for)
+    if earlier.has(delay) { continue }
+
+    expect @just_canceled(delay) is some(visit)
+      and (visit.date.day < @diary.today or @lost_pickup(request)?.arrives_at == delay.promised_for)
+  }
+
+  // None is left out, or forgotten before it's over.
+  if @diary.cancellation is not none and @lost_pickup(request) is not none {
+    expect request.delayed_by.any(delay => @just_canceled(delay) is not none)
+  }
+
+  for delay in earlier + (@missed_by_request.get(request.id) else []) {
+    if @is_canceled(delay) and not is_promised_by(request, delay.promised_for) {
+      expect request.delayed_by.has(delay)
     }
   }
 }
