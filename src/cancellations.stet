@@ -42,9 +42,10 @@ fn cancel_all(
 ) -> Cancellation {
   turn = turns.wait(edit tx)
   canceled = tx.execute_all<Visit>("update {visits} set is_canceled = true returning *")
-  planning.update(edit tx, turn, :timetable)
+  visit_ids = canceled.map(visit => visit.id)
+  planning.update(edit tx, turn, :cancellation(visit_ids))
   Cancellation {
     visits: canceled.sorted_by(visit => visit.arrives_at),
-    delayed_requests: requests.delayed_by(staff, edit tx, canceled.map(visit => visit.id)),
+    delayed_requests: requests.delayed_by(staff, edit tx, visit_ids),
   }
 }

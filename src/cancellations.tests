@@ -109,3 +109,18 @@ test "canceling a return visit delays the next reader, even if it's recorded day
     expect niila.request(id) == "promised {march(10)}"
   })
 }
+
+test "a cancellation that keeps the bus home can delay a request, by reopening the packing" {
+  with_server(() => {
+    library = small_library()
+    (elle, niila, trips) = (library.elle, library.niila, library.publish_weekly())
+    niila.stay_at([(library.coast, 1, 3)])
+    go_to(2, 8h)
+    (older, newer) = (niila.ask_for(library.book_id), elle.ask_for(library.book_id))
+    expect niila.request(older) == "waiting" and elle.request(newer) == "promised {march(9)}"
+
+    delayed = json.decode<Cancellation>(cancel(trips[0].visits[0]).body).delayed_requests
+    expect niila.request(older) == "promised {march(3)}" and elle.request(newer) == "waiting"
+    expect delayed.map(request => request.id) == [newer]
+  })
+}

@@ -13,7 +13,7 @@ import ./rules/schedules { BookCopy, Promise, Whereabouts }
 import ./turns { Turn }
 
 // What has changed. Books don't affect each other, so only those that it touches are looked at.
-pub type Change = timetable | time | reader(Int) | book(Int)
+pub type Change = timetable | cancellation(visit_ids: List<Int>) | time | reader(Int) | book(Int)
 
 // Plans also go stale by themselves, when a day ends with a book not collected or not returned.
 pub fn follow_the_clock() {
@@ -39,18 +39,21 @@ pub fn update(edit tx: Tx, turn: Turn, change: Change) {
     .group_by(book => book.edition)
 
   old_dues = Map.of(loans, loan => (loan.copy_id, loan.due))
+  just_canceled: [Int] = if change is :cancellation(visit_ids) { visit_ids } else { [] }
   var moves = Moves {}
   for edition, queue in requests.group_by(request => request.edition) {
     promises = plan_edition(copies.get(edition) else [], queue, stays, timetable)
     for request in queue { moves.note(request, promises.get(request.id)) }
 
     before = queue.filter_map(request => request.promised)
-    returns = before.filter_map(was => Step {
+    loan_ends = before.filter_map(was => Step {
       copy_id: was.copy_id,
       visit: try old_dues.get(was.copy_id)?.visit(),
     })
 
-    for delay in delays.find(before, returns, promises, turn.today) { moves.note_delay(delay) }
+    for delay in delays.find(before, loan_ends, promises, turn.today, just_canceled) {
+      moves.note_delay(delay)
+    }
   }
 
   moves.save(edit tx)
@@ -61,7 +64,7 @@ fn books_touched(edit tx: Tx, change: Change) -> List<Int> {
   var loans = access.everyones_loans().where("returned_on is null")
   var requests = access.everyones_requests().where("loan_id is null")
   match change {
-    :timetable | :time => {}
+    :timetable | :cancellation(_) | :time => {}
     :book(id) => return [id]
     :reader(id) => {
       loans = loans.where("reader_id = {id}")

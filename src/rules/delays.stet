@@ -23,18 +23,23 @@ spec fn Delay.blames_if_canceled(self, copy_id: Int, visit: Visit) -> Bool {
 }
 
 // Compares two plans for one edition. `loan_ends` has the loans' due visits that the old plan
-// counted on, and `after` has the new promises by their requests' ids.
+// counted on, and `after` has the new promises by their requests' ids. If the new plan is made for
+// a cancellation, `just_canceled` has its visits' ids.
 pub fn find(
   before: [Promise],
   loan_ends: [Step],
   after: Map<Int, Promise>,
   today: Date,
+  just_canceled: [Int],
 ) -> List<Delay> {
   // The requests that are postponed are reported, and no others.
   claim every delay in result { before.has(delay.was) and not is_as_early(delay.was, after) }
   claim every was in before {
     is_as_early(was, after) or any delay in result { delay.was == was }
   }
+
+  // A delay that a cancellation brings always has a reason.
+  claim just_canceled.is_empty() or every delay in result { not delay.visit_ids.is_empty() }
 
   // No canceled handover on the copy's way is left out of the reasons.
   claim every delay in result {
@@ -53,7 +58,7 @@ pub fn find(
     (steps_of(before) + loan_ends).filter(step => step.visit.is_canceled or step.visit.date < today)
   before
     .filter(was => is_postponed(was, after.get(was.request_id)))
-    .map(was => Delay { was, visit_ids: reasons(was, lost) })
+    .map(was => Delay { was, visit_ids: reasons(was, lost, just_canceled) })
 }
 
 fn steps_of(promises: [Promise]) -> List<Step> {
@@ -80,10 +85,14 @@ fn is_postponed(was: Promise, now: Promise?) -> Bool {
 
 // If nothing was lost on the copy's own way to the reader, then an older request that lost
 // something has taken their turn, or their own loan has grown too long for it.
-fn reasons(was: Promise, lost: [Step]) -> List<Int> {
+fn reasons(was: Promise, lost: [Step], just_canceled: [Int]) -> List<Int> {
   claim every step in lost {
     if is_on_the_way(step.copy_id, step.visit, was) { result.has(step.visit.id) }
   }
+
+  // No handover was lost, but canceling a trip's first day reopens its packing, and an older
+  // request may then get the copy.
+  if lost.is_empty() { return just_canceled }
 
   on_the_way = lost.filter(
     step => step.copy_id == was.copy_id and step.visit.arrives_at <= was.pickup.arrives_at

@@ -11,7 +11,7 @@ fn blamed(
   returns: [Step] = [],
   today: Int = 1,
 ) -> List<(Int, Int)> {
-  find(before, returns, Map.of(after, each => (each.request_id, each)), march(today))
+  find(before, returns, Map.of(after, each => (each.request_id, each)), march(today), [])
     .flat_map(delay => delay.visit_ids.map(id => (delay.was.request_id, id)))
 }
 
