@@ -244,12 +244,36 @@ pub fn promises_for(requests: sql.Rows<Requests>) -> sql.Rows<Promises> {
 pub type Delays {}
 Delays is tables.Shared { name = "delay" }
 
-// Whoever may see a request may see which canceled visits have delayed it.
-pub fn delays_for(requests: sql.Rows<Requests>) -> sql.Rows<Delays> {
+// A canceled visit, if the caller may know it, and when the book had been promised before that.
+pub data Delay is Row { visit_id: Int?, promised_for: Moment }
+pub Delay is Json { writes_null = true }
+pub data DelayRow is Row { request_id: Int, delay: Delay }
+
+fn delays_for(requests: sql.Rows<Requests>) -> sql.Rows<Delays> {
   Delays.rows()
     .where("request_id in (select request.id from {requests})")
     .where("visit_id in (select visit.id from {visits()} where visit.is_canceled)")
     .read_only()
+}
+
+pub fn visible_delays(user: MaybeStaff<Text>) -> sql.Rows<DelayRow> {
+  if user.staff is some(staff) { return delays_for_staff(staff) }
+  delays_for_reader(visible_requests(user))
+}
+
+pub fn delays_for_staff(staff: Staff<Text>) -> sql.Rows<DelayRow> {
+  "select * from {delays_for(requests_for_staff(staff))}"
+}
+
+// Any visit but their own pickup could tell a reader where someone else stays. They get one row for
+// each pickup that they lost, so that they can't count such visits either.
+pub fn delays_for_reader(requests: sql.Rows<Requests>) -> sql.Rows<DelayRow> {
+  """
+    select request_id, promised_for,
+      max(visit.id) filter (where visit.arrives_at = promised_for) as visit_id
+    from {delays_for(requests)} join {visits()} on visit.id = delay.visit_id
+    group by request_id, promised_for
+    """
 }
 
 // ## Planning

@@ -7,7 +7,7 @@ import server/db { Page, Tx }
 import server/http { Created, MaybeStaff, Staff }
 import server/row
 import server/verbs { Verbs }
-import ./access { Book, Reader, Requests }
+import ./access { Book, Delay, DelayRow, Reader, Requests }
 import ./facts
 import ./inputs { Paging }
 import ./planning
@@ -47,10 +47,6 @@ fn with_status(requests: sql.Rows<Requests>) -> sql.Rows<RequestRow> {
     """
 }
 
-// A canceled visit, and when the book had been promised before that.
-pub data Delay is Json, Row { visit_id: Int, promised_for: Moment }
-data DelayRow is Row { request_id: Int, delay: Delay }
-
 pub data Request {
   id: Int,
   reader_id: Int,
@@ -67,11 +63,16 @@ pub data Request {
 
 pub Request is Json { writes_null = true }
 
-fn show_all(edit tx: Tx, requests: sql.Rows<Requests>, rows: [RequestRow]) -> List<Request> {
+fn show_all(
+  edit tx: Tx,
+  requests: sql.Rows<Requests>,
+  delays: sql.Rows<DelayRow>,
+  rows: [RequestRow],
+) -> List<Request> {
   ids = rows.map(found => found.id)
   promises = facts.promises(edit tx, access.promises_for(requests).where("request_id = any({ids})"))
-  delays = tx.all<DelayRow>("""
-    select * from {access.delays_for(requests)}
+  delays_by_request = tx.all<DelayRow>("""
+    select * from {delays}
     where request_id = any({ids}) order by promised_for, visit_id
     """)
     .group_by(found => found.request_id)
@@ -86,22 +87,29 @@ fn show_all(edit tx: Tx, requests: sql.Rows<Requests>, rows: [RequestRow]) -> Li
     copy_id: promises.get(found.id)?.copy_id,
     pickup: promises.get(found.id)?.pickup,
     due: promises.get(found.id)?.due,
-    delayed_by: (delays.get(found.id) else []).map(stored => stored.delay),
+    delayed_by: (delays_by_request.get(found.id) else []).map(stored => stored.delay),
     loan_id: found.loan_id,
   })
 }
 
-fn find(edit tx: Tx, requests: sql.Rows<Requests>, id: Int) -> Request {
+fn find(edit tx: Tx, requests: sql.Rows<Requests>, delays: sql.Rows<DelayRow>, id: Int) -> Request {
   found = error.found(tx.find<RequestRow>(with_status(requests), id))
-  show_all(edit tx, requests, [found])[0]
+  show_all(edit tx, requests, delays, [found])[0]
+}
+
+fn find_own(edit tx: Tx, reader: Reader, id: Int) -> Request {
+  requests = reader.requests().read_only()
+  find(edit tx, requests, access.delays_for_reader(requests), id)
 }
 
 pub fn delayed_by(staff: Staff<Text>, edit tx: Tx, visit_ids: [Int]) -> List<Request> {
   requests = access.requests_for_staff(staff)
-  delays = access.delays_for(requests).where("visit_id = any({visit_ids})")
-  delayed = with_status(requests).where("id in (select delay.request_id from {delays})")
+  delays = access.delays_for_staff(staff)
+  delayed = with_status(requests).where(
+    "id in (select delay.request_id from {delays} delay where delay.visit_id = any({visit_ids}))"
+  )
   rows = tx.all<RequestRow>("select * from {delayed} order by id")
-  show_all(edit tx, requests, rows)
+  show_all(edit tx, requests, delays, rows)
 }
 
 data Filter is http.Query {
@@ -117,23 +125,21 @@ fn list_requests(
   filter: Filter,
   paging: Paging,
 ) -> Page<Request> {
-  requests = access.visible_requests(user)
+  (requests, delays) = (access.visible_requests(user), access.visible_delays(user))
   var rows = with_status(requests)
   if filter.reader_id is some(reader_id) { rows = rows.where("reader_id = {reader_id}") }
   if filter.book_id is some(book_id) { rows = rows.where("book_id = {book_id}") }
   if filter.status is some(status) { rows = rows.where("status = {status}") }
   if filter.delayed is some(is_delayed) {
-    rows = rows.where(
-      "(id in (select delay.request_id from {access.delays_for(requests)})) = {is_delayed}"
-    )
+    rows = rows.where("(id in (select delay.request_id from {delays} delay)) = {is_delayed}")
   }
 
   page = tx.page<RequestRow>(rows, "id desc", paging.page())
-  Page { items: show_all(edit tx, requests, page.items), next: page.next }
+  Page { items: show_all(edit tx, requests, delays, page.items), next: page.next }
 }
 
 fn show_request(user: MaybeStaff<Text>, edit tx: Tx, id: Int) -> Request {
-  find(edit tx, access.visible_requests(user), id)
+  find(edit tx, access.visible_requests(user), access.visible_delays(user), id)
 }
 
 // The library needn't have a copy in that language yet. The request waits for one.
@@ -154,12 +160,12 @@ fn create_request(reader: Reader, edit tx: Tx, wanted: Edition) -> Created<Reque
     """)
     else fail error.conflict("The reader has already asked for that.", code: "already_requested")
   planning.update(edit tx, turn, :book(wanted.book_id))
-  Created(find(edit tx, reader.requests().read_only(), id))
+  Created(find_own(edit tx, reader, id))
 }
 
 fn withdraw_request(reader: Reader, edit tx: Tx, id: Int) {
   turn = turns.wait(edit tx)
-  request = find(edit tx, reader.requests().read_only(), id)
+  request = find_own(edit tx, reader, id)
   if request.status is :fulfilled {
     fail error.conflict("The book has already been lent.", code: "fulfilled")
   }
