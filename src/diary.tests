@@ -109,6 +109,7 @@ pub data Diary {
   requests: List<Asked> = [],
   stop_by_reader_and_day: Map<(Int, Int), Int?> = Map(),
   cancellation: Cancellation? = none,  // the reply to the latest step, if it was one
+  actor_id: Int? = none,               // the reader whom the latest step was for, if any
 }
 
 pub fn Diary.meetings(self, reader_id: Int) -> List<Visit> {
@@ -136,10 +137,12 @@ fn Diary.nearby_visits(self) -> List<Visit> {
 
 pub fn Diary.act(edit self, action: Action) {
   @cancellation = none
+  @actor_id = none
   match action {
     :ask(who, pick) => @ask(@readers[who], choose(catalog, pick) else return)
     :withdraw(pick) => {
       request = choose(@requests, pick) else return
+      @actor_id = request.reader_id
       expect @reader(request.reader_id).withdraw(request.id).status() == 204
       @requests.retain(other => other != request)
     }
@@ -176,6 +179,7 @@ pub fn Diary.act(edit self, action: Action) {
 }
 
 fn Diary.ask(edit self, reader: Reader, edition: Edition) {
+  @actor_id = reader.id
   reply = reader.try_ask_for(edition.book_id, edition.language.name)
   if @requests.any(request => request.reader_id == reader.id and request.edition == edition) {
     expect reply.text_at("code") == "already_requested"
@@ -204,17 +208,20 @@ fn Diary.borrow(edit self, reader: Reader, book: Stocked) {
 }
 
 fn Diary.lend(edit self, reader: Reader, book: Stocked) {
+  @actor_id = reader.id
   @loans.push(Lent { id: reader.borrow(book.id), reader_id: reader.id, copy_id: book.id })
   @requests.retain(request => request.reader_id != reader.id or request.edition != book.edition)
 }
 
 fn Diary.take_back(edit self, loan_id: Int) {
+  @actor_id = @loans.first_where(loan => loan.id == loan_id)?.reader_id
   scenes.take_back(loan_id)
   @loans.retain(loan => loan.id != loan_id)
 }
 
 // The days before today are kept, since they say what chances the reader has had.
 fn Diary.stay_at(edit self, reader: Reader, stays: [(Int, Int, Int)]) {
+  @actor_id = reader.id
   reader.stay_at(stays)
   for day in @today..=31 {
     @stop_by_reader_and_day[(reader.id, day)] =
@@ -322,5 +329,6 @@ pub fn busy_library() -> Diary {
     :ask(3, 1),
   ]
   for action in opening { diary.act(action) }
+  diary.actor_id = none  // The opening counts as one step.
   diary
 }

@@ -51,6 +51,7 @@ fn History.check(edit self) {
     @check_delays(request)
   }
 
+  if @diary.actor_id is some(id) { @check_others_are_untouched(id) }
   if @diary.cancellation is some(reply) {
     expect reply.delayed_requests == @shown.requests.filter(
       request => request.delayed_by.any(delay => @just_canceled(delay) is not none)
@@ -156,6 +157,25 @@ fn History.check_wait(self, request: ShownRequest) {
           and other.copy_id == book.id
           and not leaves_free(other, sooner, due)
       )
+    }
+  }
+}
+
+fn History.is_ahead_of(self, reader_id: Int, request: ShownRequest) -> Bool {
+  edition = request.edition()
+  loans = (@before.loans + @shown.loans).filter(loan => loan.reader_id == reader_id)
+  requests = (@before.requests + @shown.requests).filter(own => own.reader_id == reader_id)
+  loans.any(loan => @diary.stocked(loan.copy_id).edition == edition)
+    or requests.any(own => own.edition() == edition and own.id < request.id)
+}
+
+// Rule 6: what one reader does only shows to those who wait behind them.
+fn History.check_others_are_untouched(self, actor_id: Int) {
+  for loan in @shown.loans { expect loan.reader_id == actor_id or @before.loans.has(loan) }
+
+  for request in @shown.requests {
+    if request.reader_id != actor_id and not @is_ahead_of(actor_id, request) {
+      expect @as_it_was(request) == request
     }
   }
 }

@@ -1,9 +1,11 @@
 // Rule 6: what one reader can learn of another. A test of two worlds plays its scene twice, with
 // one of Elle's choices changed, and fails if any route then sends Niila anything different.
 import keys { KeyChecks }
-import server/scenarios
+import server/scenarios { anonymous }
 import server/two_worlds
-import ./scenes { cancel, librarian, march, publish, small_library, test_keys, with_server }
+import ./scenes {
+  add_book, add_copy, cancel, librarian, march, publish, small_library, test_keys, with_server,
+}
 
 with scenarios
 with Keys, KeyChecks = test_keys()
@@ -44,5 +46,70 @@ test "a librarian sees every visit behind a delay, and a reader only their own p
     expect librarian().get(path).int_at("delayed_by.size") == 3
     expect niila.client.get(path).int_at("delayed_by.size") == 2
     expect niila.client.get(path).int_at("delayed_by.1.visit_id") == trips[1].visits[1]
+  })
+}
+
+type Secret = stop | book_asked_for | language_asked_for | copy_borrowed | returned | withdrawn
+
+// Elle has a loan and a promise of Tales in South Sámi. She also waits behind Niila for Poems.
+test "a reader can't tell what another does, unless that one is ahead of them for a copy" {
+  set_time_limit(5m)
+  secret = each(Secret.all)
+
+  // A made-up request could join the queue behind Elle, which is meant to tell. So the scene sends
+  // Niila's requests itself.
+  two_worlds.run(with_server, except: ["POST /readers/:reader_id/requests"], worlds => {
+    library = small_library()
+    (elle, niila, poems, tales) = (library.elle, library.niila, library.book_id, add_book("Tales"))
+    trips = library.publish_weekly()
+    spares = [add_copy(tales, "sma", "T1"), add_copy(tales, "smj", "T2")]
+    _ = (niila.borrow(add_copy(poems, "sme", "P2")), niila.ask_for(poems))
+    loan = elle.borrow(add_copy(tales, "sma", "T3"))
+    (_, behind) = (elle.ask_for(tales, "sma"), elle.ask_for(poems))
+
+    _ = worlds.secretly_either(
+      owner: elle.client,
+      outsiders: [niila.client, anonymous()],
+      () => match secret {
+        :stop => elle.try_stay_at([(library.coast, 1, 31)])
+        :book_asked_for | :language_asked_for => elle.try_ask_for(poems, "smj")
+        :copy_borrowed => elle.try_borrow(spares[0])
+        :returned => librarian().post("/loans/{loan}/return", "")
+        :withdrawn => elle.withdraw(behind)
+      },
+      () => match secret {
+        :book_asked_for => elle.try_ask_for(tales, "smj")
+        :language_asked_for => elle.try_ask_for(poems, "sms")
+        :copy_borrowed => elle.try_borrow(spares[1])
+        :stop | :returned | :withdrawn => elle.client.get("/me")
+      },
+    )
+
+    _ = (cancel(trips[0].visits[1]), niila.ask_for(poems, "smj"), niila.ask_for(tales))
+    expect niila.withdraw(behind).status() == 404
+    expect niila.try_ask_for(poems).status() == 409
+  })
+}
+
+// ## What README.md says that a reader can learn
+
+test "ids count everyone's requests and loans" {
+  with_server(() => {
+    library = small_library()
+    _ = (library.elle.ask_for(library.book_id, "smj"), library.elle.borrow(library.copy_id))
+    expect library.niila.ask_for(library.book_id, "sma") == 2
+    expect library.niila.borrow(add_copy(library.book_id, "sma", "P2")) == 2
+  })
+}
+
+test "a reader who tries out stays can find the visit at which a copy is due back" {
+  with_server(() => {
+    library = small_library()
+    (niila, _) = (library.niila, library.publish_weekly())
+    library.elle.stay_at([(library.inland, 12, 31)])
+    (loan, id) = (library.elle.borrow(library.copy_id), niila.ask_for(library.book_id))
+    niila.stay_at([(library.inland, 1, 31)])
+    expect niila.client.get("/requests/{id}").json_at("pickup")
+      == library.elle.client.get("/loans/{loan}").json_at("due")
   })
 }
