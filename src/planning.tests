@@ -105,3 +105,29 @@ test "an overdue copy is promised to nobody until it's back" {
     expect library.niila.request(id) == "promised {march(10)}"
   })
 }
+
+test "changes that come at once all succeed, and leave the same plan in any order" {
+  set_time_limit(120s)
+  with_server(() => {
+    library = small_library()
+    (elle, niila, trips) = (library.elle, library.niila, library.publish_weekly())
+    spare = add_copy(library.book_id, "sme", "P2")
+    (loan, first) = (niila.borrow(library.copy_id), elle.ask_for(library.book_id))
+    leader = each(0..5)
+    statuses = tasks.map_index(5, i => {
+      reply = match (leader + i) % 5 {
+        0 => cancel(trips[0].visits[1])
+        1 => elle.try_stay_at([(library.coast, 1, 31)])
+        2 => niila.try_ask_for(library.book_id)
+        3 => librarian().post("/copies/{spare}/retire", "")
+        else => librarian().post("/loans/{loan}/return", "")
+      }
+
+      reply.status()
+    })
+
+    expect statuses.sorted() == [200, 200, 200, 200, 201]
+    expect elle.request(first) == "promised {march(10)}"
+    expect niila.request(first + 1) == "promised {march(17)}"
+  })
+}
