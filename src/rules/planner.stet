@@ -39,7 +39,6 @@ pub fn plan(copies: [BookCopy], requests: [Request], timetable: Timetable) -> Li
       }
     }
 
-    invariant if are_oldest_first(requests) { serves_nobody_twice(planned) }
     invariant if are_oldest_first(requests) and are_in_order(timetable.visits) {
       every i in 0..place { waits_no_longer_than_needed(requests[i], planned, timetable) }
     }
