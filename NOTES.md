@@ -4,6 +4,9 @@
 Each says what the service does until the owner decides.
 
 - **What if a trip's days change after a return is recorded?** The copy is only passed on if that was a day of the trip then, and still is. So it's packed if the trip is given that day afterward, or if all its visits up to and including that day are canceled. In both cases the bus is taken not to have left yet, so `pass_on` would leave the copy at the library.
+- **Is a copy unpacked when its trip's start is put off?** No. One that was packed for the trip or collected on it counts as aboard again once the trip leaves, so it can be promised after the packing has closed.
+- **May a reader see which visit delayed them?** Only if it was their own pickup, since any other could say where someone else stays. Librarians see them all.
+- **Does rule 6 allow what still shows?** I take it to, since none of it names a reader. README.md lists it. Hiding the visit at which a copy is due back would take slower handovers or a limit on changing stays, and hiding how many requests and loans there are would take random ids.
 
 ## Rules that must always hold
 1. My book is never overdue before I've had a scheduled chance to return it.

@@ -62,16 +62,39 @@ A librarian may do all that a reader may, for any reader. A language is one of t
 - **Due dates.** A loan's `due` is the first visit, on a later day, to the stop that its reader uses that day. It's overdue once that day has ended. With no such visit it's `unscheduled`, and can't be overdue. If the visit is canceled, or the reader moves away before it, the book is due at their first meeting after today that's no earlier than the old date.
 - **Promises.** Requests are served oldest first. Each gets the earliest `pickup` at which a copy is free until the reader can return it, without delaying an older request. The plan is made again at each change, so a promise can move either way.
 - **Packing lists.** The lines are in the order of the visits. `pack` means take the copy from the library, `collect` that a reader is due to return it, and `pass_on` that it goes to the next reader after being collected on that trip, whether that return is still to come or has been recorded. A return that's recorded on a day of a trip counts as collected on it, also if it's early or overdue. A copy that was collected on an earlier trip is packed.
-- **Delays.** A request's `delayed_by` lists the canceled visits that postponed it, and when it had been `promised_for`. That includes another reader's visit, if the copy was to come from them.
+- **Delays.** A request's `delayed_by` lists the canceled visits that postponed it, and when it had been `promised_for`. That includes another reader's visit, if the copy was to come from them. If nothing was lost on the copy's own way, it lists the other canceled handovers of that book and language, or else the visits that were just canceled. A reader sees less: one entry for each pickup that they lost, whose `visit_id` is null unless that pickup itself was canceled.
+
+## What one reader can learn of another
+No reply to a reader has another's name, id, stays, requests or loans, and asking for one of those gets the same 404 as if it didn't exist. This much does show, though never whom it's about:
+- **When a copy is taken.** A request's `status`, `copy_id`, `pickup` and `due` depend on the loans and older requests of that book in that language, and on which of its copies are on the bus. So they move when someone ahead borrows, returns, moves, withdraws or is late. Anyone may request any book and try out stays, and so find the very visits at which a copy is to be collected or is due back. That's a stop and a day of someone who reads that book, which in a small place may be enough to guess who.
+- **That a cancellation was to blame.** `delayed_by` doesn't name another reader's visit, or say how many there were. But cancellations are public, so a reader who watches both can match their delay to the visit.
+- **How busy the library is.** Accounts, requests and loans are each numbered in order, so a reader's own ids say how many others were made in between.
+- **That someone is making a change.** Changes take turns, so one can slow another's reply. And a change that touches a book just after midnight updates its promises then, up to 15 minutes sooner than usual.
 
 ## What's proved, and what isn't
-Proved of the functions in src/rules/, for every input on which they return:
+The numbers are those of the rules in NOTES.md.
+
+### Proved
+These hold of the functions in src/rules/, for every input on which they return. The proofs stop there, and say nothing of SQL, routes or replies.
 - A reader's next visit, and a new loan's due date, are the first that suit in a timetable that's in order.
-- A due date is only ever set to a visit that's still to come and going ahead, at the stop that the borrower uses that day. A book is only overdue after the day of that visit, and never if it was canceled.
-- Revising a due date never brings it forward, even by way of having none for a while, and never makes a book overdue.
-- A plan never promises a copy to two readers for the same moment, or to one before its present borrower is due to return it.
-- Each promise is for the book and language requested, at a visit that's going ahead at the reader's stop.
+- A due date is only ever set to a visit that's still to come and going ahead, at the stop that the borrower uses that day. A book is only overdue after the day of that visit, and never if it was canceled. (1)
+- Revising a due date never brings it forward, even by way of having none for a while, and never makes a book overdue. (2)
+- A plan never promises a copy to two readers for the same moment, or to one before its present borrower is due to return it. That takes each copy to be listed once. (3)
+- Each promise is for the book and language requested, at a visit that's going ahead at the reader's stop. (4, 5)
+- No promise is of a copy that's overdue, or that the trip has left on the shelf. None is newly made at a visit whose time has come.
+- If the visits and the requests are in order, a request has at most one promise, which ends at its reader's first chance to return the book. It's promised the earliest pickup at which a copy could reach it without overlapping an older request's promise, and only waits if there's none.
+- Comparing two plans finds exactly the requests that were postponed, each with every canceled handover on its copy's way. Which other visits it blames is only tested.
 
-Checked by the database at each write: a copy has one open loan, its promises don't overlap and are in the language requested, an open loan's due visit isn't canceled, and no due date comes forward.
+### Checked at run time
+The database refuses a commit that would break one of these, whichever route or job makes it.
+- An open loan's due visit isn't canceled. When it's set, it's on a later day than the loan, at the stop that the borrower uses that day. Until the visit's time, no change of stays can leave it at another stop. (1)
+- No due date comes forward. (2)
+- A copy has one open loan. Its promises don't overlap, and none begins before that loan is due. (3)
+- A promise is of a copy that isn't retired, of the book and language requested. It's for an open request, which has no other. (4)
+- A promise's pickup, and its return if it has one, are going ahead at the stop that its reader uses that day. (5)
 
-Only tested: that the server gives those functions the right rows and saves and shows their answers, also when callers race; that each request gets the earliest pickup it can; that a loan is refused if it would break a promise; packing lists and delays; time zones; and that readers can't see each other's data.
+### Only tested
+- **That the server gives those functions the right rows, in order, and saves and shows their answers.** Random histories of the whole server, at the library and on the road, check rules 1 to 5 after each step. They also check that each request has its earliest pickup, that a loan is refused just when it should be, and that delays are reported until they end.
+- **What a reader can learn of another.** (6) Every route is tried with another reader's ids. Some scenes are played twice, with one reader's stop, request or loan changed, and another has to be sent the same bytes. In the random histories, a step for one reader may only affect those who wait behind them. How long a reply takes isn't tested.
+- **Packing lists,** by examples and on random days on the road. (7, 8)
+- Callers who race, retries, time zones, and that a reader's stays can't share a day.
