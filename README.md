@@ -77,6 +77,7 @@ The numbers are those of the rules in NOTES.md.
 ### Proved
 These hold of the functions in src/rules/, for every input on which they return. The proofs stop there, and say nothing of SQL, routes or replies.
 - A reader's next visit, and a new loan's due date, are the first that suit in a timetable that's in order.
+- Stays pass the test for overlap just when no two share a day, so they give a reader at most one stop on each. That takes none of them to end before it begins. (5)
 - A due date is only ever set to a visit that's still to come and going ahead, at the stop that the borrower uses that day. A book is only overdue after the day of that visit, and never if it was canceled. (1)
 - Revising a due date never brings it forward, even by way of having none for a while, and never makes a book overdue. (2)
 - A plan never promises a copy to two readers for the same moment, or to one before its present borrower is due to return it. That takes each copy to be listed once. (3)
@@ -97,4 +98,4 @@ The database refuses a commit that would break one of these, whichever route or 
 - **That the server gives those functions the right rows, in order, and saves and shows their answers.** Random histories of the whole server, at the library and on the road, check rules 1 to 5 after each step. They also check that each request has its earliest pickup, that a loan is refused just when it should be, and that delays are reported until they end.
 - **What a reader can learn of another.** (6) Every route is tried with another reader's ids. Some scenes are played twice, with one reader's stop, request or loan changed, and another has to be sent the same bytes. In the random histories, a step for one reader may only affect those who wait behind them. How long a reply takes isn't tested.
 - **Packing lists,** by examples and on random days on the road. (7, 8)
-- Callers who race, retries, time zones, and that a reader's stays can't share a day.
+- Callers who race, retries, time zones, and that the route refuses stays that fail the test for overlap.

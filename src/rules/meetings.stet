@@ -66,8 +66,28 @@ pub fn next(stays: [Stay], visits: [Visit], today: Date) -> Visit? {
   visits.first_where(visit => visit.date >= today and is_meeting(stays, visit))
 }
 
+spec fn Stay.covers(self, date: Date) -> Bool {
+  not (date < @first_day) and not (@last_day is some(last) and last < date)
+}
+
 // Whether the stays put a reader in two places on some day.
 pub fn has_overlap(stays: [Stay]) -> Bool {
+  // Stays that pass give a reader at most one stop on each day.
+  claim result or every date: Date {
+    every j in 0..stays.size {
+      every i in 0..j { not (stays[i].covers(date) and stays[j].covers(date)) }
+    }
+  }
+
+  // Any others really share a day, unless one of them ends before it begins.
+  claim if result and (every stay in stays { stay.covers(stay.first_day) }) {
+    any j in 0..stays.size {
+      any i in 0..j {
+        stays[i].covers(stays[j].first_day) or stays[j].covers(stays[i].first_day)
+      }
+    }
+  }
+
   for at, stay in stays {
     if stays[..at].any(other => other.includes(stay.first_day) or stay.includes(other.first_day)) {
       return true
