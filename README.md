@@ -96,6 +96,6 @@ The database refuses a commit that would break one of these, whichever route or 
 
 ### Only tested
 - **That the server gives those functions the right rows, in order, and saves and shows their answers.** Random histories of the whole server, at the library and on the road, check rules 1 to 5 after each step. They also check that each request has its earliest pickup, that a loan is refused just when it should be, and that delays are reported until they end.
-- **What a reader can learn of another.** (6) Every route is tried with another reader's ids. Some scenes are played twice, with one reader's stop, request or loan changed, and another has to be sent the same bytes. In the random histories, a step for one reader may only affect those who wait behind them. How long a reply takes isn't tested.
+- **What a reader can learn of another.** (6) Every route is tried with another reader's ids. Some scenes are played twice, with one reader's stop, request or loan changed, and another has to be sent the same bytes. In the random histories, a step for one reader may only affect those who wait behind them, and a reader's delays may name no visit but their own pickup. How long a reply takes isn't tested.
 - **Packing lists,** by examples and on random days on the road. (7, 8)
 - Callers who race, retries, time zones, and that the route refuses stays that fail the test for overlap.

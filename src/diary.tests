@@ -94,6 +94,15 @@ pub fn look() -> Shown {
   }
 }
 
+// Unlike a librarian, a reader isn't shown every visit.
+pub data OwnDelay { visit_id: Int?, promised_for: Moment }
+data OwnRequest is Json { delayed_by: List<OwnDelay> }
+
+pub fn Diary.delays_as_reader(self, request: ShownRequest) -> List<OwnDelay> {
+  reply = @reader(request.reader_id).client.get("/requests/{request.id}")
+  json.decode<OwnRequest>(reply.body).delayed_by
+}
+
 // ## What was done
 
 pub data Lent { id: Int, reader_id: Int, copy_id: Int }

@@ -4,8 +4,8 @@ import keys { KeyChecks }
 import time { Date }
 import server/scenarios
 import ./diary {
-  Action, Asked, Diary, Lent, Shown, ShownDelay, ShownLoan, ShownRequest, busy_library, ends_by,
-  look,
+  Action, Asked, Diary, Lent, OwnDelay, Shown, ShownDelay, ShownLoan, ShownRequest, busy_library,
+  ends_by, look,
 }
 import ./rules/meetings { Visit }
 import ./scenes { test_keys, with_server }
@@ -25,7 +25,7 @@ type History {
   ever_aboard: Set<(Int, Int)> = Set(),
   // Visits that passed without their handover, which become delays if they're canceled afterward.
   missed_by_request: Map<Int, List<ShownDelay>> = Map(),
-  lost_pickups: Set<(Int, Moment)> = Set(),  // with their requests' ids
+  lost_pickups: Map<(Int, Moment), Int> = Map(),  // visits' ids, by their request's id and time
 }
 
 fn History.check(edit self) {
@@ -49,6 +49,9 @@ fn History.check(edit self) {
     @check_wait(request)
     @note_what_was_missed(request)
     @check_delays(request)
+    if request.delayed_by != (@as_it_was(request)?.delayed_by else []) {
+      @check_delays_as_reader(request)
+    }
   }
 
   if @diary.actor_id is some(id) { @check_others_are_untouched(id) }
@@ -203,7 +206,7 @@ fn History.note_what_was_missed(edit self, request: ShownRequest) {
     delay => not is_promised_by(request, delay.promised_for)
   )
   if @lost_pickup(request) is some(pickup) {
-    @lost_pickups.add((request.id, pickup.arrives_at))
+    @lost_pickups[(request.id, pickup.arrives_at)] = pickup.id
     loans = @before.loans.filter(loan => loan.copy_id == @as_it_was(request)?.copy_id)
     for visit in loans.filter_map(loan => loan.due) + [pickup] {
       if visit.date.day < @diary.today {
@@ -238,6 +241,16 @@ fn History.check_delays(self, request: ShownRequest) {
       expect request.delayed_by.has(delay)
     }
   }
+}
+
+// Rule 6: a reader is told of each pickup that they lost, and of no visit but that one.
+fn History.check_delays_as_reader(self, request: ShownRequest) {
+  times = Set.of(request.delayed_by.map(delay => delay.promised_for)).keys().sorted()
+  expect @diary.delays_as_reader(request) == times.map(promised_for => {
+    visit_id = @lost_pickups.get((request.id, promised_for)) else panic("each delay is real")
+    is_to_blame = request.delayed_by.has(ShownDelay { visit_id, promised_for })
+    OwnDelay { visit_id: if is_to_blame { visit_id } else { none }, promised_for }
+  })
 }
 
 fn check_history(actions: [Action]) {
