@@ -79,6 +79,56 @@ test "a visit that's added on the road can hand out what was packed, and nothing
   })
 }
 
+test "a copy that was only to be passed on isn't aboard if its first reader never took it" {
+  with_server(() => {
+    library = small_library()
+    (elle, niila) = (library.elle, library.niila)
+    _ = [2, 3, 9, 16].map(day => publish([(library.inland, day), (library.coast, day)]))
+    (first, second) = (elle.ask_for(library.book_id), niila.ask_for(library.book_id))
+    go_to(2, 23h + 59m)
+    expect niila.request(second) == "promised {march(3)}"
+
+    wait(2m)
+    expect elle.request(first) == "promised {march(9)}"
+    expect niila.request(second) == "promised {march(16)}"
+  })
+}
+
+test "a trip that's put off has only what's on its list when it does leave" {
+  with_server(() => {
+    library = small_library()
+    (elle, niila) = (library.elle, library.niila)
+    trips = [2, 16].map(day => publish([(library.inland, day), (library.coast, day + 4)]))
+    _ = add_copy(library.book_id, "sma", "P2")
+    listed = niila.ask_for(library.book_id, "sma")
+    if each(false, true) {
+      id = elle.ask_for(library.book_id)
+      go_to(2, 8h)
+      expect elle.withdraw(id).status() == 204
+    } else {
+      loan = elle.borrow(library.copy_id)
+      go_to(2, 8h)
+      take_back(loan)
+    }
+
+    _ = cancel(trips[0].visits[0])
+    go_to(6, 8h)
+    expect niila.request(niila.ask_for(library.book_id)) == "promised {march(20)}"
+    expect niila.request(listed) == "promised {march(6)}"
+  })
+}
+
+test "a trip whose first visit is moved within its day keeps what was packed" {
+  with_server(() => {
+    library = small_library()
+    (trip, id) = (library.publish_weekly()[0], library.elle.ask_for(library.book_id))
+    go_to(2, 8h)
+    _ = cancel(trip.visits[0])
+    expect scenes.try_add_visit(trip.id, (library.inland, 2, "12:00")).status() == 201
+    expect library.elle.request(id) == "promised {march(2)}"
+  })
+}
+
 test "a missed pickup moves to the next meeting, with nobody's help" {
   with_server(() => {
     library = small_library()
