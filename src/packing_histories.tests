@@ -1,6 +1,7 @@
 // Runs random days on the road through the whole server. After each step, every trip's list has to
-// say where each promised copy will really be: among that trip's returns, or at the library. It
-// goes by its own diary of the returns, and by the loans and promises that readers are shown.
+// say where each promised copy will really be: among that trip's returns, or at the library. And a
+// trip that has left may need nothing more from the library. It goes by its own diary of the
+// returns, by the earlier lists, and by the loans and promises that readers are shown.
 import json { Json }
 import keys { KeyChecks }
 import server/scenarios { wait }
@@ -59,6 +60,10 @@ type Diary {
   today: Int = 1,
   added_visits: Int = 0,
   among_returns: Map<Int, Collected> = Map(),  // by the copy's id
+  // The trips and copies that the latest lists had as packed or already collected, and the last day
+  // on which each such pair was listed.
+  listed: List<(Int, Int)> = [],
+  last_listed_on: Map<(Int, Int), Int> = Map(),
 }
 
 fn Diary.trip_on(self, day: Int) -> Int? {
@@ -125,7 +130,9 @@ fn Diary.comes_back_before(self, promise: ShownPromise, dues: [Visit]) -> Bool {
   dues.any(due => due.trip_id == trip_id and due.arrives_at <= promise.pickup.arrives_at)
 }
 
-fn Diary.check_lists(self) {
+fn Diary.check_lists(edit self) {
+  for pair in replace(edit @listed, []) { @last_listed_on[pair] = @today }
+
   (loans, promised) = (open_loans(), promises())
   handovers = [1, 2, 3]
     .flat_map(id => json.decode<ShownList>(librarian().get("/trips/{id}/packing-list").body).lines)
@@ -138,11 +145,21 @@ fn Diary.check_lists(self) {
       + promised.filter(other => other.copy_id == copy_id).filter_map(other => other.due)
     action = if @comes_back_before(promise, dues) { "pass_on" } else { "pack" }
     expect handovers.has(ShownLine { action, visit_id: pickup.id, reader_id, copy_id })
+    if action == "pack" { expect @can_be_packed(pickup.trip_id, copy_id) }
+    if action == "pack" or @comes_back_before(promise, []) {
+      @listed.push((pickup.trip_id, copy_id))
+    }
   }
 }
 
-// Three trips of two days, with a day off between them. Every copy is lent, and has a queue.
-fn busy_library() -> Diary {
+// Either the bus is still at home, or the copy was on its list when it left.
+fn Diary.can_be_packed(self, trip_id: Int, copy_id: Int) -> Bool {
+  @trip_on(@today) != trip_id
+    or (@last_listed_on.get((trip_id, copy_id)) is some(day) and @trip_on(day) == trip_id)
+}
+
+// Three trips of two days. Every copy is lent, and has a queue.
+fn busy_library(has_days_off: Bool) -> Diary {
   library = scenes.small_library()
   for id in 2..=3 {
     _ = scenes.add_copy(scenes.add_book("Book {id}"), "sme", "P{id}")
@@ -156,7 +173,8 @@ fn busy_library() -> Diary {
   ]
   readers[2].stay_at([(library.inland, 1, 31)])
   readers[3].stay_at([(library.coast, 1, 31)])
-  for day in [2, 5, 8] {
+  first_days = if has_days_off { [2, 5, 8] } else { [2, 4, 6] }
+  for day in first_days {
     _ = scenes.publish([(library.inland, day), (library.inland, day + 1), (library.coast, day + 1)])
   }
 
@@ -169,9 +187,10 @@ fn busy_library() -> Diary {
   diary
 }
 
-fn check_history(actions: [Action]) {
+fn check_history(has_days_off: Bool, actions: [Action]) {
   with_server(() => {
-    var diary = busy_library()
+    var diary = busy_library(has_days_off)
+    diary.check_lists()
     for action in actions {
       diary.act(action)
       diary.check_lists()
@@ -180,10 +199,11 @@ fn check_history(actions: [Action]) {
 }
 
 test "a list always says where each copy will be" (
+  has_days_off: Bool,
   starts_on_the_road: Bool,
   actions: [Action; 16],
 ) {
   set_time_limit(5m)
   opening: List<Action> = if starts_on_the_road { [:next_day] } else { [] }
-  check_history(opening + actions[..])
+  check_history(has_days_off, opening + actions[..])
 }
