@@ -66,9 +66,13 @@ fn History.follow_the_bus(edit self) {
   if @trip_id != @diary.trip_under_way() { @aboard = Set() }
   @trip_id = @diary.trip_under_way()
   trip_id = @trip_id else return
+  to_come_back = @before.requests
+    .filter(request => request.pickup?.trip_id != trip_id and request.due?.trip_id == trip_id)
+    .filter_map(request => request.copy_id)
   packed = @before.requests
     .filter(request => request.pickup?.trip_id == trip_id)
     .filter_map(request => request.copy_id)
+    .filter(copy_id => not to_come_back.has(copy_id))
   collected = @before.loans
     .filter(was => not @shown.loans.any(loan => loan.id == was.id))
     .map(loan => loan.copy_id)

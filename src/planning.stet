@@ -78,13 +78,18 @@ fn books_touched(edit tx: Tx, change: Change) -> List<Int> {
     """)
 }
 
-// A copy that was packed stays aboard, even if the promise that it was packed for is moved.
+// A copy that was packed stays aboard, even if the promise that it was packed for is moved. One
+// that was to come back from a reader on an earlier trip wasn't packed, even if they never took it.
 fn note_what_was_packed(edit tx: Tx, trip_id: Int) {
+  visit_ids = tx.all<Int>("select id from {access.visits()} where trip_id = {trip_id}")
+  promises = access.everyones_promises()
   tx.execute("""
     update {access.copies_for_planning()} set aboard_trip_id = {trip_id}
     where aboard_trip_id is distinct from {trip_id} and id in (
-      select promise.copy_id from {access.everyones_promises()}
-      join {access.visits()} on visit.id = promise.pickup_visit_id where visit.trip_id = {trip_id})
+      select promise.copy_id from {promises} where promise.pickup_visit_id = any({visit_ids})
+      except
+      select promise.copy_id from {promises}
+      where promise.pickup_visit_id <> all({visit_ids}) and promise.due_visit_id = any({visit_ids}))
     """)
 }
 
