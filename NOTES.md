@@ -4,7 +4,6 @@
 Each says what the service does until the owner decides.
 
 - **What if a trip's days change after a return is recorded?** The copy is only passed on if that was a day of the trip then, and still is. So it's packed if the trip is given that day afterward, or if all its visits up to and including that day are canceled. In both cases the bus is taken not to have left yet, so `pass_on` would leave the copy at the library.
-- **Is a copy unpacked when its trip's start is put off?** No. One that was packed for the trip or collected on it counts as aboard again once the trip leaves, so it can be promised after the packing has closed.
 - **May a reader see which visit delayed them?** Only if it was their own pickup, since any other could say where someone else stays. Librarians see them all.
 - **Does rule 6 allow what still shows?** I take it to, since none of it names a reader. README.md lists it. Hiding the visit at which a copy is due back would take slower handovers or a limit on changing stays, and hiding how many requests and loans there are would take random ids.
 
@@ -24,6 +23,7 @@ Each says what the service does until the owner decides.
 - A reader who misses a pickup keeps their place. The request moves to their next meeting, until they or a librarian withdraw it.
 - There's one bus, so two trips can't share a day.
 - A trip's packing closes at the start of its first day. After that it's only promised copies that were packed for it, or that come back on it. So a trip that's published on its own first day has nothing to pack.
+- If all of a trip's visits so far are canceled, the bus is taken not to have left, and its packing opens again. When it leaves on a later day, it has only what's on its list then.
 - A copy that's returned on a day of a trip is taken to be on the bus.
 - Nothing new is promised at a visit whose time has come. What was promised there stands until the day ends, since the bus may be late.
 - A copy can be promised at the very visit where it's due back, but it can't be lent until its return is recorded.

@@ -262,5 +262,11 @@ pub Migrations is db.Schema {
     ).ignorable(),
     db_rules.on_update("due_follows_changed_stay", "stay", coming_dues_are_meetings).ignorable(),
     db_rules.on_delete("due_follows_deleted_stay", "stay", coming_dues_are_meetings).ignorable(),
+    // The last day on which the copy was known to be on the trip in aboard_trip_id.
+    db.step("add_aboard_on", "alter table book_copy add column aboard_on date").ignorable(),
+    db.step(
+      "fill_aboard_on",
+      "update book_copy set aboard_on = now()::date where aboard_trip_id is not null",
+    ).ignorable(),
   ]
 }

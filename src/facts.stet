@@ -90,11 +90,18 @@ pub fn StaysByReader.of_reader(self, reader_id: Int) -> [Stay] {
   @stays.get(reader_id) else panic("each reader who was asked for has a list")
 }
 
-pub data StoredCopy is Row { id: Int, edition: Edition, aboard_trip_id: Int? }
+pub data StoredCopy is Row { id: Int, edition: Edition, is_aboard: Bool }
 
-pub fn copies(edit tx: Tx, book_ids: [Int]) -> List<StoredCopy> {
+// If a trip's visits up to some day have all been canceled, the bus hadn't left by then. So a copy
+// that hasn't been on its list since is back on the shelf.
+pub fn copies(edit tx: Tx, book_ids: [Int], trip_id: Int?) -> List<StoredCopy> {
   tx.all<StoredCopy>("""
-    select * from {access.copies_for_planning()}
+    select id, book_id, language,
+      coalesce(
+        aboard_trip_id = {trip_id} and aboard_on >= (
+          select min(date) from {access.visits()} where trip_id = {trip_id} and not is_canceled),
+        false) as is_aboard
+    from {access.copies_for_planning()}
     where book_id = any({book_ids}) and not is_retired order by id
     """)
 }

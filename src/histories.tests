@@ -19,8 +19,8 @@ type History {
   before: Shown = Shown {},
   shown: Shown = Shown {},
   latest_due_by_loan: Map<Int, Date> = Map(),
-  trip_id: Int? = none,      // the trip that's under way
-  aboard: Set<Int> = Set(),  // the copies that are surely on it
+  trip_id: Int? = none,           // the trip that's under way
+  aboard: Map<Int, Int> = Map(),  // the copies on it, and the last day that they surely were
   // Copies and their trips, including any trip that has since been called off for a while.
   ever_aboard: Set<(Int, Int)> = Set(),
   // Visits that passed without their handover, which become delays if they're canceled afterward.
@@ -63,7 +63,7 @@ fn History.check(edit self) {
 }
 
 fn History.follow_the_bus(edit self) {
-  if @trip_id != @diary.trip_under_way() { @aboard = Set() }
+  if @trip_id != @diary.trip_under_way() { @aboard = Map() }
   @trip_id = @diary.trip_under_way()
   trip_id = @trip_id else return
   to_come_back = @before.requests
@@ -77,7 +77,7 @@ fn History.follow_the_bus(edit self) {
     .filter(was => not @shown.loans.any(loan => loan.id == was.id))
     .map(loan => loan.copy_id)
   for copy_id in packed + collected {
-    @aboard.add(copy_id)
+    @aboard[copy_id] = @diary.today
     @ever_aboard.add((copy_id, trip_id))
   }
 }
@@ -146,7 +146,9 @@ fn History.can_be_at(self, copy_id: Int, pickup: Visit) -> Bool {
     return lent.status == "due" and ends_by(lent.due, pickup)
   }
 
-  pickup.trip_id != @trip_id or @aboard.has(copy_id)
+  if pickup.trip_id != @trip_id { return true }
+  day = @aboard.get(copy_id) else return false
+  @diary.visits.any(visit => visit.trip_id == @trip_id and visit.date.day <= day)
 }
 
 // A server that promised nothing would keep rules 3 to 5. So at each meeting before the reader's

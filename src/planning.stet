@@ -26,7 +26,7 @@ pub fn follow_the_clock() {
 pub fn update(edit tx: Tx, turn: Turn, change: Change) {
   book_ids = books_touched(edit tx, change)
   timetable = facts.timetable(edit tx, turn)
-  if timetable.trip_under_way is some(trip_id) { note_what_was_packed(edit tx, trip_id) }
+  if timetable.trip_under_way is some(trip_id) { note_what_was_packed(edit tx, turn, trip_id) }
   forget_kept_promises(edit tx, book_ids)
 
   loans = facts.open_loans(edit tx, book_ids)
@@ -34,8 +34,8 @@ pub fn update(edit tx: Tx, turn: Turn, change: Change) {
   reader_ids = loans.map(loan => loan.reader_id) + requests.map(request => request.reader_id)
   stays = facts.stays_by_reader(edit tx, reader_ids)
   dues = revise_loans(edit tx, loans, stays, timetable)
-  copies = facts.copies(edit tx, book_ids)
-    .map(stored => locate(stored, dues.get(stored.id), timetable))
+  copies = facts.copies(edit tx, book_ids, timetable.trip_under_way)
+    .map(stored => locate(stored, dues.get(stored.id)))
     .group_by(book => book.edition)
 
   old_dues = Map.of(loans, loan => (loan.copy_id, loan.due))
@@ -80,12 +80,12 @@ fn books_touched(edit tx: Tx, change: Change) -> List<Int> {
 
 // A copy that was packed stays aboard, even if the promise that it was packed for is moved. One
 // that was to come back from a reader on an earlier trip wasn't packed, even if they never took it.
-fn note_what_was_packed(edit tx: Tx, trip_id: Int) {
+fn note_what_was_packed(edit tx: Tx, turn: Turn, trip_id: Int) {
   visit_ids = tx.all<Int>("select id from {access.visits()} where trip_id = {trip_id}")
   promises = access.everyones_promises()
   tx.execute("""
-    update {access.copies_for_planning()} set aboard_trip_id = {trip_id}
-    where aboard_trip_id is distinct from {trip_id} and id in (
+    update {access.copies_for_planning()} set aboard_trip_id = {trip_id}, aboard_on = {turn.today}
+    where (aboard_trip_id, aboard_on) is distinct from ({trip_id}, {turn.today}) and id in (
       select promise.copy_id from {promises} where promise.pickup_visit_id = any({visit_ids})
       except
       select promise.copy_id from {promises}
@@ -135,10 +135,10 @@ fn save_due(edit tx: Tx, loan_id: Int, due: StoredDue) {
     """)
 }
 
-fn locate(stored: StoredCopy, lent_until: Due?, timetable: Timetable) -> BookCopy {
+fn locate(stored: StoredCopy, lent_until: Due?) -> BookCopy {
   whereabouts: Whereabouts = if lent_until is some(due) {
     :lent(due)
-  } else if stored.aboard_trip_id is some(trip_id) and timetable.trip_under_way == trip_id {
+  } else if stored.is_aboard {
     :aboard
   } else {
     :on_shelf

@@ -129,6 +129,22 @@ test "a trip whose first visit is moved within its day keeps what was packed" {
   })
 }
 
+test "a copy that was aboard before an upgrade still is" {
+  old_rows: sql.Sql = """
+    insert into stop (name) values ('Máze');
+    insert into trip (name) values ('Round');
+    insert into visit (trip_id, stop_id, date, time, arrives_at)
+      values (1, 1, '2027-03-01', '14:00', '2027-03-01T13:00Z');
+    insert into book (title) values ('Poems');
+    insert into book_copy (book_id, language, barcode, aboard_trip_id) values (1, 'sme', 'P1', 1)
+    """
+  scenes.with_upgraded_server(17, [old_rows], () => {
+    elle = scenes.add_reader("elle")
+    elle.stay_at([(1, 1, 31)])
+    expect elle.request(elle.ask_for(1)) == "promised {march(1)}"
+  })
+}
+
 test "a missed pickup moves to the next meeting, with nobody's help" {
   with_server(() => {
     library = small_library()
