@@ -124,3 +124,13 @@ test "a cancellation that keeps the bus home can delay a request, by reopening t
     expect delayed.map(request => request.id) == [newer]
   })
 }
+
+test "a cancellation at midnight reports a request that has just moved to that visit" {
+  with_server(() => {
+    library = small_library()
+    (trips, id) = (library.publish_weekly(), library.elle.ask_for(library.book_id))
+    scenes.go_to_midnight(3)
+    expect cancel(trips[1].visits[0]).int_at("delayed_requests.size") == 1
+    expect library.elle.request(id) == "promised {march(16)}"
+  })
+}

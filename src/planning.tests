@@ -145,6 +145,17 @@ test "a copy that was aboard before an upgrade still is" {
   })
 }
 
+test "a copy is aboard though its request is withdrawn just as the packing closes" {
+  with_server(() => {
+    library = small_library()
+    (elle, niila, _) = (library.elle, library.niila, library.publish_weekly())
+    (first, second) = (elle.ask_for(library.book_id), niila.ask_for(library.book_id))
+    scenes.go_to_midnight(2)
+    expect elle.withdraw(first).status() == 204
+    expect niila.request(second) == "promised {march(3)}"
+  })
+}
+
 test "a missed pickup moves to the next meeting, with nobody's help" {
   with_server(() => {
     library = small_library()

@@ -88,12 +88,21 @@ pub fn try_publish(calls: [(Int, Int)]) -> Reply { try_publish_at(hourly(calls))
 
 pub fn publish(calls: [(Int, Int)]) -> Published { publish_at(hourly(calls)) }
 
+fn start_of(day: Int) -> Moment {
+  time.parse("{march(day)}T00:00:00+01:00") else panic("March has no such day")
+}
+
 // Skips to a day in March before the clocks change. Time passes quickest while the server is off.
 pub fn go_to(day: Int, after_midnight: Duration = 10h) {
-  midnight = time.parse("{march(day)}T00:00:00+01:00") else panic("March has no such day")
   kill()
-  wait(midnight + after_midnight - Clock.now())
+  wait(start_of(day) + after_midnight - Clock.now())
   start([])
+}
+
+// Skips to the first moment of a day, before the server's job has noticed it.
+pub fn go_to_midnight(day: Int) {
+  go_to(day - 1, 23h + 59m)
+  wait(start_of(day) - Clock.now())
 }
 
 data SentStay is json.Json { stop_id: Int, first_day: Text, last_day: Text }
