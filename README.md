@@ -69,7 +69,7 @@ No reply to a reader has another's name, id, stays, requests or loans, and askin
 - **When a copy is taken.** A request's `status`, `copy_id`, `pickup` and `due` depend on the loans and older requests of that book in that language, and on which of its copies are on the bus. So they move when someone ahead borrows, returns, moves, withdraws or is late. Anyone may request any book and try out stays, and so find the very visits at which a copy is to be collected or is due back. That's a stop and a day of someone who reads that book, which in a small place may be enough to guess who.
 - **That a cancellation was to blame.** `delayed_by` doesn't name another reader's visit, or say how many there were. But cancellations are public, so a reader who watches both can match their delay to the visit.
 - **How busy the library is.** Accounts, requests and loans are each numbered in order, so a reader's own ids say how many others were made in between.
-- **That someone is making a change.** Changes take turns, so one can slow another's reply. And a change that touches a book just after midnight updates its promises then, up to 15 minutes sooner than usual.
+- **That someone is making a change.** Changes take turns, so one can slow another's reply. And a change just after midnight moves any lapsed promises then, a little sooner than usual.
 
 ## What's proved, and what isn't
 The numbers are those of the rules in NOTES.md.

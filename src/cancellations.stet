@@ -11,7 +11,6 @@ import ./access { Trip, Visits }
 import ./planning
 import ./requests { Request }
 import ./rules/meetings { Visit }
-import ./turns
 
 pub fn add_routes(edit router: http.Router<Text>) {
   router.change("POST /visits/:id/cancel", cancel_visit)
@@ -40,7 +39,7 @@ fn cancel_all(
   edit tx: Tx,
   visits: sql.Writable<Visits, sql.Everyone>,
 ) -> Cancellation {
-  turn = turns.wait(edit tx)
+  turn = planning.take_turn(edit tx)
   canceled = tx.execute_all<Visit>("update {visits} set is_canceled = true returning *")
   visit_ids = canceled.map(visit => visit.id)
   planning.update(edit tx, turn, :cancellation(visit_ids))

@@ -9,7 +9,6 @@ import ./access { Book, CatalogCopy }
 import ./inputs { Name, Paging }
 import ./planning
 import ./rules/editions { Language }
-import ./turns
 
 pub fn add_routes(edit router: http.Router<Text>) {
   router.read("GET /books", list_books)
@@ -58,7 +57,7 @@ fn list_copies(_: SignedIn<Text>, filter: CopyFilter, paging: Paging) -> Page<Ca
 data NewCopy is Json { barcode: Name, language: Language }
 
 fn create_copy(staff: Staff<Text>, edit tx: Tx, id: Int, new: NewCopy) -> Created<CatalogCopy> {
-  turn = turns.wait(edit tx)
+  turn = planning.take_turn(edit tx)
   _ = error.found(tx.find<Book>(access.books(), id))
   added = tx.execute_one<CatalogCopy>("""
     insert into {access.copies_for_staff(staff)} (book_id, language, barcode)
@@ -72,7 +71,7 @@ fn create_copy(staff: Staff<Text>, edit tx: Tx, id: Int, new: NewCopy) -> Create
 
 // For a copy that's lost or worn out, so that it's promised to nobody. A loan of it stays open.
 fn retire_copy(staff: Staff<Text>, edit tx: Tx, id: Int) -> CatalogCopy {
-  turn = turns.wait(edit tx)
+  turn = planning.take_turn(edit tx)
   retired = error.found(
     tx.execute_one<CatalogCopy>(
       "update {access.copies_for_staff(staff)} set is_retired = true where id = {id} returning *"

@@ -25,12 +25,12 @@ pub fn trip_under_way(edit tx: Tx, today: Date) -> Int? {
     """)
 }
 
-pub fn timetable(edit tx: Tx, turn: Turn) -> Timetable {
+pub fn timetable(edit tx: Tx, turn: Turn, trip_id: Int?) -> Timetable {
   Timetable {
     visits: visits_from(edit tx, turn.today),
     now: turn.now,
     today: turn.today,
-    trip_under_way: trip_under_way(edit tx, turn.today),
+    trip_under_way: trip_id,
   }
 }
 

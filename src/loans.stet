@@ -15,7 +15,6 @@ import ./rules/due_dates { Due }
 import ./rules/editions { Language }
 import ./rules/meetings { Stay, Visit }
 import ./rules/schedules
-import ./turns
 
 pub fn add_routes(edit router: http.Router<Text>) {
   router.query("GET /loans", list_loans)
@@ -119,7 +118,7 @@ fn show_loan(user: MaybeStaff<Text>, edit tx: Tx, id: Int) -> Loan {
 data NewLoan is Json { reader_id: Int, copy_id: Int }
 
 fn create_loan(staff: Staff<Text>, edit tx: Tx, new: NewLoan) -> Created<Loan> {
-  turn = turns.wait(edit tx)
+  turn = planning.take_turn(edit tx)
   reader = access.reader_for_staff(staff, edit tx, new.reader_id)
     else fail error.bad_request("There is no such reader.", code: "unknown_reader")
   book = tx.find<CatalogCopy>(access.copies(), new.copy_id)
@@ -130,9 +129,6 @@ fn create_loan(staff: Staff<Text>, edit tx: Tx, new: NewLoan) -> Created<Loan> {
 
   stays = tx.all<Stay>("select * from {reader.stays()}")
   due = due_dates.for_new_loan(stays, facts.visits_from(edit tx, turn.today), turn.today)
-
-  // A promise that has lapsed since the last update mustn't stand in the way.
-  planning.update(edit tx, turn, :book(book.book_id))
   if breaks_a_promise(staff, edit tx, new, due) {
     fail error.conflict(
       "That copy wouldn't be back in time for another reader.",
@@ -164,7 +160,7 @@ fn breaks_a_promise(staff: Staff<Text>, edit tx: Tx, new: NewLoan, due: Due) -> 
 
 // A copy that's returned while a trip is under way is taken to be on the bus.
 fn record_return(staff: Staff<Text>, edit tx: Tx, id: Int) -> Loan {
-  turn = turns.wait(edit tx)
+  turn = planning.take_turn(edit tx)
   loans = access.loans_for_staff(staff)
   loan = find(edit tx, loans.read_only(), id)
   if loan.status is :returned { return loan }

@@ -1,6 +1,8 @@
-// Brings due dates and promises up to date. Every change that could move one ends by calling
-// `update` in the same transaction, so nobody sees the change without what follows from it.
+// Brings due dates and promises up to date. Every change that could move one begins with
+// `take_turn`, and ends with `update` in the same transaction, so nobody sees the change without
+// what follows from it.
 import sql { Row }
+import time { Date }
 import server/db { Tx }
 import server/jobs_sql
 import ./access
@@ -17,16 +19,24 @@ pub type Change = timetable | cancellation(visit_ids: List<Int>) | time | reader
 
 // Plans also go stale by themselves, when a day ends with a book not collected or not returned.
 pub fn follow_the_clock() {
-  jobs_sql.every("update the plan", 15m, tx => {
-    turn = turns.wait(edit tx)
-    update(edit tx, turn, :time)
-  })
+  jobs_sql.every("update the plan", 15m, tx => { _ = take_turn(edit tx) })
+}
+
+// Call this before reading anything that the change depends on. It first deals with what the
+// passing of time has done, so that it makes no difference whether the job has run yet.
+pub fn take_turn(edit tx: Tx) -> Turn {
+  turn = turns.wait(edit tx)
+  update(edit tx, turn, :time)
+  turn
 }
 
 pub fn update(edit tx: Tx, turn: Turn, change: Change) {
-  book_ids = books_touched(edit tx, change)
-  timetable = facts.timetable(edit tx, turn)
-  if timetable.trip_under_way is some(trip_id) { note_what_was_packed(edit tx, turn, trip_id) }
+  trip_under_way = facts.trip_under_way(edit tx, turn.today)
+  if trip_under_way is some(trip_id) { note_what_was_packed(edit tx, turn, trip_id) }
+  book_ids = books_touched(edit tx, change, turn.today)
+  if book_ids.is_empty() { return }
+
+  timetable = facts.timetable(edit tx, turn, trip_under_way)
   forget_kept_promises(edit tx, book_ids)
 
   loans = facts.open_loans(edit tx, book_ids)
@@ -34,7 +44,7 @@ pub fn update(edit tx: Tx, turn: Turn, change: Change) {
   reader_ids = loans.map(loan => loan.reader_id) + requests.map(request => request.reader_id)
   stays = facts.stays_by_reader(edit tx, reader_ids)
   dues = revise_loans(edit tx, loans, stays, timetable)
-  copies = facts.copies(edit tx, book_ids, timetable.trip_under_way)
+  copies = facts.copies(edit tx, book_ids, trip_under_way)
     .map(stored => locate(stored, dues.get(stored.id)))
     .group_by(book => book.edition)
 
@@ -60,11 +70,12 @@ pub fn update(edit tx: Tx, turn: Turn, change: Change) {
   forget_ended_delays(edit tx, book_ids)
 }
 
-fn books_touched(edit tx: Tx, change: Change) -> List<Int> {
+fn books_touched(edit tx: Tx, change: Change, today: Date) -> List<Int> {
   var loans = access.everyones_loans().where("returned_on is null")
   var requests = access.everyones_requests().where("loan_id is null")
   match change {
-    :timetable | :cancellation(_) | :time => {}
+    :timetable | :cancellation(_) => {}
+    :time => return books_with_lapsed_promises(edit tx, today)
     :book(id) => return [id]
     :reader(id) => {
       loans = loans.where("reader_id = {id}")
@@ -75,6 +86,17 @@ fn books_touched(edit tx: Tx, change: Change) -> List<Int> {
   tx.all<Int>("""
     select book_id from {access.copies()} where id in (select loan.copy_id from {loans})
     union select book_id from {requests}
+    """)
+}
+
+// A promise lapses when the day of its pickup ends, or when its copy becomes overdue.
+fn books_with_lapsed_promises(edit tx: Tx, today: Date) -> List<Int> {
+  tx.all<Int>("""
+    select book_id from {access.everyones_promises()}
+    join {access.visits()} on visit.id = promise.pickup_visit_id where visit.date < {today}
+    union select book_id from {access.everyones_promises()}
+    join {access.everyones_loans()} on loan.copy_id = promise.copy_id
+    where loan.returned_on is null and loan.earliest_due < {today}
     """)
 }
 

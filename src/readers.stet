@@ -11,7 +11,6 @@ import ./local_time
 import ./planning
 import ./rules/meetings { Stay, Visit }
 import ./stops
-import ./turns
 
 pub fn add_routes(edit router: http.Router<Text>) {
   router.query("GET /readers/:reader_id/stays", show_stays)
@@ -41,7 +40,7 @@ fn replace_stays(reader: Reader, edit tx: Tx, new: Preferences) -> Preferences {
     fail error.bad_request("Two stays share a day.", code: "stays_overlap")
   }
 
-  turn = turns.wait(edit tx)
+  turn = planning.take_turn(edit tx)
   stops.check_exist(edit tx, new.stays.map(stay => stay.stop_id))
   tx.execute("delete from {reader.stays()}")
   _ = tx.insert_all(reader.stays(), new.stays)

@@ -13,7 +13,6 @@ import ./inputs { Paging }
 import ./planning
 import ./rules/editions { Edition, Language }
 import ./rules/meetings { Visit }
-import ./turns
 
 pub fn add_routes(edit router: http.Router<Text>) {
   router.query("GET /requests", list_requests)
@@ -144,7 +143,7 @@ fn show_request(user: MaybeStaff<Text>, edit tx: Tx, id: Int) -> Request {
 
 // The library needn't have a copy in that language yet. The request waits for one.
 fn create_request(reader: Reader, edit tx: Tx, wanted: Edition) -> Created<Request> {
-  turn = turns.wait(edit tx)
+  turn = planning.take_turn(edit tx)
   _ = tx.find<Book>(access.books(), wanted.book_id)
     else fail error.bad_request("There is no such book.", code: "unknown_book")
 
@@ -164,7 +163,7 @@ fn create_request(reader: Reader, edit tx: Tx, wanted: Edition) -> Created<Reque
 }
 
 fn withdraw_request(reader: Reader, edit tx: Tx, id: Int) {
-  turn = turns.wait(edit tx)
+  turn = planning.take_turn(edit tx)
   request = find_own(edit tx, reader, id)
   if request.status is :fulfilled {
     fail error.conflict("The book has already been lent.", code: "fulfilled")

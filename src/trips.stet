@@ -52,7 +52,7 @@ type NewVisits = List<NewVisit> where not it.is_empty(), "can't be empty"
 data NewTrip is Json { name: Name, visits: NewVisits }
 
 fn publish_trip(staff: Staff<Text>, edit tx: Tx, new: NewTrip) -> Created<Itinerary> {
-  turn = turns.wait(edit tx)
+  turn = planning.take_turn(edit tx)
   id = row.required(
     tx.execute_one<Int>(
       "insert into {access.trips_for_staff(staff)} (name) values ({new.name}) returning id"
@@ -63,7 +63,7 @@ fn publish_trip(staff: Staff<Text>, edit tx: Tx, new: NewTrip) -> Created<Itiner
 }
 
 fn add_visit(staff: Staff<Text>, edit tx: Tx, id: Int, new: NewVisit) -> Created<Itinerary> {
-  turn = turns.wait(edit tx)
+  turn = planning.take_turn(edit tx)
   _ = error.found(tx.find<Trip>(access.trips(), id))
   publish_visits(staff, edit tx, turn, id, [new])
   Created(itinerary(edit tx, id))

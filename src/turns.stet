@@ -9,7 +9,7 @@ import ./local_time
 // Shows that this transaction has the turn, so what it reads from here on holds until it commits.
 pub check Turn { pub readonly now: Moment, pub readonly today: Date }
 
-// Call this before reading anything that the change depends on.
+// Routes call planning.take_turn, which begins with this.
 pub fn wait(edit tx: Tx) -> Turn {
   _ = row.required(tx.execute_one<Int>("select id from {access.turn_lock()} for update"))
   now = Clock.now()
