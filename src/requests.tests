@@ -40,3 +40,32 @@ test "a reader has a quota of open requests" {
     expect library.elle.try_ask_for(library.book_id).text_at("code") == "too_many_requests"
   })
 }
+
+test "a reader may make 1,000 changes in a day, and no more" {
+  set_time_limit(120s)
+  with_server(() => {
+    library = small_library()  // Here Elle makes her first.
+    (elle, book_id) = (library.elle, library.book_id)
+    for _ in 2..1000 { expect elle.try_ask_for(book_id, "smi").status() == 400 }
+    id = elle.ask_for(book_id)
+
+    expect elle.try_stay_at([]).status() == 429
+    expect elle.try_ask_for(book_id, "sma").status() == 429
+    expect elle.withdraw(id).status() == 429
+
+    expect elle.client.get("/readers/{elle.id}/next-visit").status() == 200
+    expect librarian().delete("/readers/{elle.id}/requests/{id}").status() == 204
+    expect library.niila.try_ask_for(book_id).status() == 201
+    scenarios.wait(24h)
+    expect elle.try_stay_at([]).status() == 200
+  })
+}
+
+test "a librarian may make any number of changes for readers" {
+  set_time_limit(120s)
+  with_server(() => {
+    path = "/readers/{scenes.add_reader("elle").id}/stays"
+    for _ in 0..1000 { expect librarian().put(path, `{}`).status() == 400 }
+    expect librarian().put(path, `{"stays":[]}`).status() == 200
+  })
+}
