@@ -56,7 +56,7 @@ Bodies are JSON, of up to 64 KiB. Every route but `GET /healthz` needs a bearer 
 | `POST /loans` | librarian | `reader_id`, `copy_id` | Fulfills the reader's request, if they have one |
 | `POST /loans/:id/return` | librarian | | |
 
-A librarian may do all that a reader may, for any reader. A language is one of the ISO 639-3 codes `sma`, `sju`, `sje`, `smj`, `sme`, `sjk`, `smn`, `sms`, `sia`, `sjd` and `sjt`.
+A reader may send 1,000 writes in 24 hours to each copy of the server, and then gets 429. A librarian may do all that a reader may, for any reader, and has no such limit. A language is one of the ISO 639-3 codes `sma`, `sju`, `sje`, `smj`, `sme`, `sjk`, `smn`, `sms`, `sia`, `sjd` and `sjt`.
 
 ## How it decides
 - **Due dates.** A loan's `due` is the first visit, on a later day, to the stop that its reader uses that day. It's overdue once that day has ended. With no such visit it's `unscheduled`, and can't be overdue. If the visit is canceled, or the reader moves away before it, the book is due at their first meeting after today that's no earlier than the old date.

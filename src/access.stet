@@ -8,6 +8,7 @@ import sql { Row }
 import server/auth
 import server/db { Tx }
 import server/http { MaybeStaff, SignedIn, Staff }
+import server/rate
 import server/row_ids { Id }
 import server/tables
 import server/verbs
@@ -48,8 +49,17 @@ pub check Reader { pub readonly id: Int }
 
 data ReaderInPath { reader_id: Int }
 
+// A change's reply may be kept for a day, for retries, so without this a reader could fill the
+// disk.
+const changes_by_reader = rate.Rate { name: "changes by a reader", n: 1000, per: 24h }
+
 pub Reader is verbs.Caller<Text> {
   checks = ["the reader or a librarian"]
+
+  fn enter(by: MaybeStaff<Text>, request: http.Request) {
+    if by.staff is not none or request.method == "GET" or request.method == "HEAD" { return }
+    rate.enforce(changes_by_reader, by.caller.id)
+  }
 
   fn admit(take by: MaybeStaff<Text>, given: ReaderInPath, edit tx: Tx) -> Reader {
     id = tx.one<Int>("select id from {visible_accounts(by)} where id = {given.reader_id}")
