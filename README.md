@@ -79,12 +79,12 @@ These hold of the functions in src/rules/, for every input on which they return.
 - A reader's next visit, and a new loan's due date, are the first that suit in a timetable that's in order.
 - Stays pass the test for overlap just when no two share a day, so they give a reader at most one stop on each. That takes none of them to end before it begins. (5)
 - A due date is only ever set to a visit that's still to come and going ahead, at the stop that the borrower uses that day. A book is only overdue after the day of that visit, and never if it was canceled. (1)
-- Revising a due date never brings it forward, even by way of having none for a while, and never makes a book overdue. (2)
+- Revising a due date never brings it forward, even by way of having none for a while, and never makes a book overdue. Having none for a while doesn't push the next one further off. (2)
 - A plan never promises a copy to two readers for the same moment, or to one before its present borrower is due to return it. That takes each copy to be listed once. (3)
 - Each promise is for the book and language requested, at a visit that's going ahead at the reader's stop. (4, 5)
 - No promise is of a copy that's overdue, or that the trip has left on the shelf. None is newly made at a visit whose time has come.
 - If the visits and the requests are in order, a request has at most one promise, which ends at its reader's first chance to return the book. It's promised the earliest pickup at which a copy could reach it without overlapping an older request's promise, and only waits if there's none.
-- Comparing two plans finds exactly the requests that were postponed, each with every canceled handover on its copy's way. Which other visits it blames is only tested.
+- Comparing two plans finds exactly the requests that were postponed, each with every canceled handover on its copy's way. It blames no visit but one that was just canceled, or where a handover was lost. Which others of those it picks is only tested.
 
 ### Checked at run time
 The database refuses a commit that would break one of these, whichever route or job makes it.

@@ -22,6 +22,17 @@ spec fn Delay.blames_if_canceled(self, copy_id: Int, visit: Visit) -> Bool {
   not (visit.is_canceled and is_on_the_way(copy_id, visit, @was)) or @visit_ids.has(visit.id)
 }
 
+// The old plan needed a handover at this visit, and it was canceled or has passed.
+spec fn was_lost(id: Int, before: [Promise], loan_ends: [Step], today: Date) -> Bool {
+  (any step in loan_ends { step.visit.id == id and is_gone(step.visit, today) })
+    or any promise in before {
+      (promise.pickup.id == id and is_gone(promise.pickup, today))
+        or (promise.due is some(due) and due.id == id and is_gone(due, today))
+    }
+}
+
+spec fn is_gone(visit: Visit, today: Date) -> Bool { visit.is_canceled or visit.date < today }
+
 // Compares two plans for one edition. `loan_ends` has the loans' due visits that the old plan
 // counted on, and `after` has the new promises by their requests' ids. If the new plan is made for
 // a cancellation, `just_canceled` has its visits' ids.
@@ -54,6 +65,13 @@ pub fn find(
       }
   }
 
+  // No visit is blamed unless it was just canceled, or a handover was lost there.
+  claim every delay in result {
+    every id in delay.visit_ids {
+      just_canceled.has(id) or was_lost(id, before, loan_ends, today)
+    }
+  }
+
   lost =
     (steps_of(before) + loan_ends).filter(step => step.visit.is_canceled or step.visit.date < today)
   before
@@ -68,6 +86,10 @@ fn steps_of(promises: [Promise]) -> List<Step> {
 
   claim every promise in promises {
     if promise.due is some(visit) { result.has(Step { copy_id: promise.copy_id, visit }) }
+  }
+
+  claim every step in result {
+    any promise in promises { step.visit == promise.pickup or promise.due == step.visit }
   }
 
   var steps = List<Step>()
@@ -88,6 +110,10 @@ fn is_postponed(was: Promise, now: Promise?) -> Bool {
 fn reasons(was: Promise, lost: [Step], just_canceled: [Int]) -> List<Int> {
   claim every step in lost {
     if is_on_the_way(step.copy_id, step.visit, was) { result.has(step.visit.id) }
+  }
+
+  claim every id in result {
+    just_canceled.has(id) or any step in lost { step.visit.id == id }
   }
 
   // No handover was lost, but canceling a trip's first day reopens its packing, and an older

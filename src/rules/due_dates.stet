@@ -54,6 +54,7 @@ fn first_chance(stays: [Stay], visits: [Visit], today: Date, not_before: Date) -
   }
 
   claim if are_in_order(visits) { skips_no_chance(result, stays, visits, today, not_before) }
+  claim if result is :unscheduled(day) { day == not_before }
 
   found = visits.first_where(visit => {
     visit.date > today and visit.date >= not_before and meetings.is_meeting(stays, visit)
@@ -71,6 +72,7 @@ pub fn for_new_loan(stays: [Stay], visits: [Visit], lent_on: Date) -> Due {
   }
 
   claim if are_in_order(visits) { skips_no_chance(result, stays, visits, lent_on, lent_on) }
+  claim if result is :unscheduled(day) { day == lent_on }
 
   first_chance(stays, visits, lent_on, lent_on)
 }
@@ -96,6 +98,9 @@ pub fn Due.revised(self, stays: [Stay], visits: [Visit], today: Date) -> Due {
   claim if result != self and are_in_order(visits) {
     skips_no_chance(result, stays, visits, today, @earliest())
   }
+
+  // Having no due date for a while doesn't push the next one further off.
+  claim if result is :unscheduled(day) { day == @earliest() }
 
   if @is_overdue(today) { return self }
   if self is :at(visit) and meetings.is_meeting(stays, visit) { return self }
