@@ -33,7 +33,7 @@ Bodies are JSON, of up to 64 KiB. Every route but `GET /healthz` needs a bearer 
 |-|-|-|-|
 | `GET /me` | anyone | | The caller's id, name and role |
 | `GET`, `POST /accounts` | librarian | `name`, `role` | The role is `reader` or `librarian` |
-| `POST /accounts/:id/token` | librarian | | Returns a new `token` each time, and ends the old one |
+| `POST /accounts/:id/token` | librarian | | Returns a new `token` each time, and ends the last one that it gave. It can't end ADMIN_TOKEN |
 | `GET /stops`, `/trips`, `/trips/:id` | anyone | | |
 | `GET /visits` | anyone | `stop_id?` | From today on, with those that are canceled |
 | `POST /stops` | librarian | `name` | |
@@ -60,7 +60,7 @@ A reader may send 1,000 writes in 24 hours to each copy of the server, and then 
 
 ## How it decides
 - **Due dates.** A loan's `due` is the first visit, on a later day, to the stop that its reader uses that day. It's overdue once that day has ended. With no such visit it's `unscheduled`, and can't be overdue. If the visit is canceled, or the reader moves away before it, the book is due at their first meeting after today that's no earlier than the old date.
-- **Promises.** Requests are served oldest first. Each gets the earliest `pickup` at which a copy is free until the reader can return it, without delaying an older request. The plan is made again at each change, so a promise can move either way.
+- **Promises.** Requests are served oldest first. Each gets the earliest `pickup` at which a copy is free of loans and of older requests' promises until the reader can return it. The plan is made again at each change, so a request's `pickup` and `due` can move either way.
 - **Packing lists.** The lines are in the order of the visits. `pack` means take the copy from the library, `collect` that a reader is due to return it, and `pass_on` that it goes to the next reader after being collected on that trip, whether that return is still to come or has been recorded. A return that's recorded on a day of a trip counts as collected on it, also if it's early or overdue. A copy that was collected on an earlier trip is packed.
 - **Delays.** A request's `delayed_by` lists the canceled visits that postponed it, and when it had been `promised_for`. That includes another reader's visit, if the copy was to come from them. If nothing was lost on the copy's own way, it lists the other canceled handovers of that book and language, or else the visits that were just canceled. A reader sees less: one entry for each pickup that they lost, whose `visit_id` is null unless that pickup itself was canceled.
 
@@ -78,18 +78,18 @@ The numbers are those of the rules in NOTES.md.
 These hold of the functions in src/rules/, for every input on which they return. The proofs stop there, and say nothing of SQL, routes or replies.
 - A reader's next visit, and a new loan's due date, are the first that suit in a timetable that's in order.
 - Stays pass the test for overlap just when no two share a day, so they give a reader at most one stop on each. That takes none of them to end before it begins. (5)
-- A due date is only ever set to a visit that's still to come and going ahead, at the stop that the borrower uses that day. A book is only overdue after the day of that visit, and never if it was canceled. (1)
-- Revising a due date never brings it forward, even by way of having none for a while, and never makes a book overdue. Having none for a while doesn't push the next one further off. (2)
+- A loan's due date is only ever set to a visit that's still to come and going ahead, at the stop that the borrower uses that day. A book is only overdue after the day of that visit, and never if it was canceled. (1)
+- Revising a loan's due date never brings it forward, even by way of having none for a while, and never makes a book overdue. Having none for a while doesn't push the next one further off. (2)
 - A plan never promises a copy to two readers for the same moment, or to one before its present borrower is due to return it. That takes each copy to be listed once. (3)
 - Each promise is for the book and language requested, at a visit that's going ahead at the reader's stop. (4, 5)
-- No promise is of a copy that's overdue, or that the trip has left on the shelf. None is newly made at a visit whose time has come.
+- No promise is of a copy that's overdue, or that the trip has left on the shelf. None is newly made at a visit whose time has come. Working out which copies are aboard is only tested.
 - If the visits and the requests are in order, a request has at most one promise, which ends at its reader's first chance to return the book. It's promised the earliest pickup at which a copy could reach it without overlapping an older request's promise, and only waits if there's none.
 - Comparing two plans finds exactly the requests that were postponed, each with every canceled handover on its copy's way. It blames no visit but one that was just canceled, or where a handover was lost. Which others of those it picks is only tested.
 
 ### Checked at run time
 The database refuses a commit that would break one of these, whichever route or job makes it.
 - An open loan's due visit isn't canceled. When it's set, it's on a later day than the loan, at the stop that the borrower uses that day. Until the visit's time, no change of stays can leave it at another stop. (1)
-- No due date comes forward. (2)
+- No loan's due date comes forward. (2)
 - A copy has one open loan. Its promises don't overlap, and none begins before that loan is due. (3)
 - A promise is of a copy that isn't retired, of the book and language requested. It's for an open request, which has no other. (4)
 - A promise's pickup, and its return if it has one, are going ahead at the stop that its reader uses that day. (5)
@@ -97,5 +97,5 @@ The database refuses a commit that would break one of these, whichever route or 
 ### Only tested
 - **That the server gives those functions the right rows, in order, and saves and shows their answers.** Random histories of the whole server, at the library and on the road, check rules 1 to 5 after each step. They also check that each request has its earliest pickup, that a loan is refused just when it should be, and that delays are reported until they end.
 - **What a reader can learn of another.** (6) Every route is tried with another reader's ids. Some scenes are played twice, with one reader's stop, request or loan changed, and another has to be sent the same bytes. In the random histories, a step for one reader may only affect those who wait behind them, and a reader's delays may name no visit but their own pickup. How long a reply takes isn't tested.
-- **Packing lists,** by examples and on random days on the road. (7, 8)
-- Callers who race, retries, time zones, and that the route refuses stays that fail the test for overlap.
+- **Packing lists,** by examples and on random days on the road. Those also check that a trip which has left is never told to pack anything more. (7, 8)
+- Callers who race, retries, time zones, changes at midnight, a reader's limit on writes, and that the route refuses stays that fail the test for overlap.
