@@ -8,6 +8,7 @@ Each says what the service does until the owner decides.
 - **Does rule 2 cover a request's `due`?** No, only a loan's. If a cancellation sets an older request back, a newer one may get an earlier `pickup`, and so an earlier `due`. Keeping its dates instead would leave the copy idle.
 - **Should an older request change copies to let a newer one in?** It doesn't. It gets the copy that it had, or else the first that suits. So it can hold the one on the shelf when another would be back in time, and keep a newer request waiting a trip. Changing copies would shorten such waits, but alter packing lists more often.
 - **How should a librarian's access end?** By replacing their token, since an account can't be removed or demoted. The first account can have a token as well as ADMIN_TOKEN, and replacing either leaves the other working, so replace both. The service could refuse to give that account a token instead.
+- **Do readers need 100 stays and 100 open requests each?** They may have that many. But a change to the timetable plans every request again, and is refused after 5 s of CPU time. With a year's visits, a few hundred readers at both limits can bring that about. Lower limits would make room for more.
 - **May a reader see which visit delayed them?** Only if it was their own pickup, since any other could say where someone else stays. Librarians see them all.
 - **Does rule 6 allow what still shows?** I take it to, since none of it names a reader. README.md lists it. Hiding the visit at which a copy is due back would take slower handovers or a limit on changing stays, and hiding how many requests and loans there are would take random ids.
 
