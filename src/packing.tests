@@ -240,3 +240,96 @@ test "returns that were recorded before an upgrade count too" {
       == "pass_on P1 niila 14:00, pack P2 niila 14:00"
   })
 }
+
+// ## Trips that have ended
+// Trip A is inland on 2 March, and trip B at the coast on the 16th. Every visit is at 16:00. Elle
+// has the only copy, and Niila has requested it.
+
+data TwoTrips { library: SmallLibrary, a: Published, b: Published, loan: Int, request: Int }
+
+fn two_trips() -> TwoTrips {
+  library = small_library()
+  (a, b) = (publish_at([(library.inland, 2, "16:00")]), publish_at([(library.coast, 16, "16:00")]))
+  (loan, request) = (library.elle.borrow(library.copy_id), library.niila.ask_for(library.book_id))
+  TwoTrips { library, a, b, loan, request }
+}
+
+fn take_back_on_a(loan: Int) {
+  go_to(2, 16h + 5m)
+  take_back(loan)
+}
+
+test "a trip that has ended takes no visit, so its returns are packed for a new one" {
+  with_server(() => {
+    TwoTrips { library, a, b, loan, request } = two_trips()
+    take_back_on_a(loan)
+    go_to(7)
+    refused = try_add_visit(a.id, (library.coast, 9, "16:00"))
+    expect refused.status() == 409 and refused.text_at("code") == "trip_ended"
+    expect refused.text_at("error").contains("publish a new trip")
+    expect librarian().get("/trips/{a.id}").int_at("visits.size") == 1
+    expect list_for(a.id) == "" and list_for(b.id) == "pack P1 niila Návuotna"
+
+    c = publish_at([(library.coast, 9, "16:00")])
+    expect library.niila.request(request) == "promised {march(9)}"
+    expect librarian().get("/requests/{request}").text_at("due.date") == march(16)
+    expect list_for(c.id) == "pack P1 niila Návuotna"
+    expect list_for(b.id) == "collect P1 niila Návuotna"
+  })
+}
+
+test "a trip hasn't ended until its last day has, in the library's time zone" {
+  with_server(() => {
+    TwoTrips { library, a, loan, .. } = two_trips()
+    take_back_on_a(loan)
+    if each(true, false) {
+      go_to(2, 23h + 59m)
+      expect try_add_visit(a.id, (library.coast, 3, "16:00")).status() == 201
+      expect list_for(a.id) == "pass_on P1 niila Návuotna"
+    } else {
+      go_to(3, 1m)  // In UTC, it's still the 2nd.
+      expect try_add_visit(a.id, (library.coast, 3, "16:00")).text_at("code") == "trip_ended"
+    }
+  })
+}
+
+test "a trip hasn't ended until the day of its canceled last visit has" {
+  with_server(() => {
+    TwoTrips { library, a, loan, request, .. } = two_trips()
+    last = try_add_visit(a.id, (library.coast, 3, "16:00")).int_at("visits.1.id")
+    take_back_on_a(loan)
+    go_to(3, 12h)
+    _ = cancel(last)
+    if each(true, false) {
+      expect try_add_visit(a.id, (library.coast, 4, "16:00")).status() == 201
+      expect list_for(a.id) == "pass_on P1 niila Návuotna"
+      expect library.niila.request(request) == "promised {march(4)}"
+    } else {
+      go_to(4, 8h)
+      expect try_add_visit(a.id, (library.coast, 4, "16:00")).text_at("code") == "trip_ended"
+      expect library.niila.request(request) == "promised {march(16)}"
+    }
+  })
+}
+
+test "a trip that never left hasn't ended" {
+  with_server(() => {
+    TwoTrips { library, a, loan, request, .. } = two_trips()
+    _ = cancel(a.visits[0])
+    go_to(7)
+    expect try_add_visit(a.id, (library.inland, 9, "16:00")).status() == 201
+    expect library.elle.loan(loan) == "due {march(9)}"
+    expect library.niila.request(request) == "promised {march(16)}"
+  })
+}
+
+test "a trip that's all canceled afterward hasn't ended, and packs what was returned" {
+  with_server(() => {
+    TwoTrips { library, a, loan, .. } = two_trips()
+    take_back_on_a(loan)
+    go_to(7)
+    _ = cancel(a.visits[0])
+    expect try_add_visit(a.id, (library.coast, 9, "16:00")).status() == 201
+    expect list_for(a.id) == "pack P1 niila Návuotna"
+  })
+}

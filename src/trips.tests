@@ -1,7 +1,10 @@
 import keys { KeyChecks }
 import tasks
 import server/scenarios
-import ./scenes { add_reader, add_stop, librarian, publish, test_keys, try_publish, with_server }
+import ./scenes {
+  add_reader, add_stop, go_to, librarian, publish, publish_at, test_keys, try_add_visit,
+  try_publish, with_server,
+}
 
 with scenarios
 with Keys, KeyChecks = test_keys()
@@ -46,5 +49,24 @@ test "a visit needs a known stop and a time that will come" {
     expect past.text_at("code") == "in_the_past"
     skipped = librarian().post(path, `{"stop_id":1,"date":"2027-03-28","time":"02:30"}`)
     expect skipped.text_at("code") == "no_such_time"
+  })
+}
+
+test "that a trip has ended is said after a 400 or a 404, and before that the bus is busy" {
+  with_server(() => {
+    stop = add_stop("Máze")
+    (a, b) = (publish_at([(stop, 2, "16:00")]), publish_at([(stop, 16, "16:00")]))
+    go_to(7)
+    past = try_add_visit(a.id, (stop, 6, "16:00"))
+    expect past.status() == 400 and past.text_at("code") == "in_the_past"
+    expect try_add_visit(a.id, (stop, 28, "02:30")).text_at("code") == "no_such_time"
+    expect try_add_visit(a.id, (stop + 1, 9, "16:00")).text_at("code") == "unknown_stop"
+    expect try_add_visit(a.id, (stop, 9, "late")).status() == 400
+    expect try_add_visit(b.id + 1, (stop, 9, "16:00")).status() == 404
+
+    // At the time of B's visit, and just on its day.
+    for at in ["16:00", "12:00"] {
+      expect try_add_visit(a.id, (stop, 16, at)).text_at("code") == "trip_ended"
+    }
   })
 }
