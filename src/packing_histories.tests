@@ -45,9 +45,13 @@ fn promises() -> List<ShownPromise> {
   json.decode<PromisePage>(librarian().get("/requests?status=promised").body).items
 }
 
+fn visits_of(trip_id: Int) -> List<Visit> {
+  json.decode<ShownTrip>(librarian().get("/trips/{trip_id}").body).visits
+}
+
 fn visits_going_ahead() -> List<Visit> {
   [1, 2, 3]
-    .flat_map(id => json.decode<ShownTrip>(librarian().get("/trips/{id}").body).visits)
+    .flat_map(id => visits_of(id))
     .filter(visit => not visit.is_canceled)
     .sorted_by(visit => visit.arrives_at)
 }
@@ -116,8 +120,16 @@ fn Diary.act(edit self, action: Action) {
       @today += 1
       scenes.go_to(@today, 9h)
       wait(20s)  // for the job
+      @unload()
     }
   }
+}
+
+// After the last day that a trip was ever given, the bus is home and its returns are on the shelf.
+fn Diary.unload(edit self) {
+  today = @today
+  still_out = [1, 2, 3].filter(id => visits_of(id).any(visit => visit.date.day >= today))
+  @among_returns.retain((_, collected) => still_out.has(collected.trip_id))
 }
 
 // `dues` has the visits at which the copy is still to come back.
@@ -206,4 +218,20 @@ test "a list always says where each copy will be" (
   set_time_limit(5m)
   opening: List<Action> = if starts_on_the_road { [:next_day] } else { [] }
   check_history(has_days_off, opening + actions[..])
+}
+
+// Few of the histories above last long enough for this.
+test "a list says where each copy will be when a visit is added late" (
+  returned: CopyId,
+  on_the_road: [Action; 3],
+  more_nights: Days,
+  late: [(Stop, Days); 2],
+  afterward: [Action; 3],
+) {
+  set_time_limit(5m)
+  var actions: List<Action> = [:next_day, :give_back(returned), :next_day]
+  actions.extend(on_the_road)
+  for _ in 0..more_nights { actions.push(:next_day) }
+  for (stop, days) in late { actions.push(:add_visit(1, stop, days)) }
+  check_history(true, actions + afterward[..])
 }

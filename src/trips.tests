@@ -2,7 +2,7 @@ import keys { KeyChecks }
 import tasks
 import server/scenarios
 import ./scenes {
-  add_reader, add_stop, go_to, librarian, publish, publish_at, test_keys, try_add_visit,
+  add_reader, add_stop, cancel, go_to, librarian, publish, publish_at, test_keys, try_add_visit,
   try_publish, with_server,
 }
 
@@ -67,6 +67,36 @@ test "that a trip has ended is said after a 400 or a 404, and before that the bu
     // At the time of B's visit, and just on its day.
     for at in ["16:00", "12:00"] {
       expect try_add_visit(a.id, (stop, 16, at)).text_at("code") == "trip_ended"
+    }
+  })
+}
+
+type Day = Int where 2 <= it <= 5
+type MinuteOfDay = Int where 0 <= it < 24 * 60
+data Planned { day: Day, is_canceled: Bool }
+type Plan = List<Planned> where 1 <= it.size <= 3
+
+test "a trip gets another visit just if it hasn't ended" (
+  plan: Plan,
+  today: Day,
+  minute: MinuteOfDay,
+) {
+  set_time_limit(120s)
+  with_server(() => {
+    stop = add_stop("Máze")
+    trip = publish(plan.map(visit => (stop, Int(visit.day))))
+    go_to(today, 1m * minute)
+    for at, visit in plan {
+      if visit.is_canceled { _ = cancel(trip.visits[at]) }
+    }
+
+    before = librarian().get("/trips/{trip.id}").body
+    reply = try_add_visit(trip.id, (stop, today + 1, "18:00"))
+    if plan.all(visit => visit.is_canceled) or plan.any(visit => visit.day >= today) {
+      expect reply.status() == 201 and reply.int_at("visits.size") == plan.size + 1
+    } else {
+      expect reply.status() == 409 and reply.text_at("code") == "trip_ended"
+      expect librarian().get("/trips/{trip.id}").body == before
     }
   })
 }
