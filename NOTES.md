@@ -4,7 +4,6 @@
 Each says what the service does until the owner decides.
 
 - **What if a trip's days change after a return is recorded?** The copy is only passed on if that was a day of the trip then, and still is. So it's packed if the trip is given that day afterward, or if all its visits up to and including that day are canceled. In both cases the bus is taken not to have left yet, so `pass_on` would leave the copy at the library. That's a wrong guess if the bus is on the road, and a return is recorded between canceling its last visit and adding another. The copy then waits for the next trip, so add the new visit first. Knowing for sure would take librarians recording when the bus leaves and gets back.
-- **May a visit be added to a trip that has ended?** Yes, and the bus is then taken to have been out all along. So nothing more can be packed, and a copy that it collected is `pass_on`, which breaks rule 8 if the bus did go home. Publish a new trip in that case. Refusing the visit instead would stop a bus that's snowed in overnight from finishing its trip.
 - **Does rule 2 cover a request's `due`?** No, only a loan's. If a cancellation sets an older request back, a newer one may get an earlier `pickup`, and so an earlier `due`. Keeping its dates instead would leave the copy idle.
 - **Should an older request change copies to let a newer one in?** It doesn't. It gets the copy that it had, or else the first that suits. So it can hold the one on the shelf when another would be back in time, and keep a newer request waiting a trip. Changing copies would shorten such waits, but alter packing lists more often.
 - **How should a librarian's access end?** By replacing their token, since an account can't be removed or demoted. The first account can have a token as well as ADMIN_TOKEN, and replacing either leaves the other working, so replace both. The service could refuse to give that account a token instead.
@@ -21,6 +20,7 @@ Each says what the service does until the owner decides.
 6. No other reader can see or change where I stay, or what I ask for and borrow.
 7. A trip's list never tells me to take from the library a copy that comes back on that trip before it's handed out.
 8. A trip's list never tells me to pass on a copy that I have to take from the library.
+9. A trip that has ended never gets another visit.
 
 ## Other rules that a user would notice
 - There's no shortest loan. A book is due at the borrower's first meeting with the bus on a later day, even if that's tomorrow.
@@ -29,6 +29,7 @@ Each says what the service does until the owner decides.
 - There's one bus, so two trips can't share a day.
 - A trip's packing closes at the start of its first day. After that it's only promised copies that were packed for it, or that come back on it. So a trip that's published on its own first day has nothing to pack.
 - If all of a trip's visits so far are canceled, the bus is taken not to have left, and its packing opens again. When it leaves on a later day, it has only what's on its list then.
+- A trip whose visits are all canceled takes new ones, even if it had ended before they were canceled. The bus is taken never to have left, so what was returned on it is packed.
 - A copy that's returned on a day of a trip is taken to be on the bus.
 - Nothing new is promised at a visit whose time has come. What was promised there doesn't lapse until the day ends, since the bus may be late, but an older request can still take its copy. The visit also stays the reader's next one until then.
 - A copy can be promised at the very visit where it's due back, but it can't be lent until its return is recorded.

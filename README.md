@@ -38,7 +38,7 @@ Bodies are JSON, of up to 64 KiB. Every route but `GET /healthz` needs a bearer 
 | `GET /visits` | anyone | `stop_id?` | From today on, with those that are canceled |
 | `POST /stops` | librarian | `name` | |
 | `POST /trips` | librarian | `name`, `visits` | Each visit has `stop_id`, `date` and `time` |
-| `POST /trips/:id/visits` | librarian | One visit | |
+| `POST /trips/:id/visits` | librarian | One visit | 409 `trip_ended` if the trip has ended. That comes after any 400 or 404, and before `bus_busy` |
 | `POST /visits/:id/cancel` | librarian | | Returns the `delayed_requests`. The visit may be in the past |
 | `POST /trips/:id/cancel` | librarian | `from?` | The same for its visits from that date on. `{}` cancels them all |
 | `GET /trips/:id/packing-list` | librarian | | |
@@ -62,6 +62,7 @@ A reader may send 1,000 writes in 24 hours to each copy of the server, and then 
 - **Due dates.** A loan's `due` is the first visit, on a later day, to the stop that its reader uses that day. It's overdue once that day has ended. With no such visit it's `unscheduled`, and can't be overdue. If the visit is canceled, or the reader moves away before it, the book is due at their first meeting after today that's no earlier than the old date.
 - **Promises.** Requests are served oldest first. Each gets the earliest `pickup` at which a copy is free of loans and of older requests' promises until the reader can return it. The plan is made again at each change, so a request's `pickup` and `due` can move either way.
 - **Packing lists.** The lines are in the order of the visits. `pack` means take the copy from the library, `collect` that a reader is due to return it, and `pass_on` that it goes to the next reader after being collected on that trip, whether that return is still to come or has been recorded. A return that's recorded on a day of a trip counts as collected on it, also if it's early or overdue. A copy that was collected on an earlier trip is packed.
+- **The end of a trip.** A trip has ended when at least one of its visits isn't canceled, and all of them, canceled or not, are on days before today. It then takes no more visits, so publish a new trip. The service can't know when the bus really gets home, so until a trip has ended, an added visit means that the bus stays out until then. **If your crew is held up, add the new visit before canceling the old one, and before your last day is over.**
 - **Delays.** A request's `delayed_by` lists the canceled visits that postponed it, and when it had been `promised_for`. That includes another reader's visit, if the copy was to come from them. If nothing was lost on the copy's own way, it lists the other canceled handovers of that book and language, or else the visits that were just canceled. A reader sees less: one entry for each pickup that they lost, whose `visit_id` is null unless that pickup itself was canceled.
 
 ## What one reader can learn of another
@@ -85,6 +86,7 @@ These hold of the functions in src/rules/, for every input on which they return.
 - No promise is of a copy that's overdue, or that the trip has left on the shelf. None is newly made at a visit whose time has come. Working out which copies are aboard is only tested.
 - If the visits and the requests are in order, a request has at most one promise, which ends at its reader's first chance to return the book. It's promised the earliest pickup at which a copy could reach it without overlapping an older request's promise, and only waits if there's none.
 - Comparing two plans finds exactly the requests that were postponed, each with every canceled handover on its copy's way. It blames no visit but one that was just canceled, or where a handover was lost. Which others of those it picks is only tested.
+- A trip doesn't count as ended while it has a visit today or later, even a canceled one. After that it does, unless all its visits are canceled. That the server then refuses a visit is only tested. (9)
 
 ### Checked at run time
 The database refuses a commit that would break one of these, whichever route or job makes it.
@@ -97,5 +99,6 @@ The database refuses a commit that would break one of these, whichever route or 
 ### Only tested
 - **That the server gives those functions the right rows, in order, and saves and shows their answers.** Random histories of the whole server, at the library and on the road, check rules 1 to 5 after each step. They also check that each request has its earliest pickup, that a loan is refused just when it should be, and that delays are reported until they end.
 - **What a reader can learn of another.** (6) Every route is tried with another reader's ids. Some scenes are played twice, with one reader's stop, request or loan changed, and another has to be sent the same bytes. In the random histories, a step for one reader may only affect those who wait behind them, and a reader's delays may name no visit but their own pickup. How long a reply takes isn't tested.
-- **Packing lists,** by examples and on random days on the road. Those also check that a trip which has left is never told to pack anything more. (7, 8)
+- **Packing lists,** by examples and on random days on the road. Those also check that a trip which has left is never told to pack anything more, and that no list passes on a copy which came home at the end of its trip. (7, 8)
+- **That a trip which has ended gets no visit,** and that no other is refused for that, by examples, on random trips and in the random histories. (9)
 - Callers who race, retries, time zones, changes at midnight, a reader's limit on writes, and that the route refuses stays that fail the test for overlap.

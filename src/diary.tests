@@ -112,7 +112,8 @@ pub data Stocked { id: Int, edition: Edition, is_retired: Bool = false }
 pub data Diary {
   readers: List<Reader>,
   today: Int = 1,
-  visits: List<Visit> = [],  // those that haven't been canceled, in order
+  visits: List<Visit> = [],                 // those that haven't been canceled, in order
+  last_day_by_trip: Map<Int, Int> = Map(),  // counting the visits that have been canceled
   copies: List<Stocked> = [],
   loans: List<Lent> = [],
   requests: List<Asked> = [],
@@ -174,10 +175,7 @@ pub fn Diary.act(edit self, action: Action) {
       book.is_retired = true
     }
     :publish(calls) => @note_visits(scenes.try_publish_at(calls.map(call => @timed(call))))
-    :add_visit(pick, call) => {
-      beside = choose(@nearby_visits(), pick) else return
-      @note_visits(scenes.try_add_visit(beside.trip_id, @timed(call)))
-    }
+    :add_visit(pick, call) => @add_visit(choose(@nearby_visits(), pick) else return, call)
     :cancel(pick) => @cancel(choose(@visits, pick) else return)
     :cancel_nearby(pick) => @cancel(choose(@nearby_visits(), pick) else return)
     :cut_short(pick) => @cut_short(choose(@nearby_visits(), pick) else return)
@@ -242,6 +240,17 @@ fn Diary.timed(self, call: Call) -> scenes.TimedCall {
   (call.stop, min(@today + call.days_ahead, last_day), "{call.hour.zero_pad(2)}:00")
 }
 
+// `beside` is going ahead, so its trip has ended if its last day has.
+fn Diary.add_visit(edit self, beside: Visit, call: Call) {
+  timed = @timed(call)
+  reply = scenes.try_add_visit(beside.trip_id, timed)
+  ends_on = @last_day_by_trip.get(beside.trip_id) else panic("each visit was noted")
+  if ends_on >= @today { return @note_visits(reply) }
+
+  is_past = scenes.start_of(timed.1) + 1h * call.hour < Clock.now()
+  expect reply.text_at("code") == if is_past { "in_the_past" } else { "trip_ended" }
+}
+
 fn Diary.note_visits(edit self, reply: Reply) {
   if reply.status() != 201 {
     expect reply.text_at("code") is "bus_busy" | "in_the_past"
@@ -250,6 +259,7 @@ fn Diary.note_visits(edit self, reply: Reply) {
 
   for visit in json.decode<ShownTrip>(reply.body).visits {
     if not visit.is_canceled { @visits.push_unique(visit) }
+    @last_day_by_trip[visit.trip_id] = visit.date.day  // They're in order.
   }
 
   @visits.sort_by(visit => visit.arrives_at)

@@ -88,7 +88,7 @@ pub fn try_publish(calls: [(Int, Int)]) -> Reply { try_publish_at(hourly(calls))
 
 pub fn publish(calls: [(Int, Int)]) -> Published { publish_at(hourly(calls)) }
 
-fn start_of(day: Int) -> Moment {
+pub fn start_of(day: Int) -> Moment {
   time.parse("{march(day)}T00:00:00+01:00") else panic("March has no such day")
 }
 

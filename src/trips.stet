@@ -13,6 +13,7 @@ import ./inputs { Name, Paging }
 import ./local_time
 import ./planning
 import ./rules/meetings { Visit }
+import ./rules/trip_ends
 import ./stops
 import ./turns { Turn }
 
@@ -28,9 +29,11 @@ data Itinerary is Json { id: Id<Trips>, name: Text, visits: List<Visit> }
 
 fn itinerary(edit tx: Tx, id: Int) -> Itinerary {
   trip = error.found(tx.find<Trip>(access.trips(), id))
-  visits =
-    tx.all<Visit>("select * from {access.visits()} where trip_id = {id} order by arrives_at, id")
-  Itinerary { id: trip.id, name: trip.name, visits }
+  Itinerary { id: trip.id, name: trip.name, visits: visits_of(edit tx, id) }
+}
+
+fn visits_of(edit tx: Tx, trip_id: Int) -> List<Visit> {
+  tx.all<Visit>("select * from {access.visits()} where trip_id = {trip_id} order by arrives_at, id")
 }
 
 fn list_trips(_: SignedIn<Text>, paging: Paging) -> Page<Trip> {
@@ -79,6 +82,11 @@ fn publish_visits(staff: Staff<Text>, edit tx: Tx, turn: Turn, trip_id: Int, vis
     error.check(arrives_at >= turn.now, "A visit can't be in the past.", code: "in_the_past")
     VisitRow { trip_id, stop_id: visit.stop_id, date: visit.date, time: visit.time, arrives_at }
   })
+
+  // Another visit would put the trip's returns back on the bus, though they're on the shelf by now.
+  if trip_ends.has_ended(visits_of(edit tx, trip_id), turn.today) {
+    fail error.conflict("That trip has ended, so publish a new trip.", code: "trip_ended")
+  }
 
   added = tx.insert_all(access.visits_for_staff(staff), rows, on_conflict: "do nothing")
   if added < rows.size {
