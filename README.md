@@ -9,7 +9,7 @@ An HTTP service, on Postgres, for a mobile library that serves Sámi communities
     export ADMIN_TOKEN=$(openssl rand -hex 16)
     tmp/main &
 
-ADMIN_TOKEN signs in the first librarian. HOST and PORT default to 127.0.0.1 and 8080, and HOSTS lists the names that the server answers to. TIME_ZONE, by default Europe/Oslo, is the zone of every `date` and `time`.
+ADMIN_TOKEN signs in the first account, which is a librarian, and nothing else does. HOST and PORT default to 127.0.0.1 and 8080, and HOSTS lists the names that the server answers to. TIME_ZONE, by default Europe/Oslo, is the zone of every `date` and `time`.
 
 This publishes two trips, has a reader request a book, and cancels the first visit. It uses GNU `date`.
 
@@ -26,6 +26,12 @@ This publishes two trips, has a reader request a book, and cancels the first vis
     api GET /trips/1/packing-list                                      # pack B-001 for Elle
     api POST /visits/1/cancel                                          # now promised in 21 days
 
+### Ending a librarian's access
+An account can't be removed or demoted, so end its token.
+1. If they know ADMIN_TOKEN, replace it, and restart every copy of the server.
+2. If they have an account of their own, send `POST /accounts/:id/token` for it, and give the new token to nobody.
+3. A librarian can add accounts, and get a token for any but the first. If they may have done so, go through `GET /accounts`, and replace those tokens too, librarians' first.
+
 ## Routes
 Bodies are JSON, of up to 64 KiB. Every route but `GET /healthz` needs a bearer token. An error is `{"error", "code"}`, though not all have a code. A list has up to 100 `items`, and if there are more, a `next` to send back as `?after=`. A write that's repeated with the same `Idempotency-Key` header gets the first reply. In the table, `?` marks what may be left out.
 
@@ -33,7 +39,7 @@ Bodies are JSON, of up to 64 KiB. Every route but `GET /healthz` needs a bearer 
 |-|-|-|-|
 | `GET /me` | anyone | | The caller's id, name and role |
 | `GET`, `POST /accounts` | librarian | `name`, `role` | The role is `reader` or `librarian` |
-| `POST /accounts/:id/token` | librarian | | Returns a new `token` each time, and ends the last one that it gave. It can't end ADMIN_TOKEN |
+| `POST /accounts/:id/token` | librarian | | Returns a new `token` each time, and ends the last one that it gave. 409 `first_account` for account 1 |
 | `GET /stops`, `/trips`, `/trips/:id` | anyone | | |
 | `GET /visits` | anyone | `stop_id?` | From today on, with those that are canceled |
 | `POST /stops` | librarian | `name` | |
@@ -95,10 +101,12 @@ The database refuses a commit that would break one of these, whichever route or 
 - A copy has one open loan. Its promises don't overlap, and none begins before that loan is due. (3)
 - A promise is of a copy that isn't retired, of the book and language requested. It's for an open request, which has no other. (4)
 - A promise's pickup, and its return if it has one, are going ahead at the stop that its reader uses that day. (5)
+- The first account has no stored token. The upgrade that added this ended any that it had. (10)
 
 ### Only tested
 - **That the server gives those functions the right rows, in order, and saves and shows their answers.** Random histories of the whole server, at the library and on the road, check rules 1 to 5 after each step. They also check that each request has its earliest pickup, that a loan is refused just when it should be, and that delays are reported until they end.
 - **What a reader can learn of another.** (6) Every route is tried with another reader's ids. Some scenes are played twice, with one reader's stop, request or loan changed, and another has to be sent the same bytes. In the random histories, a step for one reader may only affect those who wait behind them, and a reader's delays may name no visit but their own pickup. How long a reply takes isn't tested.
 - **Packing lists,** by examples and on random days on the road. Those also check that a trip which has left is never told to pack anything more, and that no list passes on a copy which came home at the end of its trip. (7, 8)
 - **That a trip which has ended gets no visit,** and that no other is refused for that, by examples, on random trips and in the random histories. (9)
+- **That only the latest ADMIN_TOKEN signs in the first account,** also on a database in which that account had a token. (10)
 - Callers who race, retries, time zones, changes at midnight, a reader's limit on writes, and that the route refuses stays that fail the test for overlap.

@@ -24,18 +24,19 @@ pub Role is Json
 pub Role is Row
 
 // The first migration adds this account, which is a librarian.
-const admin_id: Str = "1"
+pub const admin_id = 1
 
 data TokenOwner is Row { id: Int, role: Role }
 
-// The admin's token is a setting. Every other is stored, as its hash.
+// The admin's token is a setting, and the database refuses to store one for that account. Every
+// other token is stored, as its hash.
 pub fn sign_in(request: http.SignInRequest, admin_token: keys.Key) -> auth.SignIn<Text> {
   proof = auth.verify_key("ADMIN_TOKEN", request.bearer(), admin_token) catch e {
     return auth.key_unavailable(e)
   }
 
   if proof is not none {
-    return auth.by_proof_lookup(proof, _ => :found(copy admin_id, Int(Role.librarian)))
+    return auth.by_proof_lookup(proof, _ => :found("{admin_id}", Int(Role.librarian)))
   }
 
   auth.by_hash(request.bearer(), hash => {

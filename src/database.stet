@@ -268,5 +268,14 @@ pub Migrations is db.Schema {
       "fill_aboard_on",
       "update book_copy set aboard_on = now()::date where aboard_trip_id is not null",
     ).ignorable(),
+    // A stored token would outlast ADMIN_TOKEN. The constraint also binds an older build.
+    db.step(
+      "end_first_account_token",
+      """
+        update account set token_hash = null where id = 1;
+        alter table account
+          add constraint first_account_has_no_token check (id <> 1 or token_hash is null)
+        """,
+    ).ignorable(),
   ]
 }

@@ -141,3 +141,10 @@ test "the database refuses to leave a book due where its reader no longer stays"
     expect refusal("delete from stay where reader_id = 2") == "accepted"
   })
 }
+
+test "the database refuses a token for the first account" {
+  with_server(() => {
+    expect refusal("update account set token_hash = sha256('a token')")
+      .contains("first_account_has_no_token")
+  })
+}

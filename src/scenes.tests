@@ -24,7 +24,7 @@ pub fn with_upgraded_server(migrations: Size, inserts: [sql.Sql], scene: fn()) {
   test_db.run(main.main, database.Migrations.steps[..migrations], inserts: inserts, scene)
 }
 
-fn with_token(name: Str, token: Str) -> TestClient {
+pub fn with_token(name: Str, token: Str) -> TestClient {
   as_user(name).with_header("authorization", "Bearer {token}")
 }
 
@@ -37,8 +37,10 @@ pub fn created_id(reply: Reply) -> Int {
 
 pub data Reader { id: Int, client: TestClient }
 
-pub fn add_reader(name: Str) -> Reader {
-  body = json.object().put("name", name).put("role", "reader").finish()
+pub fn add_reader(name: Str) -> Reader { add_account(name, "reader") }
+
+pub fn add_account(name: Str, role: Str) -> Reader {
+  body = json.object().put("name", name).put("role", role).finish()
   id = created_id(librarian().post("/accounts", body))
   token = librarian().post("/accounts/{id}/token", "").text_at("token")
   Reader { id, client: with_token(name, token) }
