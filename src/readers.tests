@@ -50,3 +50,16 @@ test "a librarian may act for a reader, and another reader may not" {
     expect librarian().get("/accounts").int_at("items.size") == 3
   })
 }
+
+test "a reader may have 100 stays, and no more" {
+  with_server(() => {
+    (elle, _) = (add_reader("elle"), add_stop("Máze"))
+    stays = List.filled_by(101, at => {
+      `{"stop_id":1,"first_day":"DAY","last_day":"DAY"}`.replace("DAY", "{2027 + at}-03-01")
+    })
+
+    path = "/readers/{elle.id}/stays"
+    expect elle.client.put(path, `{"stays":[` + stays[..100].join(",") + "]}").status() == 200
+    expect elle.client.put(path, `{"stays":[` + stays.join(",") + "]}").status() == 400
+  })
+}

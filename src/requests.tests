@@ -1,6 +1,6 @@
 import keys { KeyChecks }
 import server/scenarios
-import ./scenes { add_book, librarian, small_library, test_keys, with_server }
+import ./scenes { add_book, cancel, librarian, march, small_library, test_keys, with_server }
 
 with scenarios
 with Keys, KeyChecks = test_keys()
@@ -67,5 +67,21 @@ test "a librarian may make any number of changes for readers" {
     path = "/readers/{scenes.add_reader("elle").id}/stays"
     for _ in 0..1000 { expect librarian().put(path, `{}`).status() == 400 }
     expect librarian().put(path, `{"stays":[]}`).status() == 200
+  })
+}
+
+test "a request's due date moves either way with its pickup" {
+  with_server(() => {
+    library = small_library()
+    trips = library.publish_weekly()
+    _ = library.elle.ask_for(library.book_id)
+    path = "/requests/{library.niila.ask_for(library.book_id)}"
+    expect librarian().get(path).text_at("due.date") == march(17)
+    _ = cancel(trips[0].visits[0])
+    expect librarian().get(path).text_at("due.date") == march(24)
+
+    // Elle now has to wait so long that Niila can go first.
+    _ = cancel(trips[1].visits[0])
+    expect librarian().get(path).text_at("due.date") == march(10)
   })
 }

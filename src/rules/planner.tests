@@ -74,3 +74,10 @@ test "a promise keeps its copy, and its visit until the day ends" {
   requests = [asks(1, stay(inland), promised: promised), asks(2, stay(inland))]
   expect pickups(copies, requests, evening) == [(1, 8, 2), (2, 7, 9)]
 }
+
+test "an older request doesn't change copies to let a newer one in" {
+  // If the first took copy 8 as it comes back, the second could have copy 7 on the 2nd.
+  copies = [book(7), book(8, :lent(:at(visit(3, coast, 2))))]
+  requests = [asks(1, stay(coast)), asks(2, stay(inland))]
+  expect pickups(copies, requests, weekly()) == [(1, 7, 3), (2, 8, 9)]
+}
