@@ -4,6 +4,7 @@
 Each says what the service does until the owner decides.
 
 - **Should a trip stay ended if all its visits are canceled afterward?** It doesn't, since a trip has only ended while one of its visits isn't canceled. So rule 9 lets it take visits again. The bus is taken never to have left, and what was returned on that trip is packed.
+- **Should planning get more time before a cancellation is refused?** With readers at both limits, refusals begin at about 200 of them, where the review saw one at 500. The database's limit of 3 s on an idle transaction is reached before the 5 s of CPU time are. It's left at its default. Raising it would allow somewhat more such readers, and every other change would wait that much longer for its turn.
 
 ## Rules that must always hold
 1. My book is never overdue before I've had a scheduled chance to return it.

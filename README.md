@@ -32,6 +32,18 @@ An account can't be removed or demoted, so end its token.
 2. If they have an account of their own, send `POST /accounts/:id/token` for it, and give the new token to nobody.
 3. A librarian can add accounts, and get a token for any but the first. If they may have done so, go through `GET /accounts`, and replace those tokens too, librarians' first.
 
+### How large a library it can serve
+A change to the timetable plans every request again, and is refused if that takes too long. These were tried on a development build with four cores, and a year's timetable of 2,080 visits to 40 stops.
+
+| Readers | Each had | A cancellation |
+|-|-|-|
+| 3,000, with 3,000 books | 8 stays, a loan and up to 3 requests | Took about 3 s |
+| 150 | 100 stays and 100 waiting requests, which are the limits | Took 2 to 3 s |
+| 200 | The same | Took 3 s at best, and was mostly refused with 503 |
+| 500 | The same | Was refused with 500, at the limit of 5 s of CPU time |
+
+test/large_library.py builds the first of these with `SCALE=20`.
+
 ## Routes
 Bodies are JSON, of up to 64 KiB. Every route but `GET /healthz` needs a bearer token. An error is `{"error", "code"}`, though not all have a code. A list has up to 100 `items`, and if there are more, a `next` to send back as `?after=`. A write that's repeated with the same `Idempotency-Key` header gets the first reply. In the table, `?` marks what may be left out.
 

@@ -123,6 +123,8 @@ def send_the_largest_bodies(reader):
         {"stop_id": 1, "date": day(400 + i // 12), "time": f"{10 + i % 12}:00"} for i in range(1300)
     ]
     trip = call("POST", "/trips", {"name": "Nearly 64 KiB", "visits": visits})["id"]
+    visits.append({"stop_id": 1, "date": day(600), "time": "10:00"})
+    assert len(call("POST", f"/trips/{trip}/visits", visits[-1])["visits"]) == len(visits)
     stays = [{"stop_id": 1, "first_day": day(400 + i), "last_day": day(400 + i)} for i in range(100)]
     call("PUT", f"/readers/{reader}/stays", {"stays": stays})
     assert call("GET", f"/readers/{reader}/next-visit")["visit"]["date"] == day(400)
