@@ -1,10 +1,7 @@
 # Notes
 
 ## Open questions
-Each says what the service does until the owner decides.
-
-- **Should a trip stay ended if all its visits are canceled afterward?** It doesn't, since a trip has only ended while one of its visits isn't canceled. So rule 9 lets it take visits again. The bus is taken never to have left, and what was returned on that trip is packed.
-- **Should planning get more time before a cancellation is refused?** With readers at both limits, refusals begin at about 200 of them, where the review saw one at 500. The database's limit of 3 s on an idle transaction is reached before the 5 s of CPU time are. It's left at its default. Raising it would allow somewhat more such readers, and every other change would wait that much longer for its turn.
+None.
 
 ## Rules that must always hold
 1. My book is never overdue before I've had a scheduled chance to return it.
@@ -17,14 +14,23 @@ Each says what the service does until the owner decides.
 8. A trip's list never tells me to pass on a copy that I have to take from the library.
 9. A trip that has ended never gets another visit.
 10. Once I replace ADMIN_TOKEN, nothing but the new one signs in the first account.
+11. My book is never due sooner than the shortest loan that applied when I borrowed it.
+12. Another reader's renewal never makes my pickup later, or takes it away.
 
 ## Other rules that a user would notice
-- There's no shortest loan. A book is due at the borrower's first meeting with the bus on a later day, even if that's tomorrow.
+- A loan keeps the shortest loan that it was lent under, even while it's unscheduled. For a loan from before there was a policy, that's 1 day. A renewal, and a request's `due`, go by the present policy.
+- No loan or promise is shortened to fit before another reader's.
+- Changing the policy plans every request again, and isn't a delay.
+- A renewal may move another reader to another copy, if the usual plan gets it to them as early. A request with no pickup doesn't stand in its way. The borrower's own may move later, and that isn't a delay.
+- Only a librarian may renew an overdue loan. Every other refusal binds librarians too.
+- Cancellations and changes of stays treat a renewed due date like any other, and leave the count of renewals alone.
+- An overdue loan is on the packing list at its borrower's next visit, as well as at the one that they missed.
 - Nothing brings a loan's due date forward, not even a replacement visit or a change of stops. A visit that replaces a canceled one may be at an earlier hour of the same day. If a mistyped visit has pushed a due date far off, return the copy and lend it again.
 - A request's `due` is a forecast, and may move either way with its pickup, also after a cancellation.
 - An older request doesn't change copies to let a newer one in. It gets the copy that it had, or else the first that suits, even if that keeps a newer one waiting.
 - A reader who misses a pickup keeps their place. The request moves to their next meeting, until they or a librarian withdraw it.
 - There's one bus, so two trips can't share a day.
+- A trip whose visits are all canceled afterward no longer counts as ended, so it takes visits again. What was returned on it is packed.
 - A trip's packing closes at the start of its first day. After that it's only promised copies that were packed for it, or that come back on it. So a trip that's published on its own first day has nothing to pack.
 - If all of a trip's visits so far are canceled, the bus is taken not to have left, and its packing opens again. When it leaves on a later day, it has only what's on its list then.
 - A copy that's returned on a day of a trip is taken to be on the bus. It's only passed on if its return was on a day of the trip then, and that still is one. A trip's days run from its first visit that isn't canceled to its last.
@@ -38,6 +44,7 @@ Each says what the service does until the owner decides.
 - A request may be for a language that the library has no copy in. It waits for one.
 - A reader has one open request for each book and language. A withdrawn request is deleted.
 - A reader may have 100 stays and 100 open requests, and send each server 1,000 writes in 24 hours.
+- A change is refused if planning it outlasts the database's 3 s limit on an idle transaction, or 5 s of CPU time. Planning gets no more time, even for a cancellation.
 - A reader sees which visit delayed them only if it was their own pickup.
 - A request stops counting as delayed once it's fulfilled, or promised as early as before. One that had no promise isn't delayed.
 - Retiring a copy can't be undone, and leaves a loan of it open.
