@@ -14,6 +14,7 @@ import server/tables
 import server/verbs
 import ./rules/editions { Language }
 import ./rules/meetings { Visit }
+import ./rules/policies { Policy }
 
 // ## Callers
 // Librarians are the server library's Staff.
@@ -197,6 +198,22 @@ pub fn copies() -> sql.Rows<CatalogCopy> { Copies.readable() }
 
 pub fn copies_for_staff(staff: Staff<Text>) -> sql.Writable<Copies, sql.Everyone> {
   Copies.whole().for_staff(staff)
+}
+
+// ## The policy
+// Its table has one row. Anyone who is signed in may read it, and only librarians may change it.
+
+pub type Policies {}
+
+Policies is tables.Unowned {
+  name = "policy"
+  Public = Policy
+}
+
+pub fn policy() -> sql.Rows<Policy> { Policies.readable() }
+
+pub fn policy_for_staff(staff: Staff<Text>) -> sql.Writable<Policies, sql.Everyone> {
+  Policies.whole().for_staff(staff)
 }
 
 // ## What belongs to a reader

@@ -34,7 +34,7 @@ fn set_up_reader(name: Str) -> Customer {
     staff: [librarian()],
     staff_only: [
       "/accounts/*", "POST /stops", "POST /trips/*", "POST /visits/*", "POST /books/*",
-      "POST /copies/*", "POST /loans/*", "/trips/:id/packing-list",
+      "POST /copies/*", "POST /loans/*", "/trips/:id/packing-list", "PUT /policy",
     ],
   }
 }
@@ -50,6 +50,7 @@ test "each route keeps readers apart" {
     :shared("GET /books"),
     :shared("GET /books/:id"),
     :shared("GET /copies"),
+    :shared("GET /policy"),
     :shared_input("POST /readers/:reader_id/requests", "book_id"),
   ])
 }

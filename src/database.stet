@@ -277,5 +277,15 @@ pub Migrations is db.Schema {
           add constraint first_account_has_no_token check (id <> 1 or token_hash is null)
         """,
     ).ignorable(),
+    db.step(
+      "create_policy",
+      """
+        create table policy (
+          id bigint primary key check (id = 1),
+          shortest_loan_days integer not null check (shortest_loan_days between 1 and 365),
+          most_renewals integer not null check (most_renewals between 0 and 20));
+        insert into policy values (1, 1, 2)
+        """,
+    ),
   ]
 }

@@ -2,13 +2,19 @@
 import sql { Row }
 import time { Date }
 import server/db { Tx }
+import server/row
 import ./access { Promises }
 import ./rules/due_dates { Due }
 import ./rules/editions { Edition }
 import ./rules/meetings { Stay, Visit }
 import ./rules/planner { Timetable }
+import ./rules/policies { Policy }
 import ./rules/schedules { Promise }
 import ./turns { Turn }
+
+pub fn policy(edit tx: Tx) -> Policy {
+  row.required(tx.one<Policy>("select * from {access.policy()}"))
+}
 
 // Returns the visits that are going ahead on that day or later, in order of arrival.
 pub fn visits_from(edit tx: Tx, day: Date) -> List<Visit> {

@@ -17,6 +17,7 @@ import ./loans
 import ./local_time
 import ./packing
 import ./planning
+import ./policy
 import ./readers
 import ./requests
 import ./stops
@@ -28,6 +29,7 @@ fn add_routes(edit router: http.Router<Text>) {
   trips.add_routes(edit router)
   readers.add_routes(edit router)
   catalog.add_routes(edit router)
+  policy.add_routes(edit router)
   loans.add_routes(edit router)
   cancellations.add_routes(edit router)
   requests.add_routes(edit router)

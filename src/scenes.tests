@@ -46,6 +46,11 @@ pub fn add_account(name: Str, role: Str) -> Reader {
   Reader { id, client: with_token(name, token) }
 }
 
+pub fn try_set_policy(days: Int, renewals: Int) -> Reply {
+  body = json.object().put("shortest_loan_days", days).put("most_renewals", renewals).finish()
+  librarian().put("/policy", body)
+}
+
 pub fn add_stop(name: Str) -> Int {
   created_id(librarian().post("/stops", json.object().put("name", name).finish()))
 }
