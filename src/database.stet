@@ -88,7 +88,8 @@ pub Migrations is db.Schema {
           unique (book_id, language, id))
         """,
     ),
-    // earliest_due is the due date. While there is no due visit, it keeps the last one.
+    // earliest_due is the due date. While there is no due visit, it keeps the last one, or else the
+    // end of the shortest loan.
     db.step(
       "create_loan",
       """
@@ -286,6 +287,13 @@ pub Migrations is db.Schema {
           most_renewals integer not null check (most_renewals between 0 and 20));
         insert into policy values (1, 1, 2)
         """,
+    ),
+    // due_date_never_advances then keeps the loan that long. An older build gives an unscheduled
+    // loan its own day, which comes to the same as a shortest loan of 1.
+    db_rules.on_insert(
+      "loan_is_long_enough",
+      "loan",
+      "greatest(new.earliest_due - new.lent_on, 1) >= (select shortest_loan_days from policy)",
     ),
   ]
 }

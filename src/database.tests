@@ -132,6 +132,20 @@ test "the database refuses a due date that's no chance to return the book" {
   })
 }
 
+test "the database refuses a loan that's shorter than the policy's shortest" {
+  with_server(() => {
+    _ = small_library().publish_weekly()
+    scenes.set_policy(8, 2)
+    expect refusal(loan_to_elle(2, 3, 9)).contains("loan_is_long_enough")
+    expect refusal("""
+      insert into loan (reader_id, copy_id, lent_on, earliest_due)
+      values (2, 1, '2027-03-01', '2027-03-01')
+      """)
+      .contains("loan_is_long_enough")
+    expect refusal(loan_to_elle(1, 3, 9)) == "accepted"
+  })
+}
+
 test "the database refuses to leave a book due where its reader no longer stays" {
   with_a_loan_and_a_promise(() => {
     expect refusal("update stay set stop_id = 2").contains("due_follows_changed_stay")

@@ -128,7 +128,8 @@ fn create_loan(staff: Staff<Text>, edit tx: Tx, new: NewLoan) -> Created<Loan> {
   }
 
   stays = tx.all<Stay>("select * from {reader.stays()}")
-  due = due_dates.for_new_loan(stays, facts.visits_from(edit tx, turn.today), turn.today)
+  shortest = facts.policy(edit tx).shortest_loan_days
+  due = due_dates.for_new_loan(stays, facts.visits_from(edit tx, turn.today), turn.today, shortest)
   if breaks_a_promise(staff, edit tx, new, due) {
     fail error.conflict(
       "That copy wouldn't be back in time for another reader.",

@@ -11,11 +11,18 @@ import ./rules/delays { Delay, Step }
 import ./rules/due_dates { Due }
 import ./rules/editions { Edition }
 import ./rules/planner { Timetable }
+import ./rules/policies { Policy }
 import ./rules/schedules { BookCopy, Promise, Whereabouts }
 import ./turns { Turn }
 
 // What has changed. Books don't affect each other, so only those that it touches are looked at.
-pub type Change = timetable | cancellation(visit_ids: List<Int>) | time | reader(Int) | book(Int)
+pub type Change =
+  | timetable
+  | policy
+  | cancellation(visit_ids: List<Int>)
+  | time
+  | reader(Int)
+  | book(Int)
 
 // Plans also go stale by themselves, when a day ends with a book not collected or not returned.
 pub fn follow_the_clock() {
@@ -37,6 +44,7 @@ pub fn update(edit tx: Tx, turn: Turn, change: Change) {
   if book_ids.is_empty() { return }
 
   timetable = facts.timetable(edit tx, turn, trip_under_way)
+  policy = facts.policy(edit tx)
   forget_kept_promises(edit tx, book_ids)
 
   loans = facts.open_loans(edit tx, book_ids)
@@ -52,7 +60,7 @@ pub fn update(edit tx: Tx, turn: Turn, change: Change) {
   just_canceled: [Int] = if change is :cancellation(visit_ids) { visit_ids } else { [] }
   var moves = Moves {}
   for edition, queue in requests.group_by(request => request.edition) {
-    promises = plan_edition(copies.get(edition) else [], queue, stays, timetable)
+    promises = plan_edition(copies.get(edition) else [], queue, stays, timetable, policy)
     for request in queue { moves.note(request, promises.get(request.id)) }
 
     before = queue.filter_map(request => request.promised)
@@ -74,7 +82,7 @@ fn books_touched(edit tx: Tx, change: Change, today: Date) -> List<Int> {
   var loans = access.everyones_loans().where("returned_on is null")
   var requests = access.everyones_requests().where("loan_id is null")
   match change {
-    :timetable | :cancellation(_) => {}
+    :timetable | :policy | :cancellation(_) => {}
     :time => return books_with_lapsed_promises(edit tx, today)
     :book(id) => return [id]
     :reader(id) => {
@@ -175,11 +183,13 @@ fn plan_edition(
   queue: [OpenRequest],
   stays: StaysByReader,
   timetable: Timetable,
+  policy: Policy,
 ) -> Map<Int, Promise> {
   requests = queue.map(request => planner.Request {
     id: request.id,
     edition: request.edition,
     stays: stays.of_reader(request.reader_id),
+    shortest_loan: policy.shortest_loan_days,
     promised: request.promised,
   })
 

@@ -51,6 +51,10 @@ pub fn try_set_policy(days: Int, renewals: Int) -> Reply {
   librarian().put("/policy", body)
 }
 
+pub fn set_policy(days: Int, renewals: Int) {
+  expect try_set_policy(days, renewals).status() == 200
+}
+
 pub fn add_stop(name: Str) -> Int {
   created_id(librarian().post("/stops", json.object().put("name", name).finish()))
 }

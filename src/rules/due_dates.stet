@@ -1,10 +1,11 @@
 // When a book is due. A due date is always the day of a visit, so there's none without a chance to
 // return the book.
-import time { Date }
+import time { Date, days_between }
 import ./meetings { Stay, Visit, are_in_order, can_attend }
+import ./policies { LoanDays }
 
-// While no visit suits, `unscheduled` remembers the last due date. Without that, a cancellation
-// and then an earlier trip would bring the date forward.
+// While no visit suits, `unscheduled` remembers the last due date, or else the end of the shortest
+// loan. Without that, an earlier trip that's published afterward would bring the date forward.
 pub type Due = at(Visit) | unscheduled(not_before: Date)
 
 pub fn Due.visit(self) -> Visit? {
@@ -63,18 +64,58 @@ fn first_chance(stays: [Stay], visits: [Visit], today: Date, not_before: Date) -
   :at(found else return :unscheduled(not_before))
 }
 
+// Nothing on the timetable comes sooner that's a meeting at least that many days after `since`.
+pub spec fn is_first_after(
+  found: Visit?,
+  stays: [Stay],
+  visits: [Visit],
+  since: Date,
+  days: Int,
+) -> Bool {
+  every visit in visits {
+    if can_attend(stays, visit) and days_between(since, visit.date) >= days {
+      found is some(first) and first.arrives_at <= visit.arrives_at
+    }
+  }
+}
+
+// Returns the reader's first meeting that's at least that many days after `since`. `visits` is in
+// order of arrival.
+pub fn meeting_after(stays: [Stay], visits: [Visit], since: Date, days: LoanDays) -> Visit? {
+  claim (result is not none) == any visit in visits {
+    can_attend(stays, visit) and days_between(since, visit.date) >= days
+  }
+
+  claim if result is some(visit) {
+    visits.has(visit) and can_attend(stays, visit) and days_between(since, visit.date) >= days
+  }
+
+  claim if are_in_order(visits) { is_first_after(result, stays, visits, since, days) }
+
+  first_chance(stays, visits, since, try since.plus_days(days)).visit()
+}
+
 // Returns when a book that's lent on that day is due. `visits` is in order of arrival.
-pub fn for_new_loan(stays: [Stay], visits: [Visit], lent_on: Date) -> Due {
-  claim (result is :at(_))
-    == any visit in visits { can_attend(stays, visit) and visit.date > lent_on }
+pub fn for_new_loan(stays: [Stay], visits: [Visit], lent_on: Date, shortest: LoanDays) -> Due {
+  // Since nothing brings `earliest` forward, the book will never be due sooner.
+  claim days_between(lent_on, result.earliest()) >= shortest
+
+  claim (result is :at(_)) == any visit in visits {
+    can_attend(stays, visit) and days_between(lent_on, visit.date) >= shortest
+  }
+
   claim if result is :at(visit) {
     visits.has(visit) and can_attend(stays, visit) and visit.date > lent_on
   }
 
-  claim if are_in_order(visits) { skips_no_chance(result, stays, visits, lent_on, lent_on) }
-  claim if result is :unscheduled(day) { day == lent_on }
+  claim if are_in_order(visits) {
+    is_first_after(result.visit(), stays, visits, lent_on, shortest)
+  }
 
-  first_chance(stays, visits, lent_on, lent_on)
+  claim if result is :unscheduled(day) { days_between(lent_on, day) == shortest }
+
+  not_before = lent_on.plus_days(shortest) else panic("no book is lent as late as the year 9999")
+  first_chance(stays, visits, lent_on, not_before)
 }
 
 // Returns when the book is due now that the timetable or the borrower's stays have changed. The

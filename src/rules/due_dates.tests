@@ -3,8 +3,15 @@ import ./samples { canceled, coast, inland, march, stay, visit }
 test "a book is due at the borrower's next meeting, wherever they are by then" {
   stays = [stay(inland, 1, 10), stay(coast, 11)]
   visits = [visit(2, inland), visit(3, coast), visit(16, inland), visit(17, coast)]
-  expect for_new_loan(stays, visits, march(2)) == :at(visit(17, coast))
-  expect for_new_loan(stays, visits, march(17)) == :unscheduled(march(17))
+  expect for_new_loan(stays, visits, march(2), 1) == :at(visit(17, coast))
+  expect for_new_loan(stays, visits, march(17), 1) == :unscheduled(march(18))
+}
+
+test "a meeting on the very day that the shortest loan ends is late enough" {
+  (stays, visits) = ([stay(coast)], [visit(3, coast), visit(9, coast), visit(10, coast)])
+  expect for_new_loan(stays, visits, march(2), 7) == :at(visit(9, coast))
+  expect for_new_loan(stays, visits, march(2), 8) == :at(visit(10, coast))
+  expect for_new_loan(stays, visits, march(2), 9) == :unscheduled(march(11))
 }
 
 test "a book is overdue from the day after its visit, and never without one" {

@@ -19,7 +19,7 @@ spec fn can_be_at(book: BookCopy, pickup: Visit, timetable: Timetable) -> Bool {
 
 spec fn can_return_at(request: Request, pickup: Visit, back: Visit) -> Bool {
   can_attend(request.stays, back)
-    and back.date > pickup.date
+    and days_between(pickup.date, back.date) >= request.shortest_loan
     and back.arrives_at > pickup.arrives_at
 }
 
@@ -45,7 +45,7 @@ spec fn suits(promise: Promise, book: BookCopy, request: Request, timetable: Tim
     and if promise.due is some(due) {
       timetable.visits.has(due)
         and can_attend(request.stays, due)
-        and due.date > promise.pickup.date
+        and days_between(promise.pickup.date, due.date) >= request.shortest_loan
     } else {
       true
     }

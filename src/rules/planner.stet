@@ -3,17 +3,24 @@
 // is back in the autumn.
 part plan_claims
 
-import time { Date }
+import time { Date, days_between }
 import ./due_dates
 import ./editions { Edition }
 import ./meetings { Stay, Visit, are_in_order, can_attend }
+import ./policies { LoanDays }
 import ./schedules { BookCopy, Promise, Schedule }
 
 // `visits` is in order of arrival. A trip is under way from the start of its first day.
 pub data Timetable { visits: List<Visit>, now: Moment, today: Date, trip_under_way: Int? }
 
 // `promised` is what the last plan gave this request.
-pub data Request { id: Int, edition: Edition, stays: List<Stay>, promised: Promise? }
+pub data Request {
+  id: Int,
+  edition: Edition,
+  stays: List<Stay>,
+  shortest_loan: LoanDays,
+  promised: Promise?,
+}
 
 // Returns a schedule for each copy. `requests` has the oldest first.
 pub fn plan(copies: [BookCopy], requests: [Request], timetable: Timetable) -> List<Schedule> {
@@ -83,7 +90,8 @@ fn earliest_promise(
 
     if not request.can_collect_at(pickup, timetable) { continue }
 
-    due = due_dates.for_new_loan(request.stays, timetable.visits[index..], pickup.date).visit()
+    later = timetable.visits[index..]
+    due = due_dates.meeting_after(request.stays, later, pickup.date, request.shortest_loan)
     at = choose_copy(planned, request, pickup, due, timetable) else continue
     return (at, Promise { request_id: request.id, copy_id: planned[at].book.id, pickup, due })
   }

@@ -7,7 +7,13 @@ fn book(id: Int, whereabouts: Whereabouts = :on_shelf, language: Language = :sme
 }
 
 fn asks(id: Int, where_to: Stay, language: Language = :sme, promised: Promise? = none) -> Request {
-  Request { id, edition: Edition { book_id: 1, language }, stays: [where_to], promised }
+  Request {
+    id,
+    edition: Edition { book_id: 1, language },
+    stays: [where_to],
+    shortest_loan: 1,
+    promised,
+  }
 }
 
 // Weekly trips, each inland on one day and at the coast on the next.

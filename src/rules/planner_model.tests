@@ -10,6 +10,7 @@ import ./schedules { BookCopy, Whereabouts }
 const slots = 16
 type Slot = Int where 0 <= it < slots
 type Day = Int where 2 <= it <= 9
+type ShortestLoan = Int where 1 <= it <= 8
 
 fn day_of(slot: Int) -> Int { 2 + slot / 2 }
 fn stop_of(slot: Int) -> Int { 1 + slot % 2 }
@@ -26,6 +27,7 @@ fn model(
   is_canceled: [Bool; slots],
   volumes: [Volume],
   herders: [Herder],
+  shortest_loan: ShortestLoan,
 ) -> List<(Int, Int, Int)> {
   var out = Set<(Int, Int)>(), pickups = List<(Int, Int, Int)>()
   for id, volume in volumes {
@@ -39,7 +41,7 @@ fn model(
     var options = List<(Int, Int, Int)>()
     for id, volume in volumes {
       for from in met {
-        until = met.filter(slot => day_of(slot) > day_of(from)).min() else slots
+        until = met.filter(slot => day_of(slot) - day_of(from) >= shortest_loan).min() else slots
         is_free = not out.any(((other, slot)) => other == id and from <= slot < until)
         if is_free and volume.is_south_sami == herder.wants_south_sami {
           options.push((from, id, until))
@@ -69,15 +71,22 @@ fn Volume.as_copy(self, id: Int) -> BookCopy {
   BookCopy { id, edition: edition(@is_south_sami), whereabouts }
 }
 
-fn Herder.as_request(self, id: Int) -> Request {
+fn Herder.as_request(self, id: Int, shortest_loan: ShortestLoan) -> Request {
   stays = [stay(@stop_on(1), 1, @moves_on - 1), stay(@stop_on(31), @moves_on)]
-  Request { id, edition: edition(@wants_south_sami), stays: copy stays[..], promised: none }
+  Request {
+    id,
+    edition: edition(@wants_south_sami),
+    stays: copy stays[..],
+    shortest_loan,
+    promised: none,
+  }
 }
 
 test "the planner agrees with the model, and planning again changes nothing" (
   is_canceled: [Bool; slots],
   volumes: List<Volume>,
   herders: List<Herder>,
+  shortest_loan: ShortestLoan,
 ) {
   visits = List.filled_by(slots, slot => Visit {
     ..visit(day_of(slot), stop_of(slot)),
@@ -92,11 +101,11 @@ test "the planner agrees with the model, and planning again changes nothing" (
   }
 
   copies = List.filled_by(volumes.size, id => volumes[id].as_copy(id))
-  var requests = List.filled_by(herders.size, id => herders[id].as_request(id))
+  var requests = List.filled_by(herders.size, id => herders[id].as_request(id, shortest_loan))
 
   promises = planner.plan(copies, requests, timetable).flat_map(schedule => copy schedule.promises)
-  expected =
-    model(is_canceled, volumes, herders).map(((place, id, slot)) => (place, id, visits[slot].id))
+  expected = model(is_canceled, volumes, herders, shortest_loan)
+    .map(((place, id, slot)) => (place, id, visits[slot].id))
   expect promises.map(promise => (promise.request_id, promise.copy_id, promise.pickup.id)).sorted()
     == expected
 
