@@ -11,6 +11,7 @@ pub type Who = Int where 0 <= it <= 3
 pub type Stop = Int where 1 <= it <= 2
 pub type Days = Int where 1 <= it <= 4
 pub type DaysAhead = Int where 0 <= it <= 4
+pub type Renewals = Int where 0 <= it <= 3
 pub type Hour = Int where 0 <= it <= 23
 
 // Which of some things, counting around if there are fewer.
@@ -26,6 +27,7 @@ pub type Action =
   | give_back(loan: Pick)
   | move(Who, Stop)
   | move_for(Who, Stop, Days, afterward: Stop?)
+  | set_policy(shortest_loan: Days, Renewals)
   | add_copy(edition: Pick)
   | retire(book: Pick)
   | publish(Calls)
@@ -117,6 +119,8 @@ pub data Diary {
   copies: List<Stocked> = [],
   loans: List<Lent> = [],
   requests: List<Asked> = [],
+  shortest_loan: Int = 1,
+  shortest_by_loan: Map<Int, Int> = Map(),  // as it was when each was lent
   stop_by_reader_and_day: Map<(Int, Int), Int?> = Map(),
   cancellation: Cancellation? = none,  // the reply to the latest step, if it was one
   actor_id: Int? = none,               // the reader whom the latest step was for, if any
@@ -126,6 +130,11 @@ pub fn Diary.meetings(self, reader_id: Int) -> List<Visit> {
   @visits.filter(visit => {
     (@stop_by_reader_and_day.get((reader_id, Int(visit.date.day))) else none) == visit.stop_id
   })
+}
+
+// When a book is due, by the present policy, if the reader has it from that day.
+pub fn Diary.due_after(self, reader_id: Int, day: Int) -> Visit? {
+  @meetings(reader_id).first_where(visit => visit.date.day >= day + @shortest_loan)
 }
 
 pub fn Diary.trip_under_way(self) -> Int? {
@@ -164,6 +173,10 @@ pub fn Diary.act(edit self, action: Action) {
       if afterward is some(next) { stays.push((next, @today + days, 31)) }
       @stay_at(@readers[who], stays)
     }
+    :set_policy(days, renewals) => {
+      scenes.set_policy(days, renewals)
+      @shortest_loan = days
+    }
     :add_copy(pick) => {
       edition = choose(catalog, pick) else return
       id = scenes.add_copy(edition.book_id, edition.language.name, "P{@copies.size + 1}")
@@ -200,7 +213,7 @@ pub fn ends_by(due: Visit?, pickup: Visit) -> Bool {
 }
 
 fn Diary.reason_to_refuse(self, reader_id: Int, book: Stocked) -> Str? {
-  due = @meetings(reader_id).first_where(visit => visit.date.day > @today)
+  due = @due_after(reader_id, @today)
   pickups = look().requests
     .filter(request => request.copy_id == book.id and request.reader_id != reader_id)
     .filter_map(request => request.pickup)
@@ -216,7 +229,9 @@ fn Diary.borrow(edit self, reader: Reader, book: Stocked) {
 
 fn Diary.lend(edit self, reader: Reader, book: Stocked) {
   @actor_id = reader.id
-  @loans.push(Lent { id: reader.borrow(book.id), reader_id: reader.id, copy_id: book.id })
+  id = reader.borrow(book.id)
+  @loans.push(Lent { id, reader_id: reader.id, copy_id: book.id })
+  @shortest_by_loan[id] = @shortest_loan
   @requests.retain(request => request.reader_id != reader.id or request.edition != book.edition)
 }
 

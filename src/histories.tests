@@ -91,10 +91,12 @@ fn History.is_in_time(self, request: ShownRequest, pickup: Visit) -> Bool {
     and (pickup.arrives_at > Clock.now() or @as_it_was(request)?.pickup == pickup)
 }
 
-// Rules 1 and 2.
+// Rules 1, 2 and 11.
 fn History.check_loan(edit self, loan: ShownLoan) {
   today = @diary.today
-  chances = @diary.meetings(loan.reader_id).filter(visit => visit.date > loan.lent_on)
+  shortest = @diary.shortest_by_loan.get(loan.id) else panic("each loan was noted")
+  chances =
+    @diary.meetings(loan.reader_id).filter(visit => visit.date.day >= shortest + loan.lent_on.day)
   if loan.status == "overdue" { expect chances.any(visit => visit.date.day < today) }
 
   latest = @latest_due_by_loan.get(loan.id) else loan.lent_on
@@ -135,7 +137,7 @@ fn History.check_promise(self, request: ShownRequest) {
 
   meetings = @diary.meetings(request.reader_id)
   expect meetings.has(pickup) and @is_in_time(request, pickup)
-  expect request.due == meetings.first_where(visit => visit.date > pickup.date)
+  expect request.due == @diary.due_after(request.reader_id, pickup.date.day)
   if pickup.trip_id == @trip_id and not @shown.loans.any(loan => loan.copy_id == book.id) {
     expect @ever_aboard.has((book.id, pickup.trip_id))
   }
@@ -159,7 +161,7 @@ fn History.check_wait(self, request: ShownRequest) {
   for sooner in meetings.filter(visit => @is_in_time(request, visit)) {
     if sooner == request.pickup { return }
 
-    due = meetings.first_where(visit => visit.date > sooner.date)
+    due = @diary.due_after(request.reader_id, sooner.date.day)
     for book in books.filter(book => @can_be_at(book.id, sooner)) {
       expect @shown.requests.any(
         other => other.id < request.id
