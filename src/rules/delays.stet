@@ -9,7 +9,7 @@ pub data Step { copy_id: Int, visit: Visit }
 
 pub data Delay { was: Promise, visit_ids: List<Int> }
 
-spec fn is_as_early(was: Promise, after: Map<Int, Promise>) -> Bool {
+pub spec fn is_as_early(was: Promise, after: Map<Int, Promise>) -> Bool {
   after.get(was.request_id) is some(now) and now.pickup.arrives_at <= was.pickup.arrives_at
 }
 
@@ -101,7 +101,7 @@ fn steps_of(promises: [Promise]) -> List<Step> {
   steps
 }
 
-fn is_postponed(was: Promise, now: Promise?) -> Bool {
+pub fn is_postponed(was: Promise, now: Promise?) -> Bool {
   (now else return true).pickup.arrives_at > was.pickup.arrives_at
 }
 
