@@ -55,13 +55,15 @@ data ReaderInPath { reader_id: Int }
 // disk.
 const changes_by_reader = rate.Rate { name: "changes by a reader", n: 1000, per: 24h }
 
+fn limit_changes(by: MaybeStaff<Text>, request: http.Request) {
+  if by.staff is not none or request.method == "GET" or request.method == "HEAD" { return }
+  rate.enforce(changes_by_reader, by.caller.id)
+}
+
 pub Reader is verbs.Caller<Text> {
   checks = ["the reader or a librarian"]
 
-  fn enter(by: MaybeStaff<Text>, request: http.Request) {
-    if by.staff is not none or request.method == "GET" or request.method == "HEAD" { return }
-    rate.enforce(changes_by_reader, by.caller.id)
-  }
+  fn enter(by: MaybeStaff<Text>, request: http.Request) { limit_changes(by, request) }
 
   fn admit(take by: MaybeStaff<Text>, given: ReaderInPath, edit tx: Tx) -> Reader {
     id = tx.one<Int>("select id from {visible_accounts(by)} where id = {given.reader_id}")
@@ -74,6 +76,30 @@ pub fn reader_for_staff(staff: Staff<Text>, edit tx: Tx, id: Int) -> Reader? {
 }
 
 fn Reader.owner(self) -> auth.Owner { http.any_owner("{@id}") }
+
+// The reader whose loan a path names. The caller is that reader, or a librarian who acts for them.
+pub check Borrower {
+  pub readonly reader: Reader,
+  pub readonly loan_id: Int,
+  pub readonly is_by_librarian: Bool,
+}
+
+data LoanInPath { id: Int }
+
+pub Borrower is verbs.Caller<Text> {
+  checks = ["the borrower or a librarian"]
+
+  fn enter(by: MaybeStaff<Text>, request: http.Request) { limit_changes(by, request) }
+
+  fn admit(take by: MaybeStaff<Text>, given: LoanInPath, edit tx: Tx) -> Borrower {
+    reader_id = tx.one<Int>("select reader_id from {visible_loans(by)} where id = {given.id}")
+    Borrower {
+      reader: Reader { id: error.found(reader_id) },
+      loan_id: given.id,
+      is_by_librarian: by.staff is not none,
+    }
+  }
+}
 
 // ## Accounts
 
@@ -233,6 +259,8 @@ Loans is tables.OfMember {
   name = "loan"
   member_column = "reader_id"
 }
+
+pub fn Reader.loans(self) -> sql.Writable<Loans> { Loans.writable(@owner()) }
 
 pub fn visible_loans(user: MaybeStaff<Text>) -> sql.Rows<Loans> {
   if user.staff is some(staff) { return loans_for_staff(staff).read_only() }

@@ -33,8 +33,16 @@ fn set_up_reader(name: Str) -> Customer {
     people: [reader.client],
     staff: [librarian()],
     staff_only: [
-      "/accounts/*", "POST /stops", "POST /trips/*", "POST /visits/*", "POST /books/*",
-      "POST /copies/*", "POST /loans/*", "/trips/:id/packing-list", "PUT /policy",
+      "/accounts/*",
+      "POST /stops",
+      "POST /trips/*",
+      "POST /visits/*",
+      "POST /books/*",
+      "POST /copies/*",
+      "POST /loans",
+      "POST /loans/:id/return",
+      "/trips/:id/packing-list",
+      "PUT /policy",
     ],
   }
 }

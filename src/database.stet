@@ -295,5 +295,7 @@ pub Migrations is db.Schema {
       "loan",
       "greatest(new.earliest_due - new.lent_on, 1) >= (select shortest_loan_days from policy)",
     ),
+    db.step("add_renewals", "alter table loan add column renewals integer not null default 0")
+      .ignorable(),
   ]
 }

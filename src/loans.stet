@@ -1,25 +1,28 @@
-// Lending copies and taking them back.
+// Lending copies, renewing their loans and taking them back.
 import error
 import json { Json }
 import sql { Row }
 import time { Date }
 import server/db { Page, Tx }
 import server/http { Created, MaybeStaff, Staff }
+import server/row
 import server/verbs { Verbs }
-import ./access { CatalogCopy, Loans }
-import ./facts { StoredDue }
+import ./access { Borrower, CatalogCopy, Loans }
+import ./facts { StoredDue, VisitsById }
 import ./inputs { Paging }
 import ./local_time
 import ./planning
 import ./rules/due_dates { Due }
 import ./rules/editions { Language }
 import ./rules/meetings { Stay, Visit }
+import ./rules/renewals { Refusal, Renewal }
 import ./rules/schedules
 
 pub fn add_routes(edit router: http.Router<Text>) {
   router.query("GET /loans", list_loans)
   router.query("GET /loans/:id", show_loan)
   router.change("POST /loans", create_loan)
+  router.change("POST /loans/:id/renew", renew_loan)
   router.change("POST /loans/:id/return", record_return)
 }
 
@@ -34,6 +37,7 @@ data Loan {
   status: Status,
   lent_on: Date,
   due: Visit?,
+  renewals: Int,
   returned_on: Date?,
 }
 
@@ -47,6 +51,7 @@ data LoanRow is Row {
   language: Language,
   lent_on: Date,
   due: StoredDue,
+  renewals: Int,
   returned_on: Date?,
 }
 
@@ -57,8 +62,12 @@ fn with_editions(loans: sql.Rows<Loans>) -> sql.Rows<LoanRow> {
     """
 }
 
+fn due_visits(edit tx: Tx, rows: [LoanRow]) -> VisitsById {
+  facts.visits_by_id(edit tx, rows.filter_map(loan => loan.due.due_visit_id))
+}
+
 fn show_all(edit tx: Tx, rows: [LoanRow], today: Date) -> List<Loan> {
-  visits = facts.visits_by_id(edit tx, rows.filter_map(loan => loan.due.due_visit_id))
+  visits = due_visits(edit tx, rows)
   rows.map(loan => {
     due = visits.due(loan.due)
     status: Status = if loan.returned_on is not none {
@@ -81,6 +90,7 @@ fn show_all(edit tx: Tx, rows: [LoanRow], today: Date) -> List<Loan> {
       status,
       lent_on,
       due: due.visit(),
+      renewals: loan.renewals,
       returned_on,
     }
   })
@@ -157,6 +167,47 @@ fn breaks_a_promise(staff: Staff<Text>, edit tx: Tx, new: NewLoan, due: Due) -> 
   others = access.requests_for_staff(staff).where("reader_id <> {new.reader_id}")
   promises = facts.promises(edit tx, access.promises_for(others).where("copy_id = {new.copy_id}"))
   promises.any((_, promise) => not schedules.is_back_by(due.visit(), promise.pickup))
+}
+
+fn renew_loan(borrower: Borrower, edit tx: Tx) -> Loan {
+  extend_loan(borrower, edit tx) catch Refusal(refusal) { fail conflict_for(refusal) }
+  find(edit tx, borrower.reader.loans().read_only(), borrower.loan_id)
+}
+
+fn extend_loan(borrower: Borrower, edit tx: Tx) {
+  turn = planning.take_turn(edit tx)
+  reader = borrower.reader
+  loan = row.required(tx.find<LoanRow>(with_editions(reader.loans().read_only()), borrower.loan_id))
+  book = row.required(tx.find<CatalogCopy>(access.copies(), loan.copy_id))
+  renewal = Renewal {
+    due: due_visits(edit tx, [loan]).due(loan.due),
+    stays: tx.all<Stay>("select * from {reader.stays()}"),
+    earlier_renewals: loan.renewals,
+    is_returned: loan.returned_on is not none,
+    is_retired: book.is_retired,
+    is_by_librarian: borrower.is_by_librarian,
+  }
+
+  due = renewal.new_due(facts.policy(edit tx), facts.visits_from(edit tx, turn.today), turn.today)
+  tx.must_change("""
+    update {reader.loans()}
+    set due_visit_id = {due.id}, earliest_due = {due.date}, renewals = {loan.renewals + 1}
+    where id = {loan.id}
+    """)
+  planning.update_for_renewal(edit tx, turn, loan.book_id, reader.id)
+}
+
+fn conflict_for(refusal: Refusal) -> error.Error {
+  match refusal {
+    :returned => error.conflict("That copy has been returned.", code: "returned")
+    :retired => error.conflict("That copy is retired.", code: "retired")
+    :overdue => error.conflict("Only a librarian may renew an overdue loan.", code: "overdue")
+    :renewal_limit => error.conflict("That loan has no renewals left.", code: "renewal_limit")
+    :no_later_visit => error.conflict("No visit is late enough.", code: "no_later_visit")
+    // This mustn't say whose pickup it is, or where or when.
+    :promised_to_another =>
+      error.conflict("Another reader would have to wait longer.", code: "promised_to_another")
+  }
 }
 
 // A copy that's returned while a trip is under way is taken to be on the bus.

@@ -12,6 +12,7 @@ import ./rules/due_dates { Due }
 import ./rules/editions { Edition }
 import ./rules/planner { Timetable }
 import ./rules/policies { Policy }
+import ./rules/renewals
 import ./rules/schedules { BookCopy, Promise, Whereabouts }
 import ./turns { Turn }
 
@@ -76,6 +77,15 @@ pub fn update(edit tx: Tx, turn: Turn, change: Change) {
 
   moves.save(edit tx)
   forget_ended_delays(edit tx, book_ids)
+}
+
+// Like `update`, once a loan of that book has been given a later due date. It fails if another
+// reader would have to wait longer, and the transaction then has to be rolled back.
+pub fn update_for_renewal(edit tx: Tx, turn: Turn, book_id: Int, borrower_id: Int) {
+  others = access.everyones_requests().where("book_id = {book_id} and reader_id <> {borrower_id}")
+  before = facts.promises(edit tx, access.promises_for(others))
+  update(edit tx, turn, :book(book_id))
+  renewals.check_pickups(before.values(), facts.promises(edit tx, access.promises_for(others)))
 }
 
 fn books_touched(edit tx: Tx, change: Change, today: Date) -> List<Int> {

@@ -145,5 +145,6 @@ test "loans from before the upgrade keep their dates, and have a shortest loan o
     expect season.loan(1) == "due on 1" and season.loan(2) == "unscheduled"
     expect scenes.try_add_visit(1, (2, 2, "16:00")).status() == 201
     expect season.loan(2) == "due on 1"
+    expect librarian().get("/loans/1").int_at("renewals") == 0
   })
 }

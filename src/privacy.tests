@@ -56,14 +56,16 @@ test "a reader can't tell what another does, unless that one is ahead of them fo
   set_time_limit(5m)
   secret = each(Secret.all)
 
-  // A made-up request could join the queue behind Elle, which is meant to tell. So the scene sends
-  // Niila's requests itself.
-  two_worlds.run(with_server, except: ["POST /readers/:reader_id/requests"], worlds => {
+  // A made-up request could join the queue behind Elle, and a made-up renewal could be refused for
+  // her sake. Both are meant to tell, so the scene sends Niila's requests and renewal itself.
+  sent_by_the_scene: List<Str> = ["POST /readers/:reader_id/requests", "POST /loans/:id/renew"]
+  two_worlds.run(with_server, except: sent_by_the_scene, worlds => {
     library = small_library()
     (elle, niila, poems, tales) = (library.elle, library.niila, library.book_id, add_book("Tales"))
     trips = library.publish_weekly()
     spares = [add_copy(tales, "sma", "T1"), add_copy(tales, "smj", "T2")]
     _ = (niila.borrow(add_copy(poems, "sme", "P2")), niila.ask_for(poems))
+    unwanted = niila.borrow(add_copy(poems, "sma", "P3"))
     loan = elle.borrow(add_copy(tales, "sma", "T3"))
     (_, behind) = (elle.ask_for(tales, "sma"), elle.ask_for(poems))
 
@@ -88,6 +90,24 @@ test "a reader can't tell what another does, unless that one is ahead of them fo
     _ = (cancel(trips[0].visits[1]), niila.ask_for(poems, "smj"), niila.ask_for(tales))
     expect niila.withdraw(behind).status() == 404
     expect niila.try_ask_for(poems).status() == 409
+    expect niila.try_renew(unwanted).status() == 200
+  })
+}
+
+test "a refused renewal doesn't tell where or when the next reader is to have the copy" {
+  set_time_limit(5m)
+  two_worlds.run(with_server, worlds => {
+    library = small_library()
+    (elle, niila, _) = (library.elle, library.niila, library.publish_weekly())
+    (loan, _) = (niila.borrow(library.copy_id), elle.ask_for(library.book_id))
+    _ = worlds.secretly_either(
+      owner: elle.client,
+      outsiders: [niila.client],
+      () => elle.try_stay_at([(library.inland, 1, 31)]),
+      () => elle.try_stay_at([(library.coast, 1, 31)]),
+    )
+    expect niila.try_renew(loan).body
+      == `{"error":"Another reader would have to wait longer.","code":"promised_to_another"}`
   })
 }
 

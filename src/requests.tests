@@ -48,10 +48,12 @@ test "a reader may make 1,000 changes in a day, and no more" {
     (elle, book_id) = (library.elle, library.book_id)
     for _ in 2..1000 { expect elle.try_ask_for(book_id, "smi").status() == 400 }
     id = elle.ask_for(book_id)
+    loan = elle.borrow(scenes.add_copy(book_id, "smj", "P2"))
 
     expect elle.try_stay_at([]).status() == 429
     expect elle.try_ask_for(book_id, "sma").status() == 429
     expect elle.withdraw(id).status() == 429
+    expect elle.try_renew(loan).status() == 429
 
     expect elle.client.get("/readers/{elle.id}/next-visit").status() == 200
     expect librarian().delete("/readers/{elle.id}/requests/{id}").status() == 204

@@ -165,6 +165,8 @@ pub fn Reader.try_borrow(self, copy_id: Int) -> Reply {
 
 pub fn Reader.borrow(self, copy_id: Int) -> Int { created_id(@try_borrow(copy_id)) }
 
+pub fn Reader.try_renew(self, loan_id: Int) -> Reply { @client.post("/loans/{loan_id}/renew", "") }
+
 pub fn take_back(loan_id: Int) {
   expect librarian().post("/loans/{loan_id}/return", "").status() == 200
 }

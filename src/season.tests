@@ -4,7 +4,7 @@
 // Máze and Niila at Guovdageaidnu. There's one book, whose only copy is B-001.
 import json { Json }
 import time { Date }
-import server/scenarios { Reply, kill, start, wait }
+import server/scenarios { kill, start, wait }
 import ./rules/meetings { Stay, Visit }
 import ./rules/samples { march }
 import ./scenes { Reader, librarian }
@@ -68,6 +68,13 @@ pub fn cancel_maze_on(day: Int) {
   visits = json.decode<VisitPage>(librarian().get("/visits?stop_id={maze}").body).items
   visit = visits.first_where(visit => day_of(visit.date) == day) else panic("no such visit")
   _ = scenes.cancel(visit.id)
+}
+
+// The clocks change on day 27. Time passes quickest while the server is off.
+pub fn go_to_noon(day: Int) {
+  kill()
+  wait(date_of(day).start_of_day() + (if day < 27 { 11h } else { 10h }) - Clock.now())
+  start([])
 }
 
 // ## What the server shows
