@@ -24,6 +24,7 @@ pub type Action =
   | ask(Who, edition: Pick)
   | withdraw(request: Pick)
   | borrow(Who, book: Pick)
+  | renew(loan: Pick, is_by_librarian: Bool)
   | give_back(loan: Pick)
   | move(Who, Stop)
   | move_for(Who, Stop, Days, afterward: Stop?)
@@ -60,6 +61,7 @@ pub data ShownLoan {
   status: Text,
   lent_on: Date,
   due: Visit?,
+  renewals: Int,
 }
 
 pub data ShownDelay { visit_id: Int, promised_for: Moment }
@@ -107,9 +109,11 @@ pub fn Diary.delays_as_reader(self, request: ShownRequest) -> List<OwnDelay> {
 
 // ## What was done
 
-pub data Lent { id: Int, reader_id: Int, copy_id: Int }
+pub data Lent { id: Int, reader_id: Int, copy_id: Int, renewals: Int = 0 }
 pub data Asked { id: Int, reader_id: Int, edition: Edition }
 pub data Stocked { id: Int, edition: Edition, is_retired: Bool = false }
+
+pub type Renewal = granted(loan_id: Int, due: Visit) | refused
 
 pub data Diary {
   readers: List<Reader>,
@@ -120,9 +124,11 @@ pub data Diary {
   loans: List<Lent> = [],
   requests: List<Asked> = [],
   shortest_loan: Int = 1,
+  most_renewals: Int = 2,
   shortest_by_loan: Map<Int, Int> = Map(),  // as it was when each was lent
   stop_by_reader_and_day: Map<(Int, Int), Int?> = Map(),
   cancellation: Cancellation? = none,  // the reply to the latest step, if it was one
+  renewal: Renewal? = none,            // the same
   actor_id: Int? = none,               // the reader whom the latest step was for, if any
 }
 
@@ -156,6 +162,7 @@ fn Diary.nearby_visits(self) -> List<Visit> {
 
 pub fn Diary.act(edit self, action: Action) {
   @cancellation = none
+  @renewal = none
   @actor_id = none
   match action {
     :ask(who, pick) => @ask(@readers[who], choose(catalog, pick) else return)
@@ -166,6 +173,7 @@ pub fn Diary.act(edit self, action: Action) {
       @requests.retain(other => other != request)
     }
     :borrow(who, pick) => @borrow(@readers[who], choose(@copies, pick) else return)
+    :renew(pick, is_by_librarian) => @renew(pick, is_by_librarian)
     :give_back(pick) => @take_back((choose(@loans, pick) else return).id)
     :move(who, stop) => @stay_at(@readers[who], [(stop, @today, 31)])
     :move_for(who, stop, days, afterward) => {
@@ -176,6 +184,7 @@ pub fn Diary.act(edit self, action: Action) {
     :set_policy(days, renewals) => {
       scenes.set_policy(days, renewals)
       @shortest_loan = days
+      @most_renewals = renewals
     }
     :add_copy(pick) => {
       edition = choose(catalog, pick) else return
@@ -233,6 +242,49 @@ fn Diary.lend(edit self, reader: Reader, book: Stocked) {
   @loans.push(Lent { id, reader_id: reader.id, copy_id: book.id })
   @shortest_by_loan[id] = @shortest_loan
   @requests.retain(request => request.reader_id != reader.id or request.edition != book.edition)
+}
+
+fn Diary.reason_not_to_renew(self, loan: ShownLoan, is_by_librarian: Bool) -> Str? {
+  if @stocked(loan.copy_id).is_retired { return "retired" }
+  if loan.status == "overdue" and not is_by_librarian { return "overdue" }
+  if loan.renewals >= @most_renewals { return "renewal_limit" }
+  if @renewed_due(loan) is none { "no_later_visit" } else { none }
+}
+
+fn Diary.renewed_due(self, loan: ShownLoan) -> Visit? {
+  @due_after(loan.reader_id, max((try loan.due).date.day, @today))
+}
+
+// The plan can only change if the copy was promised for the added time, or stops being overdue.
+fn could_move_a_pickup(shown: Shown, loan: ShownLoan, due: Visit) -> Bool {
+  loan.status == "overdue" or shown.requests.any(request => {
+    request.copy_id == loan.copy_id and request.pickup is some(pickup) and not ends_by(due, pickup)
+  })
+}
+
+fn Diary.renew(edit self, pick: Pick, is_by_librarian: Bool) {
+  shown = look()
+  loan = choose(shown.loans, pick) else return
+  @actor_id = loan.reader_id
+  @renewal = :refused
+  client = if is_by_librarian { librarian() } else { @reader(loan.reader_id).client }
+  reply = client.post("/loans/{loan.id}/renew", "")
+  if @reason_not_to_renew(loan, is_by_librarian) is some(code) {
+    expect reply.status() == 409 and reply.text_at("code") == code
+    return
+  }
+
+  due = @renewed_due(loan) else panic("that's a reason not to renew")
+  if reply.status() == 409 {
+    expect reply.text_at("code") == "promised_to_another" and could_move_a_pickup(shown, loan, due)
+    return
+  }
+
+  expect reply.status() == 200
+  @renewal = :granted(loan.id, due)
+  for edit lent in @loans {
+    if lent.id == loan.id { lent.renewals += 1 }
+  }
 }
 
 fn Diary.take_back(edit self, loan_id: Int) {

@@ -4,8 +4,8 @@ import keys { KeyChecks }
 import time { Date }
 import server/scenarios
 import ./diary {
-  Action, Asked, Diary, Lent, OwnDelay, Shown, ShownDelay, ShownLoan, ShownRequest, busy_library,
-  ends_by, look,
+  Action, Asked, Days, Diary, Lent, OwnDelay, Pick, Shown, ShownDelay, ShownLoan, ShownRequest,
+  busy_library, ends_by, look,
 }
 import ./rules/meetings { Visit }
 import ./scenes { test_keys, with_server }
@@ -34,6 +34,7 @@ fn History.check(edit self) {
     id: loan.id,
     reader_id: loan.reader_id,
     copy_id: loan.copy_id,
+    renewals: loan.renewals,
   }) == @diary.loans
 
   expect @shown.requests.map(request => Asked {
@@ -55,6 +56,7 @@ fn History.check(edit self) {
   }
 
   if @diary.actor_id is some(id) { @check_others_are_untouched(id) }
+  if @diary.renewal is some(renewal) { @check_renewal(renewal) }
   if @diary.cancellation is some(reply) {
     expect reply.delayed_requests == @shown.requests.filter(
       request => request.delayed_by.any(delay => @just_canceled(delay) is not none)
@@ -103,7 +105,11 @@ fn History.check_loan(edit self, loan: ShownLoan) {
   kept =
     chances.first_where(visit => @before.loans.any(was => was.id == loan.id and was.due == visit))
   next = chances.first_where(visit => visit.date.day > today and visit.date >= latest)
-  expect loan.due == (kept else next)
+  if @diary.renewal is some(:granted(loan_id, due)) and loan_id == loan.id {
+    expect loan.due == due
+  } else {
+    expect loan.due == (kept else next)
+  }
 
   if loan.due is some(due) {
     expect due.date >= latest and chances.has(due)
@@ -201,6 +207,14 @@ fn History.lost_pickup(self, request: ShownRequest) -> Visit? {
   if is_promised_by(request, was.arrives_at) { none } else { was }
 }
 
+// Rule 12.
+fn History.check_renewal(self, renewal: diary.Renewal) {
+  if renewal is :refused { expect @shown == @before }
+  for request in @shown.requests {
+    expect request.reader_id == @diary.actor_id or @lost_pickup(request) is none
+  }
+}
+
 fn History.just_canceled(self, delay: ShownDelay) -> Visit? {
   (try @diary.cancellation).visits.first_where(visit => visit.id == delay.visit_id)
 }
@@ -279,4 +293,20 @@ test "no history breaks a rule" (starts_on_the_road: Bool, actions: [Action; 20]
   set_time_limit(10m)
   opening: List<Action> = if starts_on_the_road { [:drive_on(false)] } else { [] }
   check_history(opening + actions[..])
+}
+
+// Above, the queues are so long that few renewals are granted.
+test "no history of many renewals breaks a rule" (
+  shortest_loan: Days,
+  spare_copies: [Pick; 3],
+  steps: [(Action, Pick, Bool); 8],
+) {
+  set_time_limit(10m)
+  var actions: List<Action> = [:set_policy(shortest_loan, 3)]
+  for edition in spare_copies { actions.push(:add_copy(edition)) }
+  for (action, loan, is_by_librarian) in steps {
+    actions.extend([action, :renew(loan, is_by_librarian)])
+  }
+
+  check_history(actions)
 }
