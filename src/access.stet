@@ -253,6 +253,10 @@ Stays is tables.OfMember {
 
 pub fn Reader.stays(self) -> sql.Writable<Stays> { Stays.writable(@owner()) }
 
+pub fn stays_for_staff(staff: Staff<Text>) -> sql.Rows<Stays> {
+  Stays.whole().for_staff(staff).read_only()
+}
+
 pub type Loans {}
 
 Loans is tables.OfMember {

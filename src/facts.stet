@@ -81,7 +81,7 @@ pub fn open_loans(edit tx: Tx, book_ids: [Int]) -> List<OpenLoan> {
 }
 
 pub type StaysByReader { stays: Map<Int, List<Stay>> }
-data StayRow is Row { reader_id: Int, stay: Stay }
+pub data StayRow is Row { reader_id: Int, stay: Stay }
 
 pub fn stays_by_reader(edit tx: Tx, reader_ids: [Int]) -> StaysByReader {
   var stays = Map.of(reader_ids, id => (id, List<Stay>()))

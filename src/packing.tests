@@ -4,6 +4,7 @@ import ./scenes {
   Published, SmallLibrary, add_book, add_copy, cancel, go_to, librarian, march, publish_at,
   small_library, take_back, test_keys, try_add_visit, with_server, with_upgraded_server,
 }
+import ./season { guovdageaidnu, maze }
 
 with scenarios
 with Keys, KeyChecks = test_keys()
@@ -331,5 +332,81 @@ test "a trip that's all canceled afterward hasn't ended, and packs what was retu
     _ = cancel(a.visits[0])
     expect try_add_visit(a.id, (library.coast, 9, "16:00")).status() == 201
     expect list_for(a.id) == "pack P1 niila Návuotna"
+  })
+}
+
+// ## Overdue books
+// season.tests describes the trips and the readers.
+
+test "an overdue book is listed at its borrower's next visit, until it's renewed" {
+  with_server(() => {
+    library = season.begin()
+    loan = library.lend_to_elle()
+    go_to(8, 23h + 59m)  // This is the end of day 7.
+    expect season.list(:a) == "collect B-001 elle 7"
+    season.go_to_noon(8)
+    expect season.list(:a) == "collect B-001 elle 7, overdue B-001 elle 8"
+    expect season.list(:b) == ""
+    season.go_to_noon(9)
+    expect season.list(:a) == "collect B-001 elle 7"
+    expect season.list(:b) == "overdue B-001 elle 28"
+
+    season.go_to_noon(28)
+    expect library.elle.try_renew(loan).text_at("code") == "overdue"
+    expect librarian().post("/loans/{loan}/renew", "").text_at("status") == "due"
+    expect season.list(:a) == "" and season.list(:b) == ""
+    expect season.list(:c) == "collect B-001 elle 49"
+  })
+}
+
+test "an overdue line follows cancellations and stays, and needs a next visit" {
+  with_server(() => {
+    library = season.begin()
+    _ = library.lend_to_elle()
+    go_to(9, 23h + 59m)  // A visit is the next one until its day ends.
+    expect season.list(:a) == "collect B-001 elle 7, overdue B-001 elle 8"
+    season.cancel_maze_on(8)
+    expect season.list(:a) == "collect B-001 elle 7" and season.list(:b) == "overdue B-001 elle 28"
+
+    season.stay_from(library.elle, guovdageaidnu, 30)
+    expect season.list(:b) == "" and list_for(3) == "overdue B-001 elle Guovdageaidnu"
+    library.elle.stay_at([])
+    expect season.Trip.all.map(trip => season.list(trip)).join("") == "collect B-001 elle 7"
+  })
+}
+
+test "an overdue line goes when the book is returned or its visit canceled, but not if it's retired" {
+  with_server(() => {
+    library = season.begin()
+    loan = library.lend_to_elle()
+    season.go_to_noon(9)
+    expect librarian().post("/copies/{library.copy_id}/retire", "").status() == 200
+    expect season.list(:b) == "overdue B-001 elle 28"
+    if each(true, false) {
+      take_back(loan)
+      expect season.list(:b) == ""
+    } else {
+      _ = cancel(librarian().get("/loans/{loan}").int_at("due.id"))
+      expect season.list(:b) == "collect B-001 elle 28"
+    }
+  })
+}
+
+test "overdue lines sort among a visit's returns, and their copies are promised to nobody" {
+  with_server(() => {
+    library = season.begin()
+    (elle, niila, stories) = (library.elle, library.niila, add_book("Stories"))
+    (loan, _) = (library.lend_to_elle(), elle.borrow(add_copy(stories, "sma", "B-003")))
+    season.go_to_noon(9)
+    season.stay_from(niila, maze, 0)
+    _ = niila.borrow(add_copy(stories, "smj", "B-002"))
+    _ = (add_copy(stories, "sme", "A-001"), niila.ask_for(stories))
+    expect season.request(niila.ask_for(library.book_id)) == "waiting"
+    others = "collect B-002 niila 28, overdue B-003 elle 28, pack A-001 niila 28"
+    expect season.list(:b) == "overdue B-001 elle 28, {others}"
+
+    season.go_to_noon(28)
+    take_back(loan)
+    expect season.list(:b) == "{others}, pass_on B-001 niila 28"
   })
 }

@@ -28,12 +28,13 @@ type Action =
   | cancel_today
   | next_day
 
-data ShownLoan { id: Int, copy_id: Int, status: Text, due: Visit? }
+data ShownLoan { id: Int, reader_id: Int, copy_id: Int, status: Text, due: Visit? }
 data ShownPromise { reader_id: Int, copy_id: Int, pickup: Visit, due: Visit? }
 data ShownLine { action: Text, visit_id: Int, reader_id: Int, copy_id: Int }
 data LoanPage is Json { items: List<ShownLoan> }
 data PromisePage is Json { items: List<ShownPromise> }
 data ShownList is Json { lines: List<ShownLine> }
+data NextVisit is Json { visit: Visit? }
 data ShownTrip is Json { visits: List<Visit> }
 
 fn open_loans() -> List<ShownLoan> {
@@ -146,9 +147,11 @@ fn Diary.check_lists(edit self) {
   for pair in replace(edit @listed, []) { @last_listed_on[pair] = @today }
 
   (loans, promised) = (open_loans(), promises())
-  handovers = [1, 2, 3]
-    .flat_map(id => json.decode<ShownList>(librarian().get("/trips/{id}/packing-list").body).lines)
-    .filter(line => line.action != "collect")
+  lines = [1, 2, 3].flat_map(
+    id => json.decode<ShownList>(librarian().get("/trips/{id}/packing-list").body).lines
+  )
+  check_overdue_lines(lines.filter(line => line.action == "overdue"), loans)
+  handovers = lines.filter(line => line.action is not "collect" | "overdue")
   expect handovers.size == promised.size
 
   for promise in promised {
@@ -162,6 +165,16 @@ fn Diary.check_lists(edit self) {
       @listed.push((pickup.trip_id, copy_id))
     }
   }
+}
+
+fn check_overdue_lines(lines: [ShownLine], loans: [ShownLoan]) {
+  expected = loans.filter(loan => loan.status == "overdue").filter_map(loan => {
+    ShownLoan { reader_id, copy_id, .. } = loan
+    next = json.decode<NextVisit>(librarian().get("/readers/{reader_id}/next-visit").body)
+    ShownLine { action: "overdue", visit_id: try next.visit?.id, reader_id, copy_id }
+  })
+
+  expect lines.sorted_by(line => line.copy_id) == expected.sorted_by(line => line.copy_id)
 }
 
 // Either the bus is still at home, or the copy was on its list when it left.
