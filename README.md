@@ -33,7 +33,7 @@ An account can't be removed or demoted, so end its token.
 3. A librarian can add accounts, and get a token for any but the first. If they may have done so, go through `GET /accounts`, and replace those tokens too, librarians' first.
 
 ### How large a library it can serve
-A change to the timetable plans every request again, and is refused if that takes too long. These were tried on a development build with four cores, and a year's timetable of 2,080 visits to 40 stops.
+A change to the timetable or the policy plans every request again, and is refused if that takes too long. These were tried on a development build with four cores, and a year's timetable of 2,080 visits to 40 stops.
 
 | Readers | Each had | A cancellation |
 |-|-|-|
@@ -42,7 +42,9 @@ A change to the timetable plans every request again, and is refused if that take
 | 200 | The same | Took 3 s at best, and was mostly refused with 503 |
 | 500 | The same | Was refused with 500, at the limit of 5 s of CPU time |
 
-test/large_library.py builds the first of these with `SCALE=20`.
+test/large_library.py builds the first of these with `SCALE=20`. There a change of policy took under 2 s, and so did each of eight renewals at once of the book that everybody wanted. A shortest loan of 180 or 365 days added about half a second to planning every request. A packing list with 3,000 overdue loans took under a second.
+
+The other sizes depend on the stays. With readers at both limits who changed stops every four days, 50 took about 2 s and 150 were refused.
 
 ## Routes
 Bodies are JSON, of up to 64 KiB. Every route but `GET /healthz` needs a bearer token. An error is `{"error", "code"}`, though not all have a code. A list has up to 100 `items`, and if there are more, a `next` to send back as `?after=`. A write that's repeated with the same `Idempotency-Key` header gets the first reply. In the table, `?` marks what may be left out.

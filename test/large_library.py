@@ -24,7 +24,8 @@ def day(n):
     return str(START + datetime.timedelta(days=n))
 
 
-def call(method, path, body=None, server=0):
+def call(method, path, body=None, server=0, refusal=None):
+    """Returns the reply, or None if it's a 409 whose code is `refusal`."""
     request = urllib.request.Request(
         f"http://127.0.0.1:{PORTS[server % 2]}{path}",
         data=None if body is None else json.dumps(body, separators=(",", ":")).encode(),
@@ -36,10 +37,13 @@ def call(method, path, body=None, server=0):
         with urllib.request.urlopen(request, timeout=60) as reply:
             text = reply.read()
     except urllib.error.HTTPError as error:
-        raise AssertionError(f"{method} {path}: {error.code} {error.read()}") from None
+        text = error.read()
+        if error.code != 409 or json.loads(text)["code"] != refusal:
+            raise AssertionError(f"{method} {path}: {error.code} {text}") from None
+        text = "null"
     route = method + " " + "".join(c for c in path.split("?")[0] if not c.isdigit())
     slowest[route] = max(slowest.get(route, 0), time.monotonic() - began)
-    return json.loads(text)
+    return json.loads(text or "null")
 
 
 def every(path):
@@ -118,6 +122,41 @@ def cancel_the_first_trip():
     assert len(call("GET", "/trips/2/packing-list")["lines"]) > READERS
 
 
+def renew_at_once():
+    # The first five copies are of the book that everybody wants.
+    loans = sorted(every("/loans?limit=100"), key=lambda loan: loan["copy_id"])[:40]
+    unwanted = {loan["book_id"] for loan in loans[20:]}
+    for request in every("/requests?limit=100"):
+        if request["book_id"] in unwanted:
+            call("DELETE", f"/readers/{request['reader_id']}/requests/{request['id']}")
+
+    def renew(n):
+        return call("POST", f"/loans/{loans[n // 2]['id']}/renew", None, n, "promised_to_another")
+
+    before = promises()
+    with ThreadPoolExecutor(8) as pool:
+        granted = [loan for loan in pool.map(renew, range(2 * len(loans))) if loan]
+    after = promises()
+    assert 40 <= len(granted) < 80
+    assert sum(loan["renewals"] for loan in every("/loans?limit=100")) == len(granted)
+    renewed = {(loan["reader_id"], loan["book_id"]) for loan in granted}
+    for request in every("/requests?limit=100"):
+        if (request["reader_id"], request["book_id"]) not in renewed:
+            assert after.get(request["id"], "never") <= before.get(request["id"], "never"), request
+
+
+def change_the_policy():
+    loans = list(every("/loans?limit=100"))
+    for days in [21, 180, 365]:
+        call("PUT", "/policy", {"shortest_loan_days": days, "most_renewals": 20}, days)
+        assert promises()
+        for request in every("/requests?status=promised"):
+            pickup = datetime.date.fromisoformat(request["pickup"]["date"])
+            earliest = str(pickup + datetime.timedelta(days=days))
+            assert request["due"] is None or request["due"]["date"] >= earliest, request
+    assert list(every("/loans?limit=100")) == loans
+
+
 def send_the_largest_bodies(reader):
     visits = [
         {"stop_id": 1, "date": day(400 + i // 12), "time": f"{10 + i % 12}:00"} for i in range(1300)
@@ -147,7 +186,9 @@ def main():
             readers = list(pool.map(add_borrower, range(READERS)))
             list(pool.map(ask_for_books, readers))
         cancel_the_first_trip()
+        renew_at_once()
         send_the_largest_bodies(readers[0])
+        change_the_policy()
     finally:
         for server in servers:
             server.terminate()
