@@ -1,7 +1,9 @@
 # Notes
 
 ## Open questions
-None.
+Each says what the service does until the owner decides.
+
+- **Should a change of stays be able to keep a book longer than a renewal could?** It can. A borrower who leaves out their due visit's day gets a later date, and keeps it if they then change back. That uses no renewal, and may make another reader's pickup later. Rule 1 needs it for those who really move, and the service can't tell them from those who don't.
 
 ## Rules that must always hold
 1. My book is never overdue before I've had a scheduled chance to return it.

@@ -1,6 +1,6 @@
 # Due When the Bus Returns
 
-An HTTP service, on Postgres, for a mobile library that serves Sámi communities. Readers say which stop they use in which season, and request books in a particular Sámi language. Librarians publish trips and cancel visits. The service sets each due date to the borrower's next meeting with the bus, plans how scarce copies pass between readers, makes a packing list for each trip, and reports the requests that a cancellation delays.
+An HTTP service, on Postgres, for a mobile library that serves Sámi communities. Readers say which stop they use in which season, and request books in a particular Sámi language. Librarians publish trips and cancel visits. The service sets each due date to a meeting with the bus that leaves the borrower time to read, renews loans, plans how scarce copies pass between readers, makes a packing list for each trip, and reports the requests that a cancellation delays.
 
 ## Running it
 `stet build` writes the program to tmp/main. It needs an empty database on Postgres 14 or later, and creates its own tables. Several copies can share one database.
@@ -62,6 +62,8 @@ Bodies are JSON, of up to 64 KiB. Every route but `GET /healthz` needs a bearer 
 | `POST /visits/:id/cancel` | librarian | | Returns the `delayed_requests`. The visit may be in the past |
 | `POST /trips/:id/cancel` | librarian | `from?` | The same for its visits from that date on. `{}` cancels them all |
 | `GET /trips/:id/packing-list` | librarian | | |
+| `GET /policy` | anyone | | |
+| `PUT /policy` | librarian | `shortest_loan_days`, `most_renewals` | Whole numbers, from 1 to 365 and from 0 to 20. At first they're 1 and 2 |
 | `GET /books`, `/books/:id` | anyone | `language?` | |
 | `GET /copies` | anyone | `book_id?`, `barcode?` | |
 | `POST /books` | librarian | `title`, `author?` | |
@@ -72,22 +74,31 @@ Bodies are JSON, of up to 64 KiB. Every route but `GET /healthz` needs a bearer 
 | `POST /readers/:id/requests` | that reader | `book_id`, `language` | Up to 100 open at once |
 | `DELETE /readers/:id/requests/:id` | that reader | | |
 | `GET /requests`, `/requests/:id` | their reader | `reader_id?`, `book_id?`, `status?`, `delayed?` | `waiting`, `promised` or `fulfilled` |
-| `GET /loans`, `/loans/:id` | their reader | `reader_id?`, `copy_id?`, `status?` | `due`, `unscheduled`, `overdue` or `returned` |
+| `GET /loans`, `/loans/:id` | their reader | `reader_id?`, `copy_id?`, `status?` | `due`, `unscheduled`, `overdue` or `returned`. Each loan counts its `renewals` |
 | `POST /loans` | librarian | `reader_id`, `copy_id` | Fulfills the reader's request, if they have one |
+| `POST /loans/:id/renew` | their reader | | Returns the loan, or a 409 that's listed under Renewals |
 | `POST /loans/:id/return` | librarian | | |
 
 A reader may send 1,000 writes in 24 hours to each copy of the server, and then gets 429. A librarian may do all that a reader may, for any reader, and has no such limit. A language is one of the ISO 639-3 codes `sma`, `sju`, `sje`, `smj`, `sme`, `sjk`, `smn`, `sms`, `sia`, `sjd` and `sjt`.
 
 ## How it decides
-- **Due dates.** A loan's `due` is the first visit, on a later day, to the stop that its reader uses that day. It's overdue once that day has ended. With no such visit it's `unscheduled`, and can't be overdue. If the visit is canceled, or the reader moves away before it, the book is due at their first meeting after today that's no earlier than the old date.
-- **Promises.** Requests are served oldest first. Each gets the earliest `pickup` at which a copy is free of loans and of older requests' promises until the reader can return it. The plan is made again at each change, so a request's `pickup` and `due` can move either way.
-- **Packing lists.** The lines are in the order of the visits. `pack` means take the copy from the library, `collect` that a reader is due to return it, and `pass_on` that it goes to the next reader after being collected on that trip, whether that return is still to come or has been recorded. A return that's recorded on a day of a trip counts as collected on it, also if it's early or overdue. A copy that was collected on an earlier trip is packed.
+- **Due dates.** A loan's `due` is its reader's first meeting that's at least `shortest_loan_days` after the day it's lent. A meeting is a visit to the stop that they use that day. A later change of policy doesn't affect the loan. It's overdue once its due day has ended. With no such visit it's `unscheduled`, and can't be overdue. If the visit is canceled, or the reader moves away before it, the book is due at their first meeting after today that's no earlier than the old date.
+- **Renewals.** A renewed loan is due at the first meeting that's at least the present `shortest_loan_days` after its due date, or after today if it's overdue. A refusal changes nothing, and has the first of these codes that applies:
+  1. `returned`.
+  2. `retired`: the copy is retired.
+  3. `overdue`: only a librarian may renew an overdue loan.
+  4. `renewal_limit`: it has had `most_renewals` or more.
+  5. `no_later_visit`: it's unscheduled, or has no such meeting.
+  6. `promised_to_another`: planning again with the new date would make another reader's pickup later, or take it away.
+- **Promises.** Requests are served oldest first. Each gets the earliest `pickup` at which a copy is free of loans and of older requests' promises until its `due`, which counts from the pickup as a new loan's would. The plan is made again at each change, so a request's `pickup` and `due` can move either way.
+- **Packing lists.** The lines are in the order of the visits. `pack` means take the copy from the library, `collect` that a reader is due to return it, and `pass_on` that it goes to the next reader after being collected on that trip, whether that return is still to come or has been recorded. A return that's recorded on a day of a trip counts as collected on it, also if it's early or overdue. A copy that was collected on an earlier trip is packed. `overdue` means collect or renew a book whose return was missed. Each overdue loan has one such line, among the `collect` lines of its borrower's next visit if they have one, and keeps its `collect` line at the missed visit.
 - **The end of a trip.** A trip has ended when at least one of its visits isn't canceled, and all of them, canceled or not, are on days before today. It then takes no more visits, so publish a new trip. The service can't know when the bus really gets home, so until a trip has ended, an added visit means that the bus stays out until then. **If your crew is held up, add the new visit before canceling the old one, and before your last day is over.**
 - **Delays.** A request's `delayed_by` lists the canceled visits that postponed it, and when it had been `promised_for`. That includes another reader's visit, if the copy was to come from them. If nothing was lost on the copy's own way, it lists the other canceled handovers of that book and language, or else the visits that were just canceled. A reader sees less: one entry for each pickup that they lost, whose `visit_id` is null unless that pickup itself was canceled.
 
 ## What one reader can learn of another
 No reply to a reader has another's name, id, stays, requests or loans, and asking for one of those gets the same 404 as if it didn't exist. This much does show, though never whom it's about:
-- **When a copy is taken.** A request's `status`, `copy_id`, `pickup` and `due` depend on the loans and older requests of that book in that language, and on which of its copies are on the bus. So they move when someone ahead borrows, returns, moves, withdraws or is late. Anyone may request any book and try out stays, and so find the very visits at which a copy is to be collected or is due back. That's a stop and a day of someone who reads that book, which in a small place may be enough to guess who.
+- **When a copy is taken.** A request's `status`, `copy_id`, `pickup` and `due` depend on the loans and older requests of that book in that language, and on which of its copies are on the bus. So they move when someone ahead borrows, renews, returns, moves, withdraws or is late. Anyone may request any book and try out stays, and so find the very visits at which a copy is to be collected or is due back. That's a stop and a day of someone who reads that book, which in a small place may be enough to guess who.
+- **That someone is waiting for a book that they have.** A renewal gets `promised_to_another` just when it would postpone another reader's pickup of that book in that language, even one for a newer request than their own. The refusal names no reader, request, stop or date. But a borrower knows the date that they'd have got, and by trying again on other days or with other stays, they can narrow down when the request was made and when the copy is needed.
 - **That a cancellation was to blame.** `delayed_by` doesn't name another reader's visit, or say how many there were. But cancellations are public, so a reader who watches both can match their delay to the visit.
 - **How busy the library is.** Accounts, requests and loans are each numbered in order, so a reader's own ids say how many others were made in between.
 - **That someone is making a change.** Changes take turns, so one can slow another's reply. And a change just after midnight moves any lapsed promises then, a little sooner than usual.
@@ -97,14 +108,17 @@ The numbers are those of the rules in NOTES.md.
 
 ### Proved
 These hold of the functions in src/rules/, for every input on which they return. The proofs stop there, and say nothing of SQL, routes or replies.
-- A reader's next visit, and a new loan's due date, are the first that suit in a timetable that's in order.
+- A reader's next visit, and a new or renewed loan's due date, are the first that suit in a timetable that's in order.
 - Stays pass the test for overlap just when no two share a day, so they give a reader at most one stop on each. That takes none of them to end before it begins. (5)
 - A loan's due date is only ever set to a visit that's still to come and going ahead, at the stop that the borrower uses that day. A book is only overdue after the day of that visit, and never if it was canceled. (1)
 - Revising a loan's due date never brings it forward, even by way of having none for a while, and never makes a book overdue. Having none for a while doesn't push the next one further off. (2)
+- A new loan isn't due before its shortest loan has passed, and an unscheduled one remembers that day. Neither revising nor renewing it brings that forward. (11)
+- A renewal gets the first of the first five refusals that applies. Otherwise its date is later than the old one, by at least the shortest loan, counted from today if it's overdue.
+- Comparing the plans before and after a renewal refuses it just when one of the promises compared is later or gone. That those are all of the other readers' promises, and that a refusal undoes the renewal, is only tested. (12)
 - A plan never promises a copy to two readers for the same moment, or to one before its present borrower is due to return it. That takes each copy to be listed once. (3)
-- Each promise is for the book and language requested, at a visit that's going ahead at the reader's stop. (4, 5)
+- Each promise is for the book and language requested, at a visit that's going ahead at the reader's stop. None is for less than the shortest loan. (4, 5)
 - No promise is of a copy that's overdue, or that the trip has left on the shelf. None is newly made at a visit whose time has come. Working out which copies are aboard is only tested.
-- If the visits and the requests are in order, a request has at most one promise, which ends at its reader's first chance to return the book. It's promised the earliest pickup at which a copy could reach it without overlapping an older request's promise, and only waits if there's none.
+- If the visits and the requests are in order, a request has at most one promise, which ends at its reader's first chance to return the book after the shortest loan. It's promised the earliest pickup at which a copy could reach it without overlapping an older request's promise, and only waits if there's none.
 - Comparing two plans finds exactly the requests that were postponed, each with every canceled handover on its copy's way. It blames no visit but one that was just canceled, or where a handover was lost. Which others of those it picks is only tested.
 - A trip doesn't count as ended while it has a visit today or later, even a canceled one. After that it does, unless all its visits are canceled. That the server then refuses a visit is only tested. (9)
 
@@ -112,15 +126,16 @@ These hold of the functions in src/rules/, for every input on which they return.
 The database refuses a commit that would break one of these, whichever route or job makes it.
 - An open loan's due visit isn't canceled. When it's set, it's on a later day than the loan, at the stop that the borrower uses that day. Until the visit's time, no change of stays can leave it at another stop. (1)
 - No loan's due date comes forward. (2)
+- A new loan is no shorter than the policy's shortest. (11)
 - A copy has one open loan. Its promises don't overlap, and none begins before that loan is due. (3)
 - A promise is of a copy that isn't retired, of the book and language requested. It's for an open request, which has no other. (4)
 - A promise's pickup, and its return if it has one, are going ahead at the stop that its reader uses that day. (5)
 - The first account has no stored token. The upgrade that added this ended any that it had. (10)
 
 ### Only tested
-- **That the server gives those functions the right rows, in order, and saves and shows their answers.** Random histories of the whole server, at the library and on the road, check rules 1 to 5 after each step. They also check that each request has its earliest pickup, that a loan is refused just when it should be, and that delays are reported until they end.
+- **That the server gives those functions the right rows, in order, and saves and shows their answers.** Random histories of the whole server, at the library and on the road, check rules 1 to 5, 11 and 12 after each step. They also check that each request has its earliest pickup, that a loan is refused just when it should be, that a refused renewal changes nothing, and that delays are reported until they end.
 - **What a reader can learn of another.** (6) Every route is tried with another reader's ids. Some scenes are played twice, with one reader's stop, request or loan changed, and another has to be sent the same bytes. In the random histories, a step for one reader may only affect those who wait behind them, and a reader's delays may name no visit but their own pickup. How long a reply takes isn't tested.
-- **Packing lists,** by examples and on random days on the road. Those also check that a trip which has left is never told to pack anything more, and that no list passes on a copy which came home at the end of its trip. (7, 8)
+- **Packing lists,** with their overdue lines, by examples and on random days on the road. Those also check that a trip which has left is never told to pack anything more, and that no list passes on a copy which came home at the end of its trip. (7, 8)
 - **That a trip which has ended gets no visit,** and that no other is refused for that, by examples, on random trips and in the random histories. (9)
 - **That only the latest ADMIN_TOKEN signs in the first account,** also on a database in which that account had a token. (10)
 - Callers who race, retries, time zones, changes at midnight, a reader's limit on writes, and that the route refuses stays that fail the test for overlap.
