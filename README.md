@@ -98,7 +98,7 @@ A reader may send 1,000 writes in 24 hours to each copy of the server, and then 
 ## What one reader can learn of another
 No reply to a reader has another's name, id, stays, requests or loans, and asking for one of those gets the same 404 as if it didn't exist. This much does show, though never whom it's about:
 - **When a copy is taken.** A request's `status`, `copy_id`, `pickup` and `due` depend on the loans and older requests of that book in that language, and on which of its copies are on the bus. So they move when someone ahead borrows, renews, returns, moves, withdraws or is late. Anyone may request any book and try out stays, and so find the very visits at which a copy is to be collected or is due back. That's a stop and a day of someone who reads that book, which in a small place may be enough to guess who.
-- **That someone is waiting for a book that they have.** A renewal gets `promised_to_another` just when it would postpone another reader's pickup of that book in that language, even one for a newer request than their own. The refusal names no reader, request, stop or date. But a borrower knows the date that they'd have got, and by trying again on other days or with other stays, they can narrow down when the request was made and when the copy is needed.
+- **That someone is waiting for a book that they have.** A renewal that passes the other checks gets `promised_to_another` if it would postpone another reader's pickup of that book in that language, even one for a newer request than their own. The refusal names no reader, request, stop or date. But a borrower knows the date that they'd have got, and by trying again on other days or with other stays, they can narrow down when the request was made and when the copy is needed.
 - **That a cancellation was to blame.** `delayed_by` doesn't name another reader's visit, or say how many there were. But cancellations are public, so a reader who watches both can match their delay to the visit.
 - **How busy the library is.** Accounts, requests and loans are each numbered in order, so a reader's own ids say how many others were made in between.
 - **That someone is making a change.** Changes take turns, so one can slow another's reply. And a change just after midnight moves any lapsed promises then, a little sooner than usual.
