@@ -3,7 +3,7 @@
 ## Open questions
 Each says what the service does until the owner decides.
 
-- **Should a change of stays be able to keep a book longer than a renewal could?** It can. A borrower who leaves out their due visit's day gets a later date, and keeps it if they then change back. That uses no renewal, and may make another reader's pickup later. Rule 1 needs it for those who really move, and the service can't tell them from those who don't.
+- **Should a loan go with a visit that's moved to an earlier day?** It doesn't, since nothing brings a due date forward. It's rescheduled as if the visit were canceled, so moving a visit from day 28 to day 27 can make a book due on day 49. So can moving it to day 29 and back. If loans went with it, a reader who came on the day they'd been told would be overdue. Rule 11 would still hold some back, and a loan doesn't record its shortest loan apart from its due date.
 
 ## Rules that must always hold
 1. My book is never overdue before I've had a scheduled chance to return it.
@@ -18,6 +18,8 @@ Each says what the service does until the owner decides.
 10. Once I replace ADMIN_TOKEN, nothing but the new one signs in the first account.
 11. My book is never due sooner than the shortest loan that applied when I borrowed it.
 12. Another reader's renewal never makes my pickup later, or takes it away.
+13. Moving a visit to another hour of the same day never changes the day that a book I have is due.
+14. A refused move changes nothing.
 
 ## Other rules that a user would notice
 - A loan keeps the shortest loan that it was lent under, even while it's unscheduled. For a loan from before there was a policy, that's 1 day. A renewal, and a request's `due`, go by the present policy.
@@ -26,15 +28,16 @@ Each says what the service does until the owner decides.
 - A renewal may move another reader to another copy, if the usual plan gets it to them as early. A request with no pickup doesn't stand in its way. The borrower's own may move later, and that isn't a delay.
 - Only a librarian may renew an overdue loan. Every other refusal binds librarians too.
 - Cancellations and changes of stays treat a renewed due date like any other, and leave the count of renewals alone.
+- A change of stays may keep a book longer than a renewal could. It uses no renewal, and may make another reader's pickup later.
 - An overdue loan is on the packing list at its borrower's next visit, as well as at the one that they missed.
-- Nothing brings a loan's due date forward, not even a replacement visit or a change of stops. A visit that replaces a canceled one may be at an earlier hour of the same day. If a mistyped visit has pushed a due date far off, return the copy and lend it again.
+- Nothing brings a loan's due date forward, not even a replacement visit, a moved one or a change of stops. A visit that's moved, or replaces a canceled one, may be at an earlier hour of the same day. If a mistyped visit has pushed a due date far off, return the copy and lend it again.
 - A request's `due` is a forecast, and may move either way with its pickup, also after a cancellation.
 - An older request doesn't change copies to let a newer one in. It gets the copy that it had, or else the first that suits, even if that keeps a newer one waiting.
 - A reader who misses a pickup keeps their place. The request moves to their next meeting, until they or a librarian withdraw it.
 - There's one bus, so two trips can't share a day.
 - A trip whose visits are all canceled afterward no longer counts as ended, so it takes visits again. What was returned on it is packed.
-- A trip's packing closes at the start of its first day. After that it's only promised copies that were packed for it, or that come back on it. So a trip that's published on its own first day has nothing to pack.
-- If all of a trip's visits so far are canceled, the bus is taken not to have left, and its packing opens again. When it leaves on a later day, it has only what's on its list then.
+- A trip's packing closes at the start of its first day. After that it's only promised copies that were packed for it, or that come back on it. So a trip that's published on its own first day has nothing to pack. One that's moved to begin today has what was on its list.
+- If all of a trip's visits so far are canceled or moved to later days, the bus is taken not to have left, and its packing opens again. When it leaves on a later day, it has only what's on its list then.
 - A copy that's returned on a day of a trip is taken to be on the bus. It's only passed on if its return was on a day of the trip then, and that still is one. A trip's days run from its first visit that isn't canceled to its last.
 - Nothing new is promised at a visit whose time has come. What was promised there doesn't lapse until the day ends, since the bus may be late, but an older request can still take its copy. The visit also stays the reader's next one until then.
 - A copy can be promised at the very visit where it's due back, but it can't be lent until its return is recorded.
@@ -42,7 +45,10 @@ Each says what the service does until the owner decides.
 - A missed pickup, or a promise of a copy that has become overdue, is planned again within about 15 minutes of midnight, and before any other change that day.
 - A librarian may lend a copy on any day, with or without a request, unless it wouldn't be due back in time for another reader's promise.
 - Changing stays afterward doesn't excuse an overdue book. Canceling its due visit afterward does.
-- A visit can't be published in the past, moved or restored. Cancel it and publish another.
+- A visit can't be published in the past, or moved there. A canceled one can't be moved or restored, so publish another.
+- A librarian may move a visit until its day ends, even if its hour has passed. It keeps its id, trip and stop.
+- A loan is still due at a moved visit, unless that's now on an earlier day, or on one when the borrower doesn't use that stop. Then it's due at their first meeting after today that's no earlier than its old date. A returned loan keeps its visit, wherever that's moved.
+- A move plans every request again, uses no renewal and isn't a delay. An earlier delay keeps the `promised_for` that it had.
 - A request may be for a language that the library has no copy in. It waits for one.
 - A reader has one open request for each book and language. A withdrawn request is deleted.
 - A reader may have 100 stays and 100 open requests, and send each server 1,000 writes in 24 hours.
