@@ -147,3 +147,36 @@ pub fn Due.revised(self, stays: [Stay], visits: [Visit], today: Date) -> Due {
   if self is :at(visit) and meetings.is_meeting(stays, visit) { return self }
   first_chance(stays, visits, today, @earliest())
 }
+
+// Returns when a book is due now that its visit has been moved from the day `was_on`. `moved` and
+// `visits` have the new time.
+pub fn after_move(moved: Visit, was_on: Date, stays: [Stay], visits: [Visit], today: Date) -> Due {
+  // The loan goes with its visit if it can, and is otherwise rescheduled from its old date.
+  claim if moved.date >= was_on and can_attend(stays, moved) {
+    result == :at(moved)
+  } else {
+    not are_in_order(visits) or skips_no_chance(result, stays, visits, today, was_on)
+  }
+
+  claim if result is :unscheduled(day) { day == was_on }
+
+  // Whoever could return a book at one hour of a day is still to return it on that day.
+  claim every was: Visit {
+    if was.date == was_on
+        and moved == Visit { ..was, time: moved.time, arrives_at: moved.arrives_at }
+        and can_attend(stays, was) {
+      result is :at(visit) and visit.date == was.date
+    }
+  }
+
+  // No move brings a due date forward or makes a book overdue, and each leaves a chance to return
+  // it.
+  claim result.earliest() >= was_on
+  claim if was_on >= today { not result.is_overdue(today) }
+  claim if result is :at(visit) {
+    can_attend(stays, visit) and (visit == moved or (visits.has(visit) and visit.date > today))
+  }
+
+  if moved.date >= was_on and meetings.is_meeting(stays, moved) { return :at(moved) }
+  first_chance(stays, visits, today, was_on)
+}

@@ -39,3 +39,21 @@ test "moving away postpones a due date, but doesn't excuse one that has passed" 
   expect due.revised([stay(inland)], [visit(20, inland)], march(9)) == :at(visit(20, inland))
   expect due.revised([stay(inland)], [visit(20, inland)], march(10)) == due
 }
+
+test "a loan goes with its visit within the day or to a later one, even past another meeting" {
+  (stays, visits) = ([stay(coast)], [visit(9, coast), visit(12, coast), visit(20, coast)])
+  expect after_move(visits[0], march(9), stays, visits, march(9)) == :at(visits[0])
+  expect after_move(visits[2], march(9), stays, visits, march(2)) == :at(visits[2])
+}
+
+test "a loan doesn't go with its visit to an earlier day" {
+  (stays, visits) = ([stay(coast)], [visit(8, coast), visit(20, coast)])
+  expect after_move(visits[0], march(9), stays, visits, march(2)) == :at(visits[1])
+  expect after_move(visits[0], march(9), stays, visits[..1], march(2)) == :unscheduled(march(9))
+}
+
+test "a loan whose borrower has left by the new day is rescheduled from the old one" {
+  stays = [stay(coast, 1, 9), stay(inland, 10)]
+  visits = [visit(10, inland), visit(12, coast), visit(20, inland)]
+  expect after_move(visits[1], march(9), stays, visits, march(2)) == :at(visits[0])
+}
