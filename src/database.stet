@@ -297,5 +297,35 @@ pub Migrations is db.Schema {
     ),
     db.step("add_renewals", "alter table loan add column renewals integer not null default 0")
       .ignorable(),
+    // A visit's date can change. So the rule after this step ties it to earliest_due in place of
+    // the foreign key: at the commit, and only while the loan is open.
+    db.step(
+      "let_due_visits_move",
+      """
+        alter table loan drop constraint due_at_a_visit,
+          add foreign key (due_visit_id) references visit
+        """,
+    ).ignorable(),
+    db_rules.always(
+      "due_at_a_visit",
+      "loan",
+      """
+        returned_on is not null or due_visit_id is null or exists (
+          select 1 from visit where visit.id = loan.due_visit_id and visit.date = loan.earliest_due)
+        """,
+    ).ignorable(),
+    // revised_due_is_a_meeting only looks at a loan that gets another visit.
+    db_rules.on_update(
+      "moved_due_is_a_meeting",
+      "loan",
+      """
+        new.due_visit_id is distinct from old.due_visit_id or new.earliest_due = old.earliest_due
+        or exists (
+          select 1 from visit, stay
+          where visit.id = new.due_visit_id and stay.reader_id = new.reader_id
+            and stay.stop_id = visit.stop_id
+            and visit.date between stay.first_day and coalesce(stay.last_day, visit.date))
+        """,
+    ).ignorable(),
   ]
 }

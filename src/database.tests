@@ -156,6 +156,32 @@ test "the database refuses to leave a book due where its reader no longer stays"
   })
 }
 
+// Moves visit 1 to that day, and its loans with it.
+fn move_with_loans(day: Int) -> sql.Statement {
+  """
+    with moved as (update visit set date = {march(day)} where id = 1)
+    update loan set earliest_due = {march(day)} where due_visit_id = 1
+    """
+}
+
+test "the database refuses to move a due visit, unless its open loans can go with it and do" {
+  with_server(() => {
+    library = small_library()
+    _ = scenes.publish([(library.inland, 5)])
+    library.elle.stay_at([(library.inland, 1, 6)])
+    loan = library.elle.borrow(library.copy_id)
+
+    expect refusal("update visit set date = '2027-03-06'").contains("due_at_a_visit")
+    expect refusal(move_with_loans(4)).contains("due_date_never_advances")
+    expect refusal(move_with_loans(7)).contains("moved_due_is_a_meeting")
+    expect refusal(move_with_loans(6)) == "accepted"
+
+    scenes.take_back(loan)
+    expect refusal("update visit set date = '2027-03-04'") == "accepted"
+    expect refusal("delete from visit").contains("loan_due_visit_id_fkey")
+  })
+}
+
 test "the database refuses a token for the first account" {
   with_server(() => {
     expect refusal("update account set token_hash = sha256('a token')")
