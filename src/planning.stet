@@ -10,6 +10,7 @@ import ./facts { OpenLoan, OpenRequest, StaysByReader, StoredCopy, StoredDue, St
 import ./rules/delays { Delay, Step }
 import ./rules/due_dates { Due }
 import ./rules/editions { Edition }
+import ./rules/meetings { Visit }
 import ./rules/planner { Timetable }
 import ./rules/policies { Policy }
 import ./rules/renewals
@@ -21,6 +22,7 @@ pub type Change =
   | timetable
   | policy
   | cancellation(visit_ids: List<Int>)
+  | move(was: Visit)
   | time
   | reader(Int)
   | book(Int)
@@ -52,7 +54,7 @@ pub fn update(edit tx: Tx, turn: Turn, change: Change) {
   requests = facts.open_requests(edit tx, book_ids)
   reader_ids = loans.map(loan => loan.reader_id) + requests.map(request => request.reader_id)
   stays = facts.stays_by_reader(edit tx, reader_ids)
-  dues = revise_loans(edit tx, loans, stays, timetable)
+  dues = revise_loans(edit tx, change, loans, stays, timetable)
   copies = facts.copies(edit tx, book_ids, trip_under_way)
     .map(stored => locate(stored, dues.get(stored.id)))
     .group_by(book => book.edition)
@@ -62,7 +64,7 @@ pub fn update(edit tx: Tx, turn: Turn, change: Change) {
   var moves = Moves {}
   for edition, queue in requests.group_by(request => request.edition) {
     promises = plan_edition(copies.get(edition) else [], queue, stays, timetable, policy)
-    for request in queue { moves.note(request, promises.get(request.id)) }
+    for request in queue { moves.note(change, request, promises.get(request.id)) }
 
     before = queue.filter_map(request => request.promised)
     loan_ends = before.filter_map(was => Step {
@@ -92,7 +94,7 @@ fn books_touched(edit tx: Tx, change: Change, today: Date) -> List<Int> {
   var loans = access.everyones_loans().where("returned_on is null")
   var requests = access.everyones_requests().where("loan_id is null")
   match change {
-    :timetable | :policy | :cancellation(_) => {}
+    :timetable | :policy | :cancellation(_) | :move(_) => {}
     :time => return books_with_lapsed_promises(edit tx, today)
     :book(id) => return [id]
     :reader(id) => {
@@ -154,15 +156,22 @@ fn forget_ended_delays(edit tx: Tx, book_ids: [Int]) {
 // Returns when each copy that's on loan is now due, by the copy's id.
 fn revise_loans(
   edit tx: Tx,
+  change: Change,
   loans: [OpenLoan],
   stays: StaysByReader,
   timetable: Timetable,
 ) -> Map<Int, Due> {
   var dues = Map<Int, Due>()
   for loan in loans {
-    due = loan.due.revised(stays.of_reader(loan.reader_id), timetable.visits, timetable.today)
+    own = stays.of_reader(loan.reader_id)
+    (saved, due) = if change is :move(was) and loan.due is :at(visit) and visit.id == was.id {
+      (Due.at(was), due_dates.after_move(visit, was.date, own, timetable.visits, timetable.today))
+    } else {
+      (loan.due, loan.due.revised(own, timetable.visits, timetable.today))
+    }
+
     dues[loan.copy_id] = due
-    if due != loan.due { save_due(edit tx, loan.id, StoredDue.of(due)) }
+    if due != saved { save_due(edit tx, loan.id, StoredDue.of(due)) }
   }
 
   dues
@@ -220,8 +229,11 @@ data DelayRow is Row { request_id: Int, visit_id: Int, promised_for: Moment }
 // How the new plan differs from the stored one.
 type Moves { dropped: List<Int> = [], added: List<PromiseRow> = [], delayed: List<DelayRow> = [] }
 
-fn Moves.note(edit self, request: OpenRequest, planned: Promise?) {
-  if planned == request.promised { return }
+fn Moves.note(edit self, change: Change, request: OpenRequest, planned: Promise?) {
+  // A promise is read with its visits as they are now, but its row has their times as they were.
+  has_old_time =
+    change is :move(was) and (planned?.pickup.id == was.id or planned?.due?.id == was.id)
+  if planned == request.promised and not has_old_time { return }
 
   @dropped.push(request.id)
   promise = planned else return

@@ -4,7 +4,7 @@
 // Máze and Niila at Guovdageaidnu. There's one book, whose only copy is B-001.
 import json { Json }
 import time { Date }
-import server/scenarios { kill, start, wait }
+import server/scenarios { Reply, kill, start, wait }
 import ./rules/meetings { Stay, Visit }
 import ./rules/samples { march }
 import ./scenes { Reader, librarian }
@@ -42,10 +42,17 @@ pub fn stay_from(reader: Reader, stop_id: Int, day: Int) {
 pub data Season { elle: Reader, niila: Reader, book_id: Int, copy_id: Int }
 
 pub fn begin() -> Season {
+  begin_with(
+    () => for day in [7, 28, 49, 70] {
+      publish([(maze, day, 16), (guovdageaidnu, day, 18), (maze, day + 1, 16)])
+    }
+  )
+}
+
+// The same stops, readers and book, with other trips.
+pub fn begin_with(publish_trips: fn()) -> Season {
   _ = (scenes.add_stop("Máze"), scenes.add_stop("Guovdageaidnu"))
-  for day in [7, 28, 49, 70] {
-    publish([(maze, day, 16), (guovdageaidnu, day, 18), (maze, day + 1, 16)])
-  }
+  publish_trips()
 
   (elle, niila) = (scenes.add_reader("elle"), scenes.add_reader("niila"))
   stay_from(elle, maze, 0)
@@ -68,6 +75,11 @@ pub fn cancel_maze_on(day: Int) {
   visits = json.decode<VisitPage>(librarian().get("/visits?stop_id={maze}").body).items
   visit = visits.first_where(visit => day_of(visit.date) == day) else panic("no such visit")
   _ = scenes.cancel(visit.id)
+}
+
+pub fn try_move(visit_id: Int, day: Int, at: Str) -> Reply {
+  body = json.object().put("date", date_of(day).text()).put("time", at).finish()
+  librarian().post("/visits/{visit_id}/move", body)
 }
 
 // The clocks change on day 27. Time passes quickest while the server is off.

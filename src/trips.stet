@@ -23,6 +23,7 @@ pub fn add_routes(edit router: http.Router<Text>) {
   router.change("POST /trips", publish_trip)
   router.change("POST /trips/:id/visits", add_visit)
   router.read("GET /visits", list_visits)
+  router.change("POST /visits/:id/move", move_visit)
 }
 
 data Itinerary is Json { id: Id<Trips>, name: Text, visits: List<Visit> }
@@ -77,9 +78,7 @@ data VisitRow is Row { trip_id: Int, stop_id: Int, date: Date, time: TimeOfDay, 
 fn publish_visits(staff: Staff<Text>, edit tx: Tx, turn: Turn, trip_id: Int, visits: [NewVisit]) {
   stops.check_exist(edit tx, visits.map(visit => visit.stop_id))
   rows = visits.map(visit => {
-    arrives_at = local_time.moment_at(visit.date, visit.time)
-      else fail error.bad_request("The clocks skip that time.", code: "no_such_time")
-    error.check(arrives_at >= turn.now, "A visit can't be in the past.", code: "in_the_past")
+    arrives_at = coming_moment(turn, visit.date, visit.time)
     VisitRow { trip_id, stop_id: visit.stop_id, date: visit.date, time: visit.time, arrives_at }
   })
 
@@ -89,19 +88,53 @@ fn publish_visits(staff: Staff<Text>, edit tx: Tx, turn: Turn, trip_id: Int, vis
   }
 
   added = tx.insert_all(access.visits_for_staff(staff), rows, on_conflict: "do nothing")
-  if added < rows.size {
-    fail error.conflict("The bus has another visit at that time.", code: "bus_busy")
-  }
-
-  if shares_a_day(edit tx, trip_id) {
-    fail error.conflict("The bus is on another trip on one of those days.", code: "bus_busy")
-  }
-
+  if added < rows.size { fail time_is_taken() }
+  check_no_shared_day(edit tx, trip_id)
   planning.update(edit tx, turn, :timetable)
 }
 
+data NewTime is Json { date: Date, time: TimeOfDay }
+
+fn move_visit(staff: Staff<Text>, edit tx: Tx, id: Int, new: NewTime) -> Itinerary {
+  turn = planning.take_turn(edit tx)
+  was = error.found(tx.find<Visit>(access.visits(), id))
+  arrives_at = coming_moment(turn, new.date, new.time)
+  if was.is_canceled {
+    fail error.conflict("That visit is canceled.", code: "canceled")
+  }
+
+  if was.date < turn.today {
+    fail error.conflict("That visit's day has passed.", code: "visit_passed")
+  }
+
+  clash = tx.one<Int>("""
+    select id from {access.visits()}
+    where not is_canceled and arrives_at = {arrives_at} and id <> {id}
+    """)
+  if clash is not none { fail time_is_taken() }
+
+  tx.must_change("""
+    update {access.visits_for_staff(staff)}
+    set date = {new.date}, time = {new.time}, arrives_at = {arrives_at} where id = {id}
+    """)
+  check_no_shared_day(edit tx, was.trip_id)
+  planning.update(edit tx, turn, :move(was))
+  itinerary(edit tx, was.trip_id)
+}
+
+fn coming_moment(turn: Turn, date: Date, time_of_day: TimeOfDay) -> Moment {
+  moment = local_time.moment_at(date, time_of_day)
+    else fail error.bad_request("The clocks skip that time.", code: "no_such_time")
+  error.check(moment >= turn.now, "A visit can't be in the past.", code: "in_the_past")
+  moment
+}
+
+fn time_is_taken() -> error.Error {
+  error.conflict("The bus has another visit at that time.", code: "bus_busy")
+}
+
 // A trip takes the bus from the day of its first visit that's going ahead to that of its last.
-fn shares_a_day(edit tx: Tx, trip_id: Int) -> Bool {
+fn check_no_shared_day(edit tx: Tx, trip_id: Int) {
   visits = access.visits().where("not is_canceled")
   other = tx.one<Int>("""
     select trip_id from {visits} where trip_id <> {trip_id} group by trip_id
@@ -109,5 +142,7 @@ fn shares_a_day(edit tx: Tx, trip_id: Int) -> Bool {
       and max(date) >= (select min(visit.date) from {visits} where visit.trip_id = {trip_id})
     limit 1
     """)
-  other is not none
+  if other is not none {
+    fail error.conflict("The bus is on another trip on one of those days.", code: "bus_busy")
+  }
 }
