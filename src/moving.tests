@@ -1,6 +1,8 @@
 // Moving visits. The readers are those of season.tests, but trips A, B and C take one day each: 7,
 // 28 and 49. Each calls at Máze at 16:00 and Guovdageaidnu at 18:00.
 import keys { KeyChecks }
+import sql
+import tasks
 import server/scenarios { Reply, becomes_true }
 import ./scenes { cancel, librarian, take_back, test_keys, with_server }
 import ./season { Season, go_to_noon, guovdageaidnu, maze, try_move }
@@ -167,5 +169,155 @@ test "a move gets the first refusal that applies" {
     expect refusal(a_guovdageaidnu, 9, "18:00") == "409 canceled"
     for day in [9, 28] { expect refusal(a_maze, day, "16:00") == "409 visit_passed" }
     expect season.loan(loan) == "overdue on 7"
+  })
+}
+
+// ## What goes with a visit, and what can't
+
+test "a loan is rescheduled when its visit is moved to an earlier day" {
+  with_handover(_ => {
+    move(a_maze, each(0, 6), "16:00")
+    expect season.loan(loan) == "due on 28" and her_loan().int_at("renewals") == 0
+    expect season.request(request) == "promised from 28 to 49"
+    expect his_request().json_at("delayed_by") == "[]"
+  })
+}
+
+test "a due date doesn't come forward when its visit is moved back, or then canceled" {
+  with_handover(_ => {
+    move(a_maze, 9, "16:00")
+    expect scenes.try_add_visit(1, (maze, 9, "16:00")).status() == 201  // 9 March is day 8.
+    if each(true, false) { move(a_maze, 7, "16:00") } else { _ = cancel(a_maze) }
+    expect season.loan(loan) == "due on 28"
+  })
+}
+
+test "a loan is rescheduled from its old date if its borrower has left by the new one" {
+  with_handover(library => {
+    library.elle.stay_at([(maze, 1, 9)])  // until day 8
+    move(a_maze, 10, "16:00")
+    expect season.loan(loan) == "unscheduled" and season.request(request) == "waiting"
+    move(a_maze, 7, "16:00")
+    expect season.loan(loan) == "due on 7" and season.request(request) == "promised from 7 to 28"
+  })
+}
+
+test "a loan keeps its day at either end of it, whatever the policy is by then" {
+  with_handover(_ => {
+    scenes.set_policy(30, 2)
+    for at in ["00:00", "23:59"] {
+      move(a_maze, 7, at)
+      expect season.loan(loan) == "due on 7"
+    }
+  })
+}
+
+test "a returned loan shows its visit wherever that's moved" {
+  with_handover(_ => {
+    take_back(loan)
+    for day in [9, 5] {
+      move(a_maze, day, "16:00")
+      expect season.loan(loan) == "returned on {day}"
+    }
+  })
+}
+
+test "a promise goes with its visits either way, so long as it has its shortest loan" {
+  with_handover(_ => {
+    take_back(loan)
+    his_return = his_request().int_at("due.id")
+    move(a_guovdageaidnu, 5, "18:00")
+    move(his_return, 12, "18:00")
+    expect season.request(request) == "promised from 5 to 12"
+    move(his_return, 11, "18:00")
+    expect season.request(request) == "promised from 5 to 49"
+  })
+}
+
+test "a move leaves an earlier delay as it was, unless it makes up for it" {
+  with_handover(library => {
+    move(a_guovdageaidnu, 8, "18:00")
+    _ = cancel(a_guovdageaidnu)
+    move(his_request().int_at("pickup.id"), 29, "18:00")
+    expect library.niila.client.get("/requests/{request}").json_at("delayed_by")
+      == `[{"visit_id":2,"promised_for":"2027-03-09T17:00:00.000Z"}]`
+
+    extra = scenes.try_add_visit(1, (guovdageaidnu, 10, "18:00")).int_at("visits.2.id")
+    expect his_request().int_at("delayed_by.size") == 1
+    move(extra, 8, "18:00")
+    expect his_request().json_at("delayed_by") == "[]"
+  })
+}
+
+test "a trip that's moved to begin today has what was on its list, and nothing else" {
+  with_handover(library => {
+    take_back(loan)
+    _ = scenes.add_copy(library.book_id, "sma", "B-002")
+    move(a_guovdageaidnu, 0, "18:00")
+    expect season.request(library.niila.ask_for(library.book_id, "sma")) == "promised from 28 to 49"
+    expect season.list(:a) == "pack B-001 niila 0"
+  })
+}
+
+test "a trip that's all moved off its first day hasn't left, so it packs what was returned" {
+  with_handover(_ => {
+    go_to_noon(7)
+    take_back(loan)
+    move(a_guovdageaidnu, 9, "18:00")
+    move(a_maze, 9, "16:00")
+    expect season.list(:a) == "pack B-001 niila 9"
+  })
+}
+
+test "loans from before the upgrade go with their visit" {
+  // Elle's first loan was returned early, and her second is due at the same visit.
+  old_rows: sql.Sql = """
+    insert into account (name, role) values ('elle', 'reader');
+    insert into stop (name) values ('Máze');
+    insert into stay values (2, 1, '2027-02-01', null);
+    insert into trip (name) values ('Round');
+    insert into visit (trip_id, stop_id, date, time, arrives_at)
+      values (1, 1, '2027-03-02', '14:00', '2027-03-02T13:00Z');
+    insert into book (title) values ('Poems');
+    insert into book_copy (book_id, language, barcode) values (1, 'sme', 'P1');
+    insert into loan (reader_id, copy_id, lent_on, due_visit_id, earliest_due, returned_on) values
+      (2, 1, '2027-02-01', 1, '2027-03-02', '2027-02-10'), (2, 1, '2027-02-20', 1, '2027-03-02', null)
+    """
+  scenes.with_upgraded_server(32, [old_rows], () => {
+    move(1, 3, "14:00")
+    expect season.loan(1) == "returned on 3" and season.loan(2) == "due on 3"
+  })
+}
+
+// ## Callers who race or retry
+
+test "of two visits that are moved to one time at once, one gets it" {
+  with_handover(_ => {
+    statuses = tasks.map_index(2, i => try_move(a_maze + i, 7, "17:00").status())
+    expect statuses.sorted() == [200, 409]
+  })
+}
+
+test "a loan isn't left due at a visit that's moved and canceled at once" {
+  with_handover(_ => {
+    mover = each(0, 1)
+    replies = tasks.map_index(2, i => {
+      if i == mover { try_move(a_maze, 8, "16:00") } else { cancel(a_maze) }
+    })
+
+    canceled_on = replies[1 - mover].text_at("visits.0.date")
+    expect (replies[mover].status(), canceled_on[..]) is (200, "2027-03-09") | (409, "2027-03-08")
+    expect season.loan(loan) == "due on 28"
+  })
+}
+
+test "a move that's sent again with its key doesn't undo a later one" {
+  with_handover(_ => {
+    client = librarian().with_header("idempotency-key", "k")
+    (path, body) = ("/visits/{a_maze}/move", `{"date":"2027-03-09","time":"16:00"}`)
+    first = client.post(path, body)
+    move(a_maze, 9, "16:00")
+    expect first.status() == 200 and client.post(path, body).body == first.body
+    expect season.loan(loan) == "due on 9"
   })
 }
