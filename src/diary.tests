@@ -5,12 +5,14 @@ import time { Date }
 import server/scenarios { Reply, wait }
 import ./rules/editions { Edition, Language }
 import ./rules/meetings { Visit }
+import ./rules/samples
 import ./scenes { Reader, librarian }
 
 pub type Who = Int where 0 <= it <= 3
 pub type Stop = Int where 1 <= it <= 2
 pub type Days = Int where 1 <= it <= 4
 pub type DaysAhead = Int where 0 <= it <= 4
+pub type DaysLater = Int where -2 <= it <= 3
 pub type Renewals = Int where 0 <= it <= 3
 pub type Hour = Int where 0 <= it <= 23
 
@@ -33,6 +35,7 @@ pub type Action =
   | retire(book: Pick)
   | publish(Calls)
   | add_visit(beside: Pick, Call)
+  | move_visit(visit: Pick, DaysLater, Hour)
   | cancel(visit: Pick)
   | cancel_nearby(visit: Pick)
   | cut_short(from: Pick)
@@ -114,6 +117,7 @@ pub data Asked { id: Int, reader_id: Int, edition: Edition }
 pub data Stocked { id: Int, edition: Edition, is_retired: Bool = false }
 
 pub type Renewal = granted(loan_id: Int, due: Visit) | refused
+pub type Move = made(was: Visit, now: Visit) | refused
 
 pub data Diary {
   readers: List<Reader>,
@@ -129,6 +133,7 @@ pub data Diary {
   stop_by_reader_and_day: Map<(Int, Int), Int?> = Map(),
   cancellation: Cancellation? = none,  // the reply to the latest step, if it was one
   renewal: Renewal? = none,            // the same
+  move: Move? = none,                  // the same
   actor_id: Int? = none,               // the reader whom the latest step was for, if any
 }
 
@@ -163,6 +168,7 @@ fn Diary.nearby_visits(self) -> List<Visit> {
 pub fn Diary.act(edit self, action: Action) {
   @cancellation = none
   @renewal = none
+  @move = none
   @actor_id = none
   match action {
     :ask(who, pick) => @ask(@readers[who], choose(catalog, pick) else return)
@@ -198,6 +204,10 @@ pub fn Diary.act(edit self, action: Action) {
     }
     :publish(calls) => @note_visits(scenes.try_publish_at(calls.map(call => @timed(call))))
     :add_visit(pick, call) => @add_visit(choose(@nearby_visits(), pick) else return, call)
+    :move_visit(pick, days, hour) => {
+      visit = choose(@visits.filter(visit => visit.date.day >= @today - 1), pick) else return
+      @move_visit(visit, (visit.date.day + days).clamp(1, last_day), hour)
+    }
     :cancel(pick) => @cancel(choose(@visits, pick) else return)
     :cancel_nearby(pick) => @cancel(choose(@nearby_visits(), pick) else return)
     :cut_short(pick) => @cut_short(choose(@nearby_visits(), pick) else return)
@@ -324,12 +334,56 @@ fn Diary.note_visits(edit self, reply: Reply) {
     return
   }
 
+  @note_trip(reply)
+}
+
+fn Diary.note_trip(edit self, reply: Reply) {
   for visit in json.decode<ShownTrip>(reply.body).visits {
     if not visit.is_canceled { @visits.push_unique(visit) }
     @last_day_by_trip[visit.trip_id] = visit.date.day  // They're in order.
   }
 
   @visits.sort_by(visit => visit.arrives_at)
+}
+
+// Whether one bus could make these visits, one at a time and with no day on two trips.
+fn suit_one_bus(visits: [Visit]) -> Bool {
+  Set.of(visits.map(visit => visit.arrives_at)).size == visits.size and visits.all(visit => {
+    begun = visits.filter(other => other.date <= visit.date).map(other => other.trip_id)
+    not visits.any(
+      other => other.trip_id != visit.trip_id
+        and other.date >= visit.date
+        and begun.has(other.trip_id)
+    )
+  })
+}
+
+fn Diary.reason_not_to_move(self, was: Visit, now: Visit) -> Str? {
+  if now.arrives_at < Clock.now() { return "in_the_past" }
+  if was.date.day < @today { return "visit_passed" }
+  if suit_one_bus(@visits.filter(other => other != was) + [now]) { none } else { "bus_busy" }
+}
+
+fn Diary.move_visit(edit self, was: Visit, day: Int, hour: Hour) {
+  now = Visit {
+    ..was,
+    date: samples.march(day),
+    time: time.time_of_day(samples.march(day).start_of_day() + 1h * hour),
+    arrives_at: scenes.start_of(day) + 1h * hour,
+  }
+
+  reply = scenes.try_move(was.id, now.date, "{now.time}")
+  if @reason_not_to_move(was, now) is some(code) {
+    expect reply.text_at("code") == code
+    @move = :refused
+    return
+  }
+
+  expect reply.status() == 200
+  @move = :made(was, now)
+  @visits.retain(other => other != was)
+  @note_trip(reply)
+  expect @visits.filter(visit => visit.id == was.id) == [now]
 }
 
 fn Diary.cancel(edit self, visit: Visit) {

@@ -4,8 +4,8 @@ import keys { KeyChecks }
 import time { Date }
 import server/scenarios
 import ./diary {
-  Action, Asked, Days, Diary, Lent, OwnDelay, Pick, Shown, ShownDelay, ShownLoan, ShownRequest,
-  busy_library, ends_by, look,
+  Action, Asked, Days, DaysLater, Diary, Hour, Lent, OwnDelay, Pick, Shown, ShownDelay, ShownLoan,
+  ShownRequest, busy_library, ends_by, look,
 }
 import ./rules/meetings { Visit }
 import ./scenes { test_keys, with_server }
@@ -57,6 +57,7 @@ fn History.check(edit self) {
 
   if @diary.actor_id is some(id) { @check_others_are_untouched(id) }
   if @diary.renewal is some(renewal) { @check_renewal(renewal) }
+  if @diary.move is some(move) { @check_move(move) }
   if @diary.cancellation is some(reply) {
     expect reply.delayed_requests == @shown.requests.filter(
       request => request.delayed_by.any(delay => @just_canceled(delay) is not none)
@@ -102,8 +103,8 @@ fn History.check_loan(edit self, loan: ShownLoan) {
   if loan.status == "overdue" { expect chances.any(visit => visit.date.day < today) }
 
   latest = @latest_due_by_loan.get(loan.id) else loan.lent_on
-  kept =
-    chances.first_where(visit => @before.loans.any(was => was.id == loan.id and was.due == visit))
+  due_visit_id = @before.loans.first_where(was => was.id == loan.id)?.due?.id
+  kept = chances.first_where(visit => due_visit_id == visit.id and visit.date >= latest)
   next = chances.first_where(visit => visit.date.day > today and visit.date >= latest)
   if @diary.renewal is some(:granted(loan_id, due)) and loan_id == loan.id {
     expect loan.due == due
@@ -215,6 +216,17 @@ fn History.check_renewal(self, renewal: diary.Renewal) {
   }
 }
 
+// Rules 13 and 14. check_delays sees to it that a move adds no delay.
+fn History.check_move(self, move: diary.Move) {
+  if move is :made(was, now) and now != was {
+    if now.date == was.date {
+      expect @shown.loans.map(loan => loan.due?.date) == @before.loans.map(loan => loan.due?.date)
+    }
+  } else {
+    expect @shown == @before
+  }
+}
+
 fn History.just_canceled(self, delay: ShownDelay) -> Visit? {
   (try @diary.cancellation).visits.first_where(visit => visit.id == delay.visit_id)
 }
@@ -306,6 +318,21 @@ test "no history of many renewals breaks a rule" (
   for edition in spare_copies { actions.push(:add_copy(edition)) }
   for (action, loan, is_by_librarian) in steps {
     actions.extend([action, :renew(loan, is_by_librarian)])
+  }
+
+  check_history(actions)
+}
+
+// In the first, few visits are moved twice, or within their day.
+test "no history of many moves breaks a rule" (
+  shortest_loan: Days,
+  steps: [(Action, Pick, DaysLater?, Hour); 8],
+) {
+  set_time_limit(10m)
+  var actions: List<Action> = [:set_policy(shortest_loan, 3), :borrow(2, 3)]
+  for (action, visit, days, hour) in steps {
+    // The nearest visits have the most arranged for them.
+    actions.extend([action, :move_visit(visit % 4, days else 0, hour)])
   }
 
   check_history(actions)

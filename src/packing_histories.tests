@@ -6,6 +6,7 @@ import json { Json }
 import keys { KeyChecks }
 import server/scenarios { wait }
 import ./rules/meetings { Visit }
+import ./rules/samples { march }
 import ./scenes { Reader, librarian, test_keys, with_server }
 
 with scenarios
@@ -24,6 +25,7 @@ type Action =
   | give_back(CopyId)
   | hand_out
   | add_visit(TripId, Stop, Days)
+  | move_visit(Pick, Days, is_early: Bool)
   | cancel(Pick)
   | cancel_today
   | next_day
@@ -109,6 +111,13 @@ fn Diary.act(edit self, action: Action) {
       @added_visits += 1
       call = (stop, @today + days, "16:{@added_visits.zero_pad(2)}")
       expect scenes.try_add_visit(trip_id, call).status() is 201 | 409
+      @visits = visits_going_ahead()
+    }
+    // Neither time is one that a visit is published for.
+    :move_visit(pick, days, is_early) => {
+      visit = @visits.filter(visit => visit.date.day >= @today).get(pick) else return
+      at = if is_early { "10:3{pick}" } else { "17:0{pick}" }
+      expect scenes.try_move(visit.id, march(@today + days), at).status() is 200 | 409
       @visits = visits_going_ahead()
     }
     // From yesterday on, since a cancellation can be recorded afterward.
@@ -247,4 +256,17 @@ test "a list says where each copy will be when a visit is added late" (
   for _ in 0..more_nights { actions.push(:next_day) }
   for (stop, days) in late { actions.push(:add_visit(1, stop, days)) }
   check_history(true, actions + afterward[..])
+}
+
+test "a list says where each copy will be when visits are moved on the road" (
+  returned: CopyId,
+  steps: [(Pick, Days, Bool, Action); 6],
+) {
+  set_time_limit(5m)
+  var actions: List<Action> = [:next_day, :give_back(returned)]
+  for (visit, days, is_early, action) in steps {
+    actions.extend([:move_visit(visit, days, is_early), action])
+  }
+
+  check_history(true, actions)
 }

@@ -90,6 +90,11 @@ pub fn try_add_visit(trip_id: Int, call: TimedCall) -> Reply {
   librarian().post("/trips/{trip_id}/visits", json.encode(SentVisit.of(call)))
 }
 
+pub fn try_move(visit_id: Int, date: time.Date, at: Str) -> Reply {
+  body = json.object().put("date", date.text()).put("time", at).finish()
+  librarian().post("/visits/{visit_id}/move", body)
+}
+
 // Each call is a stop and a day in March. The first is at 10:00, the next at 11:00, and so on.
 fn hourly(calls: [(Int, Int)]) -> List<TimedCall> {
   List.filled_by(calls.size, at => (calls[at].0, calls[at].1, "{10 + at}:00"))

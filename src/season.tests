@@ -78,8 +78,7 @@ pub fn cancel_maze_on(day: Int) {
 }
 
 pub fn try_move(visit_id: Int, day: Int, at: Str) -> Reply {
-  body = json.object().put("date", date_of(day).text()).put("time", at).finish()
-  librarian().post("/visits/{visit_id}/move", body)
+  scenes.try_move(visit_id, date_of(day), at)
 }
 
 // The clocks change on day 27. Time passes quickest while the server is off.
