@@ -6,6 +6,7 @@ SCALE multiplies the number of readers and books.
 import datetime
 import json
 import os
+import statistics
 import subprocess
 import time
 import urllib.error
@@ -122,6 +123,32 @@ def cancel_the_first_trip():
     assert len(call("GET", "/trips/2/packing-list")["lines"]) > READERS
 
 
+def move_the_busiest_visit():
+    def dues():
+        return {loan["id"]: loan["due"] for loan in every("/loans?limit=100")}
+
+    def delays():
+        return {
+            (request["id"], delay["visit_id"], delay["promised_for"])
+            for request in every("/requests?delayed=true")
+            for delay in request["delayed_by"]
+        }
+
+    before, delayed = dues(), delays()
+    visit = statistics.mode(due["id"] for due in before.values())
+    date = next(due["date"] for due in before.values() if due["id"] == visit)
+    # To either end of its day, and then to the day after its trip's last.
+    for server, (to, at) in enumerate([(date, "06:00"), (date, "23:00"), (day(12), "10:00")]):
+        trip = call("POST", f"/visits/{visit}/move", {"date": to, "time": at}, server)
+        moved = next(other for other in trip["visits"] if other["id"] == visit)
+        assert (moved["date"], moved["time"]) == (to, f"{at}:00")
+        assert dues() == {id: moved if due["id"] == visit else due for id, due in before.items()}
+        # It adds no delay, and only ends those that it makes up for.
+        pickups = promises()
+        delayed = {(id, by, was) for id, by, was in delayed if pickups.get(id, "never") > was}
+        assert delayed and delays() == delayed
+
+
 def renew_at_once():
     # The first five copies are of the book that everybody wants.
     loans = sorted(every("/loans?limit=100"), key=lambda loan: loan["copy_id"])[:40]
@@ -167,6 +194,9 @@ def send_the_largest_bodies(reader):
     stays = [{"stop_id": 1, "first_day": day(400 + i), "last_day": day(400 + i)} for i in range(100)]
     call("PUT", f"/readers/{reader}/stays", {"stays": stays})
     assert call("GET", f"/readers/{reader}/next-visit")["visit"]["date"] == day(400)
+    first = call("GET", f"/trips/{trip}")["visits"][0]["id"]
+    moved = call("POST", f"/visits/{first}/move", {"date": day(601), "time": "10:00"})
+    assert moved["visits"][-1]["id"] == first
     assert len(call("POST", f"/trips/{trip}/cancel", {})["visits"]) == len(visits)
 
 
@@ -186,6 +216,7 @@ def main():
             readers = list(pool.map(add_borrower, range(READERS)))
             list(pool.map(ask_for_books, readers))
         cancel_the_first_trip()
+        move_the_busiest_visit()
         renew_at_once()
         send_the_largest_bodies(readers[0])
         change_the_policy()
