@@ -1,6 +1,6 @@
 # Due When the Bus Returns
 
-An HTTP service, on Postgres, for a mobile library that serves Sámi communities. Readers say which stop they use in which season, and request books in a particular Sámi language. Librarians publish trips and cancel visits. The service sets each due date to a meeting with the bus that leaves the borrower time to read, renews loans, plans how scarce copies pass between readers, makes a packing list for each trip, and reports the requests that a cancellation delays.
+An HTTP service, on Postgres, for a mobile library that serves Sámi communities. Readers say which stop they use in which season, and request books in a particular Sámi language. Librarians publish trips, and move or cancel visits. The service sets each due date to a meeting with the bus that leaves the borrower time to read, renews loans, plans how scarce copies pass between readers, makes a packing list for each trip, and reports the requests that a cancellation delays.
 
 ## Running it
 `stet build` writes the program to tmp/main. It needs an empty database on Postgres 14 or later, and creates its own tables. Several copies can share one database.
@@ -42,7 +42,7 @@ A change to the timetable or the policy plans every request again, and is refuse
 | 200 | The same | Took 3 s at best, and was mostly refused with 503 |
 | 500 | The same | Was refused with 500, at the limit of 5 s of CPU time |
 
-test/large_library.py builds the first of these with `SCALE=20`. There a change of policy took under 2 s, and so did each of eight renewals at once of the book that everybody wanted. A shortest loan of 180 or 365 days added about half a second to planning every request. A packing list with 3,000 overdue loans took under a second.
+test/large_library.py builds the first of these with `SCALE=20`. There a change of policy took under 2 s, and each of eight renewals at once of the book that everybody wanted took up to about 2 s. Moving the visit with the most loans took under half a second. A shortest loan of 180 or 365 days added about half a second to planning every request. A packing list with 3,000 overdue loans took under a second.
 
 The other sizes depend on the stays. With readers at both limits who changed stops every four days, 50 took about 2 s and 150 were refused.
 
@@ -59,6 +59,7 @@ Bodies are JSON, of up to 64 KiB. Every route but `GET /healthz` needs a bearer 
 | `POST /stops` | librarian | `name` | |
 | `POST /trips` | librarian | `name`, `visits` | Each visit has `stop_id`, `date` and `time` |
 | `POST /trips/:id/visits` | librarian | One visit | 409 `trip_ended` if the trip has ended. That comes after any 400 or 404, and before `bus_busy` |
+| `POST /visits/:id/move` | librarian | `date`, `time` | Returns the visit's trip, or a refusal that's listed under Moves |
 | `POST /visits/:id/cancel` | librarian | | Returns the `delayed_requests`. The visit may be in the past |
 | `POST /trips/:id/cancel` | librarian | `from?` | The same for its visits from that date on. `{}` cancels them all |
 | `GET /trips/:id/packing-list` | librarian | | |
@@ -90,9 +91,14 @@ A reader may send 1,000 writes in 24 hours to each copy of the server, and then 
   4. `renewal_limit`: it has had `most_renewals` or more.
   5. `no_later_visit`: it's unscheduled, or has no such meeting.
   6. `promised_to_another`: planning again with the new date would make another reader's pickup later, or take it away.
+- **Moves.** A moved visit keeps its id, trip and stop. Its loans are still due there, and every request is planned again. That uses no renewal, and adds nothing to `delayed_by`. **A loan can't go with its visit to an earlier day,** since nothing brings a due date forward, or to a day when its borrower doesn't use that stop. It's then due at their first meeting after today that's no earlier than the old date, and moving the visit back doesn't bring that forward. Today's visit can be moved even if its hour has passed. A malformed body gets 400, and an unknown visit 404. A refusal changes nothing, and any other has the first of these codes that applies:
+  1. 400 `no_such_time` or `in_the_past`: the clocks skip the new time, or it has passed.
+  2. 409 `canceled`.
+  3. 409 `visit_passed`: the visit's day is before today.
+  4. 409 `bus_busy`: another visit is going ahead at that time, or the trip would share a day with another.
 - **Promises.** Requests are served oldest first. Each gets the earliest `pickup` at which a copy is free of loans and of older requests' promises until its `due`, which counts from the pickup as a new loan's would. The plan is made again at each change, so a request's `pickup` and `due` can move either way.
 - **Packing lists.** The lines are in the order of the visits. `pack` means take the copy from the library, `collect` that a reader is due to return it, and `pass_on` that it goes to the next reader after being collected on that trip, whether that return is still to come or has been recorded. A return that's recorded on a day of a trip counts as collected on it, also if it's early or overdue. A copy that was collected on an earlier trip is packed. `overdue` means collect or renew a book whose return was missed. Each overdue loan has one such line, among the `collect` lines of its borrower's next visit if they have one, and keeps its `collect` line at the missed visit.
-- **The end of a trip.** A trip has ended when at least one of its visits isn't canceled, and all of them, canceled or not, are on days before today. It then takes no more visits, so publish a new trip. The service can't know when the bus really gets home, so until a trip has ended, an added visit means that the bus stays out until then. **If your crew is held up, add the new visit before canceling the old one, and before your last day is over.**
+- **The end of a trip.** A trip has ended when at least one of its visits isn't canceled, and all of them, canceled or not, are on days before today. It then takes no more visits, so publish a new trip. The service can't know when the bus really gets home, so until a trip has ended, an added or moved visit means that the bus stays out until then. **If your crew is held up, move the visit before its day is over. To replace it instead, add the new visit before canceling the old one, and before your last day is over.**
 - **Delays.** A request's `delayed_by` lists the canceled visits that postponed it, and when it had been `promised_for`. That includes another reader's visit, if the copy was to come from them. If nothing was lost on the copy's own way, it lists the other canceled handovers of that book and language, or else the visits that were just canceled. A reader sees less: one entry for each pickup that they lost, whose `visit_id` is null unless that pickup itself was canceled.
 
 ## What one reader can learn of another
@@ -110,9 +116,11 @@ The numbers are those of the rules in NOTES.md.
 These hold of the functions in src/rules/, for every input on which they return. The proofs stop there, and say nothing of SQL, routes or replies.
 - A reader's next visit, and a new or renewed loan's due date, are the first that suit in a timetable that's in order.
 - Stays pass the test for overlap just when no two share a day, so they give a reader at most one stop on each. That takes none of them to end before it begins. (5)
-- A loan's due date is only ever set to a visit that's still to come and going ahead, at the stop that the borrower uses that day. A book is only overdue after the day of that visit, and never if it was canceled. (1)
+- A loan's due date is only ever set to a visit that's still to come and going ahead, at the stop that the borrower uses that day. That a visit is only moved to a time still to come is just tested. A book is only overdue after the day of that visit, and never if it was canceled. (1)
 - Revising a loan's due date never brings it forward, even by way of having none for a while, and never makes a book overdue. Having none for a while doesn't push the next one further off. (2)
 - A new loan isn't due before its shortest loan has passed, and an unscheduled one remembers that day. Neither revising nor renewing it brings that forward. (11)
+- A loan goes with its moved visit if that's on the same day or a later one, and the borrower uses its stop then. Otherwise it gets their first chance from its old date. Neither brings its due date forward, nor makes the book overdue if its old day hadn't passed. (1, 11)
+- Moving a visit within its day leaves a loan due on that day, if its borrower could attend the visit before. That the other visits' loans are left alone is only tested. (13)
 - A renewal gets the first of the first five refusals that applies. Otherwise its date is later than the old one, by at least the shortest loan, counted from today if it's overdue.
 - Comparing the plans before and after a renewal refuses it just when one of the promises compared is later or gone. That those are all of the other readers' promises, and that a refusal undoes the renewal, is only tested. (12)
 - A plan never promises a copy to two readers for the same moment, or to one before its present borrower is due to return it. That takes each copy to be listed once. (3)
@@ -124,7 +132,7 @@ These hold of the functions in src/rules/, for every input on which they return.
 
 ### Checked at run time
 The database refuses a commit that would break one of these, whichever route or job makes it.
-- An open loan's due visit isn't canceled. When it's set, it's on a later day than the loan, at the stop that the borrower uses that day. Until the visit's time, no change of stays can leave it at another stop. (1)
+- An open loan's due visit isn't canceled, and is on its due date. When it's set or moved, it's on a later day than the loan. When it's set, or moved to another day, it's at the stop that the borrower uses that day. Until the visit's time, no change of stays can leave it at another stop. (1)
 - No loan's due date comes forward. (2)
 - A new loan is no shorter than the policy's shortest. (11)
 - A copy has one open loan. Its promises don't overlap, and none begins before that loan is due. (3)
@@ -133,7 +141,7 @@ The database refuses a commit that would break one of these, whichever route or 
 - The first account has no stored token. The upgrade that added this ended any that it had. (10)
 
 ### Only tested
-- **That the server gives those functions the right rows, in order, and saves and shows their answers.** Random histories of the whole server, at the library and on the road, check rules 1 to 5, 11 and 12 after each step. They also check that each request has its earliest pickup, that a loan is refused just when it should be, that a refused renewal changes nothing, and that delays are reported until they end.
+- **That the server gives those functions the right rows, in order, and saves and shows their answers.** Random histories of the whole server, at the library and on the road, check rules 1 to 5 and 11 to 14 after each step. They also check that each request has its earliest pickup, that a loan or a move is refused just when it should be, that a refused renewal changes nothing, that a move adds no delay, and that delays are reported until they end.
 - **What a reader can learn of another.** (6) Every route is tried with another reader's ids. Some scenes are played twice, with one reader's stop, request or loan changed, and another has to be sent the same bytes. In the random histories, a step for one reader may only affect those who wait behind them, and a reader's delays may name no visit but their own pickup. How long a reply takes isn't tested.
 - **Packing lists,** with their overdue lines, by examples and on random days on the road. Those also check that a trip which has left is never told to pack anything more, and that no list passes on a copy which came home at the end of its trip. (7, 8)
 - **That a trip which has ended gets no visit,** and that no other is refused for that, by examples, on random trips and in the random histories. (9)
