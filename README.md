@@ -113,22 +113,33 @@ No reply to a reader has another's name, id, stays, requests or loans, and askin
 The numbers are those of the rules in NOTES.md.
 
 ### Proved
-These hold of the functions in src/rules/, for every input on which they return. The proofs stop there, and say nothing of SQL, routes or replies.
-- A reader's next visit, and a new or renewed loan's due date, are the first that suit in a timetable that's in order.
-- Stays pass the test for overlap just when no two share a day, so they give a reader at most one stop on each. That takes none of them to end before it begins. (5)
-- A loan's due date is only ever set to a visit that's still to come and going ahead, at the stop that the borrower uses that day. That a visit is only moved to a time still to come is just tested. A book is only overdue after the day of that visit, and never if it was canceled. (1)
-- Revising a loan's due date never brings it forward, even by way of having none for a while, and never makes a book overdue. Having none for a while doesn't push the next one further off. (2)
-- A new loan isn't due before its shortest loan has passed, and an unscheduled one remembers that day. Neither revising nor renewing it brings that forward. (11)
-- A loan goes with its moved visit if that's on the same day or a later one, and the borrower uses its stop then. Otherwise it gets their first chance from its old date. Neither brings its due date forward, nor makes the book overdue if its old day hadn't passed. (1, 11)
-- Moving a visit within its day leaves a loan due on that day, if its borrower could attend the visit before. That the other visits' loans are left alone is only tested. (13)
-- A renewal gets the first of the first five refusals that applies. Otherwise its date is later than the old one, by at least the shortest loan, counted from today if it's overdue.
-- Comparing the plans before and after a renewal refuses it just when one of the promises compared is later or gone. That those are all of the other readers' promises, and that a refusal undoes the renewal, is only tested. (12)
-- A plan never promises a copy to two readers for the same moment, or to one before its present borrower is due to return it. That takes each copy to be listed once. (3)
-- Each promise is for the book and language requested, at a visit that's going ahead at the reader's stop. None is for less than the shortest loan. (4, 5)
-- No promise is of a copy that's overdue, or that the trip has left on the shelf. None is newly made at a visit whose time has come. Working out which copies are aboard is only tested.
-- If the visits and the requests are in order, a request has at most one promise, which ends at its reader's first chance to return the book after the shortest loan. It's promised the earliest pickup at which a copy could reach it without overlapping an older request's promise, and only waits if there's none.
-- Comparing two plans finds exactly the requests that were postponed, each with every canceled handover on its copy's way. It blames no visit but one that was just canceled, or where a handover was lost. Which others of those it picks is only tested.
+These hold of the functions in src/rules/, whenever they return. They take the visits to be in order of time, the requests to be oldest first, and each copy to be listed once. The proofs stop there, and say nothing of SQL, routes or replies.
+
+**Visits and stays**
+- A reader's next visit is their first meeting from today on.
+- The test for overlapping stays passes just when no two share a day, provided that none ends before it begins. So stays that pass give a reader at most one stop a day. (5)
 - A trip doesn't count as ended while it has a visit today or later, even a canceled one. After that it does, unless all its visits are canceled. That the server then refuses a visit is only tested. (9)
+
+**Due dates**
+- A loan's due date is only ever set to a visit that's still to come and going ahead, at the stop that the borrower uses that day. That a visit can't be moved into the past is only tested. (1)
+- A book is only overdue after the day of that visit, and never if it was canceled. Finding the overdue loans for `?status=overdue` and for packing lists is only tested. (1)
+- A new loan is due at its borrower's first meeting once the shortest loan has passed. If there's none yet, it remembers the first day on which it may be due. (11)
+- No cancellation, move, change of stays or renewal brings a due date forward, even if the loan is unscheduled in between. None of them makes a book overdue at once. (1, 2, 11)
+- A loan that loses its visit gets the borrower's first meeting after today that's no earlier than its old date. If it's unscheduled for a while, that this doesn't push its next date further off is only tested.
+- A loan goes with its moved visit if that's on the same day or a later one, and the borrower uses its stop then. Otherwise it loses that visit.
+- Moving a visit within its day leaves a loan due on that day, if its borrower could attend the visit before. That the other visits' loans are left alone is only tested. (13)
+
+**Renewals**
+- Of refusals 1 to 5 under "How it decides", a renewal gets the first that applies. Otherwise it's due at the first meeting that's at least the shortest loan after its old date, or after today if it's overdue.
+- Given the promises before and after a renewal, it's refused just when one of their pickups is later or gone. That those are all of the other readers' promises, and that a refusal undoes the renewal, is only tested. (12)
+
+**Promises and delays**
+- A plan never promises a copy to two readers for the same moment, or to one before its present borrower is due to return it. (3)
+- Each promise is for the book and language requested, at a visit that's going ahead at the reader's stop. (4, 5)
+- A request has at most one promise, which lasts until its reader's first meeting once the shortest loan has passed. With no such meeting, it has no end.
+- No promise is of a copy that's overdue, or that the trip has left on the shelf. None is newly made at a visit whose time has come. Working out which copies are aboard is only tested.
+- A request gets the earliest pickup at which a copy could reach it without overlapping an older request's promise, and only waits if there's none. Which copy it gets, if several would do, is only tested, and that choice can keep a newer request waiting.
+- Comparing two plans finds exactly the requests that were postponed. Each is blamed on every canceled visit where its copy was to change hands on the way to the reader. Any other visit that's blamed was just canceled, or had a handover that didn't happen. Which of those are blamed, and when a delay ends, is only tested.
 
 ### Checked at run time
 The database refuses a commit that would break one of these, whichever route or job makes it.
