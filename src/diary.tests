@@ -51,7 +51,7 @@ const catalog = [
 
 const last_day = 27  // The clocks change on the 28th.
 
-fn choose<T: Copy>(items: [T], pick: Pick) -> T? {
+pub fn choose<T: Copy>(items: [T], pick: Pick) -> T? {
   if items.is_empty() { none } else { items[pick % items.size] }
 }
 
