@@ -20,6 +20,7 @@ Each says what the service does until the owner decides.
 12. Another reader's renewal never makes my pickup later, or takes it away.
 13. Moving a visit to another hour of the same day never changes the day that a book I have is due.
 14. A refused move changes nothing.
+15. Missed pickups of other books never stop me from lending or returning this one.
 
 ## Other rules that a user would notice
 - A loan keeps the shortest loan that it was lent under, even while it's unscheduled. For a loan from before there was a policy, that's 1 day. A renewal, and a request's `due`, go by the present policy.
@@ -42,7 +43,7 @@ Each says what the service does until the owner decides.
 - Nothing new is promised at a visit whose time has come. What was promised there doesn't lapse until the day ends, since the bus may be late, but an older request can still take its copy. The visit also stays the reader's next one until then.
 - A copy can be promised at the very visit where it's due back, but it can't be lent until its return is recorded.
 - A copy that's overdue, or has no due date, is promised to nobody. Nor does anyone follow a reader who has no visit to return it at.
-- A missed pickup, or a promise of a copy that has become overdue, is planned again within about 15 minutes of midnight, and before any other change that day.
+- A missed pickup, or a promise of a copy that has become overdue, is planned again within about 15 minutes of midnight, and before any change that touches its book. Other books' lapsed promises, however many, never fail a loan, return, renewal, request or withdrawal, or adding or retiring a copy.
 - A librarian may lend a copy on any day, with or without a request, unless it wouldn't be due back in time for another reader's promise.
 - Changing stays afterward doesn't excuse an overdue book. Canceling its due visit afterward does.
 - A visit can't be published in the past, or moved there. A canceled one can't be moved or restored, so publish another.
@@ -52,7 +53,7 @@ Each says what the service does until the owner decides.
 - A request may be for a language that the library has no copy in. It waits for one.
 - A reader has one open request for each book and language. A withdrawn request is deleted.
 - A reader may have 100 stays and 100 open requests, and send each server 1,000 writes in 24 hours.
-- A change is refused if planning it outlasts the database's 3 s limit on an idle transaction, or 5 s of CPU time. Planning gets no more time, even for a cancellation.
+- A change is refused if planning it outlasts the database's 3 s limit on an idle transaction, or 5 s of CPU time. That includes planning the lapsed promises of the books that it touches: all of a reader's for a change of stays, and every book for a change of the timetable or the policy. Planning gets no more time, even for a cancellation.
 - A reader sees which visit delayed them only if it was their own pickup.
 - A request stops counting as delayed once it's fulfilled, or promised as early as before. One that had no promise isn't delayed.
 - Retiring a copy can't be undone, and leaves a loan of it open.

@@ -107,7 +107,7 @@ No reply to a reader has another's name, id, stays, requests or loans, and askin
 - **That someone is waiting for a book that they have.** A renewal that passes the other checks gets `promised_to_another` if it would postpone another reader's pickup of that book in that language, even one for a newer request than their own. The refusal names no reader, request, stop or date. But a borrower knows the date that they'd have got, and by trying again on other days or with other stays, they can narrow down when the request was made and when the copy is needed.
 - **That a cancellation was to blame.** `delayed_by` doesn't name another reader's visit, or say how many there were. But cancellations are public, so a reader who watches both can match their delay to the visit.
 - **How busy the library is.** Accounts, requests and loans are each numbered in order, so a reader's own ids say how many others were made in between.
-- **That someone is making a change.** Changes take turns, so one can slow another's reply. And a change just after midnight moves any lapsed promises then, a little sooner than usual.
+- **That someone is making a change.** Changes take turns, so one can slow another's reply. And a change just after midnight moves the lapsed promises of the books that it touches then, a little sooner than usual.
 
 ## What's proved, and what isn't
 The numbers are those of the rules in NOTES.md.
@@ -157,4 +157,5 @@ The database refuses a commit that would break one of these, whichever route or 
 - **Packing lists,** with their overdue lines, by examples and on random days on the road. Those also check that a trip which has left is never told to pack anything more, and that no list passes on a copy which came home at the end of its trip. (7, 8)
 - **That a trip which has ended gets no visit,** and that no other is refused for that, by examples, on random trips and in the random histories. (9)
 - **That only the latest ADMIN_TOKEN signs in the first account,** also on a database in which that account had a token. (10)
-- Callers who race, retries, time zones, changes at midnight, a reader's limit on writes, and that the route refuses stays that fail the test for overlap.
+- **That one book's lapsed promises hold up no other book,** by random changes at midnight while another book can't be planned, and on the built server after 100 missed pickups. A change at midnight has to get the same reply as if the lapsed promises had been planned first. (15)
+- Callers who race, retries, time zones, a reader's limit on writes, and that the route refuses stays that fail the test for overlap.

@@ -39,7 +39,7 @@ fn cancel_all(
   edit tx: Tx,
   visits: sql.Writable<Visits, sql.Everyone>,
 ) -> Cancellation {
-  turn = planning.take_turn(edit tx)
+  turn = planning.take_turn(edit tx, :all_books)
   canceled = tx.execute_all<Visit>("update {visits} set is_canceled = true returning *")
   visit_ids = canceled.map(visit => visit.id)
   planning.update(edit tx, turn, :cancellation(visit_ids))

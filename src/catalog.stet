@@ -57,7 +57,7 @@ fn list_copies(_: SignedIn<Text>, filter: CopyFilter, paging: Paging) -> Page<Ca
 data NewCopy is Json { barcode: Name, language: Language }
 
 fn create_copy(staff: Staff<Text>, edit tx: Tx, id: Int, new: NewCopy) -> Created<CatalogCopy> {
-  turn = planning.take_turn(edit tx)
+  turn = planning.take_turn(edit tx, :book(id))
   _ = error.found(tx.find<Book>(access.books(), id))
   added = tx.execute_one<CatalogCopy>("""
     insert into {access.copies_for_staff(staff)} (book_id, language, barcode)
@@ -65,18 +65,18 @@ fn create_copy(staff: Staff<Text>, edit tx: Tx, id: Int, new: NewCopy) -> Create
     on conflict (barcode) do nothing returning *
     """)
     else fail error.conflict("Another copy has that barcode.", code: "barcode_taken")
-  planning.update(edit tx, turn, :book(id))
+  planning.update(edit tx, turn)
   Created(added)
 }
 
 // For a copy that's lost or worn out, so that it's promised to nobody. A loan of it stays open.
 fn retire_copy(staff: Staff<Text>, edit tx: Tx, id: Int) -> CatalogCopy {
-  turn = planning.take_turn(edit tx)
+  turn = planning.take_turn(edit tx, :book_of_copy(id))
   retired = error.found(
     tx.execute_one<CatalogCopy>(
       "update {access.copies_for_staff(staff)} set is_retired = true where id = {id} returning *"
     )
   )
-  planning.update(edit tx, turn, :book(retired.book_id))
+  planning.update(edit tx, turn)
   retired
 }

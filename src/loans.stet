@@ -128,7 +128,7 @@ fn show_loan(user: MaybeStaff<Text>, edit tx: Tx, id: Int) -> Loan {
 data NewLoan is Json { reader_id: Int, copy_id: Int }
 
 fn create_loan(staff: Staff<Text>, edit tx: Tx, new: NewLoan) -> Created<Loan> {
-  turn = planning.take_turn(edit tx)
+  turn = planning.take_turn(edit tx, :book_of_copy(new.copy_id))
   reader = access.reader_for_staff(staff, edit tx, new.reader_id)
     else fail error.bad_request("There is no such reader.", code: "unknown_reader")
   book = tx.find<CatalogCopy>(access.copies(), new.copy_id)
@@ -159,7 +159,7 @@ fn create_loan(staff: Staff<Text>, edit tx: Tx, new: NewLoan) -> Created<Loan> {
     update {reader.requests()} set loan_id = {id}
     where book_id = {book.book_id} and language = {book.language} and loan_id is null
     """)
-  planning.update(edit tx, turn, :book(book.book_id))
+  planning.update(edit tx, turn)
   Created(find(edit tx, access.loans_for_staff(staff).read_only(), id))
 }
 
@@ -175,7 +175,7 @@ fn renew_loan(borrower: Borrower, edit tx: Tx) -> Loan {
 }
 
 fn extend_loan(borrower: Borrower, edit tx: Tx) {
-  turn = planning.take_turn(edit tx)
+  turn = planning.take_turn(edit tx, :book_of_loan(borrower.loan_id))
   reader = borrower.reader
   loan = row.required(tx.find<LoanRow>(with_editions(reader.loans().read_only()), borrower.loan_id))
   book = row.required(tx.find<CatalogCopy>(access.copies(), loan.copy_id))
@@ -212,7 +212,7 @@ fn conflict_for(refusal: Refusal) -> error.Error {
 
 // A copy that's returned while a trip is under way is taken to be on the bus.
 fn record_return(staff: Staff<Text>, edit tx: Tx, id: Int) -> Loan {
-  turn = planning.take_turn(edit tx)
+  turn = planning.take_turn(edit tx, :book_of_loan(id))
   loans = access.loans_for_staff(staff)
   loan = find(edit tx, loans.read_only(), id)
   if loan.status is :returned { return loan }
@@ -225,6 +225,6 @@ fn record_return(staff: Staff<Text>, edit tx: Tx, id: Int) -> Loan {
     update {access.copies_for_staff(staff)}
     set aboard_trip_id = {trip_id}, aboard_on = {turn.today} where id = {loan.copy_id}
     """)
-  planning.update(edit tx, turn, :book(loan.book_id))
+  planning.update(edit tx, turn)
   find(edit tx, loans.read_only(), id)
 }

@@ -34,7 +34,8 @@ fn add_routes(edit router: http.Router<Text>) {
   cancellations.add_routes(edit router)
   requests.add_routes(edit router)
   packing.add_routes(edit router)
-  router.background(planning.follow_the_clock)
+  router.background(planning.find_lapsed_books)
+  router.background(planning.plan_lapsed_books)
   router.health("/healthz", () => true)
 }
 

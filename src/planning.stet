@@ -2,8 +2,8 @@
 // `take_turn`, and ends with `update` in the same transaction, so nobody sees the change without
 // what follows from it.
 import sql { Row }
-import time { Date }
 import server/db { Tx }
+import server/jobs
 import server/jobs_sql
 import ./access
 import ./facts { OpenLoan, OpenRequest, StaysByReader, StoredCopy, StoredDue, StoredPromise }
@@ -17,33 +17,35 @@ import ./rules/renewals
 import ./rules/schedules { BookCopy, Promise, Whereabouts }
 import ./turns { Turn }
 
-// What has changed. Books don't affect each other, so only those that it touches are looked at.
-pub type Change =
-  | timetable
-  | policy
-  | cancellation(visit_ids: List<Int>)
-  | move(was: Visit)
-  | time
-  | reader(Int)
+// The books that a change may touch. Books don't affect each other, so no others are planned.
+pub type Scope =
+  | all_books
+  | books_of_reader(Int)
   | book(Int)
+  | book_of_copy(Int)
+  | book_of_loan(Int)
+  | book_of_request(reader_id: Int, id: Int)
 
-// Plans also go stale by themselves, when a day ends with a book not collected or not returned.
-pub fn follow_the_clock() {
-  jobs_sql.every("update the plan", 15m, tx => { _ = take_turn(edit tx) })
-}
+// What has changed, where planning can't tell that from the rows.
+pub type Change = cancellation(visit_ids: List<Int>) | move(was: Visit) | other
 
 // Call this before reading anything that the change depends on. It first deals with what the
-// passing of time has done, so that it makes no difference whether the job has run yet.
-pub fn take_turn(edit tx: Tx) -> Turn {
-  turn = turns.wait(edit tx)
-  update(edit tx, turn, :time)
+// passing of time has done to those books, so that it makes no difference whether the job has run.
+pub fn take_turn(edit tx: Tx, scope: Scope) -> Turn {
+  turn = turns.wait(edit tx, same => books_in(edit same, scope))
+  lapsed = books_with_lapsed_promises(edit tx, turn)
+  plan_books(edit tx, turn, lapsed, :other)
   turn
 }
 
-pub fn update(edit tx: Tx, turn: Turn, change: Change) {
+// Plans the books that the turn was taken for.
+pub fn update(edit tx: Tx, turn: Turn, change: Change = :other) {
+  plan_books(edit tx, turn, turn.book_ids, change)
+}
+
+fn plan_books(edit tx: Tx, turn: Turn, book_ids: [Int], change: Change) {
   trip_under_way = facts.trip_under_way(edit tx, turn.today)
   if trip_under_way is some(trip_id) { note_what_was_packed(edit tx, turn, trip_id) }
-  book_ids = books_touched(edit tx, change, turn.today)
   if book_ids.is_empty() { return }
 
   timetable = facts.timetable(edit tx, turn, trip_under_way)
@@ -86,38 +88,78 @@ pub fn update(edit tx: Tx, turn: Turn, change: Change) {
 pub fn update_for_renewal(edit tx: Tx, turn: Turn, book_id: Int, borrower_id: Int) {
   others = access.everyones_requests().where("book_id = {book_id} and reader_id <> {borrower_id}")
   before = facts.promises(edit tx, access.promises_for(others))
-  update(edit tx, turn, :book(book_id))
+  update(edit tx, turn)
   renewals.check_pickups(before.values(), facts.promises(edit tx, access.promises_for(others)))
 }
 
-fn books_touched(edit tx: Tx, change: Change, today: Date) -> List<Int> {
-  var loans = access.everyones_loans().where("returned_on is null")
-  var requests = access.everyones_requests().where("loan_id is null")
-  match change {
-    :timetable | :policy | :cancellation(_) | :move(_) => {}
-    :time => return books_with_lapsed_promises(edit tx, today)
-    :book(id) => return [id]
-    :reader(id) => {
-      loans = loans.where("reader_id = {id}")
-      requests = requests.where("reader_id = {id}")
-    }
+fn books_in(edit tx: Tx, scope: Scope) -> List<Int> {
+  (copies, loans) = (access.copies(), access.everyones_loans())
+  requests = access.everyones_requests().where("loan_id is null")
+  match scope {
+    :all_books => tx.all<Int>("""
+      select book_id from {copies}
+      where id in (select loan.copy_id from {loans} where loan.returned_on is null)
+      union select book_id from {requests}
+      """)
+    :books_of_reader(id) => tx.all<Int>("""
+      select book_id from {copies} where id in (
+        select loan.copy_id from {loans} where loan.returned_on is null and loan.reader_id = {id})
+      union select book_id from {requests} where reader_id = {id}
+      """)
+    :book(id) => [id]
+    :book_of_copy(id) => tx.all<Int>("select book_id from {copies} where id = {id}")
+    :book_of_loan(id) => tx.all<Int>("""
+      select book_id from {copies} where id = (select loan.copy_id from {loans} where loan.id = {id})
+      """)
+    :book_of_request(reader_id, id) =>
+      tx.all<Int>("select book_id from {requests} where reader_id = {reader_id} and id = {id}")
   }
-
-  tx.all<Int>("""
-    select book_id from {access.copies()} where id in (select loan.copy_id from {loans})
-    union select book_id from {requests}
-    """)
 }
 
 // A promise lapses when the day of its pickup ends, or when its copy becomes overdue.
-fn books_with_lapsed_promises(edit tx: Tx, today: Date) -> List<Int> {
+fn books_with_lapsed_promises(edit tx: Tx, turn: Turn) -> List<Int> {
+  promises = access.everyones_promises().where("book_id = any({turn.book_ids})")
   tx.all<Int>("""
-    select book_id from {access.everyones_promises()}
-    join {access.visits()} on visit.id = promise.pickup_visit_id where visit.date < {today}
-    union select book_id from {access.everyones_promises()}
+    select book_id from {promises}
+    join {access.visits()} on visit.id = promise.pickup_visit_id where visit.date < {turn.today}
+    union select book_id from {promises}
     join {access.everyones_loans()} on loan.copy_id = promise.copy_id
-    where loan.returned_on is null and loan.earliest_due < {today}
+    where loan.returned_on is null and loan.earliest_due < {turn.today}
     """)
+}
+
+// Any number of books' promises can lapse in one night, so each book gets a job and a turn of its
+// own. Other changes can then come in between, and a book that fails holds up no other.
+data LapsedBooks {}
+
+LapsedBooks is jobs_sql.Queue<Text> {
+  name = "plan a book again"
+  Value = Int
+}
+
+pub fn find_lapsed_books() {
+  jobs_sql.every("update the plan", 15m, tx => {
+    turn = turns.wait(edit tx, same => books_in(edit same, :all_books))
+    if facts.trip_under_way(edit tx, turn.today) is some(trip_id) {
+      note_what_was_packed(edit tx, turn, trip_id)
+    }
+
+    for book_id in books_with_lapsed_promises(edit tx, turn) {
+      LapsedBooks {}.add(edit tx, "library", book_id)
+    }
+  })
+}
+
+// More at once would only wait for each other, ahead of the routes. A book that's given up on is
+// found again in the next round.
+pub fn plan_lapsed_books() {
+  LapsedBooks {}.run_calls(
+    :exact,
+    (_: Text, job: jobs.Job<Int>) => db.transaction(tx => {
+      _ = take_turn(edit tx, :book(job.value))
+    }),
+    jobs.Options { max_concurrent: 1, waits: [1m], give_up: :after_tries(3), poll_interval: 5s },
+  )
 }
 
 // A copy that was packed stays aboard, even if the promise that it was packed for is moved. One

@@ -40,11 +40,11 @@ fn replace_stays(reader: Reader, edit tx: Tx, new: Preferences) -> Preferences {
     fail error.bad_request("Two stays share a day.", code: "stays_overlap")
   }
 
-  turn = planning.take_turn(edit tx)
+  turn = planning.take_turn(edit tx, :books_of_reader(reader.id))
   stops.check_exist(edit tx, new.stays.map(stay => stay.stop_id))
   tx.execute("delete from {reader.stays()}")
   _ = tx.insert_all(reader.stays(), new.stays)
-  planning.update(edit tx, turn, :reader(reader.id))
+  planning.update(edit tx, turn)
   show_stays(reader, edit tx)
 }
 

@@ -143,7 +143,7 @@ fn show_request(user: MaybeStaff<Text>, edit tx: Tx, id: Int) -> Request {
 
 // The library needn't have a copy in that language yet. The request waits for one.
 fn create_request(reader: Reader, edit tx: Tx, wanted: Edition) -> Created<Request> {
-  turn = planning.take_turn(edit tx)
+  turn = planning.take_turn(edit tx, :book(wanted.book_id))
   _ = tx.find<Book>(access.books(), wanted.book_id)
     else fail error.bad_request("There is no such book.", code: "unknown_book")
 
@@ -158,17 +158,16 @@ fn create_request(reader: Reader, edit tx: Tx, wanted: Edition) -> Created<Reque
     on conflict (reader_id, book_id, language) where loan_id is null do nothing returning id
     """)
     else fail error.conflict("The reader has already asked for that.", code: "already_requested")
-  planning.update(edit tx, turn, :book(wanted.book_id))
+  planning.update(edit tx, turn)
   Created(find_own(edit tx, reader, id))
 }
 
 fn withdraw_request(reader: Reader, edit tx: Tx, id: Int) {
-  turn = planning.take_turn(edit tx)
-  request = find_own(edit tx, reader, id)
-  if request.status is :fulfilled {
+  turn = planning.take_turn(edit tx, :book_of_request(reader.id, id))
+  if find_own(edit tx, reader, id).status is :fulfilled {
     fail error.conflict("The book has already been lent.", code: "fulfilled")
   }
 
   tx.must_change("delete from {reader.requests()} where id = {id}")
-  planning.update(edit tx, turn, :book(request.book_id))
+  planning.update(edit tx, turn)
 }

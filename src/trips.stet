@@ -56,7 +56,7 @@ type NewVisits = List<NewVisit> where not it.is_empty(), "can't be empty"
 data NewTrip is Json { name: Name, visits: NewVisits }
 
 fn publish_trip(staff: Staff<Text>, edit tx: Tx, new: NewTrip) -> Created<Itinerary> {
-  turn = planning.take_turn(edit tx)
+  turn = planning.take_turn(edit tx, :all_books)
   id = row.required(
     tx.execute_one<Int>(
       "insert into {access.trips_for_staff(staff)} (name) values ({new.name}) returning id"
@@ -67,7 +67,7 @@ fn publish_trip(staff: Staff<Text>, edit tx: Tx, new: NewTrip) -> Created<Itiner
 }
 
 fn add_visit(staff: Staff<Text>, edit tx: Tx, id: Int, new: NewVisit) -> Created<Itinerary> {
-  turn = planning.take_turn(edit tx)
+  turn = planning.take_turn(edit tx, :all_books)
   _ = error.found(tx.find<Trip>(access.trips(), id))
   publish_visits(staff, edit tx, turn, id, [new])
   Created(itinerary(edit tx, id))
@@ -90,13 +90,13 @@ fn publish_visits(staff: Staff<Text>, edit tx: Tx, turn: Turn, trip_id: Int, vis
   added = tx.insert_all(access.visits_for_staff(staff), rows, on_conflict: "do nothing")
   if added < rows.size { fail time_is_taken() }
   check_no_shared_day(edit tx, trip_id)
-  planning.update(edit tx, turn, :timetable)
+  planning.update(edit tx, turn)
 }
 
 data NewTime is Json { date: Date, time: TimeOfDay }
 
 fn move_visit(staff: Staff<Text>, edit tx: Tx, id: Int, new: NewTime) -> Itinerary {
-  turn = planning.take_turn(edit tx)
+  turn = planning.take_turn(edit tx, :all_books)
   was = error.found(tx.find<Visit>(access.visits(), id))
   arrives_at = coming_moment(turn, new.date, new.time)
   if was.is_canceled {
