@@ -168,6 +168,11 @@ pub fn Reader.try_borrow(self, copy_id: Int) -> Reply {
   librarian().post("/loans", json.object().put("reader_id", @id).put("copy_id", copy_id).finish())
 }
 
+pub fn Reader.try_record_loan(self, copy_id: Int, handed_over: Bool) -> Reply {
+  body = json.object().put("reader_id", @id).put("copy_id", copy_id).put("handed_over", handed_over)
+  librarian().post("/loans", body.finish())
+}
+
 pub fn Reader.borrow(self, copy_id: Int) -> Int { created_id(@try_borrow(copy_id)) }
 
 pub fn Reader.try_renew(self, loan_id: Int) -> Reply { @client.post("/loans/{loan_id}/renew", "") }

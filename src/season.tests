@@ -49,6 +49,19 @@ pub fn begin() -> Season {
   )
 }
 
+// Trip A takes three days instead, and its visits have these ids. B, C and D take one day each.
+pub const a_maze = 1
+pub const a_karasjohka = 2
+pub const a_guovdageaidnu = 3
+
+pub fn begin_with_a_long_trip() -> Season {
+  scenes.set_policy(7, 2)
+  begin_with(() => {
+    publish([(maze, 7, 16), (scenes.add_stop("Kárášjohka"), 8, 10), (guovdageaidnu, 9, 18)])
+    for day in [28, 49, 70] { publish([(guovdageaidnu, day, 14), (maze, day, 16)]) }
+  })
+}
+
 // The same stops, readers and book, with other trips.
 pub fn begin_with(publish_trips: fn()) -> Season {
   _ = (scenes.add_stop("Máze"), scenes.add_stop("Guovdageaidnu"))

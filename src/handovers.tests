@@ -1,0 +1,81 @@
+// Recording a loan whose reader already has the copy. season.tests describes the library.
+import keys { KeyChecks }
+import server/scenarios { Reply, becomes_true }
+import ./scenes { librarian, test_keys, with_server }
+import ./season { Season, a_maze }
+
+with scenarios
+with Keys, KeyChecks = test_keys()
+
+// The ids of Elle's request and Niila's.
+const hers = 1
+const his = 2
+
+// Elle was handed B-001 on day 7, and the crew has had no signal until noon on day 8.
+fn with_unrecorded_handover(scene: fn(Season)) {
+  with_server(() => {
+    library = season.begin_with_a_long_trip()
+    _ = (library.elle.ask_for(library.book_id), library.niila.ask_for(library.book_id))
+    expect season.request(hers) == "promised from 7 to 28"
+    season.go_to_noon(8)
+    expect becomes_true(1m, () => season.request(his) == "promised from 9 to 28")
+    scene(library)
+  })
+}
+
+fn refusal(reply: Reply) -> Text { "{reply.status()} {reply.text_at("code")}" }
+
+test "a handover can be recorded the next day, though the copy is promised to another by then" {
+  with_unrecorded_handover(library => {
+    (elle, copy_id) = (library.elle, library.copy_id)
+    expect refusal(elle.try_borrow(copy_id)) == "409 promised_to_another"
+    expect refusal(elle.try_record_loan(copy_id, handed_over: false)) == "409 promised_to_another"
+
+    lent = elle.try_record_loan(copy_id, handed_over: true)
+    expect season.loan(scenes.created_id(lent)) == "due on 28"
+    expect lent.text_at("lent_on") == "2027-03-09"  // day 8
+    expect season.request(hers) == "fulfilled" and season.request(his) == "promised from 49 to 70"
+    expect librarian().get("/requests/{his}").json_at("delayed_by") == "[]"
+    expect season.list(:a) == "" and season.list(:b) == "collect B-001 elle 28"
+    expect season.list(:c) == "pack B-001 niila 49"
+  })
+}
+
+test "every other refusal stands for a copy that's been handed over" {
+  with_unrecorded_handover(library => {
+    (niila, copy_id) = (library.niila, library.copy_id)
+    expect library.elle.try_record_loan(copy_id, handed_over: true).status() == 201
+    worn = scenes.add_copy(library.book_id, "sma", "B-002")
+    expect librarian().post("/copies/{worn}/retire", "").status() == 200
+    before = ["/loans", "/requests"].map(path => librarian().get(path).body)
+
+    expect refusal(niila.try_record_loan(copy_id, handed_over: true)) == "409 on_loan"
+    expect refusal(niila.try_record_loan(worn, handed_over: true)) == "409 retired"
+    body = `{"reader_id":3,"copy_id":1,"handed_over":true}`
+    expect niila.client.post("/loans", body).status() == 403
+    for value in [`"yes"`, "null"] {
+      expect librarian().post("/loans", body.replace("true", value)).status() == 400
+    }
+
+    expect refusal(librarian().post("/loans", body.replace("3", "9"))) == "400 unknown_reader"
+    expect refusal(niila.try_record_loan(9, handed_over: true)) == "400 unknown_copy"
+    expect ["/loans", "/requests"].map(path => librarian().get(path).body) == before
+  })
+}
+
+test "a due date is corrected by returning the copy, and lending it again as handed over" {
+  with_server(() => {
+    library = season.begin_with_a_long_trip()
+    (loan, request) = (library.lend_to_elle(), library.niila.ask_for(library.book_id))
+    for day in [18, 10] { expect season.try_move(a_maze, day, "16:00").status() == 200 }
+    expect season.loan(loan) == "due on 28"
+    scenes.take_back(loan)
+    expect season.request(request) == "promised from 9 to 28"
+
+    lent = library.elle.try_record_loan(library.copy_id, handed_over: true)
+    expect season.loan(scenes.created_id(lent)) == "due on 10"
+    expect season.request(request) == "promised from 28 to 49"
+    expect librarian().get("/requests/{request}").json_at("delayed_by") == "[]"
+    expect season.list(:a) == "collect B-001 elle 10" and season.list(:b) == "pack B-001 niila 28"
+  })
+}
