@@ -26,6 +26,7 @@ pub type Action =
   | ask(Who, edition: Pick)
   | withdraw(request: Pick)
   | borrow(Who, book: Pick)
+  | record_handover(Who, book: Pick)
   | renew(loan: Pick, is_by_librarian: Bool)
   | give_back(loan: Pick)
   | move(Who, Stop)
@@ -179,6 +180,7 @@ pub fn Diary.act(edit self, action: Action) {
       @requests.retain(other => other != request)
     }
     :borrow(who, pick) => @borrow(@readers[who], choose(@copies, pick) else return)
+    :record_handover(who, pick) => @record_handover(@readers[who], choose(@copies, pick) else return)
     :renew(pick, is_by_librarian) => @renew(pick, is_by_librarian)
     :give_back(pick) => @take_back((choose(@loans, pick) else return).id)
     :move(who, stop) => @stay_at(@readers[who], [(stop, @today, 31)])
@@ -246,9 +248,24 @@ fn Diary.borrow(edit self, reader: Reader, book: Stocked) {
   expect reader.try_borrow(book.id).text_at("code") == code
 }
 
+// Rule 16. This doesn't look at the promises.
+fn Diary.record_handover(edit self, reader: Reader, book: Stocked) {
+  reply = reader.try_record_loan(book.id, handed_over: true)
+  if book.is_retired {
+    expect reply.text_at("code") == "retired"
+  } else if @loans.any(loan => loan.copy_id == book.id) {
+    expect reply.text_at("code") == "on_loan"
+  } else {
+    @note_loan(scenes.created_id(reply), reader, book)
+  }
+}
+
 fn Diary.lend(edit self, reader: Reader, book: Stocked) {
+  @note_loan(reader.borrow(book.id), reader, book)
+}
+
+fn Diary.note_loan(edit self, id: Int, reader: Reader, book: Stocked) {
   @actor_id = reader.id
-  id = reader.borrow(book.id)
   @loans.push(Lent { id, reader_id: reader.id, copy_id: book.id })
   @shortest_by_loan[id] = @shortest_loan
   @requests.retain(request => request.reader_id != reader.id or request.edition != book.edition)

@@ -5,7 +5,7 @@ import time { Date }
 import server/scenarios
 import ./diary {
   Action, Asked, Days, DaysLater, Diary, Hour, Lent, OwnDelay, Pick, Shown, ShownDelay, ShownLoan,
-  ShownRequest, busy_library, ends_by, look,
+  ShownRequest, Who, busy_library, ends_by, look,
 }
 import ./rules/meetings { Visit }
 import ./scenes { test_keys, with_server }
@@ -333,6 +333,17 @@ test "no history of many moves breaks a rule" (
   for (action, visit, days, hour) in steps {
     // The nearest visits have the most arranged for them.
     actions.extend([action, :move_visit(visit % 4, days else 0, hour)])
+  }
+
+  check_history(actions)
+}
+
+// A reader turns out to have a copy, perhaps one whose return has just been recorded.
+test "no history of many handovers breaks a rule" (steps: [(Action, Pick, Who, Pick); 6]) {
+  set_time_limit(10m)
+  var actions = List<Action>()
+  for (action, loan, who, book) in steps {
+    actions.extend([action, :give_back(loan), :record_handover(who, book)])
   }
 
   check_history(actions)
