@@ -1,9 +1,7 @@
 # Notes
 
 ## Open questions
-Each says what the service does until the owner decides.
-
-- **Should a loan go with a visit that's moved to an earlier day?** It doesn't, since nothing brings a due date forward. It's rescheduled as if the visit were canceled, so moving a visit from day 28 to day 27 can make a book due on day 49. So can moving it to day 29 and back. If loans went with it, a reader who came on the day they'd been told would be overdue. Rule 11 would still hold some back, and a loan doesn't record its shortest loan apart from its due date.
+None.
 
 ## Rules that must always hold
 1. My book is never overdue before I've had a scheduled chance to return it.
@@ -21,6 +19,7 @@ Each says what the service does until the owner decides.
 13. Moving a visit to another hour of the same day never changes the day that a book I have is due.
 14. A refused move changes nothing.
 15. Missed pickups of other books never stop me from lending or returning this one.
+16. No promise stops me from recording a loan that's been handed over.
 
 ## Other rules that a user would notice
 - A loan keeps the shortest loan that it was lent under, even while it's unscheduled. For a loan from before there was a policy, that's 1 day. A renewal, and a request's `due`, go by the present policy.
@@ -31,7 +30,8 @@ Each says what the service does until the owner decides.
 - Cancellations and changes of stays treat a renewed due date like any other, and leave the count of renewals alone.
 - A change of stays may keep a book longer than a renewal could. It uses no renewal, and may make another reader's pickup later.
 - An overdue loan is on the packing list at its borrower's next visit, as well as at the one that they missed.
-- Nothing brings a loan's due date forward, not even a replacement visit, a moved one or a change of stops. A visit that's moved, or replaces a canceled one, may be at an earlier hour of the same day. If a mistyped visit has pushed a due date far off, return the copy and lend it again.
+- Nothing brings a loan's due date forward, not even a replacement visit, a moved one or a change of stops. A visit that's moved, or replaces a canceled one, may be at an earlier hour of the same day. If a mistyped visit has pushed a due date far off, return the copy and lend it again with `handed_over` true.
+- A loan doesn't go with its visit to an earlier day. It's rescheduled as if the visit were canceled, so moving a visit from day 28 to day 27 can make a book due on day 49. So can moving it to day 29 and back.
 - A request's `due` is a forecast, and may move either way with its pickup, also after a cancellation.
 - An older request doesn't change copies to let a newer one in. It gets the copy that it had, or else the first that suits, even if that keeps a newer one waiting.
 - A reader who misses a pickup keeps their place. The request moves to their next meeting, until they or a librarian withdraw it.
@@ -44,7 +44,7 @@ Each says what the service does until the owner decides.
 - A copy can be promised at the very visit where it's due back, but it can't be lent until its return is recorded.
 - A copy that's overdue, or has no due date, is promised to nobody. Nor does anyone follow a reader who has no visit to return it at.
 - A missed pickup, or a promise of a copy that has become overdue, is planned again within about 15 minutes of midnight, and before any change that touches its book. Other books' lapsed promises, however many, never fail a loan, return, renewal, request or withdrawal, or adding or retiring a copy.
-- A librarian may lend a copy on any day, with or without a request, unless it wouldn't be due back in time for another reader's promise.
+- A librarian may lend a copy on any day, with or without a request, unless it wouldn't be due back in time for another reader's promise. With `handed_over` true, that promise gives way.
 - Changing stays afterward doesn't excuse an overdue book. Canceling its due visit afterward does.
 - A visit can't be published in the past, or moved there. A canceled one can't be moved or restored, so publish another.
 - A librarian may move a visit until its day ends, even if its hour has passed. It keeps its id, trip and stop.

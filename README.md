@@ -76,13 +76,14 @@ Bodies are JSON, of up to 64 KiB. Every route but `GET /healthz` needs a bearer 
 | `DELETE /readers/:id/requests/:id` | that reader | | |
 | `GET /requests`, `/requests/:id` | their reader | `reader_id?`, `book_id?`, `status?`, `delayed?` | `waiting`, `promised` or `fulfilled` |
 | `GET /loans`, `/loans/:id` | their reader | `reader_id?`, `copy_id?`, `status?` | `due`, `unscheduled`, `overdue` or `returned`. Each loan counts its `renewals` |
-| `POST /loans` | librarian | `reader_id`, `copy_id` | Fulfills the reader's request, if they have one |
+| `POST /loans` | librarian | `reader_id`, `copy_id`, `handed_over?` | Fulfills the reader's request, if they have one. See Loans |
 | `POST /loans/:id/renew` | their reader | | Returns the loan, or a 409 that's listed under Renewals |
 | `POST /loans/:id/return` | librarian | | |
 
 A reader may send 1,000 writes in 24 hours to each copy of the server, and then gets 429. A librarian may do all that a reader may, for any reader, and has no such limit. A language is one of the ISO 639-3 codes `sma`, `sju`, `sje`, `smj`, `sme`, `sjk`, `smn`, `sms`, `sia`, `sjd` and `sjt`.
 
 ## How it decides
+- **Loans.** A loan gets 409 `retired` for a retired copy, or else `promised_to_another` if the copy wouldn't be due back in time for another reader's pickup, or else `on_loan`. If the reader already has the copy, as when the crew had no signal, send `"handed_over": true`. The loan is then never refused with `promised_to_another`. It's an ordinary loan, made on the day that it's recorded. The book's requests are planned again around it, which adds nothing to `delayed_by`. **To correct a due date that a mistyped visit has pushed far off, record the copy's return, and lend it again with `handed_over` true.** Don't do that with a retired copy, which can't be lent again.
 - **Due dates.** A loan's `due` is its reader's first meeting that's at least `shortest_loan_days` after the day it's lent. A meeting is a visit to the stop that they use that day. A later change of policy doesn't affect the loan. It's overdue once its due day has ended. With no such visit it's `unscheduled`, and can't be overdue. If the visit is canceled, or the reader moves away before it, the book is due at their first meeting after today that's no earlier than the old date.
 - **Renewals.** A renewed loan is due at the first meeting that's at least the present `shortest_loan_days` after its due date, or after today if it's overdue. A refusal changes nothing, and has the first of these codes that applies:
   1. `returned`.
@@ -152,7 +153,7 @@ The database refuses a commit that would break one of these, whichever route or 
 - The first account has no stored token. The upgrade that added this ended any that it had. (10)
 
 ### Only tested
-- **That the server gives those functions the right rows, in order, and saves and shows their answers.** Random histories of the whole server, at the library and on the road, check rules 1 to 5 and 11 to 14 after each step. They also check that each request has its earliest pickup, that a loan or a move is refused just when it should be, that a refused renewal changes nothing, that a move adds no delay, and that delays are reported until they end.
+- **That the server gives those functions the right rows, in order, and saves and shows their answers.** Random histories of the whole server, at the library and on the road, check rules 1 to 5, 11 to 14 and 16 after each step. They also check that each request has its earliest pickup, that a loan or a move is refused just when it should be, that a refused renewal changes nothing, that a move or a loan adds no delay, and that delays are reported until they end.
 - **What a reader can learn of another.** (6) Every route is tried with another reader's ids. Some scenes are played twice, with one reader's stop, request or loan changed, and another has to be sent the same bytes. In the random histories, a step for one reader may only affect those who wait behind them, and a reader's delays may name no visit but their own pickup. How long a reply takes isn't tested.
 - **Packing lists,** with their overdue lines, by examples and on random days on the road. Those also check that a trip which has left is never told to pack anything more, and that no list passes on a copy which came home at the end of its trip. (7, 8)
 - **That a trip which has ended gets no visit,** and that no other is refused for that, by examples, on random trips and in the random histories. (9)

@@ -125,7 +125,8 @@ fn show_loan(user: MaybeStaff<Text>, edit tx: Tx, id: Int) -> Loan {
   find(edit tx, access.visible_loans(user), id)
 }
 
-data NewLoan is Json { reader_id: Int, copy_id: Int }
+// `handed_over` says that the reader already has the copy, so any promise of it has to give way.
+data NewLoan is Json { reader_id: Int, copy_id: Int, handed_over: Bool = false }
 
 fn create_loan(staff: Staff<Text>, edit tx: Tx, new: NewLoan) -> Created<Loan> {
   turn = planning.take_turn(edit tx, :book_of_copy(new.copy_id))
@@ -140,7 +141,7 @@ fn create_loan(staff: Staff<Text>, edit tx: Tx, new: NewLoan) -> Created<Loan> {
   stays = tx.all<Stay>("select * from {reader.stays()}")
   shortest = facts.policy(edit tx).shortest_loan_days
   due = due_dates.for_new_loan(stays, facts.visits_from(edit tx, turn.today), turn.today, shortest)
-  if breaks_a_promise(staff, edit tx, new, due) {
+  if not new.handed_over and breaks_a_promise(staff, edit tx, new, due) {
     fail error.conflict(
       "That copy wouldn't be back in time for another reader.",
       code: "promised_to_another",
