@@ -49,10 +49,9 @@ pub fn begin() -> Season {
   )
 }
 
-// Trip A takes three days instead, and its visits have these ids. B, C and D take one day each.
+// Trip A takes three days instead, and its first visits have these ids. B, C and D take one day each.
 pub const a_maze = 1
 pub const a_karasjohka = 2
-pub const a_guovdageaidnu = 3
 
 pub fn begin_with_a_long_trip() -> Season {
   scenes.set_policy(7, 2)

@@ -1,0 +1,89 @@
+// Trips whose first days are canceled afterward. season.tests describes the library.
+import keys { KeyChecks }
+import server/scenarios { becomes_true, wait }
+import ./scenes { cancel, test_keys, with_server }
+import ./season { Season, a_karasjohka, a_maze }
+
+with scenarios
+with Keys, KeyChecks = test_keys()
+
+// The ids of Elle's request and Niila's.
+const hers = 1
+const his = 2
+
+// Elle is to get B-001 on day 7.
+fn with_first_pickup(scene: fn(Season)) {
+  with_server(() => {
+    library = season.begin_with_a_long_trip()
+    expect season.request(library.elle.ask_for(library.book_id)) == "promised from 7 to 28"
+    scene(library)
+  })
+}
+
+// Day 0 is 1 March.
+fn go_to(day: Int, after_midnight: Duration) { scenes.go_to(day + 1, after_midnight) }
+
+test "a canceled pickup puts nothing on a bus that leaves the next day, whenever it's canceled" {
+  with_first_pickup(library => {
+    (day, at) = each((7, 23h + 50m), (8, 1m), (8, 7h))
+    go_to(day, at)
+    wait(each(0s, 30s))  // for the job
+    _ = cancel(a_maze)
+    go_to(8, 12h)
+    _ = library.niila.ask_for(library.book_id)
+    expect season.request(hers) == "promised from 28 to 49"
+    expect season.request(his) == "promised from 70" and season.list(:a) == ""
+  })
+}
+
+test "a copy whose pickup was missed is on the bus, until that visit turns out to be canceled" {
+  with_first_pickup(library => {
+    go_to(8, 12h)
+    _ = library.niila.ask_for(library.book_id)
+    expect season.request(his) == "promised from 9 to 28"
+
+    go_to(each(8, 9), 13h)
+    expect cancel(a_maze).int_at("delayed_requests.size") == 2
+    expect season.request(his) == "promised from 70" and season.list(:a) == ""
+  })
+}
+
+test "a bus that leaves a day late has a copy that a missed pickup has freed for its list" {
+  with_first_pickup(library => {
+    _ = library.niila.ask_for(library.book_id)
+    go_to(8, 7h)
+    if each(true, false) {
+      expect becomes_true(1m, () => season.list(:a) == "pack B-001 niila 9")
+    }
+
+    _ = cancel(a_maze)
+    expect season.request(his) == "promised from 9 to 28"
+    expect season.list(:a) == "pack B-001 niila 9"
+  })
+}
+
+test "a bus that leaves two days late has what was requested the day before" {
+  with_first_pickup(library => {
+    go_to(8, 12h)
+    _ = library.niila.ask_for(library.book_id)
+    go_to(9, 7h)
+    for visit_id in each([a_maze, a_karasjohka], [a_karasjohka, a_maze]) { _ = cancel(visit_id) }
+    expect season.list(:a) == "pack B-001 niila 9"
+  })
+}
+
+test "a bus that leaves late hasn't a copy that was only to be passed on after a canceled pickup" {
+  with_server(() => {
+    library = scenes.small_library()
+    (inland, coast, niila) = (library.inland, library.coast, library.niila)
+    trip = scenes.publish([(inland, 2), (inland, 3), (coast, 4)])
+    _ = [9, 16].map(day => scenes.publish([(inland, day), (coast, day)]))
+    _ = (library.elle.ask_for(library.book_id), niila.ask_for(library.book_id))
+    expect niila.request(his) == "promised {scenes.march(4)}"
+
+    scenes.go_to(4, 7h)
+    _ = (cancel(trip.visits[0]), cancel(trip.visits[1]))
+    expect season.list(:a) == "" and library.elle.withdraw(hers).status() == 204
+    expect niila.request(his) == "promised {scenes.march(9)}"
+  })
+}
