@@ -21,6 +21,7 @@ type Pick = Int where 0 <= it <= 3
 
 type Action =
   | ask(Who, CopyId)
+  | withdraw(Pick)
   | borrow(Who, CopyId)
   | give_back(CopyId)
   | hand_out
@@ -28,10 +29,11 @@ type Action =
   | move_visit(Pick, Days, is_early: Bool)
   | cancel(Pick)
   | cancel_today
+  | cancel_earlier_days
   | next_day
 
 data ShownLoan { id: Int, reader_id: Int, copy_id: Int, status: Text, due: Visit? }
-data ShownPromise { reader_id: Int, copy_id: Int, pickup: Visit, due: Visit? }
+data ShownPromise { id: Int, reader_id: Int, copy_id: Int, pickup: Visit, due: Visit? }
 data ShownLine { action: Text, visit_id: Int, reader_id: Int, copy_id: Int }
 data LoanPage is Json { items: List<ShownLoan> }
 data PromisePage is Json { items: List<ShownPromise> }
@@ -67,10 +69,11 @@ type Diary {
   today: Int = 1,
   added_visits: Int = 0,
   among_returns: Map<Int, Collected> = Map(),  // by the copy's id
-  // The trips and copies that the latest lists had as packed or already collected, and the last day
-  // on which each such pair was listed.
+  // The trips and copies that the latest lists had as packed or already collected.
   listed: List<(Int, Int)> = [],
-  last_listed_on: Map<(Int, Int), Int> = Map(),
+  calling: (Int, Int)? = none,  // the trip that had a visit on the day of those lists, and that day
+  // a trip, a day that it could leave on, and a copy
+  listed_at_start: Set<(Int, Int, Int)> = Set(),
 }
 
 fn Diary.trip_on(self, day: Int) -> Int? {
@@ -100,6 +103,10 @@ fn Diary.cancel(edit self, visits: [Visit]) {
 fn Diary.act(edit self, action: Action) {
   match action {
     :ask(who, copy_id) => expect @readers[who].try_ask_for(copy_id).status() is 201 | 409
+    :withdraw(pick) => if promises().get(pick) is some(promise) {
+      expect librarian().delete("/readers/{promise.reader_id}/requests/{promise.id}").status()
+        == 204
+    }
     :borrow(who, copy_id) => @lend(@readers[who].id, copy_id)
     :give_back(copy_id) => for loan in open_loans() {
       if loan.copy_id == copy_id { @take_back(loan) }
@@ -126,6 +133,7 @@ fn Diary.act(edit self, action: Action) {
       @cancel([it])
     }
     :cancel_today => @cancel(@visits.filter(visit => visit.date.day == @today))
+    :cancel_earlier_days => @cancel(@visits.filter(visit => visit.date.day < @today))
     :next_day => {
       @today += 1
       scenes.go_to(@today, 9h)
@@ -152,9 +160,9 @@ fn Diary.comes_back_before(self, promise: ShownPromise, dues: [Visit]) -> Bool {
   dues.any(due => due.trip_id == trip_id and due.arrives_at <= promise.pickup.arrives_at)
 }
 
-fn Diary.check_lists(edit self) {
-  for pair in replace(edit @listed, []) { @last_listed_on[pair] = @today }
-
+fn Diary.check_lists(edit self, is_new_day: Bool) {
+  earlier = replace(edit @listed, [])
+  var to_pack = List<(Int, Int)>()
   (loans, promised) = (open_loans(), promises())
   lines = [1, 2, 3].flat_map(
     id => json.decode<ShownList>(librarian().get("/trips/{id}/packing-list").body).lines
@@ -169,10 +177,28 @@ fn Diary.check_lists(edit self) {
       + promised.filter(other => other.copy_id == copy_id).filter_map(other => other.due)
     action = if @comes_back_before(promise, dues) { "pass_on" } else { "pack" }
     expect handovers.has(ShownLine { action, visit_id: pickup.id, reader_id, copy_id })
-    if action == "pack" { expect @can_be_packed(pickup.trip_id, copy_id) }
+    if action == "pack" { to_pack.push((pickup.trip_id, copy_id)) }
     if action == "pack" or @comes_back_before(promise, []) {
       @listed.push((pickup.trip_id, copy_id))
     }
+  }
+
+  @note_start_of_day(earlier, is_new_day)
+  for (trip_id, copy_id) in to_pack { expect @can_be_packed(trip_id, copy_id) }
+}
+
+// A trip's first day starts with the list that it had before. So does a day that has just been
+// given a visit. Any other starts once yesterday's missed pickups are off the list.
+fn Diary.note_start_of_day(edit self, earlier: [(Int, Int)], is_new_day: Bool) {
+  today = @today
+  calling =
+    @visits.first_where(visit => visit.date.day == today).map(visit => (visit.trip_id, today))
+  if replace(edit @calling, calling) == calling { return }
+
+  (trip_id, _) = calling else return
+  listed = if is_new_day and @trip_on(today - 1) == trip_id { copy @listed } else { copy earlier }
+  for (id, copy_id) in listed {
+    if id == trip_id { @listed_at_start.add((trip_id, today, copy_id)) }
   }
 }
 
@@ -188,12 +214,12 @@ fn check_overdue_lines(lines: [ShownLine], loans: [ShownLoan]) {
 
 // Either the bus is still at home, or the copy was on its list when it left.
 fn Diary.can_be_packed(self, trip_id: Int, copy_id: Int) -> Bool {
-  @trip_on(@today) != trip_id
-    or (@last_listed_on.get((trip_id, copy_id)) is some(day) and @trip_on(day) == trip_id)
+  first = @visits.first_where(visit => visit.trip_id == trip_id) else panic("it has a pickup")
+  first.date.day > @today or @listed_at_start.has((trip_id, Int(first.date.day), copy_id))
 }
 
-// Three trips of two days. Every copy is lent, and has a queue.
-fn busy_library(has_days_off: Bool) -> Diary {
+// Four readers, and three copies on the shelf.
+fn new_library(publish_trips: fn(Int, Int)) -> Diary {
   library = scenes.small_library()
   for id in 2..=3 {
     _ = scenes.add_copy(scenes.add_book("Book {id}"), "sme", "P{id}")
@@ -207,12 +233,28 @@ fn busy_library(has_days_off: Bool) -> Diary {
   ]
   readers[2].stay_at([(library.inland, 1, 31)])
   readers[3].stay_at([(library.coast, 1, 31)])
-  first_days = if has_days_off { [2, 5, 8] } else { [2, 4, 6] }
-  for day in first_days {
-    _ = scenes.publish([(library.inland, day), (library.inland, day + 1), (library.coast, day + 1)])
-  }
+  publish_trips(library.inland, library.coast)
+  Diary { readers, visits: visits_going_ahead() }
+}
 
-  var diary = Diary { readers, visits: visits_going_ahead() }
+// Three trips of three days, the first of which begins on 2 March.
+fn quiet_library() -> Diary {
+  new_library(
+    (inland, coast) => for day in [2, 9, 16] {
+      _ = scenes.publish([(inland, day), (coast, day + 1), (coast, day + 2)])
+    }
+  )
+}
+
+// Three trips of two days. Every copy is lent, and has a queue.
+fn busy_library(has_days_off: Bool) -> Diary {
+  first_days = if has_days_off { [2, 5, 8] } else { [2, 4, 6] }
+  var diary = new_library(
+    (inland, coast) => for day in first_days {
+      _ = scenes.publish([(inland, day), (inland, day + 1), (coast, day + 1)])
+    }
+  )
+
   for who in 0..3 {
     diary.act(:borrow(who, who + 1))
     for later in 1..=3 { diary.act(:ask((who + later) % 4, who + 1)) }
@@ -221,13 +263,13 @@ fn busy_library(has_days_off: Bool) -> Diary {
   diary
 }
 
-fn check_history(has_days_off: Bool, actions: [Action]) {
+fn check_history(set_up: fn() -> Diary, actions: [Action]) {
   with_server(() => {
-    var diary = busy_library(has_days_off)
-    diary.check_lists()
+    var diary = set_up()
+    diary.check_lists(is_new_day: false)
     for action in actions {
       diary.act(action)
-      diary.check_lists()
+      diary.check_lists(is_new_day: action is :next_day)
     }
   })
 }
@@ -239,7 +281,7 @@ test "a list always says where each copy will be" (
 ) {
   set_time_limit(5m)
   opening: List<Action> = if starts_on_the_road { [:next_day] } else { [] }
-  check_history(has_days_off, opening + actions[..])
+  check_history(() => busy_library(has_days_off), opening + actions[..])
 }
 
 // Few of the histories above last long enough for this.
@@ -255,7 +297,7 @@ test "a list says where each copy will be when a visit is added late" (
   actions.extend(on_the_road)
   for _ in 0..more_nights { actions.push(:next_day) }
   for (stop, days) in late { actions.push(:add_visit(1, stop, days)) }
-  check_history(true, actions + afterward[..])
+  check_history(() => busy_library(has_days_off: true), actions + afterward[..])
 }
 
 test "a list says where each copy will be when visits are moved on the road" (
@@ -268,5 +310,25 @@ test "a list says where each copy will be when visits are moved on the road" (
     actions.extend([:move_visit(visit, days, is_early), action])
   }
 
-  check_history(true, actions)
+  check_history(() => busy_library(has_days_off: true), actions)
+}
+
+// Above, the queues are so long that a copy seldom leaves a list.
+test "a bus that leaves late has only what's on its list, whenever its first days are canceled" (
+  requests: [(Who, CopyId); 3],
+  nights: Days,
+  on_the_road: [Action; 2],
+  late_requests: [(Who, CopyId); 3],
+  canceled_after: Pick,
+) {
+  set_time_limit(5m)
+  var actions = requests.map(((who, copy_id)) => Action.ask(who, copy_id))
+  actions.extend([:next_day, on_the_road[0]])
+  for _ in 0..nights { actions.push(:next_day) }
+  var late = late_requests.map(((who, copy_id)) => Action.ask(who, copy_id))
+  late.insert(canceled_after, :cancel_earlier_days)
+  actions.extend(late)
+  actions.extend([on_the_road[1], :next_day, :cancel_earlier_days])
+  for copy_id in 1..=3 { actions.push(:ask(3, copy_id)) }
+  check_history(() => quiet_library(), actions)
 }
