@@ -38,7 +38,8 @@ None.
 - There's one bus, so two trips can't share a day.
 - A trip whose visits are all canceled afterward no longer counts as ended, so it takes visits again. What was returned on it is packed.
 - A trip's packing closes at the start of its first day. After that it's only promised copies that were packed for it, or that come back on it. So a trip that's published on its own first day has nothing to pack. One that's moved to begin today has what was on its list.
-- If all of a trip's visits so far are canceled or moved to later days, the bus is taken not to have left, and its packing opens again. When it leaves on a later day, it has only what's on its list then.
+- If all of a trip's visits so far are canceled or moved to later days, the bus is taken not to have left, and its packing opens again. When it leaves on a later day, it has only what's on its list then. A pickup on an earlier day that's canceled doesn't count, whenever it's canceled.
+- If a trip's first days are canceled afterward, the bus left with the list from the start of its new first day, once the lapsed promises had been planned again. A reader who has since been promised another copy from the shelf loses that pickup, and is reported as delayed.
 - A copy that's returned on a day of a trip is taken to be on the bus. It's only passed on if its return was on a day of the trip then, and that still is one. A trip's days run from its first visit that isn't canceled to its last.
 - Nothing new is promised at a visit whose time has come. What was promised there doesn't lapse until the day ends, since the bus may be late, but an older request can still take its copy. The visit also stays the reader's next one until then.
 - A copy can be promised at the very visit where it's due back, but it can't be lent until its return is recorded.

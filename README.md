@@ -155,7 +155,7 @@ The database refuses a commit that would break one of these, whichever route or 
 ### Only tested
 - **That the server gives those functions the right rows, in order, and saves and shows their answers.** Random histories of the whole server, at the library and on the road, check rules 1 to 5, 11 to 14 and 16 after each step. They also check that each request has its earliest pickup, that a loan or a move is refused just when it should be, that a refused renewal changes nothing, that a move or a loan adds no delay, and that delays are reported until they end.
 - **What a reader can learn of another.** (6) Every route is tried with another reader's ids. Some scenes are played twice, with one reader's stop, request or loan changed, and another has to be sent the same bytes. In the random histories, a step for one reader may only affect those who wait behind them, and a reader's delays may name no visit but their own pickup. How long a reply takes isn't tested.
-- **Packing lists,** with their overdue lines, by examples and on random days on the road. Those also check that a trip which has left is never told to pack anything more, and that no list passes on a copy which came home at the end of its trip. (7, 8)
+- **Packing lists,** with their overdue lines, by examples and on random days on the road. Those also check that a trip which has left is never told to pack anything more, however late its first days are canceled, and that no list passes on a copy which came home at the end of its trip. (7, 8)
 - **That a trip which has ended gets no visit,** and that no other is refused for that, by examples, on random trips and in the random histories. (9)
 - **That only the latest ADMIN_TOKEN signs in the first account,** also on a database in which that account had a token. (10)
 - **That one book's lapsed promises hold up no other book,** by random changes at midnight while another book can't be planned, and on the built server after 100 missed pickups. A change at midnight has to get the same reply as if the lapsed promises had been planned first. (15)

@@ -10,6 +10,7 @@ limits src/main.stet
   only src/facts, src/planning may use src/access.everyones_stays, src/access.everyones_loans
   only src/facts, src/planning may use src/access.everyones_requests, src/access.everyones_promises
   only src/facts, src/planning may use src/access.everyones_delays, src/access.copies_for_planning
+  only src/facts, src/planning may use src/access.packed_for_planning
   only src/planning may use src/facts.stays_by_reader, src/facts.open_loans, src/facts.open_requests
   nobody may use db.unchecked
 

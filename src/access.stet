@@ -352,6 +352,11 @@ pub fn everyones_delays() -> sql.Writable<Delays, sql.Everyone> { Delays.rows() 
 
 pub fn copies_for_planning() -> sql.Writable<Copies, sql.Everyone> { Copies.whole().shared() }
 
+pub type Packed {}
+Packed is tables.Shared { name = "packed" }
+
+pub fn packed_for_planning() -> sql.Writable<Packed, sql.Everyone> { Packed.rows() }
+
 // ## Turns
 
 pub type TurnLock {}

@@ -327,5 +327,18 @@ pub Migrations is db.Schema {
             and visit.date between stay.first_day and coalesce(stay.last_day, visit.date))
         """,
     ).ignorable(),
+    // The copies that were on a trip's list at the start of each day that it had a visit. From here
+    // on, only a return sets aboard_trip_id and aboard_on.
+    db.step(
+      "create_packed",
+      """
+        alter table book_copy add column packing_noted_until date;
+        create table packed (
+          copy_id bigint not null references book_copy,
+          trip_id bigint not null references trip,
+          day date not null,
+          primary key (copy_id, trip_id, day))
+        """,
+    ),
   ]
 }

@@ -98,16 +98,18 @@ pub fn StaysByReader.of_reader(self, reader_id: Int) -> [Stay] {
 
 pub data StoredCopy is Row { id: Int, edition: Edition, is_aboard: Bool }
 
-// If a trip's visits up to some day have all been canceled, the bus hadn't left by then. So a copy
-// that hasn't been on its list since is back on the shelf.
+// A copy is aboard if it was packed for the trip's first day, or has been returned on it since. If
+// the trip's visits up to some day have all been canceled, the bus hadn't left by then.
 pub fn copies(edit tx: Tx, book_ids: [Int], trip_id: Int?) -> List<StoredCopy> {
   tx.all<StoredCopy>("""
     select id, book_id, language,
-      coalesce(
-        aboard_trip_id = {trip_id} and aboard_on >= (
-          select min(date) from {access.visits()} where trip_id = {trip_id} and not is_canceled),
-        false) as is_aboard
-    from {access.copies_for_planning()}
+      coalesce(aboard_trip_id = {trip_id} and aboard_on >= departure.day, false) or exists (
+        select 1 from {access.packed_for_planning()}
+        where packed.copy_id = book_copy.id and packed.trip_id = {trip_id}
+          and packed.day = departure.day) as is_aboard
+    from {access.copies_for_planning()}, (
+      select min(date) as day from {access.visits()}
+      where trip_id = {trip_id} and not is_canceled) as departure
     where book_id = any({book_ids}) and not is_retired order by id
     """)
 }

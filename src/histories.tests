@@ -19,10 +19,9 @@ type History {
   before: Shown = Shown {},
   shown: Shown = Shown {},
   latest_due_by_loan: Map<Int, Date> = Map(),
-  trip_id: Int? = none,           // the trip that's under way
-  aboard: Map<Int, Int> = Map(),  // the copies on it, and the last day that they surely were
-  // Copies and their trips, including any trip that has since been called off for a while.
-  ever_aboard: Set<(Int, Int)> = Set(),
+  today: Int = 1,
+  begun: List<(Int, Int)> = [],          // each trip and day, up to today, that has a visit
+  aboard: Set<(Int, Int, Int)> = Set(),  // a copy, its trip, and a first day that puts it on board
   // Visits that passed without their handover, which become delays if they're canceled afterward.
   missed_by_request: Map<Int, List<ShownDelay>> = Map(),
   lost_pickups: Map<(Int, Moment), Int> = Map(),  // visits' ids, by their request's id and time
@@ -65,24 +64,48 @@ fn History.check(edit self) {
   }
 }
 
-fn History.follow_the_bus(edit self) {
-  if @trip_id != @diary.trip_under_way() { @aboard = Map() }
-  @trip_id = @diary.trip_under_way()
-  trip_id = @trip_id else return
-  to_come_back = @before.requests
-    .filter(request => request.pickup?.trip_id != trip_id and request.due?.trip_id == trip_id)
+// The copies that the trip has to take along, if it leaves on that day.
+fn to_pack(shown: Shown, trip_id: Int, day: Int) -> List<Int> {
+  handed_out_before = shown.requests
+    .filter(
+      request => request.pickup is some(pickup)
+        and if pickup.trip_id == trip_id {
+          pickup.date.day < day
+        } else {
+          request.due?.trip_id == trip_id
+        }
+    )
     .filter_map(request => request.copy_id)
-  packed = @before.requests
+  shown.requests
     .filter(request => request.pickup?.trip_id == trip_id)
     .filter_map(request => request.copy_id)
-    .filter(copy_id => not to_come_back.has(copy_id))
-  collected = @before.loans
-    .filter(was => not @shown.loans.any(loan => loan.id == was.id))
-    .map(loan => loan.copy_id)
-  for copy_id in packed + collected {
-    @aboard[copy_id] = @diary.today
-    @ever_aboard.add((copy_id, trip_id))
+    .filter(copy_id => not handed_out_before.has(copy_id))
+}
+
+fn History.follow_the_bus(edit self) {
+  today = @diary.today
+  is_new_day = replace(edit @today, today) != today
+  begun = @diary.visits
+    .filter(visit => visit.date.day <= today)
+    .map(visit => (visit.trip_id, Int(visit.date.day)))
+  earlier = replace(edit @begun, begun)
+  for (trip_id, day) in begun.filter(pair => not earlier.has(pair)) {
+    is_after_lapses = is_new_day and day == today and day != @first_day(trip_id)
+    for copy_id in to_pack(if is_after_lapses { @shown } else { @before }, trip_id, day) {
+      @aboard.add((copy_id, trip_id, day))
+    }
   }
+
+  for returned in @before.loans.filter(was => not @shown.loans.any(loan => loan.id == was.id)) {
+    @aboard.retain(((copy_id, _, _)) => copy_id != returned.copy_id)
+    trip_id = @diary.trip_under_way() else continue
+    for day in 1..=today { @aboard.add((returned.copy_id, trip_id, day)) }
+  }
+}
+
+fn History.first_day(self, trip_id: Int) -> Int {
+  first = @diary.visits.first_where(visit => visit.trip_id == trip_id) else panic("it has a visit")
+  first.date.day
 }
 
 fn History.as_it_was(self, request: ShownRequest) -> ShownRequest? {
@@ -145,9 +168,7 @@ fn History.check_promise(self, request: ShownRequest) {
   meetings = @diary.meetings(request.reader_id)
   expect meetings.has(pickup) and @is_in_time(request, pickup)
   expect request.due == @diary.due_after(request.reader_id, pickup.date.day)
-  if pickup.trip_id == @trip_id and not @shown.loans.any(loan => loan.copy_id == book.id) {
-    expect @ever_aboard.has((book.id, pickup.trip_id))
-  }
+  expect @can_be_at(book.id, pickup)
 }
 
 fn History.can_be_at(self, copy_id: Int, pickup: Visit) -> Bool {
@@ -155,9 +176,8 @@ fn History.can_be_at(self, copy_id: Int, pickup: Visit) -> Bool {
     return lent.status == "due" and ends_by(lent.due, pickup)
   }
 
-  if pickup.trip_id != @trip_id { return true }
-  day = @aboard.get(copy_id) else return false
-  @diary.visits.any(visit => visit.trip_id == @trip_id and visit.date.day <= day)
+  pickup.trip_id != @diary.trip_under_way()
+    or @aboard.has((copy_id, pickup.trip_id, @first_day(pickup.trip_id)))
 }
 
 // A server that promised nothing would keep rules 3 to 5. So at each meeting before the reader's

@@ -222,10 +222,7 @@ fn record_return(staff: Staff<Text>, edit tx: Tx, id: Int) -> Loan {
   tx.execute(
     "update {loans} set returned_on = {turn.today}, returned_on_trip_id = {trip_id} where id = {id}"
   )
-  tx.must_change("""
-    update {access.copies_for_staff(staff)}
-    set aboard_trip_id = {trip_id}, aboard_on = {turn.today} where id = {loan.copy_id}
-    """)
+  planning.note_return(edit tx, turn, loan.copy_id, trip_id)
   planning.update(edit tx, turn)
   find(edit tx, loans.read_only(), id)
 }

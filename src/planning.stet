@@ -2,6 +2,7 @@
 // `take_turn`, and ends with `update` in the same transaction, so nobody sees the change without
 // what follows from it.
 import sql { Row }
+import time { Date }
 import server/db { Tx }
 import server/jobs
 import server/jobs_sql
@@ -34,20 +35,25 @@ pub type Change = cancellation(visit_ids: List<Int>) | move(was: Visit) | other
 pub fn take_turn(edit tx: Tx, scope: Scope) -> Turn {
   turn = turns.wait(edit tx, same => books_in(edit same, scope))
   lapsed = books_with_lapsed_promises(edit tx, turn)
-  plan_books(edit tx, turn, lapsed, :other)
+  if not lapsed.is_empty() {
+    note_what_was_packed(edit tx, lapsed, last_day_of_old_list(edit tx, turn.today))
+    plan_books(edit tx, turn, lapsed, :other)
+  }
+
+  note_what_was_packed(edit tx, turn.book_ids, turn.today)
   turn
 }
 
 // Plans the books that the turn was taken for.
 pub fn update(edit tx: Tx, turn: Turn, change: Change = :other) {
+  note_what_was_packed(edit tx, turn.book_ids, turn.today)  // Today's visits may have changed.
   plan_books(edit tx, turn, turn.book_ids, change)
 }
 
 fn plan_books(edit tx: Tx, turn: Turn, book_ids: [Int], change: Change) {
-  trip_under_way = facts.trip_under_way(edit tx, turn.today)
-  if trip_under_way is some(trip_id) { note_what_was_packed(edit tx, turn, trip_id) }
   if book_ids.is_empty() { return }
 
+  trip_under_way = facts.trip_under_way(edit tx, turn.today)
   timetable = facts.timetable(edit tx, turn, trip_under_way)
   policy = facts.policy(edit tx)
   forget_kept_promises(edit tx, book_ids)
@@ -140,10 +146,6 @@ LapsedBooks is jobs_sql.Queue<Text> {
 pub fn find_lapsed_books() {
   jobs_sql.every("update the plan", 15m, tx => {
     turn = turns.wait(edit tx, same => books_in(edit same, :all_books))
-    if facts.trip_under_way(edit tx, turn.today) is some(trip_id) {
-      note_what_was_packed(edit tx, turn, trip_id)
-    }
-
     for book_id in books_with_lapsed_promises(edit tx, turn) {
       LapsedBooks {}.add(edit tx, "library", book_id)
     }
@@ -162,18 +164,55 @@ pub fn plan_lapsed_books() {
   )
 }
 
-// A copy that was packed stays aboard, even if the promise that it was packed for is moved. One
-// that was to come back from a reader on an earlier trip wasn't packed, even if they never took it.
-fn note_what_was_packed(edit tx: Tx, turn: Turn, trip_id: Int) {
-  visit_ids = tx.all<Int>("select id from {access.visits()} where trip_id = {trip_id}")
-  promises = access.everyones_promises()
+// Returns the last day that starts with yesterday's packing list, lapsed promises and all. That's
+// today if a trip begins today, since its packing closed as they lapsed.
+fn last_day_of_old_list(edit tx: Tx, today: Date) -> Date {
+  yesterday = today.plus_days(-1) else panic("today isn't the first day of the calendar")
+  is_same_trip = facts.trip_under_way(edit tx, yesterday) == facts.trip_under_way(edit tx, today)
+  if is_same_trip { yesterday } else { today }
+}
+
+// The bus has what was on its list at the start of its first day, however the plan changes later.
+// A late cancellation can make any day with a visit the first, so this notes the list for each such
+// day up to `until`. It does so once, before the book's plan first changes on that day or after it.
+//
+// A copy is listed until its first pickup on the trip. One that was to come back from a reader on
+// an earlier trip isn't, even if they never took it.
+fn note_what_was_packed(edit tx: Tx, book_ids: [Int], until: Date) {
+  (visits, promises) = (access.visits(), access.everyones_promises())
+  begun = visits.where("not is_canceled and date <= {until}")
+  last_day = tx.one<Date>("select date from {begun} order by date desc limit 1")
+  copies = access.copies_for_planning()
+    .where("book_id = any({book_ids}) and packing_noted_until is distinct from {last_day}")
   tx.execute("""
-    update {access.copies_for_planning()} set aboard_trip_id = {trip_id}, aboard_on = {turn.today}
-    where (aboard_trip_id, aboard_on) is distinct from ({trip_id}, {turn.today}) and id in (
-      select promise.copy_id from {promises} where promise.pickup_visit_id = any({visit_ids})
-      except
-      select promise.copy_id from {promises}
-      where promise.pickup_visit_id <> all({visit_ids}) and promise.due_visit_id = any({visit_ids}))
+    insert into {access.packed_for_planning()} (copy_id, trip_id, day)
+    select distinct listed.copy_id, listed.trip_id, visit.date
+    from (
+      select promise.copy_id, visit.trip_id, min(visit.date) as first_pickup_on,
+        coalesce(min(book_copy.packing_noted_until), '-infinity') as noted_until
+      from {copies}
+      join {promises} on promise.copy_id = book_copy.id
+      join {visits} on visit.id = promise.pickup_visit_id
+      group by promise.copy_id, visit.trip_id) as listed
+    join {begun} on visit.trip_id = listed.trip_id
+    where visit.date > listed.noted_until and visit.date <= listed.first_pickup_on and not exists (
+      select 1 from {promises}
+      where promise.copy_id = listed.copy_id
+        and listed.trip_id <> (select visit.trip_id from {visits} where visit.id = promise.pickup_visit_id)
+        and listed.trip_id = (select visit.trip_id from {visits} where visit.id = promise.due_visit_id))
+    on conflict do nothing
+    """)
+
+  // This goes back if today has lost its visits, so the list is noted again if it gets another.
+  tx.execute("update {copies} set packing_noted_until = {last_day}")
+}
+
+// The copy is now on that trip, or else on the shelf, whatever it was packed for.
+pub fn note_return(edit tx: Tx, turn: Turn, copy_id: Int, trip_id: Int?) {
+  tx.execute("delete from {access.packed_for_planning()} where copy_id = {copy_id}")
+  tx.must_change("""
+    update {access.copies_for_planning()}
+    set aboard_trip_id = {trip_id}, aboard_on = {turn.today} where id = {copy_id}
     """)
 }
 

@@ -87,3 +87,14 @@ test "a bus that leaves late hasn't a copy that was only to be passed on after a
     expect niila.request(his) == "promised {scenes.march(9)}"
   })
 }
+
+test "a packed copy that's returned while the bus is held at home is back on the shelf" {
+  with_first_pickup(library => {
+    go_to(7, 8h)
+    loan = library.elle.borrow(library.copy_id)
+    _ = cancel(a_maze)
+    scenes.take_back(loan)
+    expect season.try_move(a_karasjohka, 7, "18:00").status() == 200
+    expect season.request(library.niila.ask_for(library.book_id)) == "promised from 28 to 49"
+  })
+}
