@@ -1,11 +1,14 @@
 // Restarting with another TIME_ZONE. season.tests describes the library.
+import json { Json }
 import keys { KeyChecks }
 import sql
+import time { Date, TimeOfDay }
 import server/db { Schema }
-import server/scenarios { checkpoint, kill, start }
+import server/scenarios { checkpoint, kill, start, wait }
 import server/test_db
 import ./database
 import ./main
+import ./rules/meetings { Visit }
 import ./scenes { librarian, test_keys, with_server }
 import ./season
 
@@ -22,7 +25,7 @@ fn check_starts(zone: Str) {
 
 // With no `zone`, TIME_ZONE is empty, which is the same as leaving it out.
 fn check_refuses(zone: Str?, remembered: Str) {
-  kill()
+  if scenarios.program_is_running() { kill() }
   since = checkpoint()
   start(["TIME_ZONE={zone else ""}"])
   expect since.exit_codes() == [2] and librarian().get("/me").end is not :status(_)
@@ -76,4 +79,81 @@ test "a database from before the upgrade takes the zone that it's next started w
       check_refuses(none, remembered: helsinki)
     },
   )
+}
+
+// ## Random restarts
+
+// How far each is ahead of UTC in early March.
+table Zone   | title: Str           | hours: Int {
+  oslo       | "Europe/Oslo"        | 1
+  stockholm  | "Europe/Stockholm"   | 1
+  helsinki   | "Europe/Helsinki"    | 2
+  pago_pago  | "Pacific/Pago_Pago"  | -11
+  kiritimati | "Pacific/Kiritimati" | 14
+}
+
+type Hours = Int where 1 <= it <= 30
+type Step = publish(Hours) | cancel_latest | nothing
+data VisitPage is Json { items: List<Visit> }
+
+fn Zone.wall_clock(self, moment: Moment) -> (Date, TimeOfDay) {
+  shifted = moment + 1h * @hours
+  (time.date(shifted), time.time_of_day(shifted))
+}
+
+fn coming_visits() -> List<Visit> {
+  json.decode<VisitPage>(librarian().get("/visits").body).items
+    .filter(visit => not visit.is_canceled)
+}
+
+fn Zone.act(self, step: Step) {
+  match step {
+    :publish(hours) => {
+      (date, at) = @wall_clock(Clock.now() + 1h * hours)
+      reply = scenes.try_publish_at([(1, Int(date.day), "{at.hour.zero_pad(2)}:59")])
+      expect reply.status() == 201 or reply.text_at("code") == "bus_busy"
+    }
+    :cancel_latest => _ = scenes.cancel((coming_visits().last() else return).id)
+    :nothing => {}
+  }
+}
+
+test "the visits to come are always in the server's zone, and it starts whenever they would be" (
+  steps: [(Step, Hours, Zone); 6],
+) {
+  set_time_limit(5m)
+  with_server(() => {
+    _ = scenes.add_stop("Máze")
+    var zone = Zone.oslo
+    for (step, hours, next) in steps {
+      zone.act(step)
+      dates = coming_visits().map(visit => visit.date)
+      kill()
+      wait(1h * hours)
+      (today, _) = zone.wall_clock(Clock.now())
+      if next != zone and dates.any(date => date >= today) {
+        check_refuses(next.title, remembered: zone.title)
+      } else {
+        zone = next
+      }
+
+      check_starts(zone.title)
+      for visit in coming_visits() {
+        if visit.arrives_at > Clock.now() {
+          expect (visit.date, visit.time) == zone.wall_clock(visit.arrives_at)
+        }
+      }
+    }
+  })
+}
+
+test "a visit keeps its zone until its day has ended there" {
+  with_server(() => {
+    _ = scenes.publish([(scenes.add_stop("Máze"), 2)])
+    other = each(helsinki, "Europe/London")
+    scenes.go_to(2, 23h + 30m)
+    check_refuses(other, remembered: oslo)
+    wait(scenes.start_of(3) - Clock.now())
+    check_starts(other)
+  })
 }
