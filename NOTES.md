@@ -20,6 +20,7 @@ None.
 14. A refused move changes nothing.
 15. Missed pickups of other books never stop me from lending or returning this one.
 16. No promise stops me from recording a loan that's been handed over.
+17. The service never starts in another zone than its database's while visits are to come.
 
 ## Other rules that a user would notice
 - A loan keeps the shortest loan that it was lent under, even while it's unscheduled. For a loan from before there was a policy, that's 1 day. A renewal, and a request's `due`, go by the present policy.
@@ -48,6 +49,7 @@ None.
 - A librarian may lend a copy on any day, with or without a request, unless it wouldn't be due back in time for another reader's promise. With `handed_over` true, that promise gives way.
 - Changing stays afterward doesn't excuse an overdue book. Canceling its due visit afterward does.
 - A visit can't be published in the past, or moved there. A canceled one can't be moved or restored, so publish another.
+- When a database takes another zone, its past and canceled visits keep their `date`, `time` and `arrives_at`.
 - A librarian may move a visit until its day ends, even if its hour has passed. It keeps its id, trip and stop.
 - A loan is still due at a moved visit, unless that's now on an earlier day, or on one when the borrower doesn't use that stop. Then it's due at their first meeting after today that's no earlier than its old date. A returned loan keeps its visit, wherever that's moved.
 - A move plans every request again, uses no renewal and isn't a delay. An earlier delay keeps the `promised_for` that it had.

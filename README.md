@@ -26,6 +26,13 @@ This publishes two trips, has a reader request a book, and cancels the first vis
     api GET /trips/1/packing-list                                      # pack B-001 for Elle
     api POST /visits/1/cancel                                          # now promised in 21 days
 
+### Changing the time zone
+A database remembers its zone by name, so Europe/Oslo and Europe/Stockholm count as different. With another TIME_ZONE, the server refuses to start if any visit that isn't canceled is today or later, by the remembered zone. Its error names both zones. With no such visit, the database takes the new zone.
+
+**Stop every copy of the server before changing zones.** The zone is only checked at startup, so a copy that's running would go on using the old one.
+
+**A database from a build that didn't remember its zone takes the one that it's next started with.** Nothing can check that, so upgrade with the TIME_ZONE in which its visits were published.
+
 ### Ending a librarian's access
 An account can't be removed or demoted, so end its token.
 1. If they know ADMIN_TOKEN, replace it, and restart every copy of the server.
@@ -159,4 +166,5 @@ The database refuses a commit that would break one of these, whichever route or 
 - **That a trip which has ended gets no visit,** and that no other is refused for that, by examples, on random trips and in the random histories. (9)
 - **That only the latest ADMIN_TOKEN signs in the first account,** also on a database in which that account had a token. (10)
 - **That one book's lapsed promises hold up no other book,** by random changes at midnight while another book can't be planned, and on the built server after 100 missed pickups. A change at midnight has to get the same reply as if the lapsed promises had been planned first. (15)
-- Callers who race, retries, time zones, a reader's limit on writes, and that the route refuses stays that fail the test for overlap.
+- **That the server refuses another zone just while visits are to come,** by examples and by random restarts in five zones. (17)
+- Callers who race, retries, local times, a reader's limit on writes, and that the route refuses stays that fail the test for overlap.

@@ -12,6 +12,7 @@ limits src/main.stet
   only src/facts, src/planning may use src/access.everyones_delays, src/access.copies_for_planning
   only src/facts, src/planning may use src/access.packed_for_planning
   only src/planning may use src/facts.stays_by_reader, src/facts.open_loans, src/facts.open_requests
+  only src/local_time may use src/access.time_zone
   nobody may use db.unchecked
 
   // No change may start from yesterday's plan, so each has to get its turn from planning.

@@ -357,6 +357,14 @@ Packed is tables.Shared { name = "packed" }
 
 pub fn packed_for_planning() -> sql.Writable<Packed, sql.Everyone> { Packed.rows() }
 
+// ## The time zone
+// Its table has one row, which is only used at startup.
+
+pub type TimeZone {}
+TimeZone is tables.Shared { name = "time_zone" }
+
+pub fn time_zone() -> sql.Writable<TimeZone, sql.Everyone> { TimeZone.rows() }
+
 // ## Turns
 
 pub type TurnLock {}

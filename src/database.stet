@@ -340,5 +340,13 @@ pub Migrations is db.Schema {
           primary key (copy_id, trip_id, day))
         """,
     ),
+    // The name is null until the server that ran this step gives it its own zone's.
+    db.step(
+      "create_time_zone",
+      """
+        create table time_zone (id bigint primary key check (id = 1), name text);
+        insert into time_zone values (1, null)
+        """,
+    ),
   ]
 }

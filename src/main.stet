@@ -49,7 +49,7 @@ pub fn main() {
     fail config.invalid("ADMIN_TOKEN", "it's under 16 bytes, so it could be guessed")
   }
 
-  time_zone = settings.give(local_time.zone_from_settings())
+  time_zone = local_time.zone_from_settings()
 
   // A change to the timetable plans every book again. For a few thousand readers that nears the
   // default CPU limit, and a cancellation mustn't be refused for that.
@@ -61,12 +61,14 @@ pub fn main() {
   // Changes wait for their turn (turns.stet), and then have to see what the last one committed.
   var opened = db.open_from_settings(db.all_read_committed())
   opened.migrate<database.Migrations>()
+  with Db = opened { db.transaction(tx => local_time.adopt_zone(edit tx, time_zone)) }
+  given = settings.give(time_zone)
 
   // Up to four cores serve requests. They share what's created above, and the database's
   // connections. Each has its own copy of anything that's created inside this call
   // (`stet doc SERVICE.cores`).
   cores.each(config.core_count(port), _ => {
-    with Db = opened, settings.Given = time_zone {
+    with Db = opened, settings.Given = given {
       http.serve(
         host,
         port,
