@@ -53,6 +53,8 @@ test/large_library.py builds the first of these with `SCALE=20`. There a change 
 
 The other sizes depend on the stays. With readers at both limits who changed stops every four days, 50 took about 2 s and 150 were refused.
 
+After midnight, lapsed promises are planned again a book at a time, and other changes come in between. In the first library, 2,300 books took about a minute, and a return meanwhile took under 0.1 s. With 200 readers at both limits, 100 books took under 20 s. slow/missed_pickups.sh runs that case.
+
 ## Routes
 Bodies are JSON, of up to 64 KiB. Every route but `GET /healthz` needs a bearer token. An error is `{"error", "code"}`, though not all have a code. A list has up to 100 `items`, and if there are more, a `next` to send back as `?after=`. A write that's repeated with the same `Idempotency-Key` header gets the first reply. In the table, `?` marks what may be left out.
 

@@ -40,7 +40,7 @@ insert into promise (request_id, copy_id, book_id, language, pickup_visit_id, st
   from request, visit where reader_id = 2 and visit.id = 1;
 insert into loan (reader_id, copy_id, lent_on, earliest_due)
   values (1, 101, :'yesterday'::date - 3, :'yesterday'::date - 2);
-analyze;
+analyze visit, stay, request, promise;
 """
 
 
