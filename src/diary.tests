@@ -180,7 +180,8 @@ pub fn Diary.act(edit self, action: Action) {
       @requests.retain(other => other != request)
     }
     :borrow(who, pick) => @borrow(@readers[who], choose(@copies, pick) else return)
-    :record_handover(who, pick) => @record_handover(@readers[who], choose(@copies, pick) else return)
+    :record_handover(who, pick) =>
+      @record_handover(@readers[who], choose(@copies, pick) else return)
     :renew(pick, is_by_librarian) => @renew(pick, is_by_librarian)
     :give_back(pick) => @take_back((choose(@loans, pick) else return).id)
     :move(who, stop) => @stay_at(@readers[who], [(stop, @today, 31)])

@@ -22,7 +22,9 @@ data StoredZone is Row { id: Int, name: Text? }
 pub fn adopt_zone(edit tx: Tx, wanted: Zone) {
   name = wanted.name() else panic("a zone from tzdata has a name")
   stored = row.required(tx.find_for_update<StoredZone>(access.time_zone(), 1))
-  if stored.name is some(remembered) and remembered != name and has_visits_to_come(edit tx, remembered) {
+  if stored.name is some(remembered)
+      and remembered != name
+      and has_visits_to_come(edit tx, remembered) {
     fail config.invalid(
       "TIME_ZONE",
       "it's {name}, but the database has visits today or later in {remembered}",

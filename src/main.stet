@@ -61,7 +61,10 @@ pub fn main() {
   // Changes wait for their turn (turns.stet), and then have to see what the last one committed.
   var opened = db.open_from_settings(db.all_read_committed())
   opened.migrate<database.Migrations>()
-  with Db = opened { db.transaction(tx => local_time.adopt_zone(edit tx, time_zone)) }
+  with Db = opened {
+    db.transaction(tx => local_time.adopt_zone(edit tx, time_zone))
+  }
+
   given = settings.give(time_zone)
 
   // Up to four cores serve requests. They share what's created above, and the database's

@@ -49,7 +49,8 @@ pub fn begin() -> Season {
   )
 }
 
-// Trip A takes three days instead, and its first visits have these ids. B, C and D take one day each.
+// Trip A takes three days instead, and its first visits have these ids. B, C and D take one day
+// each.
 pub const a_maze = 1
 pub const a_karasjohka = 2
 
