@@ -167,6 +167,6 @@ The database refuses a commit that would break one of these, whichever route or 
 - **Packing lists,** with their overdue lines, by examples and on random days on the road. Those also check that a trip which has left is never told to pack anything more, however late its first days are canceled, and that no list passes on a copy which came home at the end of its trip. (7, 8)
 - **That a trip which has ended gets no visit,** and that no other is refused for that, by examples, on random trips and in the random histories. (9)
 - **That only the latest ADMIN_TOKEN signs in the first account,** also on a database in which that account had a token. (10)
-- **That one book's lapsed promises hold up no other book,** by random changes at midnight while another book can't be planned, and on the built server after 100 missed pickups. A change at midnight has to get the same reply as if the lapsed promises had been planned first. (15)
+- **That one book's lapsed promises hold up no other book,** by each kind of change at midnight while another book can't be planned, and on the built server after 100 missed pickups. A change at midnight has to get the same reply as if the lapsed promises had been planned first. (15)
 - **That the server refuses another zone just while visits are to come,** by examples and by random restarts in five zones. (17)
 - Callers who race, retries, local times, a reader's limit on writes, and that the route refuses stays that fail the test for overlap.

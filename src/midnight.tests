@@ -13,13 +13,33 @@ with scenarios
 with Keys, KeyChecks = test_keys()
 
 type BookId = Int where 1 <= it <= 2
-type BookChange = lend | take_back | renew | ask | withdraw | add_copy | retire | nothing
+
+type BookChange =
+  | lend
+  | record_handover
+  | take_back
+  | renew
+  | ask
+  | withdraw
+  | add_copy
+  | retire
+  | nothing
+
 type WideChange = stays | policy | publish | move | cancel
 
-// Both books have a loan, and pickups on 2 March. Nobody has come for them by the day's end.
-fn until_midnight(earlier: [Action]) -> Diary {
+type Night = first | after_returns | after_a_cancellation | between_trips
+
+// Both books have a loan, and pickups on 2 March that nobody comes for.
+fn until_midnight(night: Night) -> Diary {
   var diary = busy_library()
   opening: List<Action> = [:add_copy(2), :borrow(0, 3), :ask(1, 2), :ask(2, 2), :ask(3, 2)]
+  earlier: List<Action> = match night {
+    :first => []
+    :after_returns => [:drive_on(false), :give_back(0), :give_back(1), :withdraw(0)]
+    :after_a_cancellation => [:set_policy(2, 3), :cancel(0)]
+    :between_trips => [:pass(2), :give_back(1)]
+  }
+
   for action in opening + earlier { diary.act(action) }
   diary.today = max(diary.today + 1, 3)
   scenes.go_to_midnight(diary.today)
@@ -33,6 +53,8 @@ fn Diary.change_book(self, book_id: BookId, change: BookChange, who: Who, pick: 
   requests = @requests.filter(request => request.edition.book_id == book_id)
   match change {
     :lend => @readers[who].try_borrow(try diary.choose(copies, pick))
+    :record_handover =>
+      @readers[who].try_record_loan(try diary.choose(copies, pick), handed_over: true)
     :take_back => librarian().post("/loans/{try diary.choose(loans, pick)}/return", "")
     :renew => librarian().post("/loans/{try diary.choose(loans, pick)}/renew", "")
     :ask => @readers[who].try_ask_for(book_id)
@@ -76,17 +98,13 @@ fn while_unplannable(book_id: Int, scene: fn()) {
   execute("delete from request where id = 0")
 }
 
-test "a book's change and its lapsed promises never wait for another book's" (
-  earlier: [Action; 3],
-  book_id: BookId,
-  change: BookChange,
-  who: Who,
-  pick: Pick,
-) {
-  set_time_limit(10m)
+test "a book's change and its lapsed promises never wait for another book's" {
+  set_time_limit(5m)
+  (night, change) = (each(Night.all), each(BookChange.all))
+  (book_id, who, pick) = (each(1, 2), Int(night), 1 + Int(night))
   var reply: Text? = none, own = "", everything = diary.Shown {}
   with_server(() => {
-    diary = until_midnight(earlier)
+    diary = until_midnight(night)
     wait(1m)
     reply = diary.change_book(book_id, change, who, pick)?.body
     own = requests_for(book_id)
@@ -95,7 +113,7 @@ test "a book's change and its lapsed promises never wait for another book's" (
   })
 
   with_server(() => {
-    diary = until_midnight(earlier)
+    diary = until_midnight(night)
     while_unplannable(3 - book_id, () => {
       expect diary.change_book(book_id, change, who, pick)?.body == reply
       wait(30s)
@@ -106,18 +124,14 @@ test "a book's change and its lapsed promises never wait for another book's" (
   })
 }
 
-test "a change to many books comes after their lapsed promises" (
-  earlier: [Action; 3],
-  change: WideChange,
-  who: Who,
-  stop: Stop,
-  pick: Pick,
-) {
-  set_time_limit(10m)
+test "a change to many books comes after their lapsed promises" {
+  set_time_limit(5m)
+  (night, change) = (each(Night.all), each(WideChange.all))
+  (who, stop, pick) = (Int(night), 2 - Int(night) % 2, Int(night))
   var outcomes = List<(Text?, diary.Shown)>()
   for pause in [1m, 0m] {
     with_server(() => {
-      diary = until_midnight(earlier)
+      diary = until_midnight(night)
       wait(pause)
       reply = diary.change_many(change, who, stop, pick)
       wait(1m - pause)
