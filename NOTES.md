@@ -1,7 +1,9 @@
 # Notes
 
 ## Open questions
-None.
+Each says what the service does until the owner decides.
+
+- **Can a bus that leaves a day late still be packed that morning?** It can't, since packing closes at the start of a trip's first day. Say that a reader is promised a copy at 06:00 only because yesterday's pickup seems to have put it on the bus. If that visit is canceled at 07:00, they get it on a later trip, as they would have if it had been canceled before midnight. Keeping the promise would be wrong if the bus had already gone, and nobody records when it does.
 
 ## Rules that must always hold
 1. My book is never overdue before I've had a scheduled chance to return it.
