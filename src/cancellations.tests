@@ -2,6 +2,7 @@ import keys { KeyChecks }
 import tasks
 import server/scenarios { becomes_true }
 import ./scenes { cancel, go_to, librarian, march, publish, small_library, test_keys, with_server }
+import ./season
 
 with scenarios
 with Keys, KeyChecks = test_keys()
@@ -57,6 +58,14 @@ test "a trip is canceled whole, or from some day on" {
       == 2
     expect librarian().get("/trips/{trip.id}").json_at("visits.0.is_canceled") == "false"
     expect librarian().post("/trips/{trip.id}/cancel", `{}`).int_at("visits.size") == 3
+  })
+}
+
+test "canceling a trip from after its last day cancels nothing" {
+  with_server(() => {
+    _ = season.begin_with_day_trips()
+    reply = librarian().post("/trips/1/cancel", `{"from":"2027-03-09"}`)  // day 8
+    expect reply.status() == 200 and reply.body == `{"visits":[],"delayed_requests":[]}`
   })
 }
 

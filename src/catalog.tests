@@ -1,6 +1,7 @@
 import keys { KeyChecks }
 import server/scenarios
 import ./scenes { add_book, add_copy, add_reader, librarian, test_keys, with_server }
+import ./season { Season }
 
 with scenarios
 with Keys, KeyChecks = test_keys()
@@ -35,5 +36,31 @@ test "a retired copy is neither promised nor lent" {
     expect librarian().post("/copies/{library.copy_id}/retire", "").status() == 200
     expect elle.client.get("/requests/{id}").int_at("copy_id") == spare
     expect elle.try_borrow(library.copy_id).text_at("code") == "retired"
+  })
+}
+
+test "a copy can be retired twice, and keeps its barcode but doesn't count for its language" {
+  with_server(() => {
+    Season { book_id, copy_id, .. } = season.begin_with_day_trips()
+    for _ in 0..2 {
+      expect librarian().post("/copies/{copy_id}/retire", "").status() == 200
+    }
+
+    expect librarian().get("/books").int_at("items.0.id") == book_id
+    expect librarian().get("/books?language=sme").json_at("items") == "[]"
+    expect librarian().get("/copies?barcode=B-001").json_at("items.0.is_retired") == "true"
+
+    again = librarian().post("/books/{book_id}/copies", `{"barcode":"B-001","language":"sme"}`)
+    expect again.status() == 409 and again.text_at("code") == "barcode_taken"
+  })
+}
+
+test "a title may have 500 characters, however many bytes they take" {
+  with_server(() => {
+    statuses = [500, 501].map(size => {
+      librarian().post("/books", json.object().put("title", "č".repeat(size)).finish()).status()
+    })
+
+    expect statuses == [201, 400]
   })
 }

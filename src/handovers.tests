@@ -79,3 +79,21 @@ test "a due date is corrected by returning the copy, and lending it again as han
     expect season.list(:a) == "collect B-001 elle 10" and season.list(:b) == "pack B-001 niila 28"
   })
 }
+
+test "a handover with no due date keeps the next reader waiting, until it gets one" {
+  with_server(() => {
+    Season { elle, niila, book_id, copy_id } = season.begin_with_day_trips()
+    request = niila.ask_for(book_id)
+    elle.stay_at([(season.maze, 1, 6)])  // until day 5
+    expect refusal(elle.try_borrow(copy_id)) == "409 promised_to_another"
+
+    loan = scenes.created_id(elle.try_record_loan(copy_id, handed_over: true))
+    expect season.loan(loan) == "unscheduled" and season.request(request) == "waiting"
+    expect librarian().get("/requests/{request}").json_at("delayed_by") == "[]"
+    expect season.list(:a) == ""
+
+    season.stay_from(elle, season.maze, 0)
+    expect season.loan(loan) == "due on 7" and season.request(request) == "promised from 7 to 28"
+    expect season.list(:a) == "collect B-001 elle 7, pass_on B-001 niila 7"
+  })
+}

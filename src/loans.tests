@@ -1,9 +1,10 @@
 import keys { KeyChecks }
 import tasks
-import server/scenarios
+import server/scenarios { TestClient }
 import ./scenes {
   go_to, librarian, march, publish, small_library, take_back, test_keys, with_server,
 }
+import ./season { Season }
 
 with scenarios
 with Keys, KeyChecks = test_keys()
@@ -61,5 +62,41 @@ test "a retry gets the first reply, even if that was lost" {
     _ = simulate(only: [:lost_reply], () => desk.post("/loans", body))
     expect desk.post("/loans", body).status() == 201
     expect librarian().get("/loans").int_at("items.size") == 1
+  })
+}
+
+test "a return that's recorded again keeps its day, and doesn't put the copy on the bus" {
+  with_server(() => {
+    library = season.begin_with_day_trips()
+    id = library.lend_to_elle()
+    take_back(id)
+    season.go_to_noon(7)
+    again = librarian().post("/loans/{id}/return", "")
+    expect again.status() == 200 and again.text_at("returned_on") == march(1)
+    expect season.request(library.niila.ask_for(library.book_id)) == "promised from 28 to 49"
+    expect season.list(:a) == "" and season.list(:b) == "pack B-001 niila 28"
+  })
+}
+
+fn listed_ids(client: TestClient, path: Str) -> List<Int> {
+  page = client.get(path)
+  List.filled_by(page.int_at("items.size"), at => page.int_at("items.{at}.id"))
+}
+
+test "lists are filtered by copy, status and reader, and a reader's have only their own rows" {
+  with_server(() => {
+    Season { elle, niila, book_id, copy_id } = season.begin_with_day_trips()
+    hers = elle.borrow(copy_id)
+    take_back(hers)
+    (his, her_request) = (niila.borrow(copy_id), elle.ask_for(book_id))
+
+    expect listed_ids(librarian(), "/loans?copy_id={copy_id}") == [his, hers]
+    expect listed_ids(librarian(), "/loans?status=returned") == [hers]
+    expect listed_ids(librarian(), "/loans?reader_id={elle.id}") == [hers]
+    expect listed_ids(librarian(), "/requests?reader_id={elle.id}") == [her_request]
+
+    expect listed_ids(niila.client, "/loans?copy_id={copy_id}") == [his]
+    expect listed_ids(niila.client, "/loans?reader_id={elle.id}").is_empty()
+    expect listed_ids(niila.client, "/requests?reader_id={elle.id}").is_empty()
   })
 }

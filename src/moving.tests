@@ -19,10 +19,7 @@ const request = 1
 // Elle has B-001 until day 7, and Niila is promised it from then until day 28.
 fn with_handover(scene: fn(Season)) {
   with_server(() => {
-    library = season.begin_with(
-      () => for day in [7, 28, 49] { season.publish([(maze, day, 16), (guovdageaidnu, day, 18)]) }
-    )
-
+    library = season.begin_with_day_trips()
     expect library.lend_to_elle() == loan and library.niila.ask_for(library.book_id) == request
     expect season.request(request) == "promised from 7 to 28"
     scene(library)
@@ -246,6 +243,22 @@ test "a move leaves an earlier delay as it was, unless it makes up for it" {
     expect his_request().int_at("delayed_by.size") == 1
     move(extra, 8, "18:00")
     expect his_request().json_at("delayed_by") == "[]"
+  })
+}
+
+test "a delay lasts until the loan if the pickup that's won back has been moved later" {
+  with_handover(library => {
+    _ = cancel(a_maze)
+    expect season.request(request) == "promised from 28 to 49"
+    move(a_guovdageaidnu, 7, "18:30")
+    take_back(loan)
+    expect season.request(request) == "promised from 7 to 28"
+    expect his_request().text_at("pickup.time") == "18:30:00"
+    expect his_request().int_at("delayed_by.0.visit_id") == a_maze
+
+    go_to_noon(7)
+    _ = library.niila.borrow(library.copy_id)
+    expect season.request(request) == "fulfilled" and his_request().json_at("delayed_by") == "[]"
   })
 }
 

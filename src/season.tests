@@ -62,8 +62,14 @@ pub fn begin_with_a_long_trip() -> Season {
   })
 }
 
+// Trips A, B and C take one day each, and there's no D.
+pub fn begin_with_day_trips() -> Season {
+  scenes.set_policy(7, 2)
+  begin_with(() => for day in [7, 28, 49] { publish([(maze, day, 16), (guovdageaidnu, day, 18)]) })
+}
+
 // The same stops, readers and book, with other trips.
-pub fn begin_with(publish_trips: fn()) -> Season {
+fn begin_with(publish_trips: fn()) -> Season {
   _ = (scenes.add_stop("Máze"), scenes.add_stop("Guovdageaidnu"))
   publish_trips()
 

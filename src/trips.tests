@@ -5,6 +5,7 @@ import ./scenes {
   add_reader, add_stop, cancel, go_to, librarian, publish, publish_at, test_keys, try_add_visit,
   try_publish, with_server,
 }
+import ./season { guovdageaidnu, maze }
 
 with scenarios
 with Keys, KeyChecks = test_keys()
@@ -35,6 +36,26 @@ test "the bus is never in two places at once" {
     statuses = tasks.map_index(2, i => try_publish([(stop, 10 + i), (stop, 15 + i)]).status())
     expect statuses.sorted() == [201, 409]
     expect librarian().get("/trips").int_at("items.size") == 2
+  })
+}
+
+test "a new trip can't call at two stops at once" {
+  with_server(() => {
+    _ = season.begin_with_day_trips()
+    refused = scenes.try_publish_at([(maze, 15, "16:00"), (guovdageaidnu, 15, "16:00")])  // day 14
+    expect refused.status() == 409 and refused.text_at("code") == "bus_busy"
+    expect librarian().get("/trips").int_at("items.size") == 3
+  })
+}
+
+test "a time that comes twice as the clocks go back is the first of the two" {
+  with_server(() => {
+    _ = season.begin_with_day_trips()
+    visits = ["02:30", "03:00"].map(at => `{"stop_id":1,"date":"2027-10-31","time":"` + at + `"}`)
+    trip = librarian().post("/trips", `{"name":"Autumn","visits":[` + visits.join(",") + "]}")
+    expect trip.status() == 201
+    expect trip.text_at("visits.0.arrives_at") == "2027-10-31T00:30:00.000Z"
+    expect trip.text_at("visits.1.arrives_at") == "2027-10-31T02:00:00.000Z"
   })
 }
 
