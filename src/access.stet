@@ -350,12 +350,15 @@ pub fn everyones_promises() -> sql.Writable<Promises, sql.Everyone> { Promises.r
 
 pub fn everyones_delays() -> sql.Writable<Delays, sql.Everyone> { Delays.rows() }
 
-pub fn copies_for_planning() -> sql.Writable<Copies, sql.Everyone> { Copies.whole().shared() }
+// ## What's on the bus
+// package.stet keeps these for bus.stet.
+
+pub fn copies_for_bus() -> sql.Writable<Copies, sql.Everyone> { Copies.whole().shared() }
 
 pub type Packed {}
 Packed is tables.Shared { name = "packed" }
 
-pub fn packed_for_planning() -> sql.Writable<Packed, sql.Everyone> { Packed.rows() }
+pub fn packed_for_bus() -> sql.Writable<Packed, sql.Everyone> { Packed.rows() }
 
 // ## The time zone
 // Its table has one row, which is only used at startup.

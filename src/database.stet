@@ -263,7 +263,7 @@ pub Migrations is db.Schema {
     ).ignorable(),
     db_rules.on_update("due_follows_changed_stay", "stay", coming_dues_are_meetings).ignorable(),
     db_rules.on_delete("due_follows_deleted_stay", "stay", coming_dues_are_meetings).ignorable(),
-    // The last day on which the copy was known to be on the trip in aboard_trip_id.
+    // The day that goes with aboard_trip_id. bus.stet says what the two mean.
     db.step("add_aboard_on", "alter table book_copy add column aboard_on date").ignorable(),
     db.step(
       "fill_aboard_on",
@@ -327,8 +327,7 @@ pub Migrations is db.Schema {
             and visit.date between stay.first_day and coalesce(stay.last_day, visit.date))
         """,
     ).ignorable(),
-    // The copies that were on a trip's list at the start of each day that it had a visit. From here
-    // on, only a return sets aboard_trip_id and aboard_on.
+    // The copies that were on a trip's list at the start of each day that it had a visit.
     db.step(
       "create_packed",
       """

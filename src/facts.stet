@@ -23,14 +23,6 @@ pub fn visits_from(edit tx: Tx, day: Date) -> List<Visit> {
   )
 }
 
-// Trips share no days, so there's at most one.
-pub fn trip_under_way(edit tx: Tx, today: Date) -> Int? {
-  tx.one<Int>("""
-    select trip_id from {access.visits()} where not is_canceled
-    group by trip_id having min(date) <= {today} and max(date) >= {today}
-    """)
-}
-
 pub fn timetable(edit tx: Tx, turn: Turn, trip_id: Int?) -> Timetable {
   Timetable {
     visits: visits_from(edit tx, turn.today),
@@ -94,24 +86,6 @@ pub fn stays_by_reader(edit tx: Tx, reader_ids: [Int]) -> StaysByReader {
 
 pub fn StaysByReader.of_reader(self, reader_id: Int) -> [Stay] {
   @stays.get(reader_id) else panic("each reader who was asked for has a list")
-}
-
-pub data StoredCopy is Row { id: Int, edition: Edition, is_aboard: Bool }
-
-// A copy is aboard if it was packed for the trip's first day, or has been returned on it since. If
-// the trip's visits up to some day have all been canceled, the bus hadn't left by then.
-pub fn copies(edit tx: Tx, book_ids: [Int], trip_id: Int?) -> List<StoredCopy> {
-  tx.all<StoredCopy>("""
-    select id, book_id, language,
-      coalesce(aboard_trip_id = {trip_id} and aboard_on >= departure.day, false) or exists (
-        select 1 from {access.packed_for_planning()}
-        where packed.copy_id = book_copy.id and packed.trip_id = {trip_id}
-          and packed.day = departure.day) as is_aboard
-    from {access.copies_for_planning()}, (
-      select min(date) as day from {access.visits()}
-      where trip_id = {trip_id} and not is_canceled) as departure
-    where book_id = any({book_ids}) and not is_retired order by id
-    """)
 }
 
 pub data StoredPromise is Row {

@@ -8,6 +8,7 @@ import server/http { Created, MaybeStaff, Staff }
 import server/row
 import server/verbs { Verbs }
 import ./access { Borrower, CatalogCopy, Loans }
+import ./bus
 import ./facts { StoredDue, VisitsById }
 import ./inputs { Paging }
 import ./local_time
@@ -211,18 +212,13 @@ fn conflict_for(refusal: Refusal) -> error.Error {
   }
 }
 
-// A copy that's returned while a trip is under way is taken to be on the bus.
 fn record_return(staff: Staff<Text>, edit tx: Tx, id: Int) -> Loan {
   turn = planning.take_turn(edit tx, :book_of_loan(id))
-  loans = access.loans_for_staff(staff)
-  loan = find(edit tx, loans.read_only(), id)
+  loans = access.loans_for_staff(staff).read_only()
+  loan = find(edit tx, loans, id)
   if loan.status is :returned { return loan }
 
-  trip_id = facts.trip_under_way(edit tx, turn.today)
-  tx.execute(
-    "update {loans} set returned_on = {turn.today}, returned_on_trip_id = {trip_id} where id = {id}"
-  )
-  planning.note_return(edit tx, turn, loan.copy_id, trip_id)
+  bus.take_back(staff, edit tx, turn, id, loan.copy_id)
   planning.update(edit tx, turn)
-  find(edit tx, loans.read_only(), id)
+  find(edit tx, loans, id)
 }

@@ -7,6 +7,7 @@ import server/db { Tx }
 import server/http { Staff }
 import server/verbs { Verbs }
 import ./access { Loans, Trip }
+import ./bus
 import ./facts { StayRow }
 import ./local_time
 import ./rules/editions { Language }
@@ -84,20 +85,6 @@ fn next_visits_on(
   visit_ids
 }
 
-// Returns those of the copies that were returned on the trip, and haven't been lent since. If all
-// of its visits up to that day have been canceled, the bus hadn't left, so the copy is at the
-// library.
-fn already_collected(staff: Staff<Text>, edit tx: Tx, trip_id: Int, copy_ids: [Int]) -> Set<Int> {
-  loans = access.loans_for_staff(staff)
-  Set.of(tx.all<Int>("""
-    select copy_id from {loans}
-    where id in (select max(id) from {loans} where copy_id = any({copy_ids}) group by copy_id)
-      and returned_on_trip_id = {trip_id}
-      and returned_on >= (
-        select min(date) from {access.visits()} where trip_id = {trip_id} and not is_canceled)
-    """))
-}
-
 fn show_packing_list(staff: Staff<Text>, edit tx: Tx, id: Int) -> PackingList {
   trip = error.found(tx.find<Trip>(access.trips(), id))
   today = local_time.today()
@@ -124,7 +111,7 @@ fn show_packing_list(staff: Staff<Text>, edit tx: Tx, id: Int) -> PackingList {
     order by visit.arrives_at, action = 'pack', barcode
     """)
 
-  var collected = already_collected(staff, edit tx, id, lines.map(line => line.copy_id))
+  var collected = bus.collected_on(staff, edit tx, id, lines.map(line => line.copy_id))
   for edit line in lines {
     if line.action is :collect | :overdue {
       collected.add(line.copy_id)

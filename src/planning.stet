@@ -2,12 +2,12 @@
 // `take_turn`, and ends with `update` in the same transaction, so nobody sees the change without
 // what follows from it.
 import sql { Row }
-import time { Date }
 import server/db { Tx }
 import server/jobs
 import server/jobs_sql
 import ./access
-import ./facts { OpenLoan, OpenRequest, StaysByReader, StoredCopy, StoredDue, StoredPromise }
+import ./bus { StockedCopy }
+import ./facts { OpenLoan, OpenRequest, StaysByReader, StoredDue, StoredPromise }
 import ./rules/delays { Delay, Step }
 import ./rules/due_dates { Due }
 import ./rules/editions { Edition }
@@ -36,25 +36,27 @@ pub fn take_turn(edit tx: Tx, scope: Scope) -> Turn {
   turn = turns.wait(edit tx, same => books_in(edit same, scope))
   lapsed = books_with_lapsed_promises(edit tx, turn)
   if not lapsed.is_empty() {
-    note_what_was_packed(edit tx, lapsed, last_day_of_old_list(edit tx, turn.today))
+    bus.note_packing_before_lapses(edit tx, lapsed, turn.today)
     plan_books(edit tx, turn, lapsed, :other)
   }
 
-  note_what_was_packed(edit tx, turn.book_ids, turn.today)
+  // The change itself may delete a promise, so this can't wait until `update`.
+  bus.note_packing(edit tx, turn.book_ids, turn.today)
   turn
 }
 
 // Plans the books that the turn was taken for.
 pub fn update(edit tx: Tx, turn: Turn, change: Change = :other) {
-  note_what_was_packed(edit tx, turn.book_ids, turn.today)  // Today's visits may have changed.
+  // The change may have left more to note: a visit today where there was none, or a new copy.
+  bus.note_packing(edit tx, turn.book_ids, turn.today)
   plan_books(edit tx, turn, turn.book_ids, change)
 }
 
 fn plan_books(edit tx: Tx, turn: Turn, book_ids: [Int], change: Change) {
   if book_ids.is_empty() { return }
 
-  trip_under_way = facts.trip_under_way(edit tx, turn.today)
-  timetable = facts.timetable(edit tx, turn, trip_under_way)
+  trip_under_way = bus.trip_on(edit tx, turn.today)
+  timetable = facts.timetable(edit tx, turn, trip_under_way?.trip_id)
   policy = facts.policy(edit tx)
   forget_kept_promises(edit tx, book_ids)
 
@@ -63,7 +65,7 @@ fn plan_books(edit tx: Tx, turn: Turn, book_ids: [Int], change: Change) {
   reader_ids = loans.map(loan => loan.reader_id) + requests.map(request => request.reader_id)
   stays = facts.stays_by_reader(edit tx, reader_ids)
   dues = revise_loans(edit tx, change, loans, stays, timetable)
-  copies = facts.copies(edit tx, book_ids, trip_under_way)
+  copies = bus.copies(edit tx, book_ids, trip_under_way)
     .map(stored => locate(stored, dues.get(stored.id)))
     .group_by(book => book.edition)
 
@@ -164,58 +166,6 @@ pub fn plan_lapsed_books() {
   )
 }
 
-// Returns the last day that starts with yesterday's packing list, lapsed promises and all. That's
-// today if a trip begins today, since its packing closed as they lapsed.
-fn last_day_of_old_list(edit tx: Tx, today: Date) -> Date {
-  yesterday = today.plus_days(-1) else panic("today isn't the first day of the calendar")
-  is_same_trip = facts.trip_under_way(edit tx, yesterday) == facts.trip_under_way(edit tx, today)
-  if is_same_trip { yesterday } else { today }
-}
-
-// The bus has what was on its list at the start of its first day, however the plan changes later.
-// A late cancellation can make any day with a visit the first, so this notes the list for each such
-// day up to `until`. It does so once, before the book's plan first changes on that day or after it.
-//
-// A copy is listed until its first pickup on the trip. One that was to come back from a reader on
-// an earlier trip isn't, even if they never took it.
-fn note_what_was_packed(edit tx: Tx, book_ids: [Int], until: Date) {
-  (visits, promises) = (access.visits(), access.everyones_promises())
-  begun = visits.where("not is_canceled and date <= {until}")
-  last_day = tx.one<Date>("select date from {begun} order by date desc limit 1")
-  copies = access.copies_for_planning()
-    .where("book_id = any({book_ids}) and packing_noted_until is distinct from {last_day}")
-  tx.execute("""
-    insert into {access.packed_for_planning()} (copy_id, trip_id, day)
-    select distinct listed.copy_id, listed.trip_id, visit.date
-    from (
-      select promise.copy_id, visit.trip_id, min(visit.date) as first_pickup_on,
-        coalesce(min(book_copy.packing_noted_until), '-infinity') as noted_until
-      from {copies}
-      join {promises} on promise.copy_id = book_copy.id
-      join {visits} on visit.id = promise.pickup_visit_id
-      group by promise.copy_id, visit.trip_id) as listed
-    join {begun} on visit.trip_id = listed.trip_id
-    where visit.date > listed.noted_until and visit.date <= listed.first_pickup_on and not exists (
-      select 1 from {promises}
-      where promise.copy_id = listed.copy_id
-        and listed.trip_id <> (select visit.trip_id from {visits} where visit.id = promise.pickup_visit_id)
-        and listed.trip_id = (select visit.trip_id from {visits} where visit.id = promise.due_visit_id))
-    on conflict do nothing
-    """)
-
-  // This goes back if today has lost its visits, so the list is noted again if it gets another.
-  tx.execute("update {copies} set packing_noted_until = {last_day}")
-}
-
-// The copy is now on that trip, or else on the shelf, whatever it was packed for.
-pub fn note_return(edit tx: Tx, turn: Turn, copy_id: Int, trip_id: Int?) {
-  tx.execute("delete from {access.packed_for_planning()} where copy_id = {copy_id}")
-  tx.must_change("""
-    update {access.copies_for_planning()}
-    set aboard_trip_id = {trip_id}, aboard_on = {turn.today} where id = {copy_id}
-    """)
-}
-
 fn forget_kept_promises(edit tx: Tx, book_ids: [Int]) {
   tx.execute("""
     delete from {access.everyones_promises()} where book_id = any({book_ids}) and request_id in (
@@ -265,7 +215,7 @@ fn save_due(edit tx: Tx, loan_id: Int, due: StoredDue) {
     """)
 }
 
-fn locate(stored: StoredCopy, lent_until: Due?) -> BookCopy {
+fn locate(stored: StockedCopy, lent_until: Due?) -> BookCopy {
   whereabouts: Whereabouts = if lent_until is some(due) {
     :lent(due)
   } else if stored.is_aboard {

@@ -9,6 +9,7 @@ import server/row
 import server/row_ids { Id }
 import server/verbs { Verbs }
 import ./access { Trip, Trips }
+import ./bus
 import ./inputs { Name, Paging }
 import ./local_time
 import ./planning
@@ -133,13 +134,11 @@ fn time_is_taken() -> error.Error {
   error.conflict("The bus has another visit at that time.", code: "bus_busy")
 }
 
-// A trip takes the bus from the day of its first visit that's going ahead to that of its last.
 fn check_no_shared_day(edit tx: Tx, trip_id: Int) {
-  visits = access.visits().where("not is_canceled")
   other = tx.one<Int>("""
-    select trip_id from {visits} where trip_id <> {trip_id} group by trip_id
-    having min(date) <= (select max(visit.date) from {visits} where visit.trip_id = {trip_id})
-      and max(date) >= (select min(visit.date) from {visits} where visit.trip_id = {trip_id})
+    select other.trip_id from {bus.trip_days()} own, {bus.trip_days()} other
+    where own.trip_id = {trip_id} and other.trip_id <> {trip_id}
+      and other.first_day <= own.last_day and other.last_day >= own.first_day
     limit 1
     """)
   if other is not none {
