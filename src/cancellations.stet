@@ -42,7 +42,7 @@ fn cancel_all(
   turn = planning.take_turn(edit tx, :all_books)
   canceled = tx.execute_all<Visit>("update {visits} set is_canceled = true returning *")
   visit_ids = canceled.map(visit => visit.id)
-  planning.update(edit tx, turn, :cancellation(visit_ids))
+  planning.update(edit tx, turn, just_canceled: visit_ids)
   Cancellation {
     visits: canceled.sorted_by(visit => visit.arrives_at),
     delayed_requests: requests.delayed_by(staff, edit tx, visit_ids),

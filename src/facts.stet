@@ -55,7 +55,8 @@ pub fn VisitsById.due(self, stored: StoredDue) -> Due {
   :at(@get(stored.due_visit_id else return :unscheduled(stored.earliest_due)))
 }
 
-pub data OpenLoan { id: Int, reader_id: Int, copy_id: Int, due: Due }
+// `due` has its visit as that is now, and `stored` has the date that it had when it was saved.
+pub data OpenLoan { id: Int, reader_id: Int, copy_id: Int, due: Due, stored: StoredDue }
 data OpenLoanRow is Row { id: Int, reader_id: Int, copy_id: Int, due: StoredDue }
 
 pub fn open_loans(edit tx: Tx, book_ids: [Int]) -> List<OpenLoan> {
@@ -69,6 +70,7 @@ pub fn open_loans(edit tx: Tx, book_ids: [Int]) -> List<OpenLoan> {
     reader_id: loan.reader_id,
     copy_id: loan.copy_id,
     due: visits.due(loan.due),
+    stored: loan.due,
   })
 }
 
@@ -88,11 +90,14 @@ pub fn StaysByReader.of_reader(self, reader_id: Int) -> [Stay] {
   @stays.get(reader_id) else panic("each reader who was asked for has a list")
 }
 
+// The times are there for the table's constraints.
 pub data StoredPromise is Row {
   request_id: Int,
   copy_id: Int,
   pickup_visit_id: Int,
   due_visit_id: Int?,
+  starts_at: Moment,
+  ends_at: Moment?,
 }
 
 pub fn StoredPromise.of(promise: Promise) -> StoredPromise {
@@ -101,12 +106,22 @@ pub fn StoredPromise.of(promise: Promise) -> StoredPromise {
     copy_id: promise.copy_id,
     pickup_visit_id: promise.pickup.id,
     due_visit_id: promise.due?.id,
+    starts_at: promise.pickup.arrives_at,
+    ends_at: promise.due?.arrives_at,
   }
 }
 
 // Returns the promises by their requests' ids, with their visits as those are now.
 pub fn promises(edit tx: Tx, wanted: sql.Rows<Promises>) -> Map<Int, Promise> {
-  rows = tx.all<StoredPromise>("select * from {wanted} order by starts_at, request_id")
+  rows = stored_promises(edit tx, wanted)
+  with_visits(edit tx, rows)
+}
+
+fn stored_promises(edit tx: Tx, wanted: sql.Rows<Promises>) -> List<StoredPromise> {
+  tx.all<StoredPromise>("select * from {wanted} order by starts_at, request_id")
+}
+
+fn with_visits(edit tx: Tx, rows: [StoredPromise]) -> Map<Int, Promise> {
   visit_ids =
     rows.map(stored => stored.pickup_visit_id) + rows.filter_map(stored => stored.due_visit_id)
   visits = visits_by_id(edit tx, visit_ids)
@@ -122,8 +137,20 @@ fn VisitsById.promise(self, stored: StoredPromise) -> Promise {
   }
 }
 
-pub data OpenRequest { id: Int, reader_id: Int, edition: Edition, promised: Promise? = none }
-OpenRequest is Row { skip promised }
+// `promised` has its visits as they are now, and `stored` has the times that they had when it was
+// saved.
+pub data OpenRequest {
+  id: Int,
+  reader_id: Int,
+  edition: Edition,
+  promised: Promise? = none,
+  stored: StoredPromise? = none,
+}
+
+OpenRequest is Row {
+  skip promised
+  skip stored
+}
 
 // Returns the oldest first.
 pub fn open_requests(edit tx: Tx, book_ids: [Int]) -> List<OpenRequest> {
@@ -131,8 +158,16 @@ pub fn open_requests(edit tx: Tx, book_ids: [Int]) -> List<OpenRequest> {
     select * from {access.everyones_requests()}
     where loan_id is null and book_id = any({book_ids}) order by id
     """)
-  stored =
-    promises(edit tx, access.everyones_promises().read_only().where("book_id = any({book_ids})"))
-  for edit request in requests { request.promised = stored.get(request.id) }
+  rows = stored_promises(
+    edit tx,
+    access.everyones_promises().read_only().where("book_id = any({book_ids})"),
+  )
+  (promised, stored) =
+    (with_visits(edit tx, rows), Map.of(rows, found => (found.request_id, found)))
+  for edit request in requests {
+    request.promised = promised.get(request.id)
+    request.stored = stored.get(request.id)
+  }
+
   requests
 }

@@ -11,7 +11,6 @@ import ./facts { OpenLoan, OpenRequest, StaysByReader, StoredDue, StoredPromise 
 import ./rules/delays { Delay, Step }
 import ./rules/due_dates { Due }
 import ./rules/editions { Edition }
-import ./rules/meetings { Visit }
 import ./rules/planner { Timetable }
 import ./rules/policies { Policy }
 import ./rules/renewals
@@ -27,9 +26,6 @@ pub type Scope =
   | book_of_loan(Int)
   | book_of_request(reader_id: Int, id: Int)
 
-// What has changed, where planning can't tell that from the rows.
-pub type Change = cancellation(visit_ids: List<Int>) | move(was: Visit) | other
-
 // Call this before reading anything that the change depends on. It first deals with what the
 // passing of time has done to those books, so that it makes no difference whether the job has run.
 pub fn take_turn(edit tx: Tx, scope: Scope) -> Turn {
@@ -37,7 +33,7 @@ pub fn take_turn(edit tx: Tx, scope: Scope) -> Turn {
   lapsed = books_with_lapsed_promises(edit tx, turn)
   if not lapsed.is_empty() {
     bus.note_packing_before_lapses(edit tx, lapsed, turn.today)
-    plan_books(edit tx, turn, lapsed, :other)
+    plan_books(edit tx, turn, lapsed, [])
   }
 
   // The change itself may delete a promise, so this can't wait until `update`.
@@ -45,14 +41,15 @@ pub fn take_turn(edit tx: Tx, scope: Scope) -> Turn {
   turn
 }
 
-// Plans the books that the turn was taken for.
-pub fn update(edit tx: Tx, turn: Turn, change: Change = :other) {
+// Plans the books that the turn was taken for. A cancellation passes its visits' ids, since the
+// rows don't say which have only just been canceled.
+pub fn update(edit tx: Tx, turn: Turn, just_canceled: [Int] = []) {
   // The change may have left more to note: a visit today where there was none, or a new copy.
   bus.note_packing(edit tx, turn.book_ids, turn.today)
-  plan_books(edit tx, turn, turn.book_ids, change)
+  plan_books(edit tx, turn, turn.book_ids, just_canceled)
 }
 
-fn plan_books(edit tx: Tx, turn: Turn, book_ids: [Int], change: Change) {
+fn plan_books(edit tx: Tx, turn: Turn, book_ids: [Int], just_canceled: [Int]) {
   if book_ids.is_empty() { return }
 
   trip_under_way = bus.trip_on(edit tx, turn.today)
@@ -64,17 +61,16 @@ fn plan_books(edit tx: Tx, turn: Turn, book_ids: [Int], change: Change) {
   requests = facts.open_requests(edit tx, book_ids)
   reader_ids = loans.map(loan => loan.reader_id) + requests.map(request => request.reader_id)
   stays = facts.stays_by_reader(edit tx, reader_ids)
-  dues = revise_loans(edit tx, change, loans, stays, timetable)
+  dues = revise_loans(edit tx, loans, stays, timetable)
   copies = bus.copies(edit tx, book_ids, trip_under_way)
     .map(stored => locate(stored, dues.get(stored.id)))
     .group_by(book => book.edition)
 
   old_dues = Map.of(loans, loan => (loan.copy_id, loan.due))
-  just_canceled: [Int] = if change is :cancellation(visit_ids) { visit_ids } else { [] }
   var moves = Moves {}
   for edition, queue in requests.group_by(request => request.edition) {
     promises = plan_edition(copies.get(edition) else [], queue, stays, timetable, policy)
-    for request in queue { moves.note(change, request, promises.get(request.id)) }
+    for request in queue { moves.note(request, promises.get(request.id)) }
 
     before = queue.filter_map(request => request.promised)
     loan_ends = before.filter_map(was => Step {
@@ -187,7 +183,6 @@ fn forget_ended_delays(edit tx: Tx, book_ids: [Int]) {
 // Returns when each copy that's on loan is now due, by the copy's id.
 fn revise_loans(
   edit tx: Tx,
-  change: Change,
   loans: [OpenLoan],
   stays: StaysByReader,
   timetable: Timetable,
@@ -195,14 +190,9 @@ fn revise_loans(
   var dues = Map<Int, Due>()
   for loan in loans {
     own = stays.of_reader(loan.reader_id)
-    (saved, due) = if change is :move(was) and loan.due is :at(visit) and visit.id == was.id {
-      (Due.at(was), due_dates.after_move(visit, was.date, own, timetable.visits, timetable.today))
-    } else {
-      (loan.due, loan.due.revised(own, timetable.visits, timetable.today))
-    }
-
+    due = loan.due.after_change(loan.stored.earliest_due, own, timetable.visits, timetable.today)
     dues[loan.copy_id] = due
-    if due != saved { save_due(edit tx, loan.id, StoredDue.of(due)) }
+    if StoredDue.of(due) != loan.stored { save_due(edit tx, loan.id, StoredDue.of(due)) }
   }
 
   dues
@@ -247,33 +237,21 @@ fn plan_edition(
   Map.of(promises, promise => (promise.request_id, promise))
 }
 
-// The edition and the times are there for the table's constraints.
-data PromiseRow is Row {
-  promise: StoredPromise,
-  edition: Edition,
-  starts_at: Moment,
-  ends_at: Moment?,
-}
-
+// The edition is there for the table's constraints.
+data PromiseRow is Row { promise: StoredPromise, edition: Edition }
 data DelayRow is Row { request_id: Int, visit_id: Int, promised_for: Moment }
 
 // How the new plan differs from the stored one.
 type Moves { dropped: List<Int> = [], added: List<PromiseRow> = [], delayed: List<DelayRow> = [] }
 
-fn Moves.note(edit self, change: Change, request: OpenRequest, planned: Promise?) {
-  // A promise is read with its visits as they are now, but its row has their times as they were.
-  has_old_time =
-    change is :move(was) and (planned?.pickup.id == was.id or planned?.due?.id == was.id)
-  if planned == request.promised and not has_old_time { return }
+fn Moves.note(edit self, request: OpenRequest, planned: Promise?) {
+  wanted = planned.map(promise => StoredPromise.of(promise))
+  if wanted == request.stored { return }
 
   @dropped.push(request.id)
-  promise = planned else return
-  @added.push(PromiseRow {
-    promise: StoredPromise.of(promise),
-    edition: request.edition,
-    starts_at: promise.pickup.arrives_at,
-    ends_at: promise.due?.arrives_at,
-  })
+  if wanted is some(promise) {
+    @added.push(PromiseRow { promise, edition: request.edition })
+  }
 }
 
 fn Moves.note_delay(edit self, delay: Delay) {

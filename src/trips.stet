@@ -119,7 +119,7 @@ fn move_visit(staff: Staff<Text>, edit tx: Tx, id: Int, new: NewTime) -> Itinera
     set date = {new.date}, time = {new.time}, arrives_at = {arrives_at} where id = {id}
     """)
   check_no_shared_day(edit tx, was.trip_id)
-  planning.update(edit tx, turn, :move(was))
+  planning.update(edit tx, turn)
   itinerary(edit tx, was.trip_id)
 }
 

@@ -180,3 +180,19 @@ pub fn after_move(moved: Visit, was_on: Date, stays: [Stay], visits: [Visit], to
   if moved.date >= was_on and meetings.is_meeting(stays, moved) { return :at(moved) }
   first_chance(stays, visits, today, was_on)
 }
+
+// Returns when the book is due after any change. `self` has its visit as that is now, and `was_on`
+// is the date that was saved for the loan. The two only differ if the visit has been moved.
+pub fn Due.after_change(self, was_on: Date, stays: [Stay], visits: [Visit], today: Date) -> Due {
+  // Both rules hold of a visit that's moved within its day, so nobody has to say that it was.
+  claim if @earliest() == was_on { result == @revised(stays, visits, today) }
+  claim if self is :at(visit) and visit.date >= today {
+    result == after_move(visit, was_on, stays, visits, today)
+  }
+
+  if self is :at(visit) and visit.date != was_on {
+    after_move(visit, was_on, stays, visits, today)
+  } else {
+    @revised(stays, visits, today)
+  }
+}

@@ -57,3 +57,9 @@ test "a loan whose borrower has left by the new day is rescheduled from the old 
   visits = [visit(10, inland), visit(12, coast), visit(20, inland)]
   expect after_move(visits[1], march(9), stays, visits, march(2)) == :at(visits[0])
 }
+
+test "a visit has been moved if its day isn't the one that was saved for the loan" {
+  (stays, visits) = ([stay(coast)], [visit(8, coast), visit(20, coast)])
+  expect Due.at(visits[0]).after_change(march(8), stays, visits, march(2)) == :at(visits[0])
+  expect Due.at(visits[0]).after_change(march(9), stays, visits, march(2)) == :at(visits[1])
+}
