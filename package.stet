@@ -7,14 +7,17 @@ limits src/main.stet
 
   // One file says which rows a statement can reach. Plain SQL can reach any (stet doc POSTGRES).
   only src/access may use server/tables
-  only src/facts, src/planning may use src/access.everyones_stays, src/access.everyones_loans
-  only src/facts, src/planning may use src/access.everyones_requests, src/access.everyones_delays
-  only src/bus, src/facts, src/planning may use src/access.everyones_promises
+  only src/facts may use src/access.everyones_stays
+  only src/facts, src/planning/ may use src/access.everyones_loans
+  only src/facts, src/planning, src/planning/ may use src/access.everyones_requests
+  only src/bus, src/facts, src/planning/ may use src/access.everyones_promises
+  only src/planning/ may use src/access.everyones_delays
   only src/bus may use src/access.copies_for_bus, src/access.packed_for_bus
   only src/planning may use src/bus.note_packing, src/bus.note_packing_before_lapses
-  only src/planning may use src/facts.stays_by_reader, src/facts.open_loans, src/facts.open_requests
+  only src/planning, src/planning/ may use src/facts.situation, src/facts.books_with_lapsed_promises
+  only src/planning, src/planning/ may use src/planning/ except src/planning/night_jobs.stet
   only src/local_time may use src/access.time_zone
   nobody may use db.unchecked
 
   // No change may start from yesterday's plan, so each has to get its turn from planning.
-  only src/planning may use src/turns.wait
+  only src/planning, src/planning/night_jobs may use src/turns.wait

@@ -4,6 +4,7 @@ import time { Date }
 import server/db { Tx }
 import server/row
 import ./access { Promises }
+import ./bus { StockedCopy }
 import ./rules/due_dates { Due }
 import ./rules/editions { Edition }
 import ./rules/meetings { Stay, Visit }
@@ -21,15 +22,6 @@ pub fn visits_from(edit tx: Tx, day: Date) -> List<Visit> {
   tx.all<Visit>(
     "select * from {access.visits()} where not is_canceled and date >= {day} order by arrives_at"
   )
-}
-
-pub fn timetable(edit tx: Tx, turn: Turn, trip_id: Int?) -> Timetable {
-  Timetable {
-    visits: visits_from(edit tx, turn.today),
-    now: turn.now,
-    today: turn.today,
-    trip_under_way: trip_id,
-  }
 }
 
 // The visits that some rows refer to, including any that have passed or been canceled.
@@ -59,7 +51,7 @@ pub fn VisitsById.due(self, stored: StoredDue) -> Due {
 pub data OpenLoan { id: Int, reader_id: Int, copy_id: Int, due: Due, stored: StoredDue }
 data OpenLoanRow is Row { id: Int, reader_id: Int, copy_id: Int, due: StoredDue }
 
-pub fn open_loans(edit tx: Tx, book_ids: [Int]) -> List<OpenLoan> {
+fn open_loans(edit tx: Tx, book_ids: [Int]) -> List<OpenLoan> {
   rows = tx.all<OpenLoanRow>("""
     select * from {access.everyones_loans()} where returned_on is null
       and copy_id in (select book_copy.id from {access.copies()} where book_id = any({book_ids}))
@@ -77,7 +69,7 @@ pub fn open_loans(edit tx: Tx, book_ids: [Int]) -> List<OpenLoan> {
 pub type StaysByReader { stays: Map<Int, List<Stay>> }
 pub data StayRow is Row { reader_id: Int, stay: Stay }
 
-pub fn stays_by_reader(edit tx: Tx, reader_ids: [Int]) -> StaysByReader {
+fn stays_by_reader(edit tx: Tx, reader_ids: [Int]) -> StaysByReader {
   var stays = Map.of(reader_ids, id => (id, List<Stay>()))
   rows = tx.all<StayRow>(
     "select * from {access.everyones_stays()} where reader_id = any({stays.keys()})"
@@ -153,7 +145,7 @@ OpenRequest is Row {
 }
 
 // Returns the oldest first.
-pub fn open_requests(edit tx: Tx, book_ids: [Int]) -> List<OpenRequest> {
+fn open_requests(edit tx: Tx, book_ids: [Int]) -> List<OpenRequest> {
   var requests = tx.all<OpenRequest>("""
     select * from {access.everyones_requests()}
     where loan_id is null and book_id = any({book_ids}) order by id
@@ -170,4 +162,48 @@ pub fn open_requests(edit tx: Tx, book_ids: [Int]) -> List<OpenRequest> {
   }
 
   requests
+}
+
+// All that some books' plans are made from. `stays` has those of their borrowers and requesters.
+pub data Situation {
+  timetable: Timetable,
+  policy: Policy,
+  copies: List<StockedCopy>,
+  loans: List<OpenLoan>,
+  requests: List<OpenRequest>,
+  stays: StaysByReader,
+}
+
+pub fn situation(edit tx: Tx, turn: Turn, book_ids: [Int]) -> Situation {
+  trip = bus.trip_on(edit tx, turn.today)
+  timetable = Timetable {
+    visits: visits_from(edit tx, turn.today),
+    now: turn.now,
+    today: turn.today,
+    trip_under_way: trip?.trip_id,
+  }
+
+  loans = open_loans(edit tx, book_ids)
+  requests = open_requests(edit tx, book_ids)
+  reader_ids = loans.map(loan => loan.reader_id) + requests.map(request => request.reader_id)
+  Situation {
+    timetable,
+    policy: policy(edit tx),
+    copies: bus.copies(edit tx, book_ids, trip),
+    loans,
+    requests,
+    stays: stays_by_reader(edit tx, reader_ids),
+  }
+}
+
+// A promise lapses when the day of its pickup ends, or when its copy becomes overdue.
+pub fn books_with_lapsed_promises(edit tx: Tx, turn: Turn) -> List<Int> {
+  promises = access.everyones_promises().where("book_id = any({turn.book_ids})")
+  tx.all<Int>("""
+    select book_id from {promises}
+    join {access.visits()} on visit.id = promise.pickup_visit_id where visit.date < {turn.today}
+    union select book_id from {promises}
+    join {access.everyones_loans()} on loan.copy_id = promise.copy_id
+    where loan.returned_on is null and loan.earliest_due < {turn.today}
+    """)
 }

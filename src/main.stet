@@ -16,7 +16,7 @@ import ./database
 import ./loans
 import ./local_time
 import ./packing
-import ./planning
+import ./planning/night_jobs
 import ./policy
 import ./readers
 import ./requests
@@ -34,8 +34,8 @@ fn add_routes(edit router: http.Router<Text>) {
   cancellations.add_routes(edit router)
   requests.add_routes(edit router)
   packing.add_routes(edit router)
-  router.background(planning.find_lapsed_books)
-  router.background(planning.plan_lapsed_books)
+  router.background(night_jobs.find_lapsed_books)
+  router.background(night_jobs.plan_lapsed_books)
   router.health("/healthz", () => true)
 }
 

@@ -1,4 +1,5 @@
 import keys { KeyChecks }
+import sql
 import tasks
 import server/scenarios { becomes_true, wait }
 import ./scenes {
