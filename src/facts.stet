@@ -3,7 +3,7 @@ import sql { Row }
 import time { Date }
 import server/db { Tx }
 import server/row
-import ./access { Promises }
+import ./access { Loans, Promises, Reader }
 import ./bus { StockedCopy }
 import ./rules/due_dates { Due }
 import ./rules/editions { Edition }
@@ -47,6 +47,11 @@ pub fn VisitsById.due(self, stored: StoredDue) -> Due {
   :at(@get(stored.due_visit_id else return :unscheduled(stored.earliest_due)))
 }
 
+// The loans that Due.is_overdue is true of. An open loan's due visit is never a canceled one.
+pub fn overdue(loans: sql.Rows<Loans>, today: Date) -> sql.Rows<Loans> {
+  loans.where("returned_on is null and due_visit_id is not null and earliest_due < {today}")
+}
+
 // `due` has its visit as that is now, and `stored` has the date that it had when it was saved.
 pub data OpenLoan { id: Int, reader_id: Int, copy_id: Int, due: Due, stored: StoredDue }
 data OpenLoanRow is Row { id: Int, reader_id: Int, copy_id: Int, due: StoredDue }
@@ -64,6 +69,10 @@ fn open_loans(edit tx: Tx, book_ids: [Int]) -> List<OpenLoan> {
     due: visits.due(loan.due),
     stored: loan.due,
   })
+}
+
+pub fn stays_of(edit tx: Tx, reader: Reader) -> List<Stay> {
+  tx.all<Stay>("select * from {reader.stays()} order by first_day")
 }
 
 pub type StaysByReader { stays: Map<Int, List<Stay>> }
@@ -203,7 +212,6 @@ pub fn books_with_lapsed_promises(edit tx: Tx, turn: Turn) -> List<Int> {
     select book_id from {promises}
     join {access.visits()} on visit.id = promise.pickup_visit_id where visit.date < {turn.today}
     union select book_id from {promises}
-    join {access.everyones_loans()} on loan.copy_id = promise.copy_id
-    where loan.returned_on is null and loan.earliest_due < {turn.today}
+    join {overdue(access.everyones_loans().read_only(), turn.today)} on loan.copy_id = promise.copy_id
     """)
 }

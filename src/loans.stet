@@ -104,21 +104,24 @@ fn find(edit tx: Tx, loans: sql.Rows<Loans>, id: Int) -> Loan {
 
 data Filter is http.Query { reader_id: Int? = none, copy_id: Int? = none, status: Status? = none }
 
+fn having_status(loans: sql.Rows<Loans>, status: Status, today: Date) -> sql.Rows<Loans> {
+  match status {
+    :due =>
+      loans.where("returned_on is null and due_visit_id is not null and earliest_due >= {today}")
+    :overdue => facts.overdue(loans, today)
+    :unscheduled => loans.where("returned_on is null and due_visit_id is null")
+    :returned => loans.where("returned_on is not null")
+  }
+}
+
 fn list_loans(user: MaybeStaff<Text>, edit tx: Tx, filter: Filter, paging: Paging) -> Page<Loan> {
   today = local_time.today()
-  var rows = with_editions(access.visible_loans(user))
-  if filter.reader_id is some(reader_id) { rows = rows.where("reader_id = {reader_id}") }
-  if filter.copy_id is some(copy_id) { rows = rows.where("copy_id = {copy_id}") }
-  if filter.status is some(status) {
-    rows = rows.where(match status {
-      :due => "returned_on is null and due_visit_id is not null and earliest_due >= {today}"
-      :overdue => "returned_on is null and due_visit_id is not null and earliest_due < {today}"
-      :unscheduled => "returned_on is null and due_visit_id is null"
-      :returned => "returned_on is not null"
-    })
-  }
+  var loans = access.visible_loans(user)
+  if filter.reader_id is some(reader_id) { loans = loans.where("reader_id = {reader_id}") }
+  if filter.copy_id is some(copy_id) { loans = loans.where("copy_id = {copy_id}") }
+  if filter.status is some(status) { loans = having_status(loans, status, today) }
 
-  page = tx.page<LoanRow>(rows, "id desc", paging.page())
+  page = tx.page<LoanRow>(with_editions(loans), "id desc", paging.page())
   Page { items: show_all(edit tx, page.items, today), next: page.next }
 }
 
@@ -139,7 +142,7 @@ fn create_loan(staff: Staff<Text>, edit tx: Tx, new: NewLoan) -> Created<Loan> {
     fail error.conflict("That copy is retired.", code: "retired")
   }
 
-  stays = tx.all<Stay>("select * from {reader.stays()}")
+  stays = facts.stays_of(edit tx, reader)
   shortest = facts.policy(edit tx).shortest_loan_days
   due = due_dates.for_new_loan(stays, facts.visits_from(edit tx, turn.today), turn.today, shortest)
   if not new.handed_over and breaks_a_promise(staff, edit tx, new, due) {
@@ -183,7 +186,7 @@ fn extend_loan(borrower: Borrower, edit tx: Tx) {
   book = row.required(tx.find<CatalogCopy>(access.copies(), loan.copy_id))
   renewal = Renewal {
     due: due_visits(edit tx, [loan]).due(loan.due),
-    stays: tx.all<Stay>("select * from {reader.stays()}"),
+    stays: facts.stays_of(edit tx, reader),
     earlier_renewals: loan.renewals,
     is_returned: loan.returned_on is not none,
     is_retired: book.is_retired,

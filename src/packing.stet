@@ -88,9 +88,7 @@ fn next_visits_on(
 fn show_packing_list(staff: Staff<Text>, edit tx: Tx, id: Int) -> PackingList {
   trip = error.found(tx.find<Trip>(access.trips(), id))
   today = local_time.today()
-  overdue = access.loans_for_staff(staff)
-    .read_only()
-    .where("returned_on is null and due_visit_id is not null and earliest_due < {today}")
+  overdue = facts.overdue(access.loans_for_staff(staff).read_only(), today)
   next_visits = next_visits_on(staff, edit tx, id, overdue, today)
   var lines = tx.all<Line>("""
     with handover as (

@@ -23,12 +23,8 @@ const max_stays = 100
 type StayList = List<Stay> where it.size <= max_stays
 data Preferences is Json { stays: StayList }
 
-fn stays_of(edit tx: Tx, reader: Reader) -> List<Stay> {
-  tx.all<Stay>("select * from {reader.stays()} order by first_day")
-}
-
 fn show_stays(reader: Reader, edit tx: Tx) -> Preferences {
-  Preferences { stays: stays_of(edit tx, reader) }
+  Preferences { stays: facts.stays_of(edit tx, reader) }
 }
 
 fn replace_stays(reader: Reader, edit tx: Tx, new: Preferences) -> Preferences {
@@ -53,7 +49,7 @@ NextVisit is Json { writes_null = true }
 
 fn show_next_visit(reader: Reader, edit tx: Tx) -> NextVisit {
   today = local_time.today()
-  stays = stays_of(edit tx, reader)
+  stays = facts.stays_of(edit tx, reader)
   next = meetings.next(stays, facts.visits_from(edit tx, today), today)
     else return NextVisit { visit: none }
   NextVisit { visit: row.required(tx.find<Visit>(access.visits(), next.id)) }
