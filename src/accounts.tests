@@ -1,9 +1,19 @@
 import keys { KeyChecks }
-import server/scenarios { start }
+import server/scenarios { anonymous, start }
 import ./scenes { add_reader, librarian, test_keys, with_server, with_token, with_upgraded_server }
 
 with scenarios
 with Keys, KeyChecks = test_keys()
+
+test "only librarians hand out tokens, and a new token ends the last one" {
+  with_server(() => {
+    elle = add_reader("elle")
+    expect elle.client.get("/stops").status() == 200 and anonymous().get("/stops").status() == 401
+    expect elle.client.post("/accounts/{elle.id}/token", "").status() == 403
+    expect librarian().post("/accounts/{elle.id}/token", "").status() == 201
+    expect elle.client.get("/stops").status() == 401
+  })
+}
 
 test "a librarian gets a token for any account but the first" {
   with_server(() => {

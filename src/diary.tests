@@ -25,15 +25,15 @@ pub type Calls = List<Call> where 1 <= it.size <= 3
 pub type Action =
   | ask(Who, edition: Pick)
   | withdraw(request: Pick)
-  | borrow(Who, book: Pick)
-  | record_handover(Who, book: Pick)
+  | borrow(Who, book_copy: Pick)
+  | record_handover(Who, book_copy: Pick)
   | renew(loan: Pick, is_by_librarian: Bool)
   | give_back(loan: Pick)
-  | move(Who, Stop)
-  | move_for(Who, Stop, Days, afterward: Stop?)
+  | stay_at(Who, Stop)
+  | stay_for(Who, Stop, Days, afterward: Stop?)
   | set_policy(shortest_loan: Days, Renewals)
   | add_copy(edition: Pick)
-  | retire(book: Pick)
+  | retire(book_copy: Pick)
   | publish(Calls)
   | add_visit(beside: Pick, Call)
   | move_visit(visit: Pick, DaysLater, Hour)
@@ -184,8 +184,8 @@ pub fn Diary.act(edit self, action: Action) {
       @record_handover(@readers[who], choose(@copies, pick) else return)
     :renew(pick, is_by_librarian) => @renew(pick, is_by_librarian)
     :give_back(pick) => @take_back((choose(@loans, pick) else return).id)
-    :move(who, stop) => @stay_at(@readers[who], [(stop, @today, 31)])
-    :move_for(who, stop, days, afterward) => {
+    :stay_at(who, stop) => @stay_at(@readers[who], [(stop, @today, 31)])
+    :stay_for(who, stop, days, afterward) => {
       var stays: List<(Int, Int, Int)> = [(stop, @today, @today + days - 1)]
       if afterward is some(next) { stays.push((next, @today + days, 31)) }
       @stay_at(@readers[who], stays)
@@ -201,9 +201,9 @@ pub fn Diary.act(edit self, action: Action) {
       @copies.push(Stocked { id, edition })
     }
     :retire(pick) => {
-      edit book = @copies[pick % @copies.size]
-      expect librarian().post("/copies/{book.id}/retire", "").status() == 200
-      book.is_retired = true
+      edit book_copy = @copies[pick % @copies.size]
+      expect librarian().post("/copies/{book_copy.id}/retire", "").status() == 200
+      book_copy.is_retired = true
     }
     :publish(calls) => @note_visits(scenes.try_publish_at(calls.map(call => @timed(call))))
     :add_visit(pick, call) => @add_visit(choose(@nearby_visits(), pick) else return, call)
@@ -234,42 +234,44 @@ pub fn ends_by(due: Visit?, pickup: Visit) -> Bool {
   due is some(visit) and visit.arrives_at <= pickup.arrives_at
 }
 
-fn Diary.reason_to_refuse(self, reader_id: Int, book: Stocked) -> Str? {
+fn Diary.reason_to_refuse(self, reader_id: Int, book_copy: Stocked) -> Str? {
   due = @due_after(reader_id, @today)
   pickups = look().requests
-    .filter(request => request.copy_id == book.id and request.reader_id != reader_id)
+    .filter(request => request.copy_id == book_copy.id and request.reader_id != reader_id)
     .filter_map(request => request.pickup)
-  if book.is_retired { return "retired" }
+  if book_copy.is_retired { return "retired" }
   if not pickups.all(pickup => ends_by(due, pickup)) { return "promised_to_another" }
-  if @loans.any(loan => loan.copy_id == book.id) { "on_loan" } else { none }
+  if @loans.any(loan => loan.copy_id == book_copy.id) { "on_loan" } else { none }
 }
 
-fn Diary.borrow(edit self, reader: Reader, book: Stocked) {
-  code = @reason_to_refuse(reader.id, book) else return @lend(reader, book)
-  expect reader.try_borrow(book.id).text_at("code") == code
+fn Diary.borrow(edit self, reader: Reader, book_copy: Stocked) {
+  code = @reason_to_refuse(reader.id, book_copy) else return @lend(reader, book_copy)
+  expect reader.try_borrow(book_copy.id).text_at("code") == code
 }
 
 // Rule 16. This doesn't look at the promises.
-fn Diary.record_handover(edit self, reader: Reader, book: Stocked) {
-  reply = reader.try_record_loan(book.id, handed_over: true)
-  if book.is_retired {
+fn Diary.record_handover(edit self, reader: Reader, book_copy: Stocked) {
+  reply = reader.try_record_loan(book_copy.id, handed_over: true)
+  if book_copy.is_retired {
     expect reply.text_at("code") == "retired"
-  } else if @loans.any(loan => loan.copy_id == book.id) {
+  } else if @loans.any(loan => loan.copy_id == book_copy.id) {
     expect reply.text_at("code") == "on_loan"
   } else {
-    @note_loan(scenes.created_id(reply), reader, book)
+    @note_loan(scenes.created_id(reply), reader, book_copy)
   }
 }
 
-fn Diary.lend(edit self, reader: Reader, book: Stocked) {
-  @note_loan(reader.borrow(book.id), reader, book)
+fn Diary.lend(edit self, reader: Reader, book_copy: Stocked) {
+  @note_loan(reader.borrow(book_copy.id), reader, book_copy)
 }
 
-fn Diary.note_loan(edit self, id: Int, reader: Reader, book: Stocked) {
+fn Diary.note_loan(edit self, id: Int, reader: Reader, book_copy: Stocked) {
   @actor_id = reader.id
-  @loans.push(Lent { id, reader_id: reader.id, copy_id: book.id })
+  @loans.push(Lent { id, reader_id: reader.id, copy_id: book_copy.id })
   @shortest_by_loan[id] = @shortest_loan
-  @requests.retain(request => request.reader_id != reader.id or request.edition != book.edition)
+  @requests.retain(
+    request => request.reader_id != reader.id or request.edition != book_copy.edition
+  )
 }
 
 fn Diary.reason_not_to_renew(self, loan: ShownLoan, is_by_librarian: Bool) -> Str? {
@@ -424,7 +426,7 @@ fn Diary.drive_on(edit self, margin: Duration) {
   @go_to(next.date.day, max(1h * next.time.hour - margin, 0m))
 }
 
-// Takes back a book that's due by now, or else hands out one that's promised by now, which has to
+// Takes back a copy that's due by now, or else hands out one that's promised by now, which has to
 // work. Returns false if there's none. It does one at a time since each makes a new plan.
 pub fn Diary.serve_one_reader(edit self, shown: Shown) -> Bool {
   now = Clock.now()
@@ -473,10 +475,10 @@ pub fn busy_library() -> Diary {
     :add_copy(0),
     :add_copy(1),
     :add_copy(2),
-    :move(0, 1),
-    :move(1, 2),
-    :move(2, 1),
-    :move_for(3, 2, 4, 1),
+    :stay_at(0, 1),
+    :stay_at(1, 2),
+    :stay_at(2, 1),
+    :stay_for(3, 2, 4, 1),
     :borrow(0, 0),
     :borrow(1, 2),
     :ask(1, 0),

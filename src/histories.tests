@@ -154,21 +154,21 @@ fn leaves_free(other: ShownRequest, pickup: Visit, due: Visit?) -> Bool {
 fn History.check_promise(self, request: ShownRequest) {
   expect request.status == if request.pickup is none { "waiting" } else { "promised" }
   pickup = request.pickup else return
-  book = @diary.stocked(request.copy_id else panic("a promise has a copy"))
+  book_copy = @diary.stocked(request.copy_id else panic("a promise has a copy"))
 
-  expect @shown.loans.all(loan => loan.copy_id != book.id or ends_by(loan.due, pickup))
+  expect @shown.loans.all(loan => loan.copy_id != book_copy.id or ends_by(loan.due, pickup))
   for other in @shown.requests {
-    if other.copy_id == book.id and other.id != request.id {
+    if other.copy_id == book_copy.id and other.id != request.id {
       expect leaves_free(other, pickup, request.due)
     }
   }
 
-  expect book.edition == request.edition() and not book.is_retired
+  expect book_copy.edition == request.edition() and not book_copy.is_retired
 
   meetings = @diary.meetings(request.reader_id)
   expect meetings.has(pickup) and @is_in_time(request, pickup)
   expect request.due == @diary.due_after(request.reader_id, pickup.date.day)
-  expect @can_be_at(book.id, pickup)
+  expect @can_be_at(book_copy.id, pickup)
 }
 
 fn History.can_be_at(self, copy_id: Int, pickup: Visit) -> Bool {
@@ -184,15 +184,17 @@ fn History.can_be_at(self, copy_id: Int, pickup: Visit) -> Bool {
 // pickup, every copy that could be there has to be needed for an older request.
 fn History.check_wait(self, request: ShownRequest) {
   meetings = @diary.meetings(request.reader_id)
-  books = @diary.copies.filter(book => book.edition == request.edition() and not book.is_retired)
+  copies = @diary.copies.filter(
+    book_copy => book_copy.edition == request.edition() and not book_copy.is_retired
+  )
   for sooner in meetings.filter(visit => @is_in_time(request, visit)) {
     if sooner == request.pickup { return }
 
     due = @diary.due_after(request.reader_id, sooner.date.day)
-    for book in books.filter(book => @can_be_at(book.id, sooner)) {
+    for book_copy in copies.filter(book_copy => @can_be_at(book_copy.id, sooner)) {
       expect @shown.requests.any(
         other => other.id < request.id
-          and other.copy_id == book.id
+          and other.copy_id == book_copy.id
           and not leaves_free(other, sooner, due)
       )
     }
@@ -362,8 +364,8 @@ test "no history of many moves breaks a rule" (
 test "no history of many handovers breaks a rule" (steps: [(Action, Pick, Who, Pick); 6]) {
   set_time_limit(10m)
   var actions = List<Action>()
-  for (action, loan, who, book) in steps {
-    actions.extend([action, :give_back(loan), :record_handover(who, book)])
+  for (action, loan, who, book_copy) in steps {
+    actions.extend([action, :give_back(loan), :record_handover(who, book_copy)])
   }
 
   check_history(actions)

@@ -136,9 +136,9 @@ fn create_loan(staff: Staff<Text>, edit tx: Tx, new: NewLoan) -> Created<Loan> {
   turn = planning.take_turn(edit tx, :book_of_copy(new.copy_id))
   reader = access.reader_for_staff(staff, edit tx, new.reader_id)
     else fail error.bad_request("There is no such reader.", code: "unknown_reader")
-  book = tx.find<CatalogCopy>(access.copies(), new.copy_id)
+  book_copy = tx.find<CatalogCopy>(access.copies(), new.copy_id)
     else fail error.bad_request("There is no such copy.", code: "unknown_copy")
-  if book.is_retired {
+  if book_copy.is_retired {
     fail error.conflict("That copy is retired.", code: "retired")
   }
 
@@ -162,7 +162,7 @@ fn create_loan(staff: Staff<Text>, edit tx: Tx, new: NewLoan) -> Created<Loan> {
 
   tx.execute("""
     update {reader.requests()} set loan_id = {id}
-    where book_id = {book.book_id} and language = {book.language} and loan_id is null
+    where book_id = {book_copy.book_id} and language = {book_copy.language} and loan_id is null
     """)
   planning.update(edit tx, turn)
   Created(find(edit tx, access.loans_for_staff(staff).read_only(), id))
@@ -183,13 +183,13 @@ fn extend_loan(borrower: Borrower, edit tx: Tx) {
   turn = planning.take_turn(edit tx, :book_of_loan(borrower.loan_id))
   reader = borrower.reader
   loan = row.required(tx.find<LoanRow>(with_editions(reader.loans().read_only()), borrower.loan_id))
-  book = row.required(tx.find<CatalogCopy>(access.copies(), loan.copy_id))
+  book_copy = row.required(tx.find<CatalogCopy>(access.copies(), loan.copy_id))
   renewal = Renewal {
     due: due_visits(edit tx, [loan]).due(loan.due),
     stays: facts.stays_of(edit tx, reader),
     earlier_renewals: loan.renewals,
     is_returned: loan.returned_on is not none,
-    is_retired: book.is_retired,
+    is_retired: book_copy.is_retired,
     is_by_librarian: borrower.is_by_librarian,
   }
 

@@ -48,7 +48,8 @@ fn until_midnight(night: Night) -> Diary {
 
 // Returns none if there's nothing to change.
 fn Diary.change_book(self, book_id: BookId, change: BookChange, who: Who, pick: Pick) -> Reply? {
-  copies = @copies.filter(book => book.edition.book_id == book_id).map(book => book.id)
+  copies =
+    @copies.filter(book_copy => book_copy.edition.book_id == book_id).map(book_copy => book_copy.id)
   loans = @loans.filter(loan => copies.has(loan.copy_id)).map(loan => loan.id)
   requests = @requests.filter(request => request.edition.book_id == book_id)
   match change {

@@ -1,6 +1,6 @@
 // Runs random days on the road through the whole server. After each step, every trip's list has to
 // say where each promised copy will really be: among that trip's returns, or at the library. And a
-// trip that has left may need nothing more from the library. It goes by its own diary of the
+// trip that has left may need nothing more from the library. It goes by its own logbook of the
 // returns, by the earlier lists, and by the loans and promises that readers are shown.
 import json { Json }
 import keys { KeyChecks }
@@ -19,7 +19,7 @@ type TripId = Int where 1 <= it <= 3
 type Days = Int where 0 <= it <= 2
 type Pick = Int where 0 <= it <= 3
 
-type Action =
+type RoadEvent =
   | ask(Who, CopyId)
   | withdraw(Pick)
   | borrow(Who, CopyId)
@@ -63,7 +63,7 @@ fn visits_going_ahead() -> List<Visit> {
 
 data Collected { trip_id: Int, day: Int }
 
-type Diary {
+type Logbook {
   readers: List<Reader>,
   visits: List<Visit>,  // those that haven't been canceled
   today: Int = 1,
@@ -76,32 +76,32 @@ type Diary {
   listed_at_start: Set<(Int, Int, Int)> = Set(),
 }
 
-fn Diary.trip_on(self, day: Int) -> Int? {
+fn Logbook.trip_on(self, day: Int) -> Int? {
   before = try @visits.last_where(visit => visit.date.day <= day)
   after = try @visits.first_where(visit => visit.date.day >= day)
   if before.trip_id == after.trip_id { before.trip_id } else { none }
 }
 
-fn Diary.lend(edit self, reader_id: Int, copy_id: Int) {
+fn Logbook.lend(edit self, reader_id: Int, copy_id: Int) {
   reader = @readers.first_where(known => known.id == reader_id) else panic("no such reader")
   status = reader.try_borrow(copy_id).status()
   expect status is 201 | 409
   if status == 201 { _ = @among_returns.swap_remove(copy_id) }
 }
 
-fn Diary.take_back(edit self, loan: ShownLoan) {
+fn Logbook.take_back(edit self, loan: ShownLoan) {
   scenes.take_back(loan.id)
   trip_id = @trip_on(@today) else return
   @among_returns[loan.copy_id] = Collected { trip_id, day: @today }
 }
 
-fn Diary.cancel(edit self, visits: [Visit]) {
+fn Logbook.cancel(edit self, visits: [Visit]) {
   for visit in visits { _ = scenes.cancel(visit.id) }
   @visits = visits_going_ahead()
 }
 
-fn Diary.act(edit self, action: Action) {
-  match action {
+fn Logbook.apply(edit self, event: RoadEvent) {
+  match event {
     :ask(who, copy_id) => expect @readers[who].try_ask_for(copy_id).status() is 201 | 409
     :withdraw(pick) => if promises().get(pick) is some(promise) {
       expect librarian().delete("/readers/{promise.reader_id}/requests/{promise.id}").status()
@@ -144,14 +144,14 @@ fn Diary.act(edit self, action: Action) {
 }
 
 // After the last day that a trip was ever given, the bus is home and its returns are on the shelf.
-fn Diary.unload(edit self) {
+fn Logbook.unload(edit self) {
   today = @today
   still_out = [1, 2, 3].filter(id => visits_of(id).any(visit => visit.date.day >= today))
   @among_returns.retain((_, collected) => still_out.has(collected.trip_id))
 }
 
 // `dues` has the visits at which the copy is still to come back.
-fn Diary.comes_back_before(self, promise: ShownPromise, dues: [Visit]) -> Bool {
+fn Logbook.comes_back_before(self, promise: ShownPromise, dues: [Visit]) -> Bool {
   trip_id = promise.pickup.trip_id
   if @among_returns.get(promise.copy_id) is some(collected) {
     if collected.trip_id == trip_id and @trip_on(collected.day) == trip_id { return true }
@@ -160,7 +160,7 @@ fn Diary.comes_back_before(self, promise: ShownPromise, dues: [Visit]) -> Bool {
   dues.any(due => due.trip_id == trip_id and due.arrives_at <= promise.pickup.arrives_at)
 }
 
-fn Diary.check_lists(edit self, is_new_day: Bool) {
+fn Logbook.check_lists(edit self, is_new_day: Bool) {
   earlier = replace(edit @listed, [])
   var to_pack = List<(Int, Int)>()
   (loans, promised) = (open_loans(), promises())
@@ -189,7 +189,7 @@ fn Diary.check_lists(edit self, is_new_day: Bool) {
 
 // A trip's first day starts with the list that it had before. So does a day that has just been
 // given a visit. Any other starts once yesterday's missed pickups are off the list.
-fn Diary.note_start_of_day(edit self, earlier: [(Int, Int)], is_new_day: Bool) {
+fn Logbook.note_start_of_day(edit self, earlier: [(Int, Int)], is_new_day: Bool) {
   today = @today
   calling =
     @visits.first_where(visit => visit.date.day == today).map(visit => (visit.trip_id, today))
@@ -213,13 +213,13 @@ fn check_overdue_lines(lines: [ShownLine], loans: [ShownLoan]) {
 }
 
 // Either the bus is still at home, or the copy was on its list when it left.
-fn Diary.can_be_packed(self, trip_id: Int, copy_id: Int) -> Bool {
+fn Logbook.can_be_packed(self, trip_id: Int, copy_id: Int) -> Bool {
   first = @visits.first_where(visit => visit.trip_id == trip_id) else panic("it has a pickup")
   first.date.day > @today or @listed_at_start.has((trip_id, Int(first.date.day), copy_id))
 }
 
 // Four readers, and three copies on the shelf.
-fn new_library(publish_trips: fn(Int, Int)) -> Diary {
+fn new_library(publish_trips: fn(Int, Int)) -> Logbook {
   library = scenes.small_library()
   for id in 2..=3 {
     _ = scenes.add_copy(scenes.add_book("Book {id}"), "sme", "P{id}")
@@ -234,11 +234,11 @@ fn new_library(publish_trips: fn(Int, Int)) -> Diary {
   readers[2].stay_at([(library.inland, 1, 31)])
   readers[3].stay_at([(library.coast, 1, 31)])
   publish_trips(library.inland, library.coast)
-  Diary { readers, visits: visits_going_ahead() }
+  Logbook { readers, visits: visits_going_ahead() }
 }
 
 // Three trips of three days, the first of which begins on 2 March.
-fn quiet_library() -> Diary {
+fn all_copies_on_the_shelf() -> Logbook {
   new_library(
     (inland, coast) => for day in [2, 9, 16] {
       _ = scenes.publish([(inland, day), (coast, day + 1), (coast, day + 2)])
@@ -247,29 +247,29 @@ fn quiet_library() -> Diary {
 }
 
 // Three trips of two days. Every copy is lent, and has a queue.
-fn busy_library(has_days_off: Bool) -> Diary {
+fn all_copies_lent(has_days_off: Bool) -> Logbook {
   first_days = if has_days_off { [2, 5, 8] } else { [2, 4, 6] }
-  var diary = new_library(
+  var logbook = new_library(
     (inland, coast) => for day in first_days {
       _ = scenes.publish([(inland, day), (inland, day + 1), (coast, day + 1)])
     }
   )
 
   for who in 0..3 {
-    diary.act(:borrow(who, who + 1))
-    for later in 1..=3 { diary.act(:ask((who + later) % 4, who + 1)) }
+    logbook.apply(:borrow(who, who + 1))
+    for later in 1..=3 { logbook.apply(:ask((who + later) % 4, who + 1)) }
   }
 
-  diary
+  logbook
 }
 
-fn check_history(set_up: fn() -> Diary, actions: [Action]) {
+fn check_days(set_up: fn() -> Logbook, events: [RoadEvent]) {
   with_server(() => {
-    var diary = set_up()
-    diary.check_lists(is_new_day: false)
-    for action in actions {
-      diary.act(action)
-      diary.check_lists(is_new_day: action is :next_day)
+    var logbook = set_up()
+    logbook.check_lists(is_new_day: false)
+    for event in events {
+      logbook.apply(event)
+      logbook.check_lists(is_new_day: event is :next_day)
     }
   })
 }
@@ -277,58 +277,58 @@ fn check_history(set_up: fn() -> Diary, actions: [Action]) {
 test "a list always says where each copy will be" (
   has_days_off: Bool,
   starts_on_the_road: Bool,
-  actions: [Action; 16],
+  events: [RoadEvent; 16],
 ) {
   set_time_limit(5m)
-  opening: List<Action> = if starts_on_the_road { [:next_day] } else { [] }
-  check_history(() => busy_library(has_days_off), opening + actions[..])
+  opening: List<RoadEvent> = if starts_on_the_road { [:next_day] } else { [] }
+  check_days(() => all_copies_lent(has_days_off), opening + events[..])
 }
 
 // Few of the histories above last long enough for this.
 test "a list says where each copy will be when a visit is added late" (
   returned: CopyId,
-  on_the_road: [Action; 3],
+  on_the_road: [RoadEvent; 3],
   more_nights: Days,
   late: [(Stop, Days); 2],
-  afterward: [Action; 3],
+  afterward: [RoadEvent; 3],
 ) {
   set_time_limit(5m)
-  var actions: List<Action> = [:next_day, :give_back(returned), :next_day]
-  actions.extend(on_the_road)
-  for _ in 0..more_nights { actions.push(:next_day) }
-  for (stop, days) in late { actions.push(:add_visit(1, stop, days)) }
-  check_history(() => busy_library(has_days_off: true), actions + afterward[..])
+  var events: List<RoadEvent> = [:next_day, :give_back(returned), :next_day]
+  events.extend(on_the_road)
+  for _ in 0..more_nights { events.push(:next_day) }
+  for (stop, days) in late { events.push(:add_visit(1, stop, days)) }
+  check_days(() => all_copies_lent(has_days_off: true), events + afterward[..])
 }
 
 test "a list says where each copy will be when visits are moved on the road" (
   returned: CopyId,
-  steps: [(Pick, Days, Bool, Action); 6],
+  steps: [(Pick, Days, Bool, RoadEvent); 6],
 ) {
   set_time_limit(5m)
-  var actions: List<Action> = [:next_day, :give_back(returned)]
-  for (visit, days, is_early, action) in steps {
-    actions.extend([:move_visit(visit, days, is_early), action])
+  var events: List<RoadEvent> = [:next_day, :give_back(returned)]
+  for (visit, days, is_early, event) in steps {
+    events.extend([:move_visit(visit, days, is_early), event])
   }
 
-  check_history(() => busy_library(has_days_off: true), actions)
+  check_days(() => all_copies_lent(has_days_off: true), events)
 }
 
 // Above, the queues are so long that a copy seldom leaves a list.
 test "a bus that leaves late has only what's on its list, whenever its first days are canceled" (
   requests: [(Who, CopyId); 3],
   nights: Days,
-  on_the_road: [Action; 2],
+  on_the_road: [RoadEvent; 2],
   late_requests: [(Who, CopyId); 3],
   canceled_after: Pick,
 ) {
   set_time_limit(5m)
-  var actions = requests.map(((who, copy_id)) => Action.ask(who, copy_id))
-  actions.extend([:next_day, on_the_road[0]])
-  for _ in 0..nights { actions.push(:next_day) }
-  var late = late_requests.map(((who, copy_id)) => Action.ask(who, copy_id))
+  var events = requests.map(((who, copy_id)) => RoadEvent.ask(who, copy_id))
+  events.extend([:next_day, on_the_road[0]])
+  for _ in 0..nights { events.push(:next_day) }
+  var late = late_requests.map(((who, copy_id)) => RoadEvent.ask(who, copy_id))
   late.insert(canceled_after, :cancel_earlier_days)
-  actions.extend(late)
-  actions.extend([on_the_road[1], :next_day, :cancel_earlier_days])
-  for copy_id in 1..=3 { actions.push(:ask(3, copy_id)) }
-  check_history(() => quiet_library(), actions)
+  events.extend(late)
+  events.extend([on_the_road[1], :next_day, :cancel_earlier_days])
+  for copy_id in 1..=3 { events.push(:ask(3, copy_id)) }
+  check_days(() => all_copies_on_the_shelf(), events)
 }

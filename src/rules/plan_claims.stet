@@ -7,8 +7,8 @@ spec fn is_in_time(request: Request, pickup: Visit, timetable: Timetable) -> Boo
     or (request.promised is some(was) and was.pickup.id == pickup.id)
 }
 
-spec fn can_be_at(book: BookCopy, pickup: Visit, timetable: Timetable) -> Bool {
-  match book.whereabouts {
+spec fn can_be_at(book_copy: BookCopy, pickup: Visit, timetable: Timetable) -> Bool {
+  match book_copy.whereabouts {
     :on_shelf => timetable.trip_under_way != pickup.trip_id
     :aboard => true
     :lent(due) => due is :at(back)
@@ -32,15 +32,20 @@ spec fn ends_at_first_chance(promise: Promise, request: Request, timetable: Time
 }
 
 // The promise is for what was asked for, and the reader can both collect and return it.
-spec fn suits(promise: Promise, book: BookCopy, request: Request, timetable: Timetable) -> Bool {
+spec fn suits(
+  promise: Promise,
+  book_copy: BookCopy,
+  request: Request,
+  timetable: Timetable,
+) -> Bool {
   promise.request_id == request.id
-    and book.edition.book_id == request.edition.book_id
-    and book.edition.language == request.edition.language
+    and book_copy.edition.book_id == request.edition.book_id
+    and book_copy.edition.language == request.edition.language
     and timetable.visits.has(promise.pickup)
     and promise.pickup.date >= timetable.today
     and can_attend(request.stays, promise.pickup)
     and is_in_time(request, promise.pickup, timetable)
-    and can_be_at(book, promise.pickup, timetable)
+    and can_be_at(book_copy, promise.pickup, timetable)
     and (not are_in_order(timetable.visits) or ends_at_first_chance(promise, request, timetable))
     and if promise.due is some(due) {
       timetable.visits.has(due)
@@ -89,11 +94,11 @@ spec fn could_have(
   pickup: Visit,
   timetable: Timetable,
 ) -> Bool {
-  schedule.book.edition == request.edition
+  schedule.book_copy.edition == request.edition
     and can_attend(request.stays, pickup)
     and pickup.date >= timetable.today
     and is_in_time(request, pickup, timetable)
-    and can_be_at(schedule.book, pickup, timetable)
+    and can_be_at(schedule.book_copy, pickup, timetable)
     and every other in schedule.promises {
       if other.request_id < request.id { stays_clear_of(other, request, pickup, timetable) }
     }

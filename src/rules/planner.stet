@@ -24,10 +24,11 @@ pub data Request {
 
 // Returns a schedule for each copy. `requests` has the oldest first.
 pub fn plan(copies: [BookCopy], requests: [Request], timetable: Timetable) -> List<Schedule> {
-  claim result.size == copies.size and every at, schedule in result { schedule.book == copies[at] }
+  claim result.size == copies.size
+    and every at, schedule in result { schedule.book_copy == copies[at] }
   claim every schedule in result {
     every promise in schedule.promises {
-      any request in requests { suits(promise, schedule.book, request, timetable) }
+      any request in requests { suits(promise, schedule.book_copy, request, timetable) }
     }
   }
 
@@ -38,7 +39,7 @@ pub fn plan(copies: [BookCopy], requests: [Request], timetable: Timetable) -> Li
     every request in requests { waits_no_longer_than_needed(request, result, timetable) }
   }
 
-  var planned = copies.map(book => Schedule(book))
+  var planned = copies.map(book_copy => Schedule(book_copy))
   for place, request in requests {
     invariant every schedule in planned {
       every promise in schedule.promises {
@@ -66,7 +67,7 @@ fn earliest_promise(
   claim if result is some((at, promise)) {
     at < planned.size
       and planned[at].has_room_for(promise)
-      and suits(promise, planned[at].book, request, timetable)
+      and suits(promise, planned[at].book_copy, request, timetable)
   }
 
   claim if has_only_older(planned, request) and are_in_order(timetable.visits) {
@@ -93,7 +94,7 @@ fn earliest_promise(
     later = timetable.visits[index..]
     due = due_dates.meeting_after(request.stays, later, pickup.date, request.shortest_loan)
     at = choose_copy(planned, request, pickup, due, timetable) else continue
-    return (at, Promise { request_id: request.id, copy_id: planned[at].book.id, pickup, due })
+    return (at, Promise { request_id: request.id, copy_id: planned[at].book_copy.id, pickup, due })
   }
 
   none
@@ -117,17 +118,17 @@ fn choose_copy(
 ) -> Size? {
   claim if result is some(at) {
     at < planned.size
-      and planned[at].book.edition == request.edition
+      and planned[at].book_copy.edition == request.edition
       and planned[at].has_room_for(Promise {
         request_id: request.id,
-        copy_id: planned[at].book.id,
+        copy_id: planned[at].book_copy.id,
         pickup,
         due,
       })
   }
 
   kept = planned.find_where(schedule => {
-    request.promised?.copy_id == schedule.book.id
+    request.promised?.copy_id == schedule.book_copy.id
       and can_serve(schedule, request, pickup, due, timetable)
   })
 
@@ -141,19 +142,19 @@ fn can_serve(
   due: Visit?,
   timetable: Timetable,
 ) -> Bool {
-  schedule.book.edition == request.edition
-    and can_reach(schedule.book, pickup, timetable)
+  schedule.book_copy.edition == request.edition
+    and can_reach(schedule.book_copy, pickup, timetable)
     and schedule.has_room_for(Promise {
       request_id: request.id,
-      copy_id: schedule.book.id,
+      copy_id: schedule.book_copy.id,
       pickup,
       due,
     })
 }
 
 // A copy can't join a trip that has left without it, and nobody knows when an overdue one is back.
-fn can_reach(book: BookCopy, visit: Visit, timetable: Timetable) -> Bool {
-  match book.whereabouts {
+fn can_reach(book_copy: BookCopy, visit: Visit, timetable: Timetable) -> Bool {
+  match book_copy.whereabouts {
     :on_shelf => timetable.trip_under_way != visit.trip_id
     :aboard => true
     :lent(due) => not due.is_overdue(timetable.today)

@@ -2,7 +2,7 @@ import ./editions { Language }
 import ./samples { coast, inland, march, stay, visit }
 import ./schedules { Whereabouts }
 
-fn book(id: Int, whereabouts: Whereabouts = :on_shelf, language: Language = :sme) -> BookCopy {
+fn book_copy(id: Int, whereabouts: Whereabouts = :on_shelf, language: Language = :sme) -> BookCopy {
   BookCopy { id, edition: Edition { book_id: 1, language }, whereabouts }
 }
 
@@ -47,35 +47,36 @@ test "one copy passes from reader to reader, until the timetable ends" {
     asks(4, stay(coast)),
     asks(5, stay(coast)),
   ]
-  expect pickups([book(7)], requests, weekly()) == [(1, 7, 2), (2, 7, 10), (3, 7, 17), (4, 7, 24)]
+  expect pickups([book_copy(7)], requests, weekly())
+    == [(1, 7, 2), (2, 7, 10), (3, 7, 17), (4, 7, 24)]
 }
 
 test "a copy in another language is no substitute" {
   requests = [asks(1, stay(inland), :smj), asks(2, stay(inland), :sma)]
-  expect pickups([book(7), book(8, language: :sma)], requests, weekly()) == [(2, 8, 2)]
+  expect pickups([book_copy(7), book_copy(8, language: :sma)], requests, weekly()) == [(2, 8, 2)]
 }
 
 test "a newer request goes first only if the copy will be back in time" {
   away = asks(1, stay(inland, 16))
-  expect pickups([book(7)], [away, asks(2, stay(coast))], weekly()) == [(1, 7, 16), (2, 7, 3)]
-  expect pickups([book(7)], [away, asks(2, stay(coast, 1, 5))], weekly()) == [(1, 7, 16)]
+  expect pickups([book_copy(7)], [away, asks(2, stay(coast))], weekly()) == [(1, 7, 16), (2, 7, 3)]
+  expect pickups([book_copy(7)], [away, asks(2, stay(coast, 1, 5))], weekly()) == [(1, 7, 16)]
 }
 
 test "a copy on loan is only promised if it's known when it will be back" {
-  (requests, lent) = ([asks(1, stay(inland))], book(7, :lent(:at(visit(10, coast, 9)))))
+  (requests, lent) = ([asks(1, stay(inland))], book_copy(7, :lent(:at(visit(10, coast, 9)))))
   expect pickups([lent], requests, weekly()) == [(1, 7, 16)]
   expect pickups([lent], requests, weekly(today: 11)).is_empty()
-  expect pickups([book(7, :lent(:unscheduled(march(1))))], requests, weekly()).is_empty()
+  expect pickups([book_copy(7, :lent(:unscheduled(march(1))))], requests, weekly()).is_empty()
 }
 
 test "a trip that has left only hands out what's aboard" {
   (requests, timetable) = ([asks(1, stay(coast))], weekly(today: 2, trip_under_way: 2))
-  expect pickups([book(7)], requests, timetable) == [(1, 7, 10)]
-  expect pickups([book(7), book(8, :aboard)], requests, timetable) == [(1, 8, 3)]
+  expect pickups([book_copy(7)], requests, timetable) == [(1, 7, 10)]
+  expect pickups([book_copy(7), book_copy(8, :aboard)], requests, timetable) == [(1, 8, 3)]
 }
 
 test "a promise keeps its copy, and its visit until the day ends" {
-  (copies, evening) = ([book(7, :aboard), book(8, :aboard)], weekly(2, 20, 2))
+  (copies, evening) = ([book_copy(7, :aboard), book_copy(8, :aboard)], weekly(2, 20, 2))
   promised = Promise { request_id: 1, copy_id: 8, pickup: visit(2, inland), due: visit(9, inland) }
   requests = [asks(1, stay(inland), promised: promised), asks(2, stay(inland))]
   expect pickups(copies, requests, evening) == [(1, 8, 2), (2, 7, 9)]
@@ -83,7 +84,7 @@ test "a promise keeps its copy, and its visit until the day ends" {
 
 test "an older request doesn't change copies to let a newer one in" {
   // If the first took copy 8 as it comes back, the second could have copy 7 on the 2nd.
-  copies = [book(7), book(8, :lent(:at(visit(3, coast, 2))))]
+  copies = [book_copy(7), book_copy(8, :lent(:at(visit(3, coast, 2))))]
   requests = [asks(1, stay(coast)), asks(2, stay(inland))]
   expect pickups(copies, requests, weekly()) == [(1, 7, 3), (2, 8, 9)]
 }

@@ -27,19 +27,19 @@ fn BookCopy.is_back_for(self, pickup: Visit) -> Bool {
   if @whereabouts is :lent(due) { is_back_by(due.visit(), pickup) } else { true }
 }
 
-pub type Schedule { pub readonly book: BookCopy, pub readonly promises: List<Promise> }
+pub type Schedule { pub readonly book_copy: BookCopy, pub readonly promises: List<Promise> }
   claim every j in 0..@promises.size {
     every i in 0..j { are_apart(@promises[i], @promises[j]) }
   }
   claim every promise in @promises {
-    promise.copy_id == @book.id and @book.is_back_for(promise.pickup)
+    promise.copy_id == @book_copy.id and @book_copy.is_back_for(promise.pickup)
   }
 
-pub fn Schedule.new(book: BookCopy) -> Schedule { Schedule { book, promises: [] } }
+pub fn Schedule.new(book_copy: BookCopy) -> Schedule { Schedule { book_copy, promises: [] } }
 
 pub fn Schedule.has_room_for(self, promise: Promise) -> Bool {
-  promise.copy_id == @book.id
-    and @book.is_back_for(promise.pickup)
+  promise.copy_id == @book_copy.id
+    and @book_copy.is_back_for(promise.pickup)
     and @promises.all(other => are_apart(other, promise))
 }
 
@@ -55,7 +55,7 @@ pub proof fn one_reader_at_a_time(schedule: Schedule, moment: Moment, i: Size, j
   require schedule.promises[i].holds_at(moment)
 
   claim i == j or not schedule.promises[j].holds_at(moment)
-  claim if schedule.book.whereabouts is :lent(due) {
+  claim if schedule.book_copy.whereabouts is :lent(due) {
     due is :at(visit) and visit.arrives_at <= moment
   }
 }
