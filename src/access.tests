@@ -11,15 +11,15 @@ with Keys, KeyChecks = test_keys()
 fn with_timetable(scene: fn()) {
   with_server(() => {
     stop = add_stop("Máze")
-    _ = publish([(stop, 2), (stop, 9)])
+    _ = publish([(stop, 1), (stop, 8)])
     scene()
   })
 }
 
 fn set_up_reader(name: Str) -> Customer {
   (reader, book_id) = (add_reader(name), add_book("Poems"))
-  reader.stay_at([(1, 1, 31)])
-  _ = publish([(1, 20 + book_id)])  // Each trip needs a day of its own.
+  reader.stay_at([(1, 0, 30)])
+  _ = publish([(1, 19 + book_id)])  // Each trip needs a day of its own.
   for language in ["sme", "sma"] {
     _ = reader.borrow(add_copy(book_id, language, "{language}{book_id}"))
     _ = reader.ask_for(book_id, language)

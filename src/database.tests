@@ -3,7 +3,7 @@ import keys { KeyChecks }
 import sql
 import server/scenarios
 import server/test_db
-import ./rules/samples { march }
+import ./calendar { date_of, moment_at }
 import ./scenes { add_copy, go_to, small_library, test_keys, with_server }
 
 with scenarios
@@ -25,9 +25,9 @@ test "the database refuses a write that would break a rule" {
     _ = (library.elle.ask_for(library.book_id), library.niila.ask_for(library.book_id))
     _ = library.niila.borrow(add_copy(library.book_id, "sma", "P2"))
 
-    expect refusal("update loan set earliest_due = '2027-03-04'").contains("due_at_a_visit")
+    expect refusal("update loan set earliest_due = {date_of(3)}").contains("due_at_a_visit")
     expect refusal("update visit set is_canceled = true").contains("due_visit_goes_ahead")
-    expect refusal("update loan set due_visit_id = 1, earliest_due = '2027-03-02'")
+    expect refusal("update loan set due_visit_id = 1, earliest_due = {date_of(1)}")
       .contains("due_date_never_advances")
     expect refusal("update promise set ends_at = null").contains("promised_to_one_reader")
     expect refusal("update promise set copy_id = 2").contains("edition_of_copy")
@@ -35,7 +35,7 @@ test "the database refuses a write that would break a rule" {
   })
 }
 
-// Elle has the copy until visit 1, on 2 March. Niila is promised it from visit 2 until visit 4.
+// Elle has the copy until visit 1, on day 1. Niila is promised it from visit 2 until visit 4.
 fn with_a_loan_and_a_promise(scene: fn()) {
   with_server(() => {
     library = small_library()
@@ -50,14 +50,14 @@ test "the database refuses a pickup that's canceled, or that its reader won't be
     rule = "pickup_is_a_meeting"
     expect refusal("update visit set is_canceled = true where id = 2").contains(rule)
     expect refusal("update visit set stop_id = 1 where id = 2").contains(rule)
-    expect refusal("update stay set first_day = '2027-03-04' where reader_id = 3").contains(rule)
-    expect refusal("update promise set starts_at = '2027-03-04T10:00Z'").contains(rule)
-    expect refusal("update promise set pickup_visit_id = 1, starts_at = '2027-03-02T09:00Z'")
+    expect refusal("update stay set first_day = {date_of(3)} where reader_id = 3").contains(rule)
+    expect refusal("update promise set starts_at = {moment_at(3, 11h)}").contains(rule)
+    expect refusal("update promise set pickup_visit_id = 1, starts_at = {moment_at(1, 10h)}")
       .contains(rule)
-    expect refusal("update stay set first_day = '2027-03-03' where reader_id = 3") == "accepted"
+    expect refusal("update stay set first_day = {date_of(2)} where reader_id = 3") == "accepted"
 
     expect refusal("update promise set due_visit_id = null, ends_at = null") == "accepted"
-    expect refusal("update stay set first_day = '2027-03-01', last_day = '2027-03-02'")
+    expect refusal("update stay set first_day = {date_of(0)}, last_day = {date_of(1)}")
       .contains(rule)
     expect refusal("delete from stay where reader_id = 3").contains(rule)
     expect refusal("update request set reader_id = 2").contains(rule)
@@ -69,10 +69,10 @@ test "the database refuses a promise that counts on a return which its reader ca
     rule = "promised_return_is_a_meeting"
     expect refusal("update visit set is_canceled = true where id = 4").contains(rule)
     expect refusal("update visit set stop_id = 1 where id = 4").contains(rule)
-    expect refusal("update stay set last_day = '2027-03-09'").contains(rule)
-    expect refusal("update promise set ends_at = '2027-03-04T10:00Z'").contains(rule)
+    expect refusal("update stay set last_day = {date_of(8)}").contains(rule)
+    expect refusal("update promise set ends_at = {moment_at(3, 11h)}").contains(rule)
     expect refusal("update promise set due_visit_id = null").contains(rule)
-    expect refusal("update stay set last_day = '2027-03-10'") == "accepted"
+    expect refusal("update stay set last_day = {date_of(9)}") == "accepted"
     expect refusal("update stay set last_day = null") == "accepted"
   })
 }
@@ -80,15 +80,16 @@ test "the database refuses a promise that counts on a return which its reader ca
 test "the database refuses a promise and a loan that overlap" {
   with_a_loan_and_a_promise(() => {
     rule = "promise_follows_loan"
-    expect refusal("update loan set due_visit_id = 3, earliest_due = '2027-03-09'").contains(rule)
+    expect refusal("update loan set due_visit_id = 3, earliest_due = {date_of(8)}").contains(rule)
     expect refusal("update loan set due_visit_id = null").contains(rule)
-    expect refusal("update visit set arrives_at = '2027-03-03T10:01Z' where id = 1").contains(rule)
+    expect refusal("update visit set arrives_at = {moment_at(2, 11h + 1m)} where id = 1")
+      .contains(rule)
 
-    expect refusal("update loan set due_visit_id = null, returned_on = '2027-03-01'") == "accepted"
+    expect refusal("update loan set due_visit_id = null, returned_on = {date_of(0)}") == "accepted"
     expect refusal("update loan set returned_on = null").contains(rule)
     expect refusal("""
       insert into loan (reader_id, copy_id, lent_on, earliest_due)
-      values (2, 1, '2027-03-01', '2027-03-01')
+      values (2, 1, {date_of(0)}, {date_of(0)})
       """)
       .contains(rule)
   })
@@ -98,7 +99,7 @@ test "the database refuses a promise of a retired copy, or for a fulfilled reque
   with_a_loan_and_a_promise(() => {
     rule = "promise_is_wanted_and_in_stock"
     expect refusal("update book_copy set is_retired = true").contains(rule)
-    expect refusal("update loan set reader_id = 3, returned_on = '2027-03-01'") == "accepted"
+    expect refusal("update loan set reader_id = 3, returned_on = {date_of(0)}") == "accepted"
     expect refusal("update request set loan_id = 1").contains(rule)
   })
 }
@@ -107,7 +108,7 @@ test "the database refuses a promise of a retired copy, or for a fulfilled reque
 fn loan_to_elle(lent_on: Int, visit_id: Int, due_on: Int) -> sql.Statement {
   """
     insert into loan (reader_id, copy_id, lent_on, due_visit_id, earliest_due)
-    values (2, 1, {march(lent_on)}, {visit_id}, {march(due_on)})
+    values (2, 1, {date_of(lent_on)}, {visit_id}, {date_of(due_on)})
     """
 }
 
@@ -115,20 +116,20 @@ test "the database refuses a due date that's no chance to return the book" {
   with_server(() => {
     library = small_library()
     _ = library.publish_weekly()
-    library.elle.stay_at([(library.inland, 9, 16)])
+    library.elle.stay_at([(library.inland, 8, 15)])
 
     // Before her stay, at the coast, after her stay, and on the day of the loan.
-    for (lent_on, visit_id, due_on) in [(1, 1, 2), (1, 4, 10), (1, 7, 23), (9, 3, 9)] {
+    for (lent_on, visit_id, due_on) in [(0, 1, 1), (0, 4, 9), (0, 7, 22), (8, 3, 8)] {
       expect refusal(loan_to_elle(lent_on, visit_id, due_on)).contains("first_due_is_a_meeting")
     }
 
-    expect refusal(loan_to_elle(1, 3, 9)) == "accepted"
+    expect refusal(loan_to_elle(0, 3, 8)) == "accepted"
 
     rule = "revised_due_is_a_meeting"
-    expect refusal("update loan set due_visit_id = 4, earliest_due = '2027-03-10'").contains(rule)
+    expect refusal("update loan set due_visit_id = 4, earliest_due = {date_of(9)}").contains(rule)
     expect refusal("update loan set due_visit_id = null") == "accepted"
-    expect refusal("update loan set due_visit_id = 7, earliest_due = '2027-03-23'").contains(rule)
-    expect refusal("update loan set due_visit_id = 5, earliest_due = '2027-03-16'") == "accepted"
+    expect refusal("update loan set due_visit_id = 7, earliest_due = {date_of(22)}").contains(rule)
+    expect refusal("update loan set due_visit_id = 5, earliest_due = {date_of(15)}") == "accepted"
   })
 }
 
@@ -136,13 +137,13 @@ test "the database refuses a loan that's shorter than the policy's shortest" {
   with_server(() => {
     _ = small_library().publish_weekly()
     scenes.set_policy(8, 2)
-    expect refusal(loan_to_elle(2, 3, 9)).contains("loan_is_long_enough")
+    expect refusal(loan_to_elle(1, 3, 8)).contains("loan_is_long_enough")
     expect refusal("""
       insert into loan (reader_id, copy_id, lent_on, earliest_due)
-      values (2, 1, '2027-03-01', '2027-03-01')
+      values (2, 1, {date_of(0)}, {date_of(0)})
       """)
       .contains("loan_is_long_enough")
-    expect refusal(loan_to_elle(1, 3, 9)) == "accepted"
+    expect refusal(loan_to_elle(0, 3, 8)) == "accepted"
   })
 }
 
@@ -151,7 +152,7 @@ test "the database refuses to leave a book due where its reader no longer stays"
     expect refusal("update stay set stop_id = 2").contains("due_follows_changed_stay")
     expect refusal("delete from stay where reader_id = 2").contains("due_follows_deleted_stay")
 
-    go_to(3)
+    go_to(2)
     expect refusal("delete from stay where reader_id = 2") == "accepted"
   })
 }
@@ -159,25 +160,25 @@ test "the database refuses to leave a book due where its reader no longer stays"
 // Moves visit 1 to that day, and its loans with it.
 fn move_with_loans(day: Int) -> sql.Statement {
   """
-    with moved as (update visit set date = {march(day)} where id = 1)
-    update loan set earliest_due = {march(day)} where due_visit_id = 1
+    with moved as (update visit set date = {date_of(day)} where id = 1)
+    update loan set earliest_due = {date_of(day)} where due_visit_id = 1
     """
 }
 
 test "the database refuses to move a due visit, unless its open loans can go with it and do" {
   with_server(() => {
     library = small_library()
-    _ = scenes.publish([(library.inland, 5)])
-    library.elle.stay_at([(library.inland, 1, 6)])
+    _ = scenes.publish([(library.inland, 4)])
+    library.elle.stay_at([(library.inland, 0, 5)])
     loan = library.elle.borrow(library.copy_id)
 
-    expect refusal("update visit set date = '2027-03-06'").contains("due_at_a_visit")
-    expect refusal(move_with_loans(4)).contains("due_date_never_advances")
-    expect refusal(move_with_loans(7)).contains("moved_due_is_a_meeting")
-    expect refusal(move_with_loans(6)) == "accepted"
+    expect refusal("update visit set date = {date_of(5)}").contains("due_at_a_visit")
+    expect refusal(move_with_loans(3)).contains("due_date_never_advances")
+    expect refusal(move_with_loans(6)).contains("moved_due_is_a_meeting")
+    expect refusal(move_with_loans(5)) == "accepted"
 
     scenes.take_back(loan)
-    expect refusal("update visit set date = '2027-03-04'") == "accepted"
+    expect refusal("update visit set date = {date_of(3)}") == "accepted"
     expect refusal("delete from visit").contains("loan_due_visit_id_fkey")
   })
 }

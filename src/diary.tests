@@ -3,9 +3,9 @@
 import json { Json }
 import time { Date }
 import server/scenarios { Reply, wait }
+import ./calendar { date_of, day_of, moment_at }
 import ./rules/editions { Edition, Language }
 import ./rules/meetings { Visit }
-import ./rules/samples
 import ./scenes { Reader, librarian }
 
 pub type Who = Int where 0 <= it <= 3
@@ -50,7 +50,7 @@ const catalog = [
   Edition { book_id: 2, language: :sme },
 ]
 
-const last_day = 27  // The clocks change on the 28th.
+const last_day = 26  // The clocks change on day 27.
 
 pub fn choose<T: Copy>(items: [T], pick: Pick) -> T? {
   if items.is_empty() { none } else { items[pick % items.size] }
@@ -122,7 +122,7 @@ pub type Move = made(was: Visit, now: Visit) | refused
 
 pub data Diary {
   readers: List<Reader>,
-  today: Int = 1,
+  today: Int = 0,
   visits: List<Visit> = [],                 // those that haven't been canceled, in order
   last_day_by_trip: Map<Int, Int> = Map(),  // counting the visits that have been canceled
   copies: List<Stocked> = [],
@@ -140,18 +140,18 @@ pub data Diary {
 
 pub fn Diary.meetings(self, reader_id: Int) -> List<Visit> {
   @visits.filter(visit => {
-    (@stop_by_reader_and_day.get((reader_id, Int(visit.date.day))) else none) == visit.stop_id
+    (@stop_by_reader_and_day.get((reader_id, day_of(visit.date))) else none) == visit.stop_id
   })
 }
 
 // When a book is due, by the present policy, if the reader has it from that day.
 pub fn Diary.due_after(self, reader_id: Int, day: Int) -> Visit? {
-  @meetings(reader_id).first_where(visit => visit.date.day >= day + @shortest_loan)
+  @meetings(reader_id).first_where(visit => day_of(visit.date) >= day + @shortest_loan)
 }
 
 pub fn Diary.trip_under_way(self) -> Int? {
-  before = try @visits.last_where(visit => visit.date.day <= @today)
-  after = try @visits.first_where(visit => visit.date.day >= @today)
+  before = try @visits.last_where(visit => day_of(visit.date) <= @today)
+  after = try @visits.first_where(visit => day_of(visit.date) >= @today)
   if before.trip_id == after.trip_id { before.trip_id } else { none }
 }
 
@@ -163,7 +163,7 @@ fn Diary.reader(self, id: Int) -> Reader {
 
 // From yesterday on, since a cancellation can be recorded afterward.
 fn Diary.nearby_visits(self) -> List<Visit> {
-  @visits.filter(visit => @today - 1 <= visit.date.day <= @today + 3)
+  @visits.filter(visit => @today - 1 <= day_of(visit.date) <= @today + 3)
 }
 
 pub fn Diary.act(edit self, action: Action) {
@@ -184,10 +184,10 @@ pub fn Diary.act(edit self, action: Action) {
       @record_handover(@readers[who], choose(@copies, pick) else return)
     :renew(pick, is_by_librarian) => @renew(pick, is_by_librarian)
     :give_back(pick) => @take_back((choose(@loans, pick) else return).id)
-    :stay_at(who, stop) => @stay_at(@readers[who], [(stop, @today, 31)])
+    :stay_at(who, stop) => @stay_at(@readers[who], [(stop, @today, 30)])
     :stay_for(who, stop, days, afterward) => {
       var stays: List<(Int, Int, Int)> = [(stop, @today, @today + days - 1)]
-      if afterward is some(next) { stays.push((next, @today + days, 31)) }
+      if afterward is some(next) { stays.push((next, @today + days, 30)) }
       @stay_at(@readers[who], stays)
     }
     :set_policy(days, renewals) => {
@@ -208,8 +208,8 @@ pub fn Diary.act(edit self, action: Action) {
     :publish(calls) => @note_visits(scenes.try_publish_at(calls.map(call => @timed(call))))
     :add_visit(pick, call) => @add_visit(choose(@nearby_visits(), pick) else return, call)
     :move_visit(pick, days, hour) => {
-      visit = choose(@visits.filter(visit => visit.date.day >= @today - 1), pick) else return
-      @move_visit(visit, (visit.date.day + days).clamp(1, last_day), hour)
+      visit = choose(@visits.filter(visit => day_of(visit.date) >= @today - 1), pick) else return
+      @move_visit(visit, (day_of(visit.date) + days).clamp(0, last_day), hour)
     }
     :cancel(pick) => @cancel(choose(@visits, pick) else return)
     :cancel_nearby(pick) => @cancel(choose(@nearby_visits(), pick) else return)
@@ -282,7 +282,7 @@ fn Diary.reason_not_to_renew(self, loan: ShownLoan, is_by_librarian: Bool) -> St
 }
 
 fn Diary.renewed_due(self, loan: ShownLoan) -> Visit? {
-  @due_after(loan.reader_id, max((try loan.due).date.day, @today))
+  @due_after(loan.reader_id, max(day_of((try loan.due).date), @today))
 }
 
 // The plan can only change if the copy was promised for the added time, or stops being overdue.
@@ -327,7 +327,7 @@ fn Diary.take_back(edit self, loan_id: Int) {
 fn Diary.stay_at(edit self, reader: Reader, stays: [(Int, Int, Int)]) {
   @actor_id = reader.id
   reader.stay_at(stays)
-  for day in @today..=31 {
+  for day in @today..=30 {
     @stop_by_reader_and_day[(reader.id, day)] =
       stays.first_where(((_, first, last)) => first <= day <= last).map(stay => stay.0)
   }
@@ -344,7 +344,7 @@ fn Diary.add_visit(edit self, beside: Visit, call: Call) {
   ends_on = @last_day_by_trip.get(beside.trip_id) else panic("each visit was noted")
   if ends_on >= @today { return @note_visits(reply) }
 
-  is_past = scenes.start_of(timed.1) + 1h * call.hour < Clock.now()
+  is_past = moment_at(timed.1, 1h * call.hour) < Clock.now()
   expect reply.text_at("code") == if is_past { "in_the_past" } else { "trip_ended" }
 }
 
@@ -360,7 +360,7 @@ fn Diary.note_visits(edit self, reply: Reply) {
 fn Diary.note_trip(edit self, reply: Reply) {
   for visit in json.decode<ShownTrip>(reply.body).visits {
     if not visit.is_canceled { @visits.push_unique(visit) }
-    @last_day_by_trip[visit.trip_id] = visit.date.day  // They're in order.
+    @last_day_by_trip[visit.trip_id] = day_of(visit.date)  // They're in order.
   }
 
   @visits.sort_by(visit => visit.arrives_at)
@@ -380,19 +380,19 @@ fn suit_one_bus(visits: [Visit]) -> Bool {
 
 fn Diary.reason_not_to_move(self, was: Visit, now: Visit) -> Str? {
   if now.arrives_at < Clock.now() { return "in_the_past" }
-  if was.date.day < @today { return "visit_passed" }
+  if day_of(was.date) < @today { return "visit_passed" }
   if suit_one_bus(@visits.filter(other => other != was) + [now]) { none } else { "bus_busy" }
 }
 
 fn Diary.move_visit(edit self, was: Visit, day: Int, hour: Hour) {
   now = Visit {
     ..was,
-    date: samples.march(day),
-    time: time.time_of_day(samples.march(day).start_of_day() + 1h * hour),
-    arrives_at: scenes.start_of(day) + 1h * hour,
+    date: date_of(day),
+    time: time.time_of_day(date_of(day).start_of_day() + 1h * hour),
+    arrives_at: moment_at(day, 1h * hour),
   }
 
-  reply = scenes.try_move(was.id, now.date, "{now.time}")
+  reply = scenes.try_move(was.id, day, "{now.time}")
   if @reason_not_to_move(was, now) is some(code) {
     expect reply.text_at("code") == code
     @move = :refused
@@ -423,7 +423,7 @@ fn Diary.cut_short(edit self, from: Visit) {
 fn Diary.drive_on(edit self, margin: Duration) {
   now = Clock.now()
   next = @visits.first_where(visit => visit.arrives_at - margin > now) else return
-  @go_to(next.date.day, max(1h * next.time.hour - margin, 0m))
+  @go_to(day_of(next.date), max(1h * next.time.hour - margin, 0m))
 }
 
 // Takes back a copy that's due by now, or else hands out one that's promised by now, which has to
@@ -447,8 +447,8 @@ pub fn Diary.serve_one_reader(edit self, shown: Shown) -> Bool {
   false
 }
 
-fn Diary.go_to(edit self, day: Int, after_midnight: Duration) {
-  scenes.go_to(day, after_midnight)
+fn Diary.go_to(edit self, day: Int, time_of_day: Duration) {
+  scenes.go_to(day, time_of_day)
   if day != @today { wait(20s) }  // for the job
   @today = day
 }
@@ -462,11 +462,11 @@ pub fn busy_library() -> Diary {
     readers: ["elle", "niila", "sunna", "ante"].map(name => scenes.add_reader(name)),
   }
 
-  for day in [2, 5, 9, 14] {
+  for day in [1, 4, 8, 13] {
     diary.note_visits(scenes.try_publish_at([
       (inland, day, "10:00"),
       (coast, day, "14:00"),
-      (1 + day % 2, day + 1, "10:00"),
+      (2 - day % 2, day + 1, "10:00"),
     ]))
   }
 

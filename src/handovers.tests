@@ -1,8 +1,10 @@
 // Recording a loan whose reader already has the copy. season.tests describes the library.
 import keys { KeyChecks }
 import server/scenarios { Reply, becomes_true }
-import ./scenes { librarian, test_keys, with_server }
+import ./calendar { date_of }
+import ./scenes { go_to, librarian, test_keys, with_server }
 import ./season { Season, a_maze }
+import ./shown
 
 with scenarios
 with Keys, KeyChecks = test_keys()
@@ -16,9 +18,9 @@ fn with_unrecorded_handover(scene: fn(Season)) {
   with_server(() => {
     library = season.begin_with_a_long_trip()
     _ = (library.elle.ask_for(library.book_id), library.niila.ask_for(library.book_id))
-    expect season.request(hers) == "promised from 7 to 28"
-    season.go_to_noon(8)
-    expect becomes_true(1m, () => season.request(his) == "promised from 9 to 28")
+    expect shown.request(hers) == "promised from 7 to 28"
+    go_to(8, 12h)
+    expect becomes_true(1m, () => shown.request(his) == "promised from 9 to 28")
     scene(library)
   })
 }
@@ -32,9 +34,9 @@ test "a handover can be recorded the next day, though the copy is promised to an
     expect refusal(elle.try_record_loan(copy_id, handed_over: false)) == "409 promised_to_another"
 
     lent = elle.try_record_loan(copy_id, handed_over: true)
-    expect season.loan(scenes.created_id(lent)) == "due on 28"
-    expect lent.text_at("lent_on") == "2027-03-09"  // day 8
-    expect season.request(hers) == "fulfilled" and season.request(his) == "promised from 49 to 70"
+    expect shown.loan(scenes.created_id(lent)) == "due on 28"
+    expect lent.text_at("lent_on") == date_of(8).text()
+    expect shown.request(hers) == "fulfilled" and shown.request(his) == "promised from 49 to 70"
     expect librarian().get("/requests/{his}").json_at("delayed_by") == "[]"
     expect season.list(:a) == "" and season.list(:b) == "collect B-001 elle 28"
     expect season.list(:c) == "pack B-001 niila 49"
@@ -67,14 +69,14 @@ test "a due date is corrected by returning the copy, and lending it again as han
   with_server(() => {
     library = season.begin_with_a_long_trip()
     (loan, request) = (library.lend_to_elle(), library.niila.ask_for(library.book_id))
-    for day in [18, 10] { expect season.try_move(a_maze, day, "16:00").status() == 200 }
-    expect season.loan(loan) == "due on 28"
+    for day in [18, 10] { expect scenes.try_move(a_maze, day, "16:00").status() == 200 }
+    expect shown.loan(loan) == "due on 28"
     scenes.take_back(loan)
-    expect season.request(request) == "promised from 9 to 28"
+    expect shown.request(request) == "promised from 9 to 28"
 
     lent = library.elle.try_record_loan(library.copy_id, handed_over: true)
-    expect season.loan(scenes.created_id(lent)) == "due on 10"
-    expect season.request(request) == "promised from 28 to 49"
+    expect shown.loan(scenes.created_id(lent)) == "due on 10"
+    expect shown.request(request) == "promised from 28 to 49"
     expect librarian().get("/requests/{request}").json_at("delayed_by") == "[]"
     expect season.list(:a) == "collect B-001 elle 10" and season.list(:b) == "pack B-001 niila 28"
   })
@@ -84,16 +86,16 @@ test "a handover with no due date keeps the next reader waiting, until it gets o
   with_server(() => {
     Season { elle, niila, book_id, copy_id } = season.begin_with_day_trips()
     request = niila.ask_for(book_id)
-    elle.stay_at([(season.maze, 1, 6)])  // until day 5
+    elle.stay_at([(season.maze, 0, 5)])
     expect refusal(elle.try_borrow(copy_id)) == "409 promised_to_another"
 
     loan = scenes.created_id(elle.try_record_loan(copy_id, handed_over: true))
-    expect season.loan(loan) == "unscheduled" and season.request(request) == "waiting"
+    expect shown.loan(loan) == "unscheduled" and shown.request(request) == "waiting"
     expect librarian().get("/requests/{request}").json_at("delayed_by") == "[]"
     expect season.list(:a) == ""
 
-    season.stay_from(elle, season.maze, 0)
-    expect season.loan(loan) == "due on 7" and season.request(request) == "promised from 7 to 28"
+    elle.stay_from(season.maze, 0)
+    expect shown.loan(loan) == "due on 7" and shown.request(request) == "promised from 7 to 28"
     expect season.list(:a) == "collect B-001 elle 7, pass_on B-001 niila 7"
   })
 }

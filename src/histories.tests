@@ -3,6 +3,7 @@
 import keys { KeyChecks }
 import time { Date }
 import server/scenarios
+import ./calendar { day_of }
 import ./diary {
   Action, Asked, Days, DaysLater, Diary, Hour, Lent, OwnDelay, Pick, Shown, ShownDelay, ShownLoan,
   ShownRequest, Who, busy_library, ends_by, look,
@@ -19,7 +20,7 @@ type History {
   before: Shown = Shown {},
   shown: Shown = Shown {},
   latest_due_by_loan: Map<Int, Date> = Map(),
-  today: Int = 1,
+  today: Int = 0,
   begun: List<(Int, Int)> = [],          // each trip and day, up to today, that has a visit
   aboard: Set<(Int, Int, Int)> = Set(),  // a copy, its trip, and a first day that puts it on board
   // Visits that passed without their handover, which become delays if they're canceled afterward.
@@ -70,7 +71,7 @@ fn to_pack(shown: Shown, trip_id: Int, day: Int) -> List<Int> {
     .filter(
       request => request.pickup is some(pickup)
         and if pickup.trip_id == trip_id {
-          pickup.date.day < day
+          day_of(pickup.date) < day
         } else {
           request.due?.trip_id == trip_id
         }
@@ -86,8 +87,8 @@ fn History.follow_the_bus(edit self) {
   today = @diary.today
   is_new_day = replace(edit @today, today) != today
   begun = @diary.visits
-    .filter(visit => visit.date.day <= today)
-    .map(visit => (visit.trip_id, Int(visit.date.day)))
+    .filter(visit => day_of(visit.date) <= today)
+    .map(visit => (visit.trip_id, day_of(visit.date)))
   earlier = replace(edit @begun, begun)
   for (trip_id, day) in begun.filter(pair => not earlier.has(pair)) {
     is_after_lapses = is_new_day and day == today and day != @first_day(trip_id)
@@ -99,13 +100,13 @@ fn History.follow_the_bus(edit self) {
   for returned in @before.loans.filter(was => not @shown.loans.any(loan => loan.id == was.id)) {
     @aboard.retain(((copy_id, _, _)) => copy_id != returned.copy_id)
     trip_id = @diary.trip_under_way() else continue
-    for day in 1..=today { @aboard.add((returned.copy_id, trip_id, day)) }
+    for day in 0..=today { @aboard.add((returned.copy_id, trip_id, day)) }
   }
 }
 
 fn History.first_day(self, trip_id: Int) -> Int {
   first = @diary.visits.first_where(visit => visit.trip_id == trip_id) else panic("it has a visit")
-  first.date.day
+  day_of(first.date)
 }
 
 fn History.as_it_was(self, request: ShownRequest) -> ShownRequest? {
@@ -113,7 +114,7 @@ fn History.as_it_was(self, request: ShownRequest) -> ShownRequest? {
 }
 
 fn History.is_in_time(self, request: ShownRequest, pickup: Visit) -> Bool {
-  pickup.date.day >= @diary.today
+  day_of(pickup.date) >= @diary.today
     and (pickup.arrives_at > Clock.now() or @as_it_was(request)?.pickup == pickup)
 }
 
@@ -121,14 +122,14 @@ fn History.is_in_time(self, request: ShownRequest, pickup: Visit) -> Bool {
 fn History.check_loan(edit self, loan: ShownLoan) {
   today = @diary.today
   shortest = @diary.shortest_by_loan.get(loan.id) else panic("each loan was noted")
-  chances =
-    @diary.meetings(loan.reader_id).filter(visit => visit.date.day >= shortest + loan.lent_on.day)
-  if loan.status == "overdue" { expect chances.any(visit => visit.date.day < today) }
+  chances = @diary.meetings(loan.reader_id)
+    .filter(visit => day_of(visit.date) >= shortest + day_of(loan.lent_on))
+  if loan.status == "overdue" { expect chances.any(visit => day_of(visit.date) < today) }
 
   latest = @latest_due_by_loan.get(loan.id) else loan.lent_on
   due_visit_id = @before.loans.first_where(was => was.id == loan.id)?.due?.id
   kept = chances.first_where(visit => due_visit_id == visit.id and visit.date >= latest)
-  next = chances.first_where(visit => visit.date.day > today and visit.date >= latest)
+  next = chances.first_where(visit => day_of(visit.date) > today and visit.date >= latest)
   if @diary.renewal is some(:granted(loan_id, due)) and loan_id == loan.id {
     expect loan.due == due
   } else {
@@ -137,11 +138,11 @@ fn History.check_loan(edit self, loan: ShownLoan) {
 
   if loan.due is some(due) {
     expect due.date >= latest and chances.has(due)
-    expect loan.status == if due.date.day < today { "overdue" } else { "due" }
+    expect loan.status == if day_of(due.date) < today { "overdue" } else { "due" }
     @latest_due_by_loan[loan.id] = due.date
   } else {
     expect loan.status == "unscheduled"
-    expect not chances.any(visit => visit.date.day > today and visit.date >= latest)
+    expect not chances.any(visit => day_of(visit.date) > today and visit.date >= latest)
   }
 }
 
@@ -167,7 +168,7 @@ fn History.check_promise(self, request: ShownRequest) {
 
   meetings = @diary.meetings(request.reader_id)
   expect meetings.has(pickup) and @is_in_time(request, pickup)
-  expect request.due == @diary.due_after(request.reader_id, pickup.date.day)
+  expect request.due == @diary.due_after(request.reader_id, day_of(pickup.date))
   expect @can_be_at(book_copy.id, pickup)
 }
 
@@ -190,7 +191,7 @@ fn History.check_wait(self, request: ShownRequest) {
   for sooner in meetings.filter(visit => @is_in_time(request, visit)) {
     if sooner == request.pickup { return }
 
-    due = @diary.due_after(request.reader_id, sooner.date.day)
+    due = @diary.due_after(request.reader_id, day_of(sooner.date))
     for book_copy in copies.filter(book_copy => @can_be_at(book_copy.id, sooner)) {
       expect @shown.requests.any(
         other => other.id < request.id
@@ -265,7 +266,7 @@ fn History.note_what_was_missed(edit self, request: ShownRequest) {
     @lost_pickups[(request.id, pickup.arrives_at)] = pickup.id
     loans = @before.loans.filter(loan => loan.copy_id == @as_it_was(request)?.copy_id)
     for visit in loans.filter_map(loan => loan.due) + [pickup] {
-      if visit.date.day < @diary.today {
+      if day_of(visit.date) < @diary.today {
         missed.push(ShownDelay { visit_id: visit.id, promised_for: pickup.arrives_at })
       }
     }
@@ -284,7 +285,8 @@ fn History.check_delays(self, request: ShownRequest) {
     if earlier.has(delay) { continue }
 
     expect @just_canceled(delay) is some(visit)
-      and (visit.date.day < @diary.today or @lost_pickup(request)?.arrives_at == delay.promised_for)
+      and (day_of(visit.date) < @diary.today
+        or @lost_pickup(request)?.arrives_at == delay.promised_for)
   }
 
   // None is left out, or forgotten before it's over.

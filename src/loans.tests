@@ -1,10 +1,10 @@
 import keys { KeyChecks }
 import tasks
 import server/scenarios { TestClient }
-import ./scenes {
-  go_to, librarian, march, publish, small_library, take_back, test_keys, with_server,
-}
+import ./calendar { date_of }
+import ./scenes { go_to, librarian, publish, small_library, take_back, test_keys, with_server }
 import ./season { Season }
+import ./shown
 
 with scenarios
 with Keys, KeyChecks = test_keys()
@@ -13,23 +13,23 @@ test "a book is due when the bus reaches its reader's next stop, and overdue the
   with_server(() => {
     library = small_library()
     (elle, inland, coast) = (library.elle, library.inland, library.coast)
-    elle.stay_at([(inland, 1, 10), (coast, 11, 31)])
-    _ = publish([(coast, 3), (inland, 16), (coast, 17)])
+    elle.stay_at([(inland, 0, 9), (coast, 10, 30)])
+    _ = publish([(coast, 2), (inland, 15), (coast, 16)])
     id = elle.borrow(library.copy_id)
-    expect elle.loan(id) == "due {march(17)}"
+    expect shown.loan(id, to: elle) == "due on 16"
 
-    go_to(17, 23h + 59m)
-    expect elle.loan(id) == "due {march(17)}"
+    go_to(16, 23h + 59m)
+    expect shown.loan(id, to: elle) == "due on 16"
     expect librarian().get("/loans?status=overdue").int_at("items.size") == 0
     expect librarian().get("/loans?status=due").int_at("items.size") == 1
 
-    go_to(18, 1m)
-    expect elle.loan(id) == "overdue {march(17)}"
+    go_to(17, 1m)
+    expect shown.loan(id, to: elle) == "overdue on 16"
     expect librarian().get("/loans?status=overdue").int_at("items.0.id") == id
     expect library.niila.client.get("/loans").int_at("items.size") == 0
 
     take_back(id)
-    expect elle.loan(id) == "returned {march(17)}"
+    expect shown.loan(id, to: elle) == "returned on 16"
     expect librarian().get("/loans?status=overdue").int_at("items.size") == 0
   })
 }
@@ -37,10 +37,10 @@ test "a book is due when the bus reaches its reader's next stop, and overdue the
 test "a book has no due date while no visit reaches its reader" {
   with_server(() => {
     library = small_library()
-    _ = publish([(library.coast, 3)])
+    _ = publish([(library.coast, 2)])
     id = library.elle.borrow(library.copy_id)
-    go_to(27)
-    expect library.elle.loan(id) == "unscheduled"
+    go_to(26)
+    expect shown.loan(id, to: library.elle) == "unscheduled"
     expect librarian().get("/loans?status=unscheduled").int_at("items.size") == 1
   })
 }
@@ -70,10 +70,10 @@ test "a return that's recorded again keeps its day, and doesn't put the copy on 
     library = season.begin_with_day_trips()
     id = library.lend_to_elle()
     take_back(id)
-    season.go_to_noon(7)
+    go_to(7, 12h)
     again = librarian().post("/loans/{id}/return", "")
-    expect again.status() == 200 and again.text_at("returned_on") == march(1)
-    expect season.request(library.niila.ask_for(library.book_id)) == "promised from 28 to 49"
+    expect again.status() == 200 and again.text_at("returned_on") == date_of(0).text()
+    expect shown.request(library.niila.ask_for(library.book_id)) == "promised from 28 to 49"
     expect season.list(:a) == "" and season.list(:b) == "pack B-001 niila 28"
   })
 }

@@ -5,8 +5,8 @@ import sql
 import server/db
 import server/scenarios { Reply, wait }
 import server/test_db
+import ./calendar { day_of }
 import ./diary { Action, Diary, Pick, Stop, Who, busy_library, look }
-import ./rules/samples { march }
 import ./scenes { librarian, test_keys, with_server }
 
 with scenarios
@@ -29,7 +29,7 @@ type WideChange = stays | policy | publish | move | cancel
 
 type Night = first | after_returns | after_a_cancellation | between_trips
 
-// Both books have a loan, and pickups on 2 March that nobody comes for.
+// Both books have a loan, and pickups on day 1 that nobody comes for.
 fn until_midnight(night: Night) -> Diary {
   var diary = busy_library()
   opening: List<Action> = [:add_copy(2), :borrow(0, 3), :ask(1, 2), :ask(2, 2), :ask(3, 2)]
@@ -41,7 +41,7 @@ fn until_midnight(night: Night) -> Diary {
   }
 
   for action in opening + earlier { diary.act(action) }
-  diary.today = max(diary.today + 1, 3)
+  diary.today = max(diary.today + 1, 2)
   scenes.go_to_midnight(diary.today)
   diary
 }
@@ -72,10 +72,10 @@ fn Diary.change_book(self, book_id: BookId, change: BookChange, who: Who, pick: 
 fn Diary.change_many(self, change: WideChange, who: Who, stop: Stop, pick: Pick) -> Reply? {
   visit = try diary.choose(@visits, pick)
   match change {
-    :stays => @readers[who].try_stay_at([(stop, @today, 31)])
+    :stays => @readers[who].try_stay_at([(stop, @today, 30)])
     :policy => scenes.try_set_policy(1 + pick, 2)
     :publish => scenes.try_publish([(stop, @today + 1)])
-    :move => scenes.try_move(visit.id, march(visit.date.day + 1), "12:00")
+    :move => scenes.try_move(visit.id, day_of(visit.date) + 1, "12:00")
     :cancel => scenes.cancel(visit.id)
   }
 }
@@ -110,7 +110,8 @@ test "a book's change and its lapsed promises never wait for another book's" {
     reply = diary.change_book(book_id, change, who, pick)?.body
     own = requests_for(book_id)
     everything = look()
-    expect everything.requests.all(request => (request.pickup?.date.day else 31) >= diary.today)
+    pickups = everything.requests.filter_map(request => request.pickup)
+    expect pickups.all(pickup => day_of(pickup.date) >= diary.today)
   })
 
   with_server(() => {

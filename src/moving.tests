@@ -1,17 +1,16 @@
-// Moving visits. The readers are those of season.tests, but trips A, B and C take one day each: 7,
-// 28 and 49. Each calls at Máze at 16:00 and Guovdageaidnu at 18:00.
+// Moving visits. season.tests describes the library.
 import keys { KeyChecks }
 import sql
 import tasks
 import server/scenarios { Reply, becomes_true }
-import ./scenes { cancel, librarian, take_back, test_keys, with_server }
-import ./season { Season, go_to_noon, guovdageaidnu, maze, try_move }
+import ./scenes { cancel, go_to, librarian, take_back, test_keys, try_move, with_server }
+import ./season { Season, a_maze, guovdageaidnu, maze }
+import ./shown
 
 with scenarios
 with Keys, KeyChecks = test_keys()
 
-// The ids of A's visits, and of Elle's loan and Niila's request.
-const a_maze = 1
+// The ids of A's second visit, and of Elle's loan and Niila's request.
 const a_guovdageaidnu = 2
 const loan = 1
 const request = 1
@@ -21,7 +20,7 @@ fn with_handover(scene: fn(Season)) {
   with_server(() => {
     library = season.begin_with_day_trips()
     expect library.lend_to_elle() == loan and library.niila.ask_for(library.book_id) == request
-    expect season.request(request) == "promised from 7 to 28"
+    expect shown.request(request) == "promised from 7 to 28"
     scene(library)
   })
 }
@@ -58,7 +57,7 @@ test "a visit that's moved by an hour keeps its id and its handovers" {
     expect trip.int_at("visits.size") == 2 and not trip.contains(`"is_canceled":true`)
     expect (trip.int_at("visits.0.id"), trip.int_at("visits.1.id")) == (a_maze, a_guovdageaidnu)
     expect trip.text_at("visits.0.arrives_at") == "2027-03-08T16:00:00.000Z"
-    expect season.loan(loan) == "due on 7" and her_loan().text_at("due.time") == "17:00:00"
+    expect shown.loan(loan) == "due on 7" and her_loan().text_at("due.time") == "17:00:00"
     expect his_request().body == promised
 
     list = librarian().get("/trips/1/packing-list")
@@ -75,29 +74,29 @@ test "a loan and a promise go with their visits to the next day" {
   with_handover(_ => {
     move(a_guovdageaidnu, 8, "18:00")
     move(a_maze, 8, "16:00")
-    expect season.loan(loan) == "due on 8"
+    expect shown.loan(loan) == "due on 8"
     expect her_loan().int_at("due.id") == a_maze and her_loan().int_at("renewals") == 0
-    expect season.request(request) == "promised from 8 to 28"
+    expect shown.request(request) == "promised from 8 to 28"
     expect his_request().json_at("delayed_by") == "[]"
 
-    go_to_noon(8)
-    expect season.loan(loan) == "due on 8"
+    go_to(8, 12h)
+    expect shown.loan(loan) == "due on 8"
     expect librarian().get("/loans?status=due").int_at("items.size") == 1
-    go_to_noon(9)
-    expect season.loan(loan) == "overdue on 8"
+    go_to(9, 12h)
+    expect shown.loan(loan) == "overdue on 8"
   })
 }
 
 test "a pickup waits for the next trip while its copy's return is moved past it" {
   with_handover(_ => {
     expect try_move(a_maze, 7, "19:00").int_at("visits.0.id") == a_guovdageaidnu
-    expect season.loan(loan) == "due on 7" and her_loan().text_at("due.time") == "19:00:00"
-    expect season.request(request) == "promised from 28 to 49"
+    expect shown.loan(loan) == "due on 7" and her_loan().text_at("due.time") == "19:00:00"
+    expect shown.request(request) == "promised from 28 to 49"
     expect his_request().json_at("delayed_by") == "[]"
     expect season.list(:a) == "collect B-001 elle 7" and season.list(:b) == "pack B-001 niila 28"
 
     move(a_guovdageaidnu, 7, "21:00")
-    expect season.request(request) == "promised from 7 to 28"
+    expect shown.request(request) == "promised from 7 to 28"
     expect his_request().text_at("pickup.time") == "21:00:00"
     expect season.list(:a) == "collect B-001 elle 7, pass_on B-001 niila 7"
   })
@@ -105,13 +104,13 @@ test "a pickup waits for the next trip while its copy's return is moved past it"
 
 test "a collected copy is still passed on when the rest of its trip is moved" {
   with_handover(_ => {
-    go_to_noon(7)
+    go_to(7, 12h)
     take_back(loan)
     move(a_guovdageaidnu, 8, "10:00")
-    expect season.request(request) == "promised from 8 to 28"
+    expect shown.request(request) == "promised from 8 to 28"
     expect his_request().text_at("pickup.time") == "10:00:00"
     expect season.list(:a) == "pass_on B-001 niila 8"
-    go_to_noon(8)
+    go_to(8, 12h)
     expect season.list(:a) == "pass_on B-001 niila 8"
   })
 }
@@ -120,10 +119,10 @@ test "today's visit can be moved after its hour, but not to one that has passed"
   with_handover(_ => {
     promised = his_request().body
     move(a_maze, 7, "08:00")
-    go_to_noon(7)
+    go_to(7, 12h)
     expect refusal(a_maze, 7, "11:00") == "400 in_the_past"
     move(a_maze, 7, "14:00")
-    expect season.loan(loan) == "due on 7" and her_loan().text_at("due.time") == "14:00:00"
+    expect shown.loan(loan) == "due on 7" and her_loan().text_at("due.time") == "14:00:00"
     expect his_request().body == promised
   })
 }
@@ -159,13 +158,13 @@ test "a move gets the first refusal that applies" {
   with_handover(_ => {
     _ = cancel(a_guovdageaidnu)
     expect refusal(a_guovdageaidnu, 9, "18:00") == "409 canceled"
-    go_to_noon(8)
-    expect becomes_true(16m, () => season.request(request) == "waiting")  // The job has run.
+    go_to(8, 12h)
+    expect becomes_true(16m, () => shown.request(request) == "waiting")  // The job has run.
     expect refusal(a_guovdageaidnu, 27, "02:30") == "400 no_such_time"
     expect refusal(a_guovdageaidnu, 8, "11:00") == "400 in_the_past"
     expect refusal(a_guovdageaidnu, 9, "18:00") == "409 canceled"
     for day in [9, 28] { expect refusal(a_maze, day, "16:00") == "409 visit_passed" }
-    expect season.loan(loan) == "overdue on 7"
+    expect shown.loan(loan) == "overdue on 7"
   })
 }
 
@@ -174,8 +173,8 @@ test "a move gets the first refusal that applies" {
 test "a loan is rescheduled when its visit is moved to an earlier day" {
   with_handover(_ => {
     move(a_maze, each(0, 6), "16:00")
-    expect season.loan(loan) == "due on 28" and her_loan().int_at("renewals") == 0
-    expect season.request(request) == "promised from 28 to 49"
+    expect shown.loan(loan) == "due on 28" and her_loan().int_at("renewals") == 0
+    expect shown.request(request) == "promised from 28 to 49"
     expect his_request().json_at("delayed_by") == "[]"
   })
 }
@@ -183,19 +182,19 @@ test "a loan is rescheduled when its visit is moved to an earlier day" {
 test "a due date doesn't come forward when its visit is moved back, or then canceled" {
   with_handover(_ => {
     move(a_maze, 9, "16:00")
-    expect scenes.try_add_visit(1, (maze, 9, "16:00")).status() == 201  // 9 March is day 8.
+    expect scenes.try_add_visit(1, (maze, 8, "16:00")).status() == 201
     if each(true, false) { move(a_maze, 7, "16:00") } else { _ = cancel(a_maze) }
-    expect season.loan(loan) == "due on 28"
+    expect shown.loan(loan) == "due on 28"
   })
 }
 
 test "a loan is rescheduled from its old date if its borrower has left by the new one" {
   with_handover(library => {
-    library.elle.stay_at([(maze, 1, 9)])  // until day 8
+    library.elle.stay_at([(maze, 0, 8)])
     move(a_maze, 10, "16:00")
-    expect season.loan(loan) == "unscheduled" and season.request(request) == "waiting"
+    expect shown.loan(loan) == "unscheduled" and shown.request(request) == "waiting"
     move(a_maze, 7, "16:00")
-    expect season.loan(loan) == "due on 7" and season.request(request) == "promised from 7 to 28"
+    expect shown.loan(loan) == "due on 7" and shown.request(request) == "promised from 7 to 28"
   })
 }
 
@@ -204,7 +203,7 @@ test "a loan keeps its day at either end of it, whatever the policy is by then" 
     scenes.set_policy(30, 2)
     for at in ["00:00", "23:59"] {
       move(a_maze, 7, at)
-      expect season.loan(loan) == "due on 7"
+      expect shown.loan(loan) == "due on 7"
     }
   })
 }
@@ -214,7 +213,7 @@ test "a returned loan shows its visit wherever that's moved" {
     take_back(loan)
     for day in [9, 5] {
       move(a_maze, day, "16:00")
-      expect season.loan(loan) == "returned on {day}"
+      expect shown.loan(loan) == "returned on {day}"
     }
   })
 }
@@ -225,9 +224,9 @@ test "a promise goes with its visits either way, so long as it has its shortest 
     his_return = his_request().int_at("due.id")
     move(a_guovdageaidnu, 5, "18:00")
     move(his_return, 12, "18:00")
-    expect season.request(request) == "promised from 5 to 12"
+    expect shown.request(request) == "promised from 5 to 12"
     move(his_return, 11, "18:00")
-    expect season.request(request) == "promised from 5 to 49"
+    expect shown.request(request) == "promised from 5 to 49"
   })
 }
 
@@ -239,7 +238,7 @@ test "a move leaves an earlier delay as it was, unless it makes up for it" {
     expect library.niila.client.get("/requests/{request}").json_at("delayed_by")
       == `[{"visit_id":2,"promised_for":"2027-03-09T17:00:00.000Z"}]`
 
-    extra = scenes.try_add_visit(1, (guovdageaidnu, 10, "18:00")).int_at("visits.2.id")
+    extra = scenes.try_add_visit(1, (guovdageaidnu, 9, "18:00")).int_at("visits.2.id")
     expect his_request().int_at("delayed_by.size") == 1
     move(extra, 8, "18:00")
     expect his_request().json_at("delayed_by") == "[]"
@@ -249,16 +248,16 @@ test "a move leaves an earlier delay as it was, unless it makes up for it" {
 test "a delay lasts until the loan if the pickup that's won back has been moved later" {
   with_handover(library => {
     _ = cancel(a_maze)
-    expect season.request(request) == "promised from 28 to 49"
+    expect shown.request(request) == "promised from 28 to 49"
     move(a_guovdageaidnu, 7, "18:30")
     take_back(loan)
-    expect season.request(request) == "promised from 7 to 28"
+    expect shown.request(request) == "promised from 7 to 28"
     expect his_request().text_at("pickup.time") == "18:30:00"
     expect his_request().int_at("delayed_by.0.visit_id") == a_maze
 
-    go_to_noon(7)
+    go_to(7, 12h)
     _ = library.niila.borrow(library.copy_id)
-    expect season.request(request) == "fulfilled" and his_request().json_at("delayed_by") == "[]"
+    expect shown.request(request) == "fulfilled" and his_request().json_at("delayed_by") == "[]"
   })
 }
 
@@ -267,14 +266,14 @@ test "a trip that's moved to begin today has what was on its list, and nothing e
     take_back(loan)
     _ = scenes.add_copy(library.book_id, "sma", "B-002")
     move(a_guovdageaidnu, 0, "18:00")
-    expect season.request(library.niila.ask_for(library.book_id, "sma")) == "promised from 28 to 49"
+    expect shown.request(library.niila.ask_for(library.book_id, "sma")) == "promised from 28 to 49"
     expect season.list(:a) == "pack B-001 niila 0"
   })
 }
 
 test "a trip that's all moved off its first day hasn't left, so it packs what was returned" {
   with_handover(_ => {
-    go_to_noon(7)
+    go_to(7, 12h)
     take_back(loan)
     move(a_guovdageaidnu, 9, "18:00")
     move(a_maze, 9, "16:00")
@@ -298,7 +297,7 @@ test "loans from before the upgrade go with their visit" {
     """
   scenes.with_upgraded_server(32, [old_rows], () => {
     move(1, 3, "14:00")
-    expect season.loan(1) == "returned on 3" and season.loan(2) == "due on 3"
+    expect shown.loan(1) == "returned on 3" and shown.loan(2) == "due on 3"
   })
 }
 
@@ -320,7 +319,7 @@ test "a loan isn't left due at a visit that's moved and canceled at once" {
 
     canceled_on = replies[1 - mover].text_at("visits.0.date")
     expect (replies[mover].status(), canceled_on[..]) is (200, "2027-03-09") | (409, "2027-03-08")
-    expect season.loan(loan) == "due on 28"
+    expect shown.loan(loan) == "due on 28"
   })
 }
 
@@ -331,6 +330,6 @@ test "a move that's sent again with its key doesn't undo a later one" {
     first = client.post(path, body)
     move(a_maze, 9, "16:00")
     expect first.status() == 200 and client.post(path, body).body == first.body
-    expect season.loan(loan) == "due on 9"
+    expect shown.loan(loan) == "due on 9"
   })
 }

@@ -1,10 +1,12 @@
 import keys { KeyChecks }
 import server/scenarios { becomes_true }
+import ./calendar { date_of }
 import ./scenes {
-  Published, SmallLibrary, add_book, add_copy, cancel, go_to, librarian, march, publish_at,
-  small_library, take_back, test_keys, try_add_visit, with_server, with_upgraded_server,
+  Published, SmallLibrary, add_book, add_copy, cancel, go_to, librarian, publish_at, small_library,
+  take_back, test_keys, try_add_visit, with_server, with_upgraded_server,
 }
 import ./season { guovdageaidnu, maze }
+import ./shown
 
 with scenarios
 with Keys, KeyChecks = test_keys()
@@ -34,17 +36,17 @@ test "a copy on loan can pass between two readers at one visit" {
   with_server(() => {
     library = small_library()
     trips = library.publish_weekly()
-    library.niila.stay_at([(library.inland, 1, 31)])
+    library.niila.stay_at([(library.inland, 0, 30)])
     _ = (library.niila.borrow(library.copy_id), library.elle.ask_for(library.book_id))
     expect list_for(trips[0].id) == "collect P1 niila Máze, pass_on P1 elle Máze"
   })
 }
 
 // ## Returns that have been recorded
-// Trip A is on 8 March and trip B on the 22nd. Both are inland at 10:30 and at the coast at 14:00.
+// Trip A is on day 7 and trip B on day 21. Both are inland at 10:30 and at the coast at 14:00.
 
 fn SmallLibrary.publish_a_and_b(self) -> (Published, Published) {
-  trips = [8, 22].map(day => publish_at([(@inland, day, "10:30"), (@coast, day, "14:00")]))
+  trips = [7, 21].map(day => publish_at([(@inland, day, "10:30"), (@coast, day, "14:00")]))
   (trips[0], trips[1])
 }
 
@@ -69,10 +71,10 @@ test "a copy is still passed on once its return is recorded" {
     loan = library.lend_to_elle_before_niila()
     expect timed_list(a) == "collect P1 elle 10:30, pass_on P1 niila 14:00"
 
-    go_to(8, 10h + 35m)
+    go_to(7, 10h + 35m)
     take_back(loan)
     expect timed_list(a) == "pass_on P1 niila 14:00"
-    go_to(8, 11h)  // This restarts the server.
+    go_to(7, 11h)  // This restarts the server.
     expect timed_list(a) == "pass_on P1 niila 14:00"
   })
 }
@@ -81,9 +83,9 @@ test "a copy is passed on at the visit where its return was recorded" {
   with_server(() => {
     library = small_library()
     (a, _) = library.publish_a_and_b()
-    library.niila.stay_at([(library.inland, 1, 31)])
+    library.niila.stay_at([(library.inland, 0, 30)])
     loan = library.lend_to_elle_before_niila()
-    go_to(8, 10h + 35m)
+    go_to(7, 10h + 35m)
     take_back(loan)
     expect timed_list(a) == "pass_on P1 niila 10:30"
   })
@@ -94,10 +96,10 @@ test "a copy that's returned between trips is packed" {
     library = small_library()
     (a, _) = library.publish_a_and_b()
     loan = library.lend_to_elle_before_niila()
-    go_to(6)
+    go_to(5)
     take_back(loan)
     expect timed_list(a) == "pack P1 niila 14:00"
-    go_to(8, 10h + 35m)
+    go_to(7, 10h + 35m)
     expect timed_list(a) == "pack P1 niila 14:00"
   })
 }
@@ -106,13 +108,13 @@ test "an overdue copy is passed on by the trip that collects it" {
   with_server(() => {
     library = small_library()
     (a, _) = library.publish_a_and_b()
-    _ = publish_at([(library.inland, 4, "10:30")])
+    _ = publish_at([(library.inland, 3, "10:30")])
     (loan, request) = (library.elle.borrow(library.copy_id), library.niila.ask_for(library.book_id))
-    go_to(8)
-    expect library.elle.loan(loan) == "overdue {march(4)}"
-    expect becomes_true(16m, () => library.niila.request(request) == "waiting")
+    go_to(7)
+    expect shown.loan(loan, to: library.elle) == "overdue on 3"
+    expect becomes_true(16m, () => shown.request(request, to: library.niila) == "waiting")
 
-    go_to(8, 10h + 35m)
+    go_to(7, 10h + 35m)
     take_back(loan)
     expect timed_list(a) == "pass_on P1 niila 14:00"
   })
@@ -122,10 +124,10 @@ test "a copy that's returned early is passed on by the trip that collects it" {
   with_server(() => {
     library = small_library()
     (a, _) = library.publish_a_and_b()
-    library.elle.stay_at([(library.inland, 9, 31)])
+    library.elle.stay_at([(library.inland, 8, 30)])
     loan = library.lend_to_elle_before_niila()
-    expect library.elle.loan(loan) == "due {march(22)}"
-    go_to(8, 10h + 35m)
+    expect shown.loan(loan, to: library.elle) == "due on 21"
+    go_to(7, 10h + 35m)
     take_back(loan)
     expect timed_list(a) == "pass_on P1 niila 14:00"
   })
@@ -137,7 +139,7 @@ test "a copy from the shelf is packed, beside one that was collected" {
     (a, _) = library.publish_a_and_b()
     (loan, stories) = (library.lend_to_elle_before_niila(), add_book("Stories"))
     _ = (add_copy(stories, "sme", "S1"), library.niila.ask_for(stories))
-    go_to(8, 10h + 35m)
+    go_to(7, 10h + 35m)
     take_back(loan)
     expect timed_list(a) == "pass_on P1 niila 14:00, pack S1 niila 14:00"
   })
@@ -148,11 +150,11 @@ test "a copy that was collected on an earlier trip is packed" {
     library = small_library()
     (_, b) = library.publish_a_and_b()
     loan = library.lend_to_elle_before_niila()
-    go_to(8, 10h + 35m)
+    go_to(7, 10h + 35m)
     take_back(loan)
-    go_to(9, 12h)
+    go_to(8, 12h)
     expect becomes_true(16m, () => timed_list(b) == "pack P1 niila 14:00")
-    go_to(22)
+    go_to(21)
     expect timed_list(b) == "pack P1 niila 14:00"
   })
 }
@@ -161,15 +163,15 @@ test "a copy is packed, lent, collected and passed on in one trip" {
   with_server(() => {
     library = small_library()
     (inland, coast) = (library.inland, library.coast)
-    a = publish_at([(inland, 8, "10:30"), (inland, 9, "10:30"), (coast, 9, "14:00")])
-    _ = publish_at([(inland, 22, "10:30"), (coast, 22, "14:00")])
+    a = publish_at([(inland, 7, "10:30"), (inland, 8, "10:30"), (coast, 8, "14:00")])
+    _ = publish_at([(inland, 21, "10:30"), (coast, 21, "14:00")])
     _ = (library.elle.ask_for(library.book_id), library.niila.ask_for(library.book_id))
     expect timed_list(a) == "pack P1 elle 10:30, collect P1 elle 10:30, pass_on P1 niila 14:00"
 
-    go_to(8, 10h + 35m)
+    go_to(7, 10h + 35m)
     loan = library.elle.borrow(library.copy_id)
     expect timed_list(a) == "collect P1 elle 10:30, pass_on P1 niila 14:00"
-    go_to(9, 10h + 35m)
+    go_to(8, 10h + 35m)
     take_back(loan)
     expect timed_list(a) == "pass_on P1 niila 14:00"
   })
@@ -180,9 +182,9 @@ test "a copy that's back at the library is packed, though the trip then leaves o
     library = small_library()
     (a, _) = library.publish_a_and_b()
     loan = library.lend_to_elle_before_niila()
-    go_to(7)
+    go_to(6)
     take_back(loan)
-    expect try_add_visit(a.id, (library.inland, 7, "16:00")).status() == 201
+    expect try_add_visit(a.id, (library.inland, 6, "16:00")).status() == 201
     expect timed_list(a) == "pack P1 niila 14:00"
   })
 }
@@ -191,9 +193,9 @@ test "a collected copy is passed on whatever is canceled, unless the bus hadn't 
   with_server(() => {
     library = small_library()
     (inland, coast) = (library.inland, library.coast)
-    a = publish_at([(inland, 8, "10:30"), (inland, 8, "12:00"), (coast, 9, "14:00")])
+    a = publish_at([(inland, 7, "10:30"), (inland, 7, "12:00"), (coast, 8, "14:00")])
     loan = library.lend_to_elle_before_niila()
-    go_to(8)
+    go_to(7)
     take_back(loan)
     _ = cancel(a.visits[0])
     expect timed_list(a) == "pass_on P1 niila 14:00"
@@ -205,12 +207,12 @@ test "a collected copy is passed on whatever is canceled, unless the bus hadn't 
 test "only a copy's latest return says where it is" {
   with_server(() => {
     library = small_library()
-    a = publish_at([(library.inland, 8, "10:30"), (library.coast, 9, "14:00")])
-    go_to(8)
+    a = publish_at([(library.inland, 7, "10:30"), (library.coast, 8, "14:00")])
+    go_to(7)
     take_back(library.elle.borrow(library.copy_id))
     _ = cancel(a.visits[0])
     take_back(library.lend_to_elle_before_niila())
-    expect try_add_visit(a.id, (library.inland, 8, "16:00")).status() == 201
+    expect try_add_visit(a.id, (library.inland, 7, "16:00")).status() == 201
     expect timed_list(a) == "pack P1 niila 14:00"
   })
 }
@@ -243,20 +245,20 @@ test "returns that were recorded before an upgrade count too" {
 }
 
 // ## Trips that have ended
-// Trip A is inland on 2 March, and trip B at the coast on the 16th. Every visit is at 16:00. Elle
+// Trip A is inland on day 1, and trip B at the coast on day 15. Every visit is at 16:00. Elle
 // has the only copy, and Niila has requested it.
 
 data TwoTrips { library: SmallLibrary, a: Published, b: Published, loan: Int, request: Int }
 
 fn two_trips() -> TwoTrips {
   library = small_library()
-  (a, b) = (publish_at([(library.inland, 2, "16:00")]), publish_at([(library.coast, 16, "16:00")]))
+  (a, b) = (publish_at([(library.inland, 1, "16:00")]), publish_at([(library.coast, 15, "16:00")]))
   (loan, request) = (library.elle.borrow(library.copy_id), library.niila.ask_for(library.book_id))
   TwoTrips { library, a, b, loan, request }
 }
 
 fn take_back_on_a(loan: Int) {
-  go_to(2, 16h + 5m)
+  go_to(1, 16h + 5m)
   take_back(loan)
 }
 
@@ -264,16 +266,16 @@ test "a trip that has ended takes no visit, so its returns are packed for a new 
   with_server(() => {
     TwoTrips { library, a, b, loan, request } = two_trips()
     take_back_on_a(loan)
-    go_to(7)
-    refused = try_add_visit(a.id, (library.coast, 9, "16:00"))
+    go_to(6)
+    refused = try_add_visit(a.id, (library.coast, 8, "16:00"))
     expect refused.status() == 409 and refused.text_at("code") == "trip_ended"
     expect refused.text_at("error").contains("publish a new trip")
     expect librarian().get("/trips/{a.id}").int_at("visits.size") == 1
     expect list_for(a.id) == "" and list_for(b.id) == "pack P1 niila Návuotna"
 
-    c = publish_at([(library.coast, 9, "16:00")])
-    expect library.niila.request(request) == "promised {march(9)}"
-    expect librarian().get("/requests/{request}").text_at("due.date") == march(16)
+    c = publish_at([(library.coast, 8, "16:00")])
+    expect shown.request(request, to: library.niila) == "promised from 8 to 15"
+    expect librarian().get("/requests/{request}").text_at("due.date") == date_of(15).text()
     expect list_for(c.id) == "pack P1 niila Návuotna"
     expect list_for(b.id) == "collect P1 niila Návuotna"
   })
@@ -284,12 +286,12 @@ test "a trip hasn't ended until its last day has, in the library's time zone" {
     TwoTrips { library, a, loan, .. } = two_trips()
     take_back_on_a(loan)
     if each(true, false) {
-      go_to(2, 23h + 59m)
-      expect try_add_visit(a.id, (library.coast, 3, "16:00")).status() == 201
+      go_to(1, 23h + 59m)
+      expect try_add_visit(a.id, (library.coast, 2, "16:00")).status() == 201
       expect list_for(a.id) == "pass_on P1 niila Návuotna"
     } else {
-      go_to(3, 1m)  // In UTC, it's still the 2nd.
-      expect try_add_visit(a.id, (library.coast, 3, "16:00")).text_at("code") == "trip_ended"
+      go_to(2, 1m)  // In UTC, it's still day 1.
+      expect try_add_visit(a.id, (library.coast, 2, "16:00")).text_at("code") == "trip_ended"
     }
   })
 }
@@ -297,18 +299,18 @@ test "a trip hasn't ended until its last day has, in the library's time zone" {
 test "a trip hasn't ended until the day of its canceled last visit has" {
   with_server(() => {
     TwoTrips { library, a, loan, request, .. } = two_trips()
-    last = try_add_visit(a.id, (library.coast, 3, "16:00")).int_at("visits.1.id")
+    last = try_add_visit(a.id, (library.coast, 2, "16:00")).int_at("visits.1.id")
     take_back_on_a(loan)
-    go_to(3, 12h)
+    go_to(2, 12h)
     _ = cancel(last)
     if each(true, false) {
-      expect try_add_visit(a.id, (library.coast, 4, "16:00")).status() == 201
+      expect try_add_visit(a.id, (library.coast, 3, "16:00")).status() == 201
       expect list_for(a.id) == "pass_on P1 niila Návuotna"
-      expect library.niila.request(request) == "promised {march(4)}"
+      expect shown.request(request, to: library.niila) == "promised from 3 to 15"
     } else {
-      go_to(4, 8h)
-      expect try_add_visit(a.id, (library.coast, 4, "16:00")).text_at("code") == "trip_ended"
-      expect library.niila.request(request) == "promised {march(16)}"
+      go_to(3, 8h)
+      expect try_add_visit(a.id, (library.coast, 3, "16:00")).text_at("code") == "trip_ended"
+      expect shown.request(request, to: library.niila) == "promised from 15"
     }
   })
 }
@@ -317,10 +319,10 @@ test "a trip that never left hasn't ended" {
   with_server(() => {
     TwoTrips { library, a, loan, request, .. } = two_trips()
     _ = cancel(a.visits[0])
-    go_to(7)
-    expect try_add_visit(a.id, (library.inland, 9, "16:00")).status() == 201
-    expect library.elle.loan(loan) == "due {march(9)}"
-    expect library.niila.request(request) == "promised {march(16)}"
+    go_to(6)
+    expect try_add_visit(a.id, (library.inland, 8, "16:00")).status() == 201
+    expect shown.loan(loan, to: library.elle) == "due on 8"
+    expect shown.request(request, to: library.niila) == "promised from 15"
   })
 }
 
@@ -328,9 +330,9 @@ test "a trip that's all canceled afterward hasn't ended, and packs what was retu
   with_server(() => {
     TwoTrips { library, a, loan, .. } = two_trips()
     take_back_on_a(loan)
-    go_to(7)
+    go_to(6)
     _ = cancel(a.visits[0])
-    expect try_add_visit(a.id, (library.coast, 9, "16:00")).status() == 201
+    expect try_add_visit(a.id, (library.coast, 8, "16:00")).status() == 201
     expect list_for(a.id) == "pack P1 niila Návuotna"
   })
 }
@@ -340,18 +342,18 @@ test "a trip that's all canceled afterward hasn't ended, and packs what was retu
 
 test "an overdue book is listed at its borrower's next visit, until it's renewed" {
   with_server(() => {
-    library = season.begin()
+    library = season.begin_with_two_day_trips()
     loan = library.lend_to_elle()
-    go_to(8, 23h + 59m)  // This is the end of day 7.
+    go_to(7, 23h + 59m)
     expect season.list(:a) == "collect B-001 elle 7"
-    season.go_to_noon(8)
+    go_to(8, 12h)
     expect season.list(:a) == "collect B-001 elle 7, overdue B-001 elle 8"
     expect season.list(:b) == ""
-    season.go_to_noon(9)
+    go_to(9, 12h)
     expect season.list(:a) == "collect B-001 elle 7"
     expect season.list(:b) == "overdue B-001 elle 28"
 
-    season.go_to_noon(28)
+    go_to(28, 12h)
     expect library.elle.try_renew(loan).text_at("code") == "overdue"
     expect librarian().post("/loans/{loan}/renew", "").text_at("status") == "due"
     expect season.list(:a) == "" and season.list(:b) == ""
@@ -361,14 +363,14 @@ test "an overdue book is listed at its borrower's next visit, until it's renewed
 
 test "an overdue line follows cancellations and stays, and needs a next visit" {
   with_server(() => {
-    library = season.begin()
+    library = season.begin_with_two_day_trips()
     _ = library.lend_to_elle()
-    go_to(9, 23h + 59m)  // A visit is the next one until its day ends.
+    go_to(8, 23h + 59m)  // A visit is the next one until its day ends.
     expect season.list(:a) == "collect B-001 elle 7, overdue B-001 elle 8"
     season.cancel_maze_on(8)
     expect season.list(:a) == "collect B-001 elle 7" and season.list(:b) == "overdue B-001 elle 28"
 
-    season.stay_from(library.elle, guovdageaidnu, 30)
+    library.elle.stay_from(guovdageaidnu, 30)
     expect season.list(:b) == "" and list_for(3) == "overdue B-001 elle Guovdageaidnu"
     library.elle.stay_at([])
     expect season.Trip.all.map(trip => season.list(trip)).join("") == "collect B-001 elle 7"
@@ -377,9 +379,9 @@ test "an overdue line follows cancellations and stays, and needs a next visit" {
 
 test "an overdue line goes when the book is returned or its visit canceled, but not if it's retired" {
   with_server(() => {
-    library = season.begin()
+    library = season.begin_with_two_day_trips()
     loan = library.lend_to_elle()
-    season.go_to_noon(9)
+    go_to(9, 12h)
     expect librarian().post("/copies/{library.copy_id}/retire", "").status() == 200
     expect season.list(:b) == "overdue B-001 elle 28"
     if each(true, false) {
@@ -394,18 +396,18 @@ test "an overdue line goes when the book is returned or its visit canceled, but 
 
 test "overdue lines sort among a visit's returns, and their copies are promised to nobody" {
   with_server(() => {
-    library = season.begin()
+    library = season.begin_with_two_day_trips()
     (elle, niila, stories) = (library.elle, library.niila, add_book("Stories"))
     (loan, _) = (library.lend_to_elle(), elle.borrow(add_copy(stories, "sma", "B-003")))
-    season.go_to_noon(9)
-    season.stay_from(niila, maze, 0)
+    go_to(9, 12h)
+    niila.stay_from(maze, 0)
     _ = niila.borrow(add_copy(stories, "smj", "B-002"))
     _ = (add_copy(stories, "sme", "A-001"), niila.ask_for(stories))
-    expect season.request(niila.ask_for(library.book_id)) == "waiting"
+    expect shown.request(niila.ask_for(library.book_id)) == "waiting"
     others = "collect B-002 niila 28, overdue B-003 elle 28, pack A-001 niila 28"
     expect season.list(:b) == "overdue B-001 elle 28, {others}"
 
-    season.go_to_noon(28)
+    go_to(28, 12h)
     take_back(loan)
     expect season.list(:b) == "{others}, pass_on B-001 niila 28"
   })

@@ -5,8 +5,8 @@
 import json { Json }
 import keys { KeyChecks }
 import server/scenarios { wait }
+import ./calendar { day_of }
 import ./rules/meetings { Visit }
-import ./rules/samples { march }
 import ./scenes { Reader, librarian, test_keys, with_server }
 
 with scenarios
@@ -66,7 +66,7 @@ data Collected { trip_id: Int, day: Int }
 type Logbook {
   readers: List<Reader>,
   visits: List<Visit>,  // those that haven't been canceled
-  today: Int = 1,
+  today: Int = 0,
   added_visits: Int = 0,
   among_returns: Map<Int, Collected> = Map(),  // by the copy's id
   // The trips and copies that the latest lists had as packed or already collected.
@@ -77,8 +77,8 @@ type Logbook {
 }
 
 fn Logbook.trip_on(self, day: Int) -> Int? {
-  before = try @visits.last_where(visit => visit.date.day <= day)
-  after = try @visits.first_where(visit => visit.date.day >= day)
+  before = try @visits.last_where(visit => day_of(visit.date) <= day)
+  after = try @visits.first_where(visit => day_of(visit.date) >= day)
   if before.trip_id == after.trip_id { before.trip_id } else { none }
 }
 
@@ -112,7 +112,7 @@ fn Logbook.apply(edit self, event: RoadEvent) {
       if loan.copy_id == copy_id { @take_back(loan) }
     }
     :hand_out => for promise in promises() {
-      if promise.pickup.date.day == @today { @lend(promise.reader_id, promise.copy_id) }
+      if day_of(promise.pickup.date) == @today { @lend(promise.reader_id, promise.copy_id) }
     }
     :add_visit(trip_id, stop, days) => {
       @added_visits += 1
@@ -122,18 +122,18 @@ fn Logbook.apply(edit self, event: RoadEvent) {
     }
     // Neither time is one that a visit is published for.
     :move_visit(pick, days, is_early) => {
-      visit = @visits.filter(visit => visit.date.day >= @today).get(pick) else return
+      visit = @visits.filter(visit => day_of(visit.date) >= @today).get(pick) else return
       at = if is_early { "10:3{pick}" } else { "17:0{pick}" }
-      expect scenes.try_move(visit.id, march(@today + days), at).status() is 200 | 409
+      expect scenes.try_move(visit.id, @today + days, at).status() is 200 | 409
       @visits = visits_going_ahead()
     }
     // From yesterday on, since a cancellation can be recorded afterward.
-    :cancel(pick) => if @visits.filter(visit => visit.date.day >= @today - 1).get(pick)
+    :cancel(pick) => if @visits.filter(visit => day_of(visit.date) >= @today - 1).get(pick)
         is some(it) {
       @cancel([it])
     }
-    :cancel_today => @cancel(@visits.filter(visit => visit.date.day == @today))
-    :cancel_earlier_days => @cancel(@visits.filter(visit => visit.date.day < @today))
+    :cancel_today => @cancel(@visits.filter(visit => day_of(visit.date) == @today))
+    :cancel_earlier_days => @cancel(@visits.filter(visit => day_of(visit.date) < @today))
     :next_day => {
       @today += 1
       scenes.go_to(@today, 9h)
@@ -146,7 +146,7 @@ fn Logbook.apply(edit self, event: RoadEvent) {
 // After the last day that a trip was ever given, the bus is home and its returns are on the shelf.
 fn Logbook.unload(edit self) {
   today = @today
-  still_out = [1, 2, 3].filter(id => visits_of(id).any(visit => visit.date.day >= today))
+  still_out = [1, 2, 3].filter(id => visits_of(id).any(visit => day_of(visit.date) >= today))
   @among_returns.retain((_, collected) => still_out.has(collected.trip_id))
 }
 
@@ -192,7 +192,7 @@ fn Logbook.check_lists(edit self, is_new_day: Bool) {
 fn Logbook.note_start_of_day(edit self, earlier: [(Int, Int)], is_new_day: Bool) {
   today = @today
   calling =
-    @visits.first_where(visit => visit.date.day == today).map(visit => (visit.trip_id, today))
+    @visits.first_where(visit => day_of(visit.date) == today).map(visit => (visit.trip_id, today))
   if replace(edit @calling, calling) == calling { return }
 
   (trip_id, _) = calling else return
@@ -215,7 +215,7 @@ fn check_overdue_lines(lines: [ShownLine], loans: [ShownLoan]) {
 // Either the bus is still at home, or the copy was on its list when it left.
 fn Logbook.can_be_packed(self, trip_id: Int, copy_id: Int) -> Bool {
   first = @visits.first_where(visit => visit.trip_id == trip_id) else panic("it has a pickup")
-  first.date.day > @today or @listed_at_start.has((trip_id, Int(first.date.day), copy_id))
+  day_of(first.date) > @today or @listed_at_start.has((trip_id, day_of(first.date), copy_id))
 }
 
 // Four readers, and three copies on the shelf.
@@ -231,16 +231,16 @@ fn new_library(publish_trips: fn(Int, Int)) -> Logbook {
     scenes.add_reader("sunna"),
     scenes.add_reader("ante"),
   ]
-  readers[2].stay_at([(library.inland, 1, 31)])
-  readers[3].stay_at([(library.coast, 1, 31)])
+  readers[2].stay_at([(library.inland, 0, 30)])
+  readers[3].stay_at([(library.coast, 0, 30)])
   publish_trips(library.inland, library.coast)
   Logbook { readers, visits: visits_going_ahead() }
 }
 
-// Three trips of three days, the first of which begins on 2 March.
+// Three trips of three days, the first of which begins on day 1.
 fn all_copies_on_the_shelf() -> Logbook {
   new_library(
-    (inland, coast) => for day in [2, 9, 16] {
+    (inland, coast) => for day in [1, 8, 15] {
       _ = scenes.publish([(inland, day), (coast, day + 1), (coast, day + 2)])
     }
   )
@@ -248,7 +248,7 @@ fn all_copies_on_the_shelf() -> Logbook {
 
 // Three trips of two days. Every copy is lent, and has a queue.
 fn all_copies_lent(has_days_off: Bool) -> Logbook {
-  first_days = if has_days_off { [2, 5, 8] } else { [2, 4, 6] }
+  first_days = if has_days_off { [1, 4, 7] } else { [1, 3, 5] }
   var logbook = new_library(
     (inland, coast) => for day in first_days {
       _ = scenes.publish([(inland, day), (inland, day + 1), (coast, day + 1)])

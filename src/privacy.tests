@@ -4,8 +4,9 @@ import keys { KeyChecks }
 import server/scenarios { anonymous }
 import server/two_worlds
 import ./scenes {
-  add_book, add_copy, cancel, librarian, march, publish, small_library, test_keys, with_server,
+  add_book, add_copy, cancel, librarian, publish, small_library, test_keys, with_server,
 }
+import ./shown
 
 with scenarios
 with Keys, KeyChecks = test_keys()
@@ -16,16 +17,16 @@ test "a delay doesn't tell a reader where the one before them stays" {
     library = small_library()
     (elle, niila, fell) = (library.elle, library.niila, scenes.add_stop("Áidejávri"))
     trips =
-      [2, 9, 16].map(day => publish([(library.inland, day), (fell, day), (library.coast, day)]))
+      [1, 8, 15].map(day => publish([(library.inland, day), (fell, day), (library.coast, day)]))
     _ = worlds.secretly_either(
       owner: elle.client,
       outsiders: [niila.client],
-      () => elle.try_stay_at([(library.inland, 1, 31)]),
-      () => elle.try_stay_at([(fell, 1, 31)]),
+      () => elle.try_stay_at([(library.inland, 0, 30)]),
+      () => elle.try_stay_at([(fell, 0, 30)]),
     )
     (_, id) = (elle.borrow(library.copy_id), niila.ask_for(library.book_id))
     _ = (cancel(trips[0].visits[0]), cancel(trips[0].visits[1]))
-    expect niila.request(id) == "promised {march(9)}"
+    expect shown.request(id, to: niila) == "promised from 8 to 15"
     expect niila.client.get("/requests?delayed=true").int_at("items.0.id") == id
   })
 }
@@ -73,7 +74,7 @@ test "a reader can't tell what another does, unless that one is ahead of them fo
       owner: elle.client,
       outsiders: [niila.client, anonymous()],
       () => match secret {
-        :stop => elle.try_stay_at([(library.coast, 1, 31)])
+        :stop => elle.try_stay_at([(library.coast, 0, 30)])
         :book_asked_for | :language_asked_for => elle.try_ask_for(poems, "smj")
         :copy_borrowed => elle.try_borrow(spares[0])
         :returned => librarian().post("/loans/{loan}/return", "")
@@ -103,8 +104,8 @@ test "a refused renewal doesn't tell where or when the next reader is to have th
     _ = worlds.secretly_either(
       owner: elle.client,
       outsiders: [niila.client],
-      () => elle.try_stay_at([(library.inland, 1, 31)]),
-      () => elle.try_stay_at([(library.coast, 1, 31)]),
+      () => elle.try_stay_at([(library.inland, 0, 30)]),
+      () => elle.try_stay_at([(library.coast, 0, 30)]),
     )
     expect niila.try_renew(loan).body
       == `{"error":"Another reader would have to wait longer.","code":"promised_to_another"}`
@@ -126,9 +127,9 @@ test "a reader who tries out stays can find the visit at which a copy is due bac
   with_server(() => {
     library = small_library()
     (niila, _) = (library.niila, library.publish_weekly())
-    library.elle.stay_at([(library.inland, 12, 31)])
+    library.elle.stay_at([(library.inland, 11, 30)])
     (loan, id) = (library.elle.borrow(library.copy_id), niila.ask_for(library.book_id))
-    niila.stay_at([(library.inland, 1, 31)])
+    niila.stay_at([(library.inland, 0, 30)])
     expect niila.client.get("/requests/{id}").json_at("pickup")
       == library.elle.client.get("/loans/{loan}").json_at("due")
   })

@@ -1,6 +1,7 @@
 import keys { KeyChecks }
 import server/scenarios
-import ./scenes { add_reader, add_stop, go_to, librarian, march, publish, test_keys, with_server }
+import ./calendar { date_of }
+import ./scenes { add_reader, add_stop, go_to, librarian, publish, test_keys, with_server }
 
 with scenarios
 with Keys, KeyChecks = test_keys()
@@ -8,33 +9,33 @@ with Keys, KeyChecks = test_keys()
 test "the next visit follows a reader from the winter stop to the summer one" {
   with_server(() => {
     (elle, inland, coast) = (add_reader("elle"), add_stop("Máze"), add_stop("Návuotna"))
-    _ = publish([(coast, 2), (inland, 3), (inland, 16), (coast, 17)])
+    _ = publish([(coast, 1), (inland, 2), (inland, 15), (coast, 16)])
     path = "/readers/{elle.client.get("/me").int_at("id")}/next-visit"
     expect elle.client.get(path).json_at("visit") == "null"
 
-    elle.stay_at([(inland, 1, 10), (coast, 11, 31)])
-    expect elle.client.get(path).text_at("visit.date") == march(3)
+    elle.stay_at([(inland, 0, 9), (coast, 10, 30)])
+    expect elle.client.get(path).text_at("visit.date") == date_of(2).text()
 
     // The day ends at midnight in Norway, an hour before it does in UTC.
-    go_to(3, 23h + 59m)
-    expect elle.client.get(path).text_at("visit.date") == march(3)
-    go_to(4, 1m)
-    expect elle.client.get(path).text_at("visit.date") == march(17)
+    go_to(2, 23h + 59m)
+    expect elle.client.get(path).text_at("visit.date") == date_of(2).text()
+    go_to(3, 1m)
+    expect elle.client.get(path).text_at("visit.date") == date_of(16).text()
   })
 }
 
 test "stays that make no sense are refused, and leave the old ones" {
   with_server(() => {
     (elle, stop) = (add_reader("elle"), add_stop("Máze"))
-    elle.stay_at([(stop, 1, 1)])
-    expect elle.try_stay_at([(stop, 5, 4)]).text_at("code") == "ends_too_early"
-    expect elle.try_stay_at([(stop, 5, 9), (stop, 1, 5)]).text_at("code") == "stays_overlap"
-    expect elle.try_stay_at([(stop + 1, 1, 5)]).text_at("code") == "unknown_stop"
+    elle.stay_at([(stop, 0, 0)])
+    expect elle.try_stay_at([(stop, 4, 3)]).text_at("code") == "ends_too_early"
+    expect elle.try_stay_at([(stop, 4, 8), (stop, 0, 4)]).text_at("code") == "stays_overlap"
+    expect elle.try_stay_at([(stop + 1, 0, 4)]).text_at("code") == "unknown_stop"
 
     path = "/readers/{elle.id}/stays"
     expect elle.client.put(path, `{"stays":[{"stop_id":1,"first_day":"0000-01-01"}]}`).status()
       == 400
-    expect elle.client.get(path).text_at("stays.0.last_day") == march(1)
+    expect elle.client.get(path).text_at("stays.0.last_day") == date_of(0).text()
   })
 }
 

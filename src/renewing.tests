@@ -2,8 +2,9 @@
 import keys { KeyChecks }
 import tasks
 import server/scenarios { Reply }
-import ./scenes { add_copy, librarian, set_policy, test_keys, with_server }
+import ./scenes { add_copy, go_to, librarian, set_policy, test_keys, with_server }
 import ./season { Season, guovdageaidnu }
+import ./shown
 
 with scenarios
 with Keys, KeyChecks = test_keys()
@@ -11,7 +12,7 @@ with Keys, KeyChecks = test_keys()
 // The policy is 7 days and 2 renewals. The scene is given Elle's loan of B-001, due on day 7.
 fn with_loan(scene: fn(Season, Int)) {
   with_server(() => {
-    library = season.begin()
+    library = season.begin_with_two_day_trips()
     scene(library, library.lend_to_elle())
   })
 }
@@ -28,7 +29,7 @@ fn renewed(reply: Reply) -> Text {
   expect reply.status() == 200
   id = reply.int_at("id")
   expect reply.body == librarian().get("/loans/{id}").body
-  "{season.loan(id)}, renewal {reply.int_at("renewals")}"
+  "{shown.loan(id)}, renewal {reply.int_at("renewals")}"
 }
 
 fn loans_requests_and_lists() -> List<Text> {
@@ -44,7 +45,7 @@ test "a loan is renewed until it reaches the limit, or the timetable ends" {
     expect elle.client.get("/loans").int_at("items.0.renewals") == 0
     expect renewed(elle.try_renew(loan)) == "due on 28, renewal 1"
     season.cancel_maze_on(28)
-    expect season.loan(loan) == "due on 29"
+    expect shown.loan(loan) == "due on 29"
     expect elle.client.get("/loans/{loan}").int_at("renewals") == 1
 
     expect renewed(elle.try_renew(loan)) == "due on 49, renewal 2"
@@ -62,8 +63,8 @@ test "a renewal goes by the present shortest loan, and moving doesn't undo it" {
   with_loan((library, loan) => {
     set_policy(22, 2)
     expect renewed(library.elle.try_renew(loan)) == "due on 29, renewal 1"
-    season.stay_from(library.elle, guovdageaidnu, 0)
-    expect season.loan(loan) == "due on 49"
+    library.elle.stay_from(guovdageaidnu, 0)
+    expect shown.loan(loan) == "due on 49"
     expect librarian().get("/loans/{loan}").int_at("renewals") == 1
   })
 }
@@ -72,7 +73,7 @@ test "a promised copy is only renewed if another gets to its reader as early" {
   with_loan((library, loan) => {
     Season { elle, niila, book_id, copy_id } = library
     his = niila.ask_for(book_id)
-    expect season.request(his) == "promised from 7 to 28"
+    expect shown.request(his) == "promised from 7 to 28"
     before = loans_requests_and_lists()
     expect refusal(elle.try_renew(loan)) == "promised_to_another"
     expect loans_requests_and_lists() == before
@@ -81,7 +82,7 @@ test "a promised copy is only renewed if another gets to its reader as early" {
     expect niila.client.get("/requests/{his}").int_at("copy_id") == copy_id
     expect renewed(elle.try_renew(loan)) == "due on 28, renewal 1"
     expect niila.client.get("/requests/{his}").int_at("copy_id") == spare
-    expect season.request(his) == "promised from 7 to 28"
+    expect shown.request(his) == "promised from 7 to 28"
     expect season.list(:a) == "pack B-002 niila 7"
   })
 }
@@ -89,7 +90,7 @@ test "a promised copy is only renewed if another gets to its reader as early" {
 test "a spare copy is no help once the trip has left without it" {
   with_loan((library, loan) => {
     _ = (library.niila.ask_for(library.book_id), add_copy(library.book_id, "sme", "B-002"))
-    season.go_to_noon(7)
+    go_to(7, 12h)
     expect refusal(library.elle.try_renew(loan)) == "promised_to_another"
     expect refusal(renew_as_librarian(loan)) == "promised_to_another"
     expect season.list(:a) == "collect B-001 elle 7, pass_on B-001 niila 7"
@@ -99,7 +100,7 @@ test "a spare copy is no help once the trip has left without it" {
 test "a spare copy is no help if a third reader would then have to wait" {
   with_loan((library, loan) => {
     (sunna, book_id) = (scenes.add_reader("sunna"), library.book_id)
-    season.stay_from(sunna, guovdageaidnu, 0)
+    sunna.stay_from(guovdageaidnu, 0)
     _ = (library.niila.ask_for(book_id), add_copy(book_id, "sme", "B-002"), sunna.ask_for(book_id))
     before = loans_requests_and_lists()
     expect refusal(library.elle.try_renew(loan)) == "promised_to_another"
@@ -110,7 +111,7 @@ test "a spare copy is no help if a third reader would then have to wait" {
 test "a loan is renewed up to another reader's pickup, and past a request that has none" {
   with_loan((library, loan) => {
     Season { elle, niila, book_id, .. } = library
-    season.stay_from(niila, guovdageaidnu, 20)
+    niila.stay_from(guovdageaidnu, 20)
     his = niila.ask_for(book_id)
     expect season.list(:b) == "pack B-001 niila 28"
     expect renewed(elle.try_renew(loan)) == "due on 28, renewal 1"
@@ -118,7 +119,7 @@ test "a loan is renewed up to another reader's pickup, and past a request that h
     expect refusal(elle.try_renew(loan)) == "promised_to_another"
 
     niila.stay_at([])
-    expect season.request(his) == "waiting"
+    expect shown.request(his) == "waiting"
     expect renewed(elle.try_renew(loan)) == "due on 49, renewal 2"
   })
 }
@@ -127,12 +128,12 @@ test "the borrower's own request may move later, unless it then takes another's 
   with_loan((library, loan) => {
     Season { elle, niila, book_id, .. } = library
     hers = elle.ask_for(book_id)
-    season.stay_from(niila, guovdageaidnu, 40)
-    expect season.request(niila.ask_for(book_id)) == "promised from 49 to 70"
-    expect season.request(hers) == "promised from 7 to 28"
+    niila.stay_from(guovdageaidnu, 40)
+    expect shown.request(niila.ask_for(book_id)) == "promised from 49 to 70"
+    expect shown.request(hers) == "promised from 7 to 28"
 
     expect renewed(renew_as_librarian(loan)) == "due on 28, renewal 1"
-    expect season.request(hers) == "promised from 28 to 49"
+    expect shown.request(hers) == "promised from 28 to 49"
     expect librarian().get("/requests/{hers}").json_at("delayed_by") == "[]"
     expect refusal(elle.try_renew(loan)) == "promised_to_another"
   })
@@ -143,7 +144,7 @@ test "another reader's loan can't be told from one that doesn't exist" {
     (hers, missing) = (library.niila.try_renew(loan), library.niila.try_renew(loan + 1))
     expect hers.status() == 404 and missing.status() == 404 and hers.body == missing.body
     expect renew_as_librarian(loan + 1).status() == 404
-    expect season.loan(loan) == "due on 7"
+    expect shown.loan(loan) == "due on 7"
   })
 }
 
@@ -159,10 +160,10 @@ test "a retired or returned copy can't be renewed" {
 test "only a librarian renews an overdue loan, which then counts from today" {
   with_loan((library, loan) => {
     his = library.niila.ask_for(library.book_id)
-    season.go_to_noon(28)
+    go_to(28, 12h)
     expect refusal(library.elle.try_renew(loan)) == "overdue"
     expect renewed(renew_as_librarian(loan)) == "due on 49, renewal 1"
-    expect season.request(his) == "promised from 49 to 70"
+    expect shown.request(his) == "promised from 49 to 70"
   })
 }
 
@@ -170,7 +171,7 @@ test "renewals that come at once each count, up to the limit" {
   with_loan((library, loan) => {
     statuses = tasks.map_index(3, _ => library.elle.try_renew(loan).status())
     expect statuses.sorted() == [200, 200, 409]
-    expect season.loan(loan) == "due on 49"
+    expect shown.loan(loan) == "due on 49"
   })
 }
 
@@ -187,7 +188,7 @@ test "a reader who asks during a renewal keeps the pickup that they were told" {
 
     (renewal, request) = (replies[leader], replies[1 - leader])
     expect library.niila.client.get("/requests/1").body == request.body
-    expect (renewal.status(), season.request(1)[..]) is (200, "promised from 28 to 49")
+    expect (renewal.status(), shown.request(1)[..]) is (200, "promised from 28 to 49")
       | (409, "promised from 7 to 28")
   })
 }

@@ -1,6 +1,7 @@
 import keys { KeyChecks }
 import server/scenarios
-import ./scenes { add_book, cancel, librarian, march, small_library, test_keys, with_server }
+import ./calendar { date_of }
+import ./scenes { add_book, cancel, librarian, small_library, test_keys, with_server }
 
 with scenarios
 with Keys, KeyChecks = test_keys()
@@ -78,12 +79,12 @@ test "a request's due date moves either way with its pickup" {
     trips = library.publish_weekly()
     _ = library.elle.ask_for(library.book_id)
     path = "/requests/{library.niila.ask_for(library.book_id)}"
-    expect librarian().get(path).text_at("due.date") == march(17)
+    expect librarian().get(path).text_at("due.date") == date_of(16).text()
     _ = cancel(trips[0].visits[0])
-    expect librarian().get(path).text_at("due.date") == march(24)
+    expect librarian().get(path).text_at("due.date") == date_of(23).text()
 
     // Elle now has to wait so long that Niila can go first.
     _ = cancel(trips[1].visits[0])
-    expect librarian().get(path).text_at("due.date") == march(10)
+    expect librarian().get(path).text_at("due.date") == date_of(9).text()
   })
 }

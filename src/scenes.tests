@@ -1,14 +1,16 @@
 // What the scenes share. A scene runs the real server beside an empty database, on a simulated
-// network and clock. It starts on Monday 2027-03-01, at 10:00 in Norway.
+// network and clock. Days are numbered as calendar.tests says.
 import json
 import keys { FakeKeys }
 import sql
-import time
+import time { Date }
 import server/db { Schema }
 import server/scenarios { Reply, TestClient, as_user, kill, start, wait }
 import server/test_db
+import ./calendar { date_of, moment_at }
 import ./database
 import ./main
+import ./rules/meetings { Stay }
 
 const admin_token: Str = "the admin's token for tests"
 
@@ -59,16 +61,14 @@ pub fn add_stop(name: Str) -> Int {
   created_id(librarian().post("/stops", json.object().put("name", name).finish()))
 }
 
-pub fn march(day: Int) -> Text { "2027-03-{day.zero_pad(2)}" }
+data SentVisit is json.Json { stop_id: Int, date: Date, time: Text }
 
-data SentVisit is json.Json { stop_id: Int, date: Text, time: Text }
-
-// A stop, a day in March and a time.
+// A stop, a day and a time.
 pub type TimedCall = (Int, Int, Text)
 
 fn SentVisit.of(call: TimedCall) -> SentVisit {
   (stop_id, day, at) = call
-  SentVisit { stop_id, date: march(day), time: at }
+  SentVisit { stop_id, date: date_of(day), time: at }
 }
 
 pub fn try_publish_at(calls: [TimedCall]) -> Reply {
@@ -90,12 +90,12 @@ pub fn try_add_visit(trip_id: Int, call: TimedCall) -> Reply {
   librarian().post("/trips/{trip_id}/visits", json.encode(SentVisit.of(call)))
 }
 
-pub fn try_move(visit_id: Int, date: time.Date, at: Str) -> Reply {
-  body = json.object().put("date", date.text()).put("time", at).finish()
+pub fn try_move(visit_id: Int, day: Int, at: Str) -> Reply {
+  body = json.object().put("date", date_of(day).text()).put("time", at).finish()
   librarian().post("/visits/{visit_id}/move", body)
 }
 
-// Each call is a stop and a day in March. The first is at 10:00, the next at 11:00, and so on.
+// Each call is a stop and a day. The first is at 10:00, the next at 11:00, and so on.
 fn hourly(calls: [(Int, Int)]) -> List<TimedCall> {
   List.filled_by(calls.size, at => (calls[at].0, calls[at].1, "{10 + at}:00"))
 }
@@ -104,37 +104,38 @@ pub fn try_publish(calls: [(Int, Int)]) -> Reply { try_publish_at(hourly(calls))
 
 pub fn publish(calls: [(Int, Int)]) -> Published { publish_at(hourly(calls)) }
 
-pub fn start_of(day: Int) -> Moment {
-  time.parse("{march(day)}T00:00:00+01:00") else panic("March has no such day")
-}
-
-// Skips to a day in March before the clocks change. Time passes quickest while the server is off.
-pub fn go_to(day: Int, after_midnight: Duration = 10h) {
+// Time passes quickest while the server is off.
+pub fn go_to(day: Int, time_of_day: Duration = 10h) {
   kill()
-  wait(start_of(day) + after_midnight - Clock.now())
+  wait(moment_at(day, time_of_day) - Clock.now())
   start([])
 }
 
 // Skips to the first moment of a day, before the server's job has noticed it.
 pub fn go_to_midnight(day: Int) {
   go_to(day - 1, 23h + 59m)
-  wait(start_of(day) - Clock.now())
+  wait(moment_at(day, 0m) - Clock.now())
 }
 
-data SentStay is json.Json { stop_id: Int, first_day: Text, last_day: Text }
+fn Reader.put_stays(self, stays: List<Stay>) -> Reply {
+  @client.put("/readers/{@id}/stays", json.object().put("stays", stays).finish())
+}
 
-// Each stay is a stop, and its first and last days in March.
+// Each stay is a stop, and its first and last days.
 pub fn Reader.try_stay_at(self, stays: [(Int, Int, Int)]) -> Reply {
-  sent = stays.map(((stop_id, first, last)) => SentStay {
+  @put_stays(stays.map(((stop_id, first, last)) => Stay {
     stop_id,
-    first_day: march(first),
-    last_day: march(last),
-  })
-
-  @client.put("/readers/{@id}/stays", json.object().put("stays", sent).finish())
+    first_day: date_of(first),
+    last_day: date_of(last),
+  }))
 }
 
 pub fn Reader.stay_at(self, stays: [(Int, Int, Int)]) { expect @try_stay_at(stays).status() == 200 }
+
+// Gives the reader just one stay, which has no last day.
+pub fn Reader.stay_from(self, stop_id: Int, day: Int) {
+  expect @put_stays([Stay { stop_id, first_day: date_of(day) }]).status() == 200
+}
 
 pub fn add_book(title: Str) -> Int {
   created_id(librarian().post("/books", json.object().put("title", title).finish()))
@@ -145,7 +146,7 @@ pub fn add_copy(book_id: Int, language: Str, barcode: Str) -> Int {
   created_id(librarian().post("/books/{book_id}/copies", body))
 }
 
-// Two stops, a reader who stays at each all March, and one book with one copy, in North Sámi.
+// Two stops, a reader who stays at each until day 30, and one book with one copy, in North Sámi.
 pub data SmallLibrary {
   inland: Int,
   coast: Int,
@@ -158,8 +159,8 @@ pub data SmallLibrary {
 pub fn small_library() -> SmallLibrary {
   (inland, coast) = (add_stop("Máze"), add_stop("Návuotna"))
   (elle, niila) = (add_reader("elle"), add_reader("niila"))
-  elle.stay_at([(inland, 1, 31)])
-  niila.stay_at([(coast, 1, 31)])
+  elle.stay_at([(inland, 0, 30)])
+  niila.stay_at([(coast, 0, 30)])
   book_id = add_book("Poems")
   SmallLibrary { inland, coast, elle, niila, book_id, copy_id: add_copy(book_id, "sme", "P1") }
 }
@@ -181,14 +182,6 @@ pub fn take_back(loan_id: Int) {
   expect librarian().post("/loans/{loan_id}/return", "").status() == 200
 }
 
-// Sums up a reply by its status and the date of one of its visits, as in "due 2027-03-17".
-fn summary(reply: Reply, visit: Str) -> Text {
-  status = reply.text_at("status")
-  if reply.json_at(visit) == "null" { status } else { "{status} {reply.text_at("{visit}.date")}" }
-}
-
-pub fn Reader.loan(self, id: Int) -> Text { summary(@client.get("/loans/{id}"), "due") }
-
 pub fn cancel(visit_id: Int) -> Reply {
   reply = librarian().post("/visits/{visit_id}/cancel", "")
   expect reply.status() == 200
@@ -206,9 +199,7 @@ pub fn Reader.ask_for(self, book_id: Int, language: Str = "sme") -> Int {
 
 pub fn Reader.withdraw(self, id: Int) -> Reply { @client.delete("/readers/{@id}/requests/{id}") }
 
-pub fn Reader.request(self, id: Int) -> Text { summary(@client.get("/requests/{id}"), "pickup") }
-
-// Four trips, which are inland on 2, 9, 16 and 23 March, and at the coast a day later.
+// Four trips, which are inland on days 1, 8, 15 and 22, and at the coast a day later.
 pub fn SmallLibrary.publish_weekly(self) -> List<Published> {
-  [2, 9, 16, 23].map(day => publish([(@inland, day), (@coast, day + 1)]))
+  [1, 8, 15, 22].map(day => publish([(@inland, day), (@coast, day + 1)]))
 }

@@ -1,8 +1,9 @@
 // Trips whose first days are canceled afterward. season.tests describes the library.
 import keys { KeyChecks }
 import server/scenarios { becomes_true, wait }
-import ./scenes { cancel, test_keys, with_server }
+import ./scenes { cancel, go_to, test_keys, with_server }
 import ./season { Season, a_karasjohka, a_maze }
+import ./shown
 
 with scenarios
 with Keys, KeyChecks = test_keys()
@@ -15,13 +16,10 @@ const his = 2
 fn with_first_pickup(scene: fn(Season)) {
   with_server(() => {
     library = season.begin_with_a_long_trip()
-    expect season.request(library.elle.ask_for(library.book_id)) == "promised from 7 to 28"
+    expect shown.request(library.elle.ask_for(library.book_id)) == "promised from 7 to 28"
     scene(library)
   })
 }
-
-// Day 0 is 1 March.
-fn go_to(day: Int, after_midnight: Duration) { scenes.go_to(day + 1, after_midnight) }
 
 test "a canceled pickup puts nothing on a bus that leaves the next day, whenever it's canceled" {
   with_first_pickup(library => {
@@ -31,8 +29,8 @@ test "a canceled pickup puts nothing on a bus that leaves the next day, whenever
     _ = cancel(a_maze)
     go_to(8, 12h)
     _ = library.niila.ask_for(library.book_id)
-    expect season.request(hers) == "promised from 28 to 49"
-    expect season.request(his) == "promised from 70" and season.list(:a) == ""
+    expect shown.request(hers) == "promised from 28 to 49"
+    expect shown.request(his) == "promised from 70" and season.list(:a) == ""
   })
 }
 
@@ -40,11 +38,11 @@ test "a copy whose pickup was missed is on the bus, until that visit turns out t
   with_first_pickup(library => {
     go_to(8, 12h)
     _ = library.niila.ask_for(library.book_id)
-    expect season.request(his) == "promised from 9 to 28"
+    expect shown.request(his) == "promised from 9 to 28"
 
     go_to(each(8, 9), 13h)
     expect cancel(a_maze).int_at("delayed_requests.size") == 2
-    expect season.request(his) == "promised from 70" and season.list(:a) == ""
+    expect shown.request(his) == "promised from 70" and season.list(:a) == ""
   })
 }
 
@@ -57,7 +55,7 @@ test "a bus that leaves a day late has a copy that a missed pickup has freed for
     }
 
     _ = cancel(a_maze)
-    expect season.request(his) == "promised from 9 to 28"
+    expect shown.request(his) == "promised from 9 to 28"
     expect season.list(:a) == "pack B-001 niila 9"
   })
 }
@@ -76,15 +74,15 @@ test "a bus that leaves late hasn't a copy that was only to be passed on after a
   with_server(() => {
     library = scenes.small_library()
     (inland, coast, niila) = (library.inland, library.coast, library.niila)
-    trip = scenes.publish([(inland, 2), (inland, 3), (coast, 4)])
-    _ = [9, 16].map(day => scenes.publish([(inland, day), (coast, day)]))
+    trip = scenes.publish([(inland, 1), (inland, 2), (coast, 3)])
+    _ = [8, 15].map(day => scenes.publish([(inland, day), (coast, day)]))
     _ = (library.elle.ask_for(library.book_id), niila.ask_for(library.book_id))
-    expect niila.request(his) == "promised {scenes.march(4)}"
+    expect shown.request(his, to: niila) == "promised from 3 to 8"
 
-    scenes.go_to(4, 7h)
+    go_to(3, 7h)
     _ = (cancel(trip.visits[0]), cancel(trip.visits[1]))
     expect season.list(:a) == "" and library.elle.withdraw(hers).status() == 204
-    expect niila.request(his) == "promised {scenes.march(9)}"
+    expect shown.request(his, to: niila) == "promised from 8 to 15"
   })
 }
 
@@ -94,7 +92,7 @@ test "a packed copy that's returned while the bus is held at home is back on the
     loan = library.elle.borrow(library.copy_id)
     _ = cancel(a_maze)
     scenes.take_back(loan)
-    expect season.try_move(a_karasjohka, 7, "18:00").status() == 200
-    expect season.request(library.niila.ask_for(library.book_id)) == "promised from 28 to 49"
+    expect scenes.try_move(a_karasjohka, 7, "18:00").status() == 200
+    expect shown.request(library.niila.ask_for(library.book_id)) == "promised from 28 to 49"
   })
 }

@@ -6,6 +6,7 @@ import time { Date, TimeOfDay }
 import server/db { Schema }
 import server/scenarios { checkpoint, kill, start, wait }
 import server/test_db
+import ./calendar { day_of, moment_at }
 import ./database
 import ./main
 import ./rules/meetings { Visit }
@@ -39,7 +40,7 @@ test "the server doesn't start in another zone while visits are to come" {
     check_refuses(helsinki, remembered: oslo)
 
     check_starts(oslo)
-    trip = season.try_move(3, 7, "16:30")
+    trip = scenes.try_move(3, 7, "16:30")
     expect (trip.int_at("visits.0.id"), trip.int_at("visits.1.id")) == (season.a_maze, 3)
     expect librarian().get("/requests/{request}").int_at("pickup.id") == 3
   })
@@ -53,7 +54,7 @@ test "a database whose visits are all canceled takes another zone" {
     }
 
     check_starts(helsinki)
-    season.publish([(season.maze, 7, 16)])
+    _ = scenes.publish_at([(season.maze, 7, "16:00")])
     expect librarian().get("/trips/5").text_at("visits.0.arrives_at") == "2027-03-08T14:00:00.000Z"
     check_refuses(none, remembered: helsinki)
   })
@@ -110,7 +111,7 @@ fn Zone.act(self, step: Step) {
   match step {
     :publish(hours) => {
       (date, at) = @wall_clock(Clock.now() + 1h * hours)
-      reply = scenes.try_publish_at([(1, Int(date.day), "{at.hour.zero_pad(2)}:59")])
+      reply = scenes.try_publish_at([(1, day_of(date), "{at.hour.zero_pad(2)}:59")])
       expect reply.status() == 201 or reply.text_at("code") == "bus_busy"
     }
     :cancel_latest => _ = scenes.cancel((coming_visits().last() else return).id)
@@ -149,11 +150,11 @@ test "the visits to come are always in the server's zone, and it starts whenever
 
 test "a visit keeps its zone until its day has ended there" {
   with_server(() => {
-    _ = scenes.publish([(scenes.add_stop("Máze"), 2)])
+    _ = scenes.publish([(scenes.add_stop("Máze"), 1)])
     other = each(helsinki, "Europe/London")
-    scenes.go_to(2, 23h + 30m)
+    scenes.go_to(1, 23h + 30m)
     check_refuses(other, remembered: oslo)
-    wait(scenes.start_of(3) - Clock.now())
+    wait(moment_at(2, 0m) - Clock.now())
     check_starts(other)
   })
 }

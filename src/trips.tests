@@ -13,7 +13,7 @@ with Keys, KeyChecks = test_keys()
 test "readers see a trip's visits in order, in the library's time" {
   with_server(() => {
     (elle, inland, coast) = (add_reader("elle"), add_stop("Máze"), add_stop("Návuotna"))
-    trip = publish([(coast, 3), (inland, 2)])
+    trip = publish([(coast, 2), (inland, 1)])
     shown = elle.client.get("/trips/{trip.id}")
     expect shown.int_at("visits.0.stop_id") == inland
     expect shown.text_at("visits.1.time") == "10:00:00"
@@ -25,15 +25,15 @@ test "readers see a trip's visits in order, in the library's time" {
 test "the bus is never in two places at once" {
   with_server(() => {
     stop = add_stop("Máze")
-    trip = publish([(stop, 2), (stop, 6)])
-    expect try_publish([(stop, 4)]).text_at("code") == "bus_busy"
-    expect try_publish([(stop, 6), (stop, 8)]).text_at("code") == "bus_busy"
+    trip = publish([(stop, 1), (stop, 5)])
+    expect try_publish([(stop, 3)]).text_at("code") == "bus_busy"
+    expect try_publish([(stop, 5), (stop, 7)]).text_at("code") == "bus_busy"
 
     extra = `{"stop_id":1,"date":"2027-03-04","time":"12:00"}`
     expect librarian().post("/trips/{trip.id}/visits", extra).int_at("visits.size") == 3
     expect librarian().post("/trips/{trip.id}/visits", extra).text_at("code") == "bus_busy"
 
-    statuses = tasks.map_index(2, i => try_publish([(stop, 10 + i), (stop, 15 + i)]).status())
+    statuses = tasks.map_index(2, i => try_publish([(stop, 9 + i), (stop, 14 + i)]).status())
     expect statuses.sorted() == [201, 409]
     expect librarian().get("/trips").int_at("items.size") == 2
   })
@@ -42,7 +42,7 @@ test "the bus is never in two places at once" {
 test "a new trip can't call at two stops at once" {
   with_server(() => {
     _ = season.begin_with_day_trips()
-    refused = scenes.try_publish_at([(maze, 15, "16:00"), (guovdageaidnu, 15, "16:00")])  // day 14
+    refused = scenes.try_publish_at([(maze, 14, "16:00"), (guovdageaidnu, 14, "16:00")])
     expect refused.status() == 409 and refused.text_at("code") == "bus_busy"
     expect librarian().get("/trips").int_at("items.size") == 3
   })
@@ -63,9 +63,9 @@ test "a visit needs a known stop and a time that will come" {
   with_server(() => {
     stop = add_stop("Máze")
     expect try_publish([]).status() == 400
-    expect try_publish([(stop + 1, 2)]).text_at("code") == "unknown_stop"
+    expect try_publish([(stop + 1, 1)]).text_at("code") == "unknown_stop"
 
-    path = "/trips/{publish([(stop, 2)]).id}/visits"
+    path = "/trips/{publish([(stop, 1)]).id}/visits"
     past = librarian().post(path, `{"stop_id":1,"date":"2027-03-01","time":"09:30"}`)
     expect past.text_at("code") == "in_the_past"
     skipped = librarian().post(path, `{"stop_id":1,"date":"2027-03-28","time":"02:30"}`)
@@ -76,23 +76,23 @@ test "a visit needs a known stop and a time that will come" {
 test "that a trip has ended is said after a 400 or a 404, and before that the bus is busy" {
   with_server(() => {
     stop = add_stop("Máze")
-    (a, b) = (publish_at([(stop, 2, "16:00")]), publish_at([(stop, 16, "16:00")]))
-    go_to(7)
-    past = try_add_visit(a.id, (stop, 6, "16:00"))
+    (a, b) = (publish_at([(stop, 1, "16:00")]), publish_at([(stop, 15, "16:00")]))
+    go_to(6)
+    past = try_add_visit(a.id, (stop, 5, "16:00"))
     expect past.status() == 400 and past.text_at("code") == "in_the_past"
-    expect try_add_visit(a.id, (stop, 28, "02:30")).text_at("code") == "no_such_time"
-    expect try_add_visit(a.id, (stop + 1, 9, "16:00")).text_at("code") == "unknown_stop"
-    expect try_add_visit(a.id, (stop, 9, "late")).status() == 400
-    expect try_add_visit(b.id + 1, (stop, 9, "16:00")).status() == 404
+    expect try_add_visit(a.id, (stop, 27, "02:30")).text_at("code") == "no_such_time"
+    expect try_add_visit(a.id, (stop + 1, 8, "16:00")).text_at("code") == "unknown_stop"
+    expect try_add_visit(a.id, (stop, 8, "late")).status() == 400
+    expect try_add_visit(b.id + 1, (stop, 8, "16:00")).status() == 404
 
     // At the time of B's visit, and just on its day.
     for at in ["16:00", "12:00"] {
-      expect try_add_visit(a.id, (stop, 16, at)).text_at("code") == "trip_ended"
+      expect try_add_visit(a.id, (stop, 15, at)).text_at("code") == "trip_ended"
     }
   })
 }
 
-type Day = Int where 2 <= it <= 5
+type Day = Int where 1 <= it <= 4
 type MinuteOfDay = Int where 0 <= it < 24 * 60
 data Planned { day: Day, is_canceled: Bool }
 type Plan = List<Planned> where 1 <= it.size <= 3

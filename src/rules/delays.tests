@@ -1,4 +1,5 @@
-import ./samples { canceled, coast, inland, march, visit }
+import ../calendar { date_of }
+import ./samples { canceled, coast, inland, visit }
 
 fn promise(request_id: Int, copy_id: Int, pickup: Visit) -> Promise {
   Promise { request_id, copy_id, pickup, due: none }
@@ -11,7 +12,7 @@ fn blamed(
   returns: [Step] = [],
   today: Int = 1,
 ) -> List<(Int, Int)> {
-  find(before, returns, Map.of(after, each => (each.request_id, each)), march(today), [])
+  find(before, returns, Map.of(after, each => (each.request_id, each)), date_of(today), [])
     .flat_map(delay => delay.visit_ids.map(id => (delay.was.request_id, id)))
 }
 

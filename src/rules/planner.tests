@@ -1,5 +1,6 @@
+import ../calendar { date_of, day_of }
 import ./editions { Language }
-import ./samples { coast, inland, march, stay, visit }
+import ./samples { coast, inland, stay, visit }
 import ./schedules { Whereabouts }
 
 fn book_copy(id: Int, whereabouts: Whereabouts = :on_shelf, language: Language = :sme) -> BookCopy {
@@ -25,8 +26,8 @@ fn weekly(today: Int = 1, hour: Int = 0, trip_under_way: Int? = none) -> Timetab
 
   Timetable {
     visits,
-    now: march(today).start_of_day() + 1h * hour,
-    today: march(today),
+    now: date_of(today).start_of_day() + 1h * hour,
+    today: date_of(today),
     trip_under_way,
   }
 }
@@ -35,7 +36,7 @@ fn weekly(today: Int = 1, hour: Int = 0, trip_under_way: Int? = none) -> Timetab
 fn pickups(copies: [BookCopy], requests: [Request], timetable: Timetable) -> List<(Int, Int, Int)> {
   plan(copies, requests, timetable)
     .flat_map(schedule => copy schedule.promises)
-    .map(promise => (promise.request_id, promise.copy_id, Int(promise.pickup.date.day)))
+    .map(promise => (promise.request_id, promise.copy_id, day_of(promise.pickup.date)))
     .sorted()
 }
 
@@ -66,7 +67,7 @@ test "a copy on loan is only promised if it's known when it will be back" {
   (requests, lent) = ([asks(1, stay(inland))], book_copy(7, :lent(:at(visit(10, coast, 9)))))
   expect pickups([lent], requests, weekly()) == [(1, 7, 16)]
   expect pickups([lent], requests, weekly(today: 11)).is_empty()
-  expect pickups([book_copy(7, :lent(:unscheduled(march(1))))], requests, weekly()).is_empty()
+  expect pickups([book_copy(7, :lent(:unscheduled(date_of(1))))], requests, weekly()).is_empty()
 }
 
 test "a trip that has left only hands out what's aboard" {
@@ -83,7 +84,7 @@ test "a promise keeps its copy, and its visit until the day ends" {
 }
 
 test "an older request doesn't change copies to let a newer one in" {
-  // If the first took copy 8 as it comes back, the second could have copy 7 on the 2nd.
+  // If the first took copy 8 as it comes back, the second could have copy 7 on day 2.
   copies = [book_copy(7), book_copy(8, :lent(:at(visit(3, coast, 2))))]
   requests = [asks(1, stay(coast)), asks(2, stay(inland))]
   expect pickups(copies, requests, weekly()) == [(1, 7, 3), (2, 8, 9)]

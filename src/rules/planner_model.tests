@@ -1,12 +1,13 @@
 // Compares the planner with a slow model that's written from README.md, on small random libraries.
 // The model numbers the visits, and marks each gap between two of them in which a copy is out.
+import ../calendar { date_of }
 import ./editions { Edition }
 import ./meetings { Visit }
 import ./planner { Request, Timetable }
-import ./samples { march, stay, visit }
+import ./samples { stay, visit }
 import ./schedules { BookCopy, Whereabouts }
 
-// Slot 0 is on 2 March at stop 1, slot 1 is that day at stop 2, and slot 2 is the next day's first.
+// Slot 0 is on day 2 at stop 1, slot 1 is that day at stop 2, and slot 2 is the next day's first.
 const slots = 16
 type Slot = Int where 0 <= it < slots
 type Day = Int where 2 <= it <= 9
@@ -95,8 +96,8 @@ test "the planner agrees with the model, and planning again changes nothing" (
 
   timetable = Timetable {
     visits,
-    now: march(1).start_of_day(),
-    today: march(1),
+    now: date_of(1).start_of_day(),
+    today: date_of(1),
     trip_under_way: none,
   }
 

@@ -1,8 +1,9 @@
-import ./samples { coast, inland, march, stay, visit }
+import ../calendar { date_of }
+import ./samples { coast, inland, stay, visit }
 
 const a_week_twice = Policy { shortest_loan_days: 7, most_renewals: 2 }
 
-fn due_on_the_ninth() -> Renewal {
+fn due_on_day_nine() -> Renewal {
   Renewal {
     due: :at(visit(9, coast)),
     stays: [stay(coast)],
@@ -14,18 +15,18 @@ fn due_on_the_ninth() -> Renewal {
 }
 
 fn Renewal.on(self, today: Int) -> Visit {
-  @new_due(a_week_twice, [9, 15, 16, 17].map(day => visit(day, coast)), march(today))
+  @new_due(a_week_twice, [9, 15, 16, 17].map(day => visit(day, coast)), date_of(today))
 }
 
 test "a renewal counts from the due date, or from today once that has passed" {
-  expect due_on_the_ninth().on(1) == visit(16, coast)
-  expect due_on_the_ninth().on(9) == visit(16, coast)
-  expect due_on_the_ninth().on(10) == visit(17, coast)
+  expect due_on_day_nine().on(1) == visit(16, coast)
+  expect due_on_day_nine().on(9) == visit(16, coast)
+  expect due_on_day_nine().on(10) == visit(17, coast)
 }
 
 test "a refusal gives the first reason that applies" {
   var renewal = Renewal {
-    ..due_on_the_ninth(),
+    ..due_on_day_nine(),
     earlier_renewals: 3,
     is_returned: true,
     is_retired: true,
@@ -44,7 +45,7 @@ test "a refusal gives the first reason that applies" {
 }
 
 test "an unscheduled loan can't be renewed" {
-  renewal = Renewal { ..due_on_the_ninth(), due: :unscheduled(march(2)) }
+  renewal = Renewal { ..due_on_day_nine(), due: :unscheduled(date_of(2)) }
   expect renewal.on(1) fails :no_later_visit
 }
 
