@@ -7,6 +7,7 @@ import ./calendar { date_of, day_of, moment_at }
 import ./rules/editions { Edition, Language }
 import ./rules/meetings { Visit }
 import ./scenes { Reader, librarian }
+import ./shown { ShownLoan, ShownRequest, ShownTrip }
 
 pub type Who = Int where 0 <= it <= 3
 pub type Stop = Int where 1 <= it <= 2
@@ -58,43 +59,14 @@ pub fn choose<T: Copy>(items: [T], pick: Pick) -> T? {
 
 // ## What the server shows
 
-pub data ShownLoan {
-  id: Int,
-  reader_id: Int,
-  copy_id: Int,
-  status: Text,
-  lent_on: Date,
-  due: Visit?,
-  renewals: Int,
-}
-
-pub data ShownDelay { visit_id: Int, promised_for: Moment }
-
-pub data ShownRequest {
-  id: Int,
-  reader_id: Int,
-  book_id: Int,
-  language: Language,
-  status: Text,
-  copy_id: Int?,
-  pickup: Visit?,
-  due: Visit?,
-  delayed_by: List<ShownDelay>,
-}
-
-pub fn ShownRequest.edition(self) -> Edition { Edition { book_id: @book_id, language: @language } }
-
-data LoanPage is Json { items: List<ShownLoan> }
-data RequestPage is Json { items: List<ShownRequest> }
-data ShownTrip is Json { visits: List<Visit> }
 pub data Cancellation is Json { visits: List<Visit>, delayed_requests: List<ShownRequest> }
 
 // The open loans and requests, oldest first.
 pub data Shown { loans: List<ShownLoan> = [], requests: List<ShownRequest> = [] }
 
 pub fn look() -> Shown {
-  loans = json.decode<LoanPage>(librarian().get("/loans").body).items
-  requests = json.decode<RequestPage>(librarian().get("/requests").body).items
+  loans = shown.items<ShownLoan>("/loans")
+  requests = shown.items<ShownRequest>("/requests")
   expect requests.all(request => request.status != "fulfilled" or request.delayed_by.is_empty())
   Shown {
     loans: loans.filter(loan => loan.status != "returned").reversed(),

@@ -3,8 +3,8 @@ import keys { KeyChecks }
 import server/scenarios { Reply, becomes_true }
 import ./calendar { date_of }
 import ./scenes { go_to, librarian, test_keys, with_server }
-import ./season { Season, a_maze }
-import ./shown
+import ./season { Season, a_maze, trip_a, trip_b, trip_c }
+import ./shown { refusal }
 
 with scenarios
 with Keys, KeyChecks = test_keys()
@@ -25,8 +25,6 @@ fn with_unrecorded_handover(scene: fn(Season)) {
   })
 }
 
-fn refusal(reply: Reply) -> Text { "{reply.status()} {reply.text_at("code")}" }
-
 test "a handover can be recorded the next day, though the copy is promised to another by then" {
   with_unrecorded_handover(library => {
     (elle, copy_id) = (library.elle, library.copy_id)
@@ -38,8 +36,8 @@ test "a handover can be recorded the next day, though the copy is promised to an
     expect lent.text_at("lent_on") == date_of(8).text()
     expect shown.request(hers) == "fulfilled" and shown.request(his) == "promised from 49 to 70"
     expect librarian().get("/requests/{his}").json_at("delayed_by") == "[]"
-    expect season.list(:a) == "" and season.list(:b) == "collect B-001 elle 28"
-    expect season.list(:c) == "pack B-001 niila 49"
+    expect shown.list(trip_a) == "" and shown.list(trip_b) == "collect B-001 elle 28"
+    expect shown.list(trip_c) == "pack B-001 niila 49"
   })
 }
 
@@ -49,7 +47,7 @@ test "every other refusal stands for a copy that's been handed over" {
     expect library.elle.try_record_loan(copy_id, handed_over: true).status() == 201
     worn = scenes.add_copy(library.book_id, "sma", "B-002")
     expect librarian().post("/copies/{worn}/retire", "").status() == 200
-    before = ["/loans", "/requests"].map(path => librarian().get(path).body)
+    before = shown.everything()
 
     expect refusal(niila.try_record_loan(copy_id, handed_over: true)) == "409 on_loan"
     expect refusal(niila.try_record_loan(worn, handed_over: true)) == "409 retired"
@@ -61,7 +59,7 @@ test "every other refusal stands for a copy that's been handed over" {
 
     expect refusal(librarian().post("/loans", body.replace("3", "9"))) == "400 unknown_reader"
     expect refusal(niila.try_record_loan(9, handed_over: true)) == "400 unknown_copy"
-    expect ["/loans", "/requests"].map(path => librarian().get(path).body) == before
+    expect shown.everything() == before
   })
 }
 
@@ -78,7 +76,8 @@ test "a due date is corrected by returning the copy, and lending it again as han
     expect shown.loan(scenes.created_id(lent)) == "due on 10"
     expect shown.request(request) == "promised from 28 to 49"
     expect librarian().get("/requests/{request}").json_at("delayed_by") == "[]"
-    expect season.list(:a) == "collect B-001 elle 10" and season.list(:b) == "pack B-001 niila 28"
+    expect shown.list(trip_a) == "collect B-001 elle 10"
+      and shown.list(trip_b) == "pack B-001 niila 28"
   })
 }
 
@@ -92,10 +91,10 @@ test "a handover with no due date keeps the next reader waiting, until it gets o
     loan = scenes.created_id(elle.try_record_loan(copy_id, handed_over: true))
     expect shown.loan(loan) == "unscheduled" and shown.request(request) == "waiting"
     expect librarian().get("/requests/{request}").json_at("delayed_by") == "[]"
-    expect season.list(:a) == ""
+    expect shown.list(trip_a) == ""
 
     elle.stay_from(season.maze, 0)
     expect shown.loan(loan) == "due on 7" and shown.request(request) == "promised from 7 to 28"
-    expect season.list(:a) == "collect B-001 elle 7, pass_on B-001 niila 7"
+    expect shown.list(trip_a) == "collect B-001 elle 7, pass_on B-001 niila 7"
   })
 }

@@ -5,11 +5,12 @@ import time { Date }
 import server/scenarios
 import ./calendar { day_of }
 import ./diary {
-  Action, Asked, Days, DaysLater, Diary, Hour, Lent, OwnDelay, Pick, Shown, ShownDelay, ShownLoan,
-  ShownRequest, Who, busy_library, ends_by, look,
+  Action, Asked, Days, DaysLater, Diary, Hour, Lent, OwnDelay, Pick, Shown, Who, busy_library,
+  ends_by, look,
 }
 import ./rules/meetings { Visit }
 import ./scenes { test_keys, with_server }
+import ./shown { ShownDelay, ShownLoan, ShownRequest }
 
 with scenarios
 with Keys, KeyChecks = test_keys()

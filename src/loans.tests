@@ -3,7 +3,7 @@ import tasks
 import server/scenarios { TestClient }
 import ./calendar { date_of }
 import ./scenes { go_to, librarian, publish, small_library, take_back, test_keys, with_server }
-import ./season { Season }
+import ./season { Season, trip_a, trip_b }
 import ./shown
 
 with scenarios
@@ -74,7 +74,7 @@ test "a return that's recorded again keeps its day, and doesn't put the copy on 
     again = librarian().post("/loans/{id}/return", "")
     expect again.status() == 200 and again.text_at("returned_on") == date_of(0).text()
     expect shown.request(library.niila.ask_for(library.book_id)) == "promised from 28 to 49"
-    expect season.list(:a) == "" and season.list(:b) == "pack B-001 niila 28"
+    expect shown.list(trip_a) == "" and shown.list(trip_b) == "pack B-001 niila 28"
   })
 }
 

@@ -4,7 +4,7 @@ import sql
 import tasks
 import server/scenarios { Reply, becomes_true }
 import ./scenes { cancel, go_to, librarian, take_back, test_keys, try_move, with_server }
-import ./season { Season, a_maze, guovdageaidnu, maze }
+import ./season { Season, a_maze, guovdageaidnu, maze, trip_a, trip_b }
 import ./shown
 
 with scenarios
@@ -31,18 +31,12 @@ fn move(visit_id: Int, day: Int, at: Str) {
   expect reply.body == librarian().get("/trips/{reply.int_at("id")}").body
 }
 
-fn everything_shown() -> List<Text> {
-  var paths: List<Text> = ["/loans", "/requests"]
-  for id in 1..=3 { paths.extend(["/trips/{id}", "/trips/{id}/packing-list"]) }
-  paths.map(path => librarian().get(path).body)
-}
-
-// Sums up a refusal, as in "409 canceled", after checking that it changed nothing.
-fn refusal(visit_id: Int, day: Int, at: Str) -> Text {
-  before = everything_shown()
+// Returns the refusal, after checking that it changed nothing.
+fn refused_move(visit_id: Int, day: Int, at: Str) -> Text {
+  before = shown.everything()
   reply = try_move(visit_id, day, at)
-  expect everything_shown() == before
-  "{reply.status()} {reply.text_at("code")}"
+  expect shown.everything() == before
+  shown.refusal(reply)
 }
 
 fn her_loan() -> Reply { librarian().get("/loans/{loan}") }
@@ -61,12 +55,12 @@ test "a visit that's moved by an hour keeps its id and its handovers" {
     expect his_request().body == promised
 
     list = librarian().get("/trips/1/packing-list")
-    expect season.list(:a) == "collect B-001 elle 7, pass_on B-001 niila 7"
+    expect shown.list(trip_a) == "collect B-001 elle 7, pass_on B-001 niila 7"
     expect list.text_at("lines.0.time") == "17:00:00" and list.text_at("lines.1.time") == "18:00:00"
 
-    before = everything_shown()
+    before = shown.everything()
     move(a_maze, 7, "17:00")
-    expect everything_shown() == before
+    expect shown.everything() == before
   })
 }
 
@@ -93,12 +87,13 @@ test "a pickup waits for the next trip while its copy's return is moved past it"
     expect shown.loan(loan) == "due on 7" and her_loan().text_at("due.time") == "19:00:00"
     expect shown.request(request) == "promised from 28 to 49"
     expect his_request().json_at("delayed_by") == "[]"
-    expect season.list(:a) == "collect B-001 elle 7" and season.list(:b) == "pack B-001 niila 28"
+    expect shown.list(trip_a) == "collect B-001 elle 7"
+      and shown.list(trip_b) == "pack B-001 niila 28"
 
     move(a_guovdageaidnu, 7, "21:00")
     expect shown.request(request) == "promised from 7 to 28"
     expect his_request().text_at("pickup.time") == "21:00:00"
-    expect season.list(:a) == "collect B-001 elle 7, pass_on B-001 niila 7"
+    expect shown.list(trip_a) == "collect B-001 elle 7, pass_on B-001 niila 7"
   })
 }
 
@@ -109,9 +104,9 @@ test "a collected copy is still passed on when the rest of its trip is moved" {
     move(a_guovdageaidnu, 8, "10:00")
     expect shown.request(request) == "promised from 8 to 28"
     expect his_request().text_at("pickup.time") == "10:00:00"
-    expect season.list(:a) == "pass_on B-001 niila 8"
+    expect shown.list(trip_a) == "pass_on B-001 niila 8"
     go_to(8, 12h)
-    expect season.list(:a) == "pass_on B-001 niila 8"
+    expect shown.list(trip_a) == "pass_on B-001 niila 8"
   })
 }
 
@@ -120,7 +115,7 @@ test "today's visit can be moved after its hour, but not to one that has passed"
     promised = his_request().body
     move(a_maze, 7, "08:00")
     go_to(7, 12h)
-    expect refusal(a_maze, 7, "11:00") == "400 in_the_past"
+    expect refused_move(a_maze, 7, "11:00") == "400 in_the_past"
     move(a_maze, 7, "14:00")
     expect shown.loan(loan) == "due on 7" and her_loan().text_at("due.time") == "14:00:00"
     expect his_request().body == promised
@@ -129,9 +124,9 @@ test "today's visit can be moved after its hour, but not to one that has passed"
 
 test "a visit isn't moved to when the bus is busy" {
   with_handover(_ => {
-    expect refusal(a_maze, 7, "18:00") == "409 bus_busy"
-    expect refusal(a_maze, 28, "10:00") == "409 bus_busy"
-    expect refusal(a_maze, 29, "16:00") == "409 bus_busy"
+    expect refused_move(a_maze, 7, "18:00") == "409 bus_busy"
+    expect refused_move(a_maze, 28, "10:00") == "409 bus_busy"
+    expect refused_move(a_maze, 29, "16:00") == "409 bus_busy"
     _ = cancel(a_guovdageaidnu)
     move(a_maze, 7, "18:00")
   })
@@ -139,7 +134,7 @@ test "a visit isn't moved to when the bus is busy" {
 
 test "a move needs a librarian, a known visit, and just a date and a time" {
   with_handover(library => {
-    (before, path) = (everything_shown(), "/visits/{a_maze}/move")
+    (before, path) = (shown.everything(), "/visits/{a_maze}/move")
     malformed: List<Str> = [
       `{"date":"2027-03-08"}`,
       `{"time":"17:00"}`,
@@ -150,20 +145,23 @@ test "a move needs a librarian, a known visit, and just a date and a time" {
     for body in malformed { expect librarian().post(path, body).status() == 400 }
     expect library.elle.client.post(path, `{"date":"2027-03-08","time":"17:00"}`).status() == 403
     for day in [7, -1] { expect try_move(999, day, "17:00").status() == 404 }
-    expect everything_shown() == before
+    expect shown.everything() == before
   })
 }
 
 test "a move gets the first refusal that applies" {
   with_handover(_ => {
     _ = cancel(a_guovdageaidnu)
-    expect refusal(a_guovdageaidnu, 9, "18:00") == "409 canceled"
+    expect refused_move(a_guovdageaidnu, 9, "18:00") == "409 canceled"
     go_to(8, 12h)
     expect becomes_true(16m, () => shown.request(request) == "waiting")  // The job has run.
-    expect refusal(a_guovdageaidnu, 27, "02:30") == "400 no_such_time"
-    expect refusal(a_guovdageaidnu, 8, "11:00") == "400 in_the_past"
-    expect refusal(a_guovdageaidnu, 9, "18:00") == "409 canceled"
-    for day in [9, 28] { expect refusal(a_maze, day, "16:00") == "409 visit_passed" }
+    expect refused_move(a_guovdageaidnu, 27, "02:30") == "400 no_such_time"
+    expect refused_move(a_guovdageaidnu, 8, "11:00") == "400 in_the_past"
+    expect refused_move(a_guovdageaidnu, 9, "18:00") == "409 canceled"
+    for day in [9, 28] {
+      expect refused_move(a_maze, day, "16:00") == "409 visit_passed"
+    }
+
     expect shown.loan(loan) == "overdue on 7"
   })
 }
@@ -267,7 +265,7 @@ test "a trip that's moved to begin today has what was on its list, and nothing e
     _ = scenes.add_copy(library.book_id, "sma", "B-002")
     move(a_guovdageaidnu, 0, "18:00")
     expect shown.request(library.niila.ask_for(library.book_id, "sma")) == "promised from 28 to 49"
-    expect season.list(:a) == "pack B-001 niila 0"
+    expect shown.list(trip_a) == "pack B-001 niila 0"
   })
 }
 
@@ -277,7 +275,7 @@ test "a trip that's all moved off its first day hasn't left, so it packs what wa
     take_back(loan)
     move(a_guovdageaidnu, 9, "18:00")
     move(a_maze, 9, "16:00")
-    expect season.list(:a) == "pack B-001 niila 9"
+    expect shown.list(trip_a) == "pack B-001 niila 9"
   })
 }
 

@@ -5,30 +5,25 @@ import ./scenes {
   Published, SmallLibrary, add_book, add_copy, cancel, go_to, librarian, publish_at, small_library,
   take_back, test_keys, try_add_visit, with_server, with_upgraded_server,
 }
-import ./season { guovdageaidnu, maze }
+import ./season { guovdageaidnu, maze, trip_a, trip_b, trip_c, trip_d }
 import ./shown
 
 with scenarios
 with Keys, KeyChecks = test_keys()
-
-fn list_for(trip_id: Int) -> Text {
-  list = json.decode<PackingList>(librarian().get("/trips/{trip_id}/packing-list").body)
-  list.lines.map(line => "{line.action.name} {line.barcode} {line.reader} {line.stop}").join(", ")
-}
 
 test "a copy is packed once, and then passed on along the way" {
   with_server(() => {
     library = small_library()
     trips = library.publish_weekly()
     _ = (library.elle.ask_for(library.book_id), library.niila.ask_for(library.book_id))
-    expect list_for(trips[0].id) == "pack P1 elle Máze"
-    expect list_for(trips[1].id) == "collect P1 elle Máze, pass_on P1 niila Návuotna"
-    expect list_for(trips[2].id) == "collect P1 niila Návuotna"
+    expect shown.list(trips[0].id, by: :stop) == "pack P1 elle Máze"
+    expect shown.list(trips[1].id, by: :stop) == "collect P1 elle Máze, pass_on P1 niila Návuotna"
+    expect shown.list(trips[2].id, by: :stop) == "collect P1 niila Návuotna"
     expect library.elle.client.get("/trips/{trips[0].id}/packing-list").status() == 403
 
     _ = cancel(trips[0].visits[0])
-    expect list_for(trips[0].id) == ""
-    expect list_for(trips[1].id) == "pack P1 elle Máze"
+    expect shown.list(trips[0].id, by: :stop) == ""
+    expect shown.list(trips[1].id, by: :stop) == "pack P1 elle Máze"
   })
 }
 
@@ -38,7 +33,7 @@ test "a copy on loan can pass between two readers at one visit" {
     trips = library.publish_weekly()
     library.niila.stay_at([(library.inland, 0, 30)])
     _ = (library.niila.borrow(library.copy_id), library.elle.ask_for(library.book_id))
-    expect list_for(trips[0].id) == "collect P1 niila Máze, pass_on P1 elle Máze"
+    expect shown.list(trips[0].id, by: :stop) == "collect P1 niila Máze, pass_on P1 elle Máze"
   })
 }
 
@@ -57,25 +52,18 @@ fn SmallLibrary.lend_to_elle_before_niila(self) -> Int {
   loan
 }
 
-fn timed_list(trip: Published) -> Text {
-  list = json.decode<PackingList>(librarian().get("/trips/{trip.id}/packing-list").body)
-  list.lines
-    .map(line => "{line.action.name} {line.barcode} {line.reader} {"{line.time}".first_bytes(5)}")
-    .join(", ")
-}
-
 test "a copy is still passed on once its return is recorded" {
   with_server(() => {
     library = small_library()
     (a, _) = library.publish_a_and_b()
     loan = library.lend_to_elle_before_niila()
-    expect timed_list(a) == "collect P1 elle 10:30, pass_on P1 niila 14:00"
+    expect shown.list(a.id, by: :time) == "collect P1 elle 10:30, pass_on P1 niila 14:00"
 
     go_to(7, 10h + 35m)
     take_back(loan)
-    expect timed_list(a) == "pass_on P1 niila 14:00"
+    expect shown.list(a.id, by: :time) == "pass_on P1 niila 14:00"
     go_to(7, 11h)  // This restarts the server.
-    expect timed_list(a) == "pass_on P1 niila 14:00"
+    expect shown.list(a.id, by: :time) == "pass_on P1 niila 14:00"
   })
 }
 
@@ -87,7 +75,7 @@ test "a copy is passed on at the visit where its return was recorded" {
     loan = library.lend_to_elle_before_niila()
     go_to(7, 10h + 35m)
     take_back(loan)
-    expect timed_list(a) == "pass_on P1 niila 10:30"
+    expect shown.list(a.id, by: :time) == "pass_on P1 niila 10:30"
   })
 }
 
@@ -98,9 +86,9 @@ test "a copy that's returned between trips is packed" {
     loan = library.lend_to_elle_before_niila()
     go_to(5)
     take_back(loan)
-    expect timed_list(a) == "pack P1 niila 14:00"
+    expect shown.list(a.id, by: :time) == "pack P1 niila 14:00"
     go_to(7, 10h + 35m)
-    expect timed_list(a) == "pack P1 niila 14:00"
+    expect shown.list(a.id, by: :time) == "pack P1 niila 14:00"
   })
 }
 
@@ -116,7 +104,7 @@ test "an overdue copy is passed on by the trip that collects it" {
 
     go_to(7, 10h + 35m)
     take_back(loan)
-    expect timed_list(a) == "pass_on P1 niila 14:00"
+    expect shown.list(a.id, by: :time) == "pass_on P1 niila 14:00"
   })
 }
 
@@ -129,7 +117,7 @@ test "a copy that's returned early is passed on by the trip that collects it" {
     expect shown.loan(loan, to: library.elle) == "due on 21"
     go_to(7, 10h + 35m)
     take_back(loan)
-    expect timed_list(a) == "pass_on P1 niila 14:00"
+    expect shown.list(a.id, by: :time) == "pass_on P1 niila 14:00"
   })
 }
 
@@ -141,7 +129,7 @@ test "a copy from the shelf is packed, beside one that was collected" {
     _ = (add_copy(stories, "sme", "S1"), library.niila.ask_for(stories))
     go_to(7, 10h + 35m)
     take_back(loan)
-    expect timed_list(a) == "pass_on P1 niila 14:00, pack S1 niila 14:00"
+    expect shown.list(a.id, by: :time) == "pass_on P1 niila 14:00, pack S1 niila 14:00"
   })
 }
 
@@ -153,9 +141,9 @@ test "a copy that was collected on an earlier trip is packed" {
     go_to(7, 10h + 35m)
     take_back(loan)
     go_to(8, 12h)
-    expect becomes_true(16m, () => timed_list(b) == "pack P1 niila 14:00")
+    expect becomes_true(16m, () => shown.list(b.id, by: :time) == "pack P1 niila 14:00")
     go_to(21)
-    expect timed_list(b) == "pack P1 niila 14:00"
+    expect shown.list(b.id, by: :time) == "pack P1 niila 14:00"
   })
 }
 
@@ -166,14 +154,15 @@ test "a copy is packed, lent, collected and passed on in one trip" {
     a = publish_at([(inland, 7, "10:30"), (inland, 8, "10:30"), (coast, 8, "14:00")])
     _ = publish_at([(inland, 21, "10:30"), (coast, 21, "14:00")])
     _ = (library.elle.ask_for(library.book_id), library.niila.ask_for(library.book_id))
-    expect timed_list(a) == "pack P1 elle 10:30, collect P1 elle 10:30, pass_on P1 niila 14:00"
+    expect shown.list(a.id, by: :time)
+      == "pack P1 elle 10:30, collect P1 elle 10:30, pass_on P1 niila 14:00"
 
     go_to(7, 10h + 35m)
     loan = library.elle.borrow(library.copy_id)
-    expect timed_list(a) == "collect P1 elle 10:30, pass_on P1 niila 14:00"
+    expect shown.list(a.id, by: :time) == "collect P1 elle 10:30, pass_on P1 niila 14:00"
     go_to(8, 10h + 35m)
     take_back(loan)
-    expect timed_list(a) == "pass_on P1 niila 14:00"
+    expect shown.list(a.id, by: :time) == "pass_on P1 niila 14:00"
   })
 }
 
@@ -185,7 +174,7 @@ test "a copy that's back at the library is packed, though the trip then leaves o
     go_to(6)
     take_back(loan)
     expect try_add_visit(a.id, (library.inland, 6, "16:00")).status() == 201
-    expect timed_list(a) == "pack P1 niila 14:00"
+    expect shown.list(a.id, by: :time) == "pack P1 niila 14:00"
   })
 }
 
@@ -198,9 +187,9 @@ test "a collected copy is passed on whatever is canceled, unless the bus hadn't 
     go_to(7)
     take_back(loan)
     _ = cancel(a.visits[0])
-    expect timed_list(a) == "pass_on P1 niila 14:00"
+    expect shown.list(a.id, by: :time) == "pass_on P1 niila 14:00"
     _ = cancel(a.visits[1])
-    expect timed_list(a) == "pack P1 niila 14:00"
+    expect shown.list(a.id, by: :time) == "pack P1 niila 14:00"
   })
 }
 
@@ -213,7 +202,7 @@ test "only a copy's latest return says where it is" {
     _ = cancel(a.visits[0])
     take_back(library.lend_to_elle_before_niila())
     expect try_add_visit(a.id, (library.inland, 7, "16:00")).status() == 201
-    expect timed_list(a) == "pack P1 niila 14:00"
+    expect shown.list(a.id, by: :time) == "pack P1 niila 14:00"
   })
 }
 
@@ -239,8 +228,7 @@ test "returns that were recorded before an upgrade count too" {
       (2, 2, 1, 'sma', 1, null, '2027-03-01T13:00Z', null)
     """
   with_upgraded_server(15, [old_rows], () => {
-    expect timed_list(Published { id: 1, visits: [1] })
-      == "pass_on P1 niila 14:00, pack P2 niila 14:00"
+    expect shown.list(1, by: :time) == "pass_on P1 niila 14:00, pack P2 niila 14:00"
   })
 }
 
@@ -271,13 +259,14 @@ test "a trip that has ended takes no visit, so its returns are packed for a new 
     expect refused.status() == 409 and refused.text_at("code") == "trip_ended"
     expect refused.text_at("error").contains("publish a new trip")
     expect librarian().get("/trips/{a.id}").int_at("visits.size") == 1
-    expect list_for(a.id) == "" and list_for(b.id) == "pack P1 niila Návuotna"
+    expect shown.list(a.id, by: :stop) == ""
+      and shown.list(b.id, by: :stop) == "pack P1 niila Návuotna"
 
     c = publish_at([(library.coast, 8, "16:00")])
     expect shown.request(request, to: library.niila) == "promised from 8 to 15"
     expect librarian().get("/requests/{request}").text_at("due.date") == date_of(15).text()
-    expect list_for(c.id) == "pack P1 niila Návuotna"
-    expect list_for(b.id) == "collect P1 niila Návuotna"
+    expect shown.list(c.id, by: :stop) == "pack P1 niila Návuotna"
+    expect shown.list(b.id, by: :stop) == "collect P1 niila Návuotna"
   })
 }
 
@@ -288,7 +277,7 @@ test "a trip hasn't ended until its last day has, in the library's time zone" {
     if each(true, false) {
       go_to(1, 23h + 59m)
       expect try_add_visit(a.id, (library.coast, 2, "16:00")).status() == 201
-      expect list_for(a.id) == "pass_on P1 niila Návuotna"
+      expect shown.list(a.id, by: :stop) == "pass_on P1 niila Návuotna"
     } else {
       go_to(2, 1m)  // In UTC, it's still day 1.
       expect try_add_visit(a.id, (library.coast, 2, "16:00")).text_at("code") == "trip_ended"
@@ -305,7 +294,7 @@ test "a trip hasn't ended until the day of its canceled last visit has" {
     _ = cancel(last)
     if each(true, false) {
       expect try_add_visit(a.id, (library.coast, 3, "16:00")).status() == 201
-      expect list_for(a.id) == "pass_on P1 niila Návuotna"
+      expect shown.list(a.id, by: :stop) == "pass_on P1 niila Návuotna"
       expect shown.request(request, to: library.niila) == "promised from 3 to 15"
     } else {
       go_to(3, 8h)
@@ -333,7 +322,7 @@ test "a trip that's all canceled afterward hasn't ended, and packs what was retu
     go_to(6)
     _ = cancel(a.visits[0])
     expect try_add_visit(a.id, (library.coast, 8, "16:00")).status() == 201
-    expect list_for(a.id) == "pack P1 niila Návuotna"
+    expect shown.list(a.id, by: :stop) == "pack P1 niila Návuotna"
   })
 }
 
@@ -345,19 +334,19 @@ test "an overdue book is listed at its borrower's next visit, until it's renewed
     library = season.begin_with_two_day_trips()
     loan = library.lend_to_elle()
     go_to(7, 23h + 59m)
-    expect season.list(:a) == "collect B-001 elle 7"
+    expect shown.list(trip_a) == "collect B-001 elle 7"
     go_to(8, 12h)
-    expect season.list(:a) == "collect B-001 elle 7, overdue B-001 elle 8"
-    expect season.list(:b) == ""
+    expect shown.list(trip_a) == "collect B-001 elle 7, overdue B-001 elle 8"
+    expect shown.list(trip_b) == ""
     go_to(9, 12h)
-    expect season.list(:a) == "collect B-001 elle 7"
-    expect season.list(:b) == "overdue B-001 elle 28"
+    expect shown.list(trip_a) == "collect B-001 elle 7"
+    expect shown.list(trip_b) == "overdue B-001 elle 28"
 
     go_to(28, 12h)
     expect library.elle.try_renew(loan).text_at("code") == "overdue"
     expect librarian().post("/loans/{loan}/renew", "").text_at("status") == "due"
-    expect season.list(:a) == "" and season.list(:b) == ""
-    expect season.list(:c) == "collect B-001 elle 49"
+    expect shown.list(trip_a) == "" and shown.list(trip_b) == ""
+    expect shown.list(trip_c) == "collect B-001 elle 49"
   })
 }
 
@@ -366,14 +355,17 @@ test "an overdue line follows cancellations and stays, and needs a next visit" {
     library = season.begin_with_two_day_trips()
     _ = library.lend_to_elle()
     go_to(8, 23h + 59m)  // A visit is the next one until its day ends.
-    expect season.list(:a) == "collect B-001 elle 7, overdue B-001 elle 8"
+    expect shown.list(trip_a) == "collect B-001 elle 7, overdue B-001 elle 8"
     season.cancel_maze_on(8)
-    expect season.list(:a) == "collect B-001 elle 7" and season.list(:b) == "overdue B-001 elle 28"
+    expect shown.list(trip_a) == "collect B-001 elle 7"
+      and shown.list(trip_b) == "overdue B-001 elle 28"
 
     library.elle.stay_from(guovdageaidnu, 30)
-    expect season.list(:b) == "" and list_for(3) == "overdue B-001 elle Guovdageaidnu"
+    expect shown.list(trip_b) == ""
+      and shown.list(trip_c, by: :stop) == "overdue B-001 elle Guovdageaidnu"
     library.elle.stay_at([])
-    expect season.Trip.all.map(trip => season.list(trip)).join("") == "collect B-001 elle 7"
+    lists = [trip_a, trip_b, trip_c, trip_d].map(id => shown.list(id))
+    expect lists.join("") == "collect B-001 elle 7"
   })
 }
 
@@ -383,13 +375,13 @@ test "an overdue line goes when the book is returned or its visit canceled, but 
     loan = library.lend_to_elle()
     go_to(9, 12h)
     expect librarian().post("/copies/{library.copy_id}/retire", "").status() == 200
-    expect season.list(:b) == "overdue B-001 elle 28"
+    expect shown.list(trip_b) == "overdue B-001 elle 28"
     if each(true, false) {
       take_back(loan)
-      expect season.list(:b) == ""
+      expect shown.list(trip_b) == ""
     } else {
       _ = cancel(librarian().get("/loans/{loan}").int_at("due.id"))
-      expect season.list(:b) == "collect B-001 elle 28"
+      expect shown.list(trip_b) == "collect B-001 elle 28"
     }
   })
 }
@@ -405,10 +397,10 @@ test "overdue lines sort among a visit's returns, and their copies are promised 
     _ = (add_copy(stories, "sme", "A-001"), niila.ask_for(stories))
     expect shown.request(niila.ask_for(library.book_id)) == "waiting"
     others = "collect B-002 niila 28, overdue B-003 elle 28, pack A-001 niila 28"
-    expect season.list(:b) == "overdue B-001 elle 28, {others}"
+    expect shown.list(trip_b) == "overdue B-001 elle 28, {others}"
 
     go_to(28, 12h)
     take_back(loan)
-    expect season.list(:b) == "{others}, pass_on B-001 niila 28"
+    expect shown.list(trip_b) == "{others}, pass_on B-001 niila 28"
   })
 }

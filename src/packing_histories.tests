@@ -8,6 +8,7 @@ import server/scenarios { wait }
 import ./calendar { day_of }
 import ./rules/meetings { Visit }
 import ./scenes { Reader, librarian, test_keys, with_server }
+import ./shown { ShownLoan, ShownTrip }
 
 with scenarios
 with Keys, KeyChecks = test_keys()
@@ -32,23 +33,26 @@ type RoadEvent =
   | cancel_earlier_days
   | next_day
 
-data ShownLoan { id: Int, reader_id: Int, copy_id: Int, status: Text, due: Visit? }
-data ShownPromise { id: Int, reader_id: Int, copy_id: Int, pickup: Visit, due: Visit? }
-data ShownLine { action: Text, visit_id: Int, reader_id: Int, copy_id: Int }
-data LoanPage is Json { items: List<ShownLoan> }
-data PromisePage is Json { items: List<ShownPromise> }
-data ShownList is Json { lines: List<ShownLine> }
+data ShownPromise is Json { id: Int, reader_id: Int, copy_id: Int, pickup: Visit, due: Visit? }
 data NextVisit is Json { visit: Visit? }
-data ShownTrip is Json { visits: List<Visit> }
+
+// What a line of a list tells the crew to do.
+data Task { action: Text, visit_id: Int, reader_id: Int, copy_id: Int }
+
+fn tasks_of(trip_id: Int) -> List<Task> {
+  shown.lines(trip_id).map(line => Task {
+    action: line.action,
+    visit_id: line.visit_id,
+    reader_id: line.reader_id,
+    copy_id: line.copy_id,
+  })
+}
 
 fn open_loans() -> List<ShownLoan> {
-  json.decode<LoanPage>(librarian().get("/loans").body).items
-    .filter(loan => loan.status != "returned")
+  shown.items<ShownLoan>("/loans").filter(loan => loan.status != "returned")
 }
 
-fn promises() -> List<ShownPromise> {
-  json.decode<PromisePage>(librarian().get("/requests?status=promised").body).items
-}
+fn promises() -> List<ShownPromise> { shown.items<ShownPromise>("/requests?status=promised") }
 
 fn visits_of(trip_id: Int) -> List<Visit> {
   json.decode<ShownTrip>(librarian().get("/trips/{trip_id}").body).visits
@@ -164,9 +168,7 @@ fn Logbook.check_lists(edit self, is_new_day: Bool) {
   earlier = replace(edit @listed, [])
   var to_pack = List<(Int, Int)>()
   (loans, promised) = (open_loans(), promises())
-  lines = [1, 2, 3].flat_map(
-    id => json.decode<ShownList>(librarian().get("/trips/{id}/packing-list").body).lines
-  )
+  lines = [1, 2, 3].flat_map(id => tasks_of(id))
   check_overdue_lines(lines.filter(line => line.action == "overdue"), loans)
   handovers = lines.filter(line => line.action is not "collect" | "overdue")
   expect handovers.size == promised.size
@@ -176,7 +178,7 @@ fn Logbook.check_lists(edit self, is_new_day: Bool) {
     dues = loans.filter(loan => loan.copy_id == copy_id).filter_map(loan => loan.due)
       + promised.filter(other => other.copy_id == copy_id).filter_map(other => other.due)
     action = if @comes_back_before(promise, dues) { "pass_on" } else { "pack" }
-    expect handovers.has(ShownLine { action, visit_id: pickup.id, reader_id, copy_id })
+    expect handovers.has(Task { action, visit_id: pickup.id, reader_id, copy_id })
     if action == "pack" { to_pack.push((pickup.trip_id, copy_id)) }
     if action == "pack" or @comes_back_before(promise, []) {
       @listed.push((pickup.trip_id, copy_id))
@@ -202,11 +204,11 @@ fn Logbook.note_start_of_day(edit self, earlier: [(Int, Int)], is_new_day: Bool)
   }
 }
 
-fn check_overdue_lines(lines: [ShownLine], loans: [ShownLoan]) {
+fn check_overdue_lines(lines: [Task], loans: [ShownLoan]) {
   expected = loans.filter(loan => loan.status == "overdue").filter_map(loan => {
     ShownLoan { reader_id, copy_id, .. } = loan
     next = json.decode<NextVisit>(librarian().get("/readers/{reader_id}/next-visit").body)
-    ShownLine { action: "overdue", visit_id: try next.visit?.id, reader_id, copy_id }
+    Task { action: "overdue", visit_id: try next.visit?.id, reader_id, copy_id }
   })
 
   expect lines.sorted_by(line => line.copy_id) == expected.sorted_by(line => line.copy_id)

@@ -2,7 +2,7 @@ import keys { KeyChecks }
 import sql
 import server/scenarios { anonymous }
 import ./scenes { add_reader, librarian, set_policy, test_keys, try_set_policy, with_server }
-import ./season { Season, maze }
+import ./season { Season, maze, trip_a, trip_b }
 import ./shown
 
 with scenarios
@@ -62,8 +62,8 @@ test "changing the shortest loan plans every request again, and isn't a delay" {
     set_policy(21, 2)
     expect shown.request(hers) == "promised from 7 to 28"
     expect shown.request(his) == "promised from 28 to 49"
-    expect season.list(:a) == "pack B-001 elle 7"
-    expect season.list(:b) == "collect B-001 elle 28, pass_on B-001 niila 28"
+    expect shown.list(trip_a) == "pack B-001 elle 7"
+    expect shown.list(trip_b) == "collect B-001 elle 28, pass_on B-001 niila 28"
 
     set_policy(22, 2)
     expect shown.request(hers) == "promised from 7 to 29"

@@ -3,8 +3,8 @@ import keys { KeyChecks }
 import tasks
 import server/scenarios { Reply }
 import ./scenes { add_copy, go_to, librarian, set_policy, test_keys, with_server }
-import ./season { Season, guovdageaidnu }
-import ./shown
+import ./season { Season, guovdageaidnu, trip_a, trip_b }
+import ./shown { refusal }
 
 with scenarios
 with Keys, KeyChecks = test_keys()
@@ -19,24 +19,12 @@ fn with_loan(scene: fn(Season, Int)) {
 
 fn renew_as_librarian(loan: Int) -> Reply { librarian().post("/loans/{loan}/renew", "") }
 
-fn refusal(reply: Reply) -> Text {
-  expect reply.status() == 409
-  reply.text_at("code")
-}
-
 // Sums up a renewal that worked, as in "due on 28, renewal 1".
 fn renewed(reply: Reply) -> Text {
   expect reply.status() == 200
   id = reply.int_at("id")
   expect reply.body == librarian().get("/loans/{id}").body
   "{shown.loan(id)}, renewal {reply.int_at("renewals")}"
-}
-
-fn loans_requests_and_lists() -> List<Text> {
-  paths: List<Text> = ["/loans", "/requests"]
-  (paths + [1, 2, 3, 4].map(id => "/trips/{id}/packing-list")).map(
-    path => librarian().get(path).body
-  )
 }
 
 test "a loan is renewed until it reaches the limit, or the timetable ends" {
@@ -49,12 +37,12 @@ test "a loan is renewed until it reaches the limit, or the timetable ends" {
     expect elle.client.get("/loans/{loan}").int_at("renewals") == 1
 
     expect renewed(elle.try_renew(loan)) == "due on 49, renewal 2"
-    expect refusal(elle.try_renew(loan)) == "renewal_limit"
-    expect refusal(renew_as_librarian(loan)) == "renewal_limit"
+    expect refusal(elle.try_renew(loan)) == "409 renewal_limit"
+    expect refusal(renew_as_librarian(loan)) == "409 renewal_limit"
 
     set_policy(7, 5)
     expect renewed(elle.try_renew(loan)) == "due on 70, renewal 3"
-    expect refusal(elle.try_renew(loan)) == "no_later_visit"
+    expect refusal(elle.try_renew(loan)) == "409 no_later_visit"
     expect elle.client.get("/loans/{loan}").int_at("renewals") == 3
   })
 }
@@ -74,16 +62,16 @@ test "a promised copy is only renewed if another gets to its reader as early" {
     Season { elle, niila, book_id, copy_id } = library
     his = niila.ask_for(book_id)
     expect shown.request(his) == "promised from 7 to 28"
-    before = loans_requests_and_lists()
-    expect refusal(elle.try_renew(loan)) == "promised_to_another"
-    expect loans_requests_and_lists() == before
+    before = shown.everything()
+    expect refusal(elle.try_renew(loan)) == "409 promised_to_another"
+    expect shown.everything() == before
 
     spare = add_copy(book_id, "sme", "B-002")
     expect niila.client.get("/requests/{his}").int_at("copy_id") == copy_id
     expect renewed(elle.try_renew(loan)) == "due on 28, renewal 1"
     expect niila.client.get("/requests/{his}").int_at("copy_id") == spare
     expect shown.request(his) == "promised from 7 to 28"
-    expect season.list(:a) == "pack B-002 niila 7"
+    expect shown.list(trip_a) == "pack B-002 niila 7"
   })
 }
 
@@ -91,9 +79,9 @@ test "a spare copy is no help once the trip has left without it" {
   with_loan((library, loan) => {
     _ = (library.niila.ask_for(library.book_id), add_copy(library.book_id, "sme", "B-002"))
     go_to(7, 12h)
-    expect refusal(library.elle.try_renew(loan)) == "promised_to_another"
-    expect refusal(renew_as_librarian(loan)) == "promised_to_another"
-    expect season.list(:a) == "collect B-001 elle 7, pass_on B-001 niila 7"
+    expect refusal(library.elle.try_renew(loan)) == "409 promised_to_another"
+    expect refusal(renew_as_librarian(loan)) == "409 promised_to_another"
+    expect shown.list(trip_a) == "collect B-001 elle 7, pass_on B-001 niila 7"
   })
 }
 
@@ -102,9 +90,9 @@ test "a spare copy is no help if a third reader would then have to wait" {
     (sunna, book_id) = (scenes.add_reader("sunna"), library.book_id)
     sunna.stay_from(guovdageaidnu, 0)
     _ = (library.niila.ask_for(book_id), add_copy(book_id, "sme", "B-002"), sunna.ask_for(book_id))
-    before = loans_requests_and_lists()
-    expect refusal(library.elle.try_renew(loan)) == "promised_to_another"
-    expect loans_requests_and_lists() == before
+    before = shown.everything()
+    expect refusal(library.elle.try_renew(loan)) == "409 promised_to_another"
+    expect shown.everything() == before
   })
 }
 
@@ -113,10 +101,10 @@ test "a loan is renewed up to another reader's pickup, and past a request that h
     Season { elle, niila, book_id, .. } = library
     niila.stay_from(guovdageaidnu, 20)
     his = niila.ask_for(book_id)
-    expect season.list(:b) == "pack B-001 niila 28"
+    expect shown.list(trip_b) == "pack B-001 niila 28"
     expect renewed(elle.try_renew(loan)) == "due on 28, renewal 1"
-    expect season.list(:b) == "collect B-001 elle 28, pass_on B-001 niila 28"
-    expect refusal(elle.try_renew(loan)) == "promised_to_another"
+    expect shown.list(trip_b) == "collect B-001 elle 28, pass_on B-001 niila 28"
+    expect refusal(elle.try_renew(loan)) == "409 promised_to_another"
 
     niila.stay_at([])
     expect shown.request(his) == "waiting"
@@ -135,7 +123,7 @@ test "the borrower's own request may move later, unless it then takes another's 
     expect renewed(renew_as_librarian(loan)) == "due on 28, renewal 1"
     expect shown.request(hers) == "promised from 28 to 49"
     expect librarian().get("/requests/{hers}").json_at("delayed_by") == "[]"
-    expect refusal(elle.try_renew(loan)) == "promised_to_another"
+    expect refusal(elle.try_renew(loan)) == "409 promised_to_another"
   })
 }
 
@@ -151,9 +139,9 @@ test "another reader's loan can't be told from one that doesn't exist" {
 test "a retired or returned copy can't be renewed" {
   with_loan((library, loan) => {
     expect librarian().post("/copies/{library.copy_id}/retire", "").status() == 200
-    expect refusal(library.elle.try_renew(loan)) == "retired"
+    expect refusal(library.elle.try_renew(loan)) == "409 retired"
     scenes.take_back(loan)
-    expect refusal(library.elle.try_renew(loan)) == "returned"
+    expect refusal(library.elle.try_renew(loan)) == "409 returned"
   })
 }
 
@@ -161,7 +149,7 @@ test "only a librarian renews an overdue loan, which then counts from today" {
   with_loan((library, loan) => {
     his = library.niila.ask_for(library.book_id)
     go_to(28, 12h)
-    expect refusal(library.elle.try_renew(loan)) == "overdue"
+    expect refusal(library.elle.try_renew(loan)) == "409 overdue"
     expect renewed(renew_as_librarian(loan)) == "due on 49, renewal 1"
     expect shown.request(his) == "promised from 49 to 70"
   })

@@ -1,8 +1,6 @@
 // A library with trips three weeks apart. Elle stays at Máze and Niila at Guovdageaidnu, and
 // there's one book, whose only copy is B-001. A scene begins with one of three timetables, in each
 // of which trips A, B and C begin on days 7, 28 and 49.
-import json { Json }
-import time { Date }
 import ./calendar { day_of }
 import ./rules/meetings { Visit }
 import ./scenes { Reader, librarian, publish_at }
@@ -12,7 +10,11 @@ import ./shown
 pub const maze = 1
 pub const guovdageaidnu = 2
 
-pub type Trip = a | b | c | d
+// The trips' ids.
+pub const trip_a = 1
+pub const trip_b = 2
+pub const trip_c = 3
+pub const trip_d = 4
 
 // The id of A's first visit, which is at Máze at 16:00 in each timetable.
 pub const a_maze = 1
@@ -76,20 +78,8 @@ pub fn Season.lend_to_elle(self) -> Int {
   id
 }
 
-data VisitPage is Json { items: List<Visit> }
-
 pub fn cancel_maze_on(day: Int) {
-  visits = json.decode<VisitPage>(librarian().get("/visits?stop_id={maze}").body).items
+  visits = shown.items<Visit>("/visits?stop_id={maze}")
   visit = visits.first_where(visit => day_of(visit.date) == day) else panic("no such visit")
   _ = scenes.cancel(visit.id)
-}
-
-data ShownLine { action: Text, barcode: Text, reader: Text, date: Date }
-data ShownList is Json { lines: List<ShownLine> }
-
-// Sums up a packing list, as in "collect B-001 elle 7, pass_on B-001 niila 7".
-pub fn list(trip: Trip) -> Text {
-  json.decode<ShownList>(librarian().get("/trips/{Int(trip) + 1}/packing-list").body).lines
-    .map(line => "{line.action} {line.barcode} {line.reader} {day_of(line.date)}")
-    .join(", ")
 }

@@ -2,7 +2,7 @@
 import keys { KeyChecks }
 import server/scenarios { becomes_true, wait }
 import ./scenes { cancel, go_to, test_keys, with_server }
-import ./season { Season, a_karasjohka, a_maze }
+import ./season { Season, a_karasjohka, a_maze, trip_a }
 import ./shown
 
 with scenarios
@@ -30,7 +30,7 @@ test "a canceled pickup puts nothing on a bus that leaves the next day, whenever
     go_to(8, 12h)
     _ = library.niila.ask_for(library.book_id)
     expect shown.request(hers) == "promised from 28 to 49"
-    expect shown.request(his) == "promised from 70" and season.list(:a) == ""
+    expect shown.request(his) == "promised from 70" and shown.list(trip_a) == ""
   })
 }
 
@@ -42,7 +42,7 @@ test "a copy whose pickup was missed is on the bus, until that visit turns out t
 
     go_to(each(8, 9), 13h)
     expect cancel(a_maze).int_at("delayed_requests.size") == 2
-    expect shown.request(his) == "promised from 70" and season.list(:a) == ""
+    expect shown.request(his) == "promised from 70" and shown.list(trip_a) == ""
   })
 }
 
@@ -51,12 +51,12 @@ test "a bus that leaves a day late has a copy that a missed pickup has freed for
     _ = library.niila.ask_for(library.book_id)
     go_to(8, 7h)
     if each(true, false) {
-      expect becomes_true(1m, () => season.list(:a) == "pack B-001 niila 9")
+      expect becomes_true(1m, () => shown.list(trip_a) == "pack B-001 niila 9")
     }
 
     _ = cancel(a_maze)
     expect shown.request(his) == "promised from 9 to 28"
-    expect season.list(:a) == "pack B-001 niila 9"
+    expect shown.list(trip_a) == "pack B-001 niila 9"
   })
 }
 
@@ -66,7 +66,7 @@ test "a bus that leaves two days late has what was requested the day before" {
     _ = library.niila.ask_for(library.book_id)
     go_to(9, 7h)
     for visit_id in each([a_maze, a_karasjohka], [a_karasjohka, a_maze]) { _ = cancel(visit_id) }
-    expect season.list(:a) == "pack B-001 niila 9"
+    expect shown.list(trip_a) == "pack B-001 niila 9"
   })
 }
 
@@ -81,7 +81,7 @@ test "a bus that leaves late hasn't a copy that was only to be passed on after a
 
     go_to(3, 7h)
     _ = (cancel(trip.visits[0]), cancel(trip.visits[1]))
-    expect season.list(:a) == "" and library.elle.withdraw(hers).status() == 204
+    expect shown.list(trip_a) == "" and library.elle.withdraw(hers).status() == 204
     expect shown.request(his, to: niila) == "promised from 8 to 15"
   })
 }

@@ -1,5 +1,4 @@
 // Restarting with another TIME_ZONE. season.tests describes the library.
-import json { Json }
 import keys { KeyChecks }
 import sql
 import time { Date, TimeOfDay }
@@ -12,6 +11,7 @@ import ./main
 import ./rules/meetings { Visit }
 import ./scenes { librarian, test_keys, with_server }
 import ./season
+import ./shown
 
 with scenarios
 with Keys, KeyChecks = test_keys()
@@ -95,7 +95,6 @@ table Zone   | title: Str           | hours: Int {
 
 type Hours = Int where 1 <= it <= 30
 type Step = publish(Hours) | cancel_latest | nothing
-data VisitPage is Json { items: List<Visit> }
 
 fn Zone.wall_clock(self, moment: Moment) -> (Date, TimeOfDay) {
   shifted = moment + 1h * @hours
@@ -103,8 +102,7 @@ fn Zone.wall_clock(self, moment: Moment) -> (Date, TimeOfDay) {
 }
 
 fn coming_visits() -> List<Visit> {
-  json.decode<VisitPage>(librarian().get("/visits").body).items
-    .filter(visit => not visit.is_canceled)
+  shown.items<Visit>("/visits").filter(visit => not visit.is_canceled)
 }
 
 fn Zone.act(self, step: Step) {
