@@ -38,7 +38,7 @@ fn with_old_tokens(scene: fn()) {
     insert into account (name, role, token_hash)
       values ('risten', 'librarian', sha256('the old token of risten'))
     """
-  with_upgraded_server(28, [old_rows], scene)
+  with_upgraded_server(before: "first_account_has_no_token", old_rows, scene)
 }
 
 test "an upgrade ends the first account's token, and no other" {

@@ -293,7 +293,7 @@ test "loans from before the upgrade go with their visit" {
     insert into loan (reader_id, copy_id, lent_on, due_visit_id, earliest_due, returned_on) values
       (2, 1, '2027-02-01', 1, '2027-03-02', '2027-02-10'), (2, 1, '2027-02-20', 1, '2027-03-02', null)
     """
-  scenes.with_upgraded_server(32, [old_rows], () => {
+  scenes.with_upgraded_server(before: "drop constraint due_at_a_visit", old_rows, () => {
     move(1, 3, "14:00")
     expect shown.loan(1) == "returned on 3" and shown.loan(2) == "due on 3"
   })

@@ -227,7 +227,7 @@ test "returns that were recorded before an upgrade count too" {
       (1, 1, 1, 'sme', 1, null, '2027-03-01T13:00Z', null),
       (2, 2, 1, 'sma', 1, null, '2027-03-01T13:00Z', null)
     """
-  with_upgraded_server(15, [old_rows], () => {
+  with_upgraded_server(before: "add column returned_on_trip_id", old_rows, () => {
     expect shown.list(1, by: :time) == "pass_on P1 niila 14:00, pack P2 niila 14:00"
   })
 }

@@ -140,7 +140,7 @@ test "a copy that was aboard before an upgrade still is" {
     insert into book (title) values ('Poems');
     insert into book_copy (book_id, language, barcode, aboard_trip_id) values (1, 'sme', 'P1', 1)
     """
-  scenes.with_upgraded_server(17, [old_rows], () => {
+  scenes.with_upgraded_server(before: "create index promise_by_due", old_rows, () => {
     elle = scenes.add_reader("elle")
     elle.stay_at([(1, 0, 30)])
     expect shown.request(elle.ask_for(1), to: elle) == "promised from 0"

@@ -140,7 +140,7 @@ test "loans from before the upgrade keep their dates, and have a shortest loan o
     insert into loan (reader_id, copy_id, lent_on, due_visit_id, earliest_due)
       values (2, 1, '2027-03-01', 1, '2027-03-02'), (3, 2, '2027-03-01', null, '2027-03-01')
     """
-  scenes.with_upgraded_server(29, [old_rows], () => {
+  scenes.with_upgraded_server(before: "create table policy", old_rows, () => {
     expect librarian().get("/policy").body == first_policy
     set_policy(30, 2)
     expect shown.loan(1) == "due on 1" and shown.loan(2) == "unscheduled"

@@ -21,9 +21,13 @@ pub fn test_keys() -> FakeKeys {
 
 pub fn with_server(scene: fn()) { test_db.run(main.main, database.Migrations.steps, scene) }
 
-// Starts the server on rows that were written when there were only that many migrations.
-pub fn with_upgraded_server(migrations: Size, inserts: [sql.Sql], scene: fn()) {
-  test_db.run(main.main, database.Migrations.steps[..migrations], inserts: inserts, scene)
+// Starts the server on an old build's database, which has `old_rows`. `before` is a piece of the
+// SQL of the first migration that it hasn't had, since a test can't read a migration's name.
+pub fn with_upgraded_server(before: Str, old_rows: sql.Sql, settings: [Str] = [], scene: fn()) {
+  steps = database.Migrations.steps
+  had = steps.find_where(step => step.statement().with_placeholders().contains(before))
+    else panic("no migration has that SQL")
+  test_db.run(main.main, steps[..had], settings: settings, inserts: [old_rows], scene)
 }
 
 pub fn with_token(name: Str, token: Str) -> TestClient {

@@ -2,12 +2,8 @@
 import keys { KeyChecks }
 import sql
 import time { Date, TimeOfDay }
-import server/db { Schema }
 import server/scenarios { checkpoint, kill, start, wait }
-import server/test_db
 import ./calendar { day_of, moment_at }
-import ./database
-import ./main
 import ./rules/meetings { Visit }
 import ./scenes { librarian, test_keys, with_server }
 import ./season
@@ -67,19 +63,13 @@ test "a database from before the upgrade takes the zone that it's next started w
     insert into visit (trip_id, stop_id, date, time, arrives_at)
       values (1, 1, '2027-03-08', '16:00', '2027-03-08T14:00Z')
     """
-  old_steps = database.Migrations.steps[..35]
-  test_db.run(
-    main.main,
-    old_steps,
-    settings: ["TIME_ZONE=Europe/Helsinki"],
-    inserts: [old_rows],
-    () => {
-      trip = librarian().get("/trips/1")
-      expect trip.text_at("visits.0.time") == "16:00:00"
-      expect trip.text_at("visits.0.arrives_at") == "2027-03-08T14:00:00.000Z"
-      check_refuses(none, remembered: helsinki)
-    },
-  )
+  settings: List<Str> = ["TIME_ZONE=Europe/Helsinki"]
+  scenes.with_upgraded_server(before: "create table packed", old_rows, settings, () => {
+    trip = librarian().get("/trips/1")
+    expect trip.text_at("visits.0.time") == "16:00:00"
+    expect trip.text_at("visits.0.arrives_at") == "2027-03-08T14:00:00.000Z"
+    check_refuses(none, remembered: helsinki)
+  })
 }
 
 // ## Random restarts
