@@ -4,17 +4,13 @@
 SCALE multiplies the number of readers and books.
 """
 import datetime
-import json
 import os
 import statistics
-import subprocess
 import time
-import urllib.error
-import urllib.request
 from concurrent.futures import ThreadPoolExecutor
 
-ADMIN = "an-admin-token-for-this-script"
-PORTS = [int(os.environ["PORT"]) + i for i in range(2)]
+import servers
+
 READERS = BOOKS = 150 * int(os.environ.get("SCALE", "1"))
 STOPS = 40
 START = datetime.date.today() + datetime.timedelta(days=3)
@@ -27,24 +23,14 @@ def day(n):
 
 def call(method, path, body=None, server=0, refusal=None):
     """Returns the reply, or None if it's a 409 whose code is `refusal`."""
-    request = urllib.request.Request(
-        f"http://127.0.0.1:{PORTS[server % 2]}{path}",
-        data=None if body is None else json.dumps(body, separators=(",", ":")).encode(),
-        method=method,
-        headers={"authorization": f"Bearer {ADMIN}", "content-type": "application/json"},
-    )
     began = time.monotonic()
-    try:
-        with urllib.request.urlopen(request, timeout=60) as reply:
-            text = reply.read()
-    except urllib.error.HTTPError as error:
-        text = error.read()
-        if error.code != 409 or json.loads(text)["code"] != refusal:
-            raise AssertionError(f"{method} {path}: {error.code} {text}") from None
-        text = "null"
+    status, reply = servers.send(method, path, body, server % 2)
     route = method + " " + "".join(c for c in path.split("?")[0] if not c.isdigit())
     slowest[route] = max(slowest.get(route, 0), time.monotonic() - began)
-    return json.loads(text or "null")
+    if status < 300:
+        return reply
+    assert status == 409 and reply["code"] == refusal, f"{method} {path}: {status} {reply}"
+    return None
 
 
 def every(path):
@@ -53,15 +39,6 @@ def every(path):
     while page.get("next"):
         page = call("GET", f"{path}&after={page['next']}")
         yield from page["items"]
-
-
-def wait_until_up(server):
-    for _ in range(300):
-        try:
-            return call("GET", "/me", server=server)
-        except OSError:
-            time.sleep(0.1)
-    raise AssertionError("the server didn't start")
 
 
 def publish_a_year():
@@ -201,30 +178,19 @@ def send_the_largest_bodies(reader):
 
 
 def main():
-    servers = []
     try:
-        for port in PORTS:
-            with open(f"{port}.log", "w") as log:
-                settings = {**os.environ, "PORT": str(port), "ADMIN_TOKEN": ADMIN}
-                servers.append(subprocess.Popen([os.environ["PROGRAM"]], env=settings, stderr=log))
-        for server in range(len(PORTS)):
-            wait_until_up(server)
-
-        publish_a_year()
-        stock_the_shelves()
-        with ThreadPoolExecutor(8) as pool:
-            readers = list(pool.map(add_borrower, range(READERS)))
-            list(pool.map(ask_for_books, readers))
-        cancel_the_first_trip()
-        move_the_busiest_visit()
-        renew_at_once()
-        send_the_largest_bodies(readers[0])
-        change_the_policy()
+        with servers.running(2):
+            publish_a_year()
+            stock_the_shelves()
+            with ThreadPoolExecutor(8) as pool:
+                readers = list(pool.map(add_borrower, range(READERS)))
+                list(pool.map(ask_for_books, readers))
+            cancel_the_first_trip()
+            move_the_busiest_visit()
+            renew_at_once()
+            send_the_largest_bodies(readers[0])
+            change_the_policy()
     finally:
-        for server in servers:
-            server.terminate()
-        for server in servers:
-            server.wait()
         for route, seconds in sorted(slowest.items()):
             print(f"{seconds:6.2f} s  {route}")
 

@@ -5,16 +5,14 @@ There are 200 readers with 100 stays and 100 requests each. They're loaded by ps
 can publish yesterday's visit. With --wait, this also waits up to 17 minutes for the server's job.
 """
 import datetime
-import json
 import os
 import shutil
 import subprocess
 import sys
 import time
-import urllib.error
-import urllib.request
 
-ADMIN = "an-admin-token-for-this-script"
+import servers
+
 YESTERDAY = str(datetime.datetime.now(datetime.timezone.utc).date() - datetime.timedelta(days=1))
 
 # Reader n has the id n + 2. Reader 0 made requests 1 to 100, and was to get them at visit 1.
@@ -44,38 +42,15 @@ analyze visit, stay, request, promise;
 """
 
 
-def call(method, path, body=None):
-    request = urllib.request.Request(
-        f"http://127.0.0.1:{os.environ['PORT']}{path}",
-        data=None if body is None else json.dumps(body).encode(),
-        method=method,
-        headers={"authorization": f"Bearer {ADMIN}", "content-type": "application/json"},
-    )
-    try:
-        with urllib.request.urlopen(request, timeout=60) as reply:
-            return reply.status, json.loads(reply.read() or "null")
-    except urllib.error.HTTPError as error:
-        return error.code, error.read()
-
-
 def change(expected, method, path, body=None):
     began = time.monotonic()
-    status, reply = call(method, path, body)
+    status, reply = servers.send(method, path, body)
     print(f"{time.monotonic() - began:6.2f} s  {status}  {method} {path}")
     assert status == expected, reply
 
 
-def wait_until_up():
-    for _ in range(300):
-        try:
-            return call("GET", "/me")
-        except OSError:
-            time.sleep(0.1)
-    raise AssertionError("the server didn't start")
-
-
 def lapsed_books():
-    _, page = call("GET", "/requests?reader_id=2&status=promised&limit=100")
+    _, page = servers.send("GET", "/requests?reader_id=2&status=promised&limit=100")
     return {request["book_id"] for request in page["items"] if request["pickup"]["date"] == YESTERDAY}
 
 
@@ -105,19 +80,12 @@ def main():
             skip.write("psql isn't on the PATH")
         return
 
-    with open("server.log", "w") as log:
-        settings = {**os.environ, "ADMIN_TOKEN": ADMIN, "TIME_ZONE": "UTC"}
-        server = subprocess.Popen([os.environ["PROGRAM"]], env=settings, stderr=log)
-    try:
-        wait_until_up()
+    with servers.running(1, TIME_ZONE="UTC"):
         psql = ["psql", "-q1", "-v", "ON_ERROR_STOP=1", "-v", f"yesterday={YESTERDAY}", "-f", "-"]
         subprocess.run([*psql, os.environ["DATABASE_URL"]], input=LIBRARY, text=True, check=True)
         work_at_the_desk()
         if "--wait" in sys.argv:
             wait_for_the_job()
-    finally:
-        server.terminate()
-        server.wait()
 
 
 main()
