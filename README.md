@@ -1,59 +1,70 @@
 # Due When the Bus Returns
 
-An HTTP service, on Postgres, for a mobile library that serves Sámi communities. Readers say which stop they use in which season, and request books in a particular Sámi language. Librarians publish trips, and move or cancel visits. The service sets each due date to a meeting with the bus that leaves the borrower time to read, renews loans, plans how scarce copies pass between readers, makes a packing list for each trip, and reports the requests that a cancellation delays.
+This is an HTTP service for a mobile library that serves Sámi communities, where some readers use different stops as the herding seasons change. A book can only be returned when the bus comes, so the service makes each loan due on a day when its borrower will meet the bus. It also plans how scarce copies pass between the readers who request them, tells the crew what to pack, and reports whom a cancellation delays. It keeps its data in Postgres.
 
-## Running it
-`stet build` writes the program to tmp/main. It needs an empty database on Postgres 14 or later, and creates its own tables. Several copies can share one database.
+## The words that it uses
+- A **trip** is one journey of the bus, from the library and back. There is one bus, so two trips can't share a day.
+- A **visit** is one call of a trip at a stop, on a date and at a time. Librarians publish, move and cancel visits. One that isn't canceled is *going ahead*.
+- A **stay** says that a reader uses a certain stop from one day until another, or with no last day.
+- A **meeting** is a visit that's going ahead at the stop which a reader uses that day. It's their chance to collect or return a book.
+- A **book** is a title, and a **copy** is one volume of it in one Sámi language. A reader **requests** a book in a language, and **borrows** a copy.
+- A **promise** sets a copy aside for a request. It runs from one meeting, the **pickup**, until the meeting at which the copy will be due. It *lapses* if the pickup is missed or the copy becomes overdue. All the promises together are the **plan**.
 
-    export DATABASE_URL=postgres://library:secret@localhost/library
-    export ADMIN_TOKEN=$(openssl rand -hex 16)
-    tmp/main &
+## Lending a book
+Run `stet build`, which writes the program to tmp/main. Then paste all of this into bash, in the project's folder. It needs curl, openssl, GNU `date` and an installed Postgres, and port 8080 has to be free. It starts the service on a throwaway database, and stops it at the end.
 
-ADMIN_TOKEN signs in the first account, which is a librarian, and nothing else does. HOST and PORT default to 127.0.0.1 and 8080, and HOSTS lists the names that the server answers to. TIME_ZONE, by default Europe/Oslo, is the zone of every `date` and `time`.
+```bash
+(
+  unset DATABASE_URL
+  export DATA=$(mktemp -d) ADMIN_TOKEN=$(openssl rand -hex 16)
+  kit/bin/with-database tmp/main > "$DATA/log" 2>&1 &
+  trap "kill $!" EXIT
+  url=http://127.0.0.1:${PORT:-8080}
+  curl -fs --retry 60 --retry-delay 1 --retry-connrefused -o /dev/null "$url/healthz" ||
+    { cat "$DATA/log"; exit 1; }
 
-This publishes two trips, has a reader request a book, and cancels the first visit. It uses GNU `date`.
+  api() {
+    echo "> $1 $2"
+    curl -sS -X "$1" "$url$2" -H "Authorization: Bearer $ADMIN_TOKEN" \
+      -H "Content-Type: application/json" ${3:+-d "$3"}
+    echo
+  }
 
-    api() { curl -sS -X "$1" "127.0.0.1:8080$2" -H "Authorization: Bearer $ADMIN_TOKEN" ${3:+--json "$3"}; echo; }
-    api POST /stops '{"name": "Máze"}'
-    for days in 7 21; do
-      api POST /trips '{"name": "Inland", "visits": [{"stop_id": 1, "date": "'$(date -I -d "+$days days")'", "time": "10:30"}]}'
-    done
-    api POST /books '{"title": "Beaivi, áhčážan", "author": "Nils-Aslak Valkeapää"}'
-    api POST /books/1/copies '{"barcode": "B-001", "language": "sme"}'
-    api POST /accounts '{"name": "Elle", "role": "reader"}'
-    api PUT /readers/2/stays '{"stays": [{"stop_id": 1, "first_day": "2026-10-01"}]}'
-    api POST /readers/2/requests '{"book_id": 1, "language": "sme"}'   # promised in 7 days
-    api GET /trips/1/packing-list                                      # pack B-001 for Elle
-    api POST /visits/1/cancel                                          # now promised in 21 days
+  # The bus calls at Máze in 7 days, and again in 21.
+  api POST /stops '{"name": "Máze"}'
+  for days in 7 21; do
+    day=$(date -I -d "+$days days")
+    api POST /trips '{"name": "Inland", "visits": [{"stop_id": 1, "date": "'$day'", "time": "10:30"}]}'
+  done
 
-### Changing the time zone
-A database remembers its zone by name, so Europe/Oslo and Europe/Stockholm count as different. With another TIME_ZONE, the server refuses to start if any visit that isn't canceled is today or later, by the remembered zone. Its error names both zones. With no such visit, the database takes the new zone.
+  # Elle and Niila get the ids 2 and 3, and both stay at Máze.
+  api POST /accounts '{"name": "Elle", "role": "reader"}'
+  api POST /accounts '{"name": "Niila", "role": "reader"}'
+  for id in 2 3; do
+    api PUT /readers/$id/stays '{"stays": [{"stop_id": 1, "first_day": "'$(date -I)'"}]}'
+  done
 
-**Stop every copy of the server before changing zones.** The zone is only checked at startup, so a copy that's running would go on using the old one.
+  # Elle borrows the only copy of a book. The loan's "due" is the visit in 7 days.
+  api POST /books '{"title": "Beaivi, áhčážan", "author": "Nils-Aslak Valkeapää"}'
+  api POST /books/1/copies '{"barcode": "B-001", "language": "sme"}'
+  api POST /loans '{"reader_id": 2, "copy_id": 1}'
 
-**A database from a build that didn't remember its zone takes the one that it's next started with.** Nothing can check that, so upgrade with the TIME_ZONE in which its visits were published.
+  # Niila requests it. The crew is to collect it from her at that visit, and pass it on to him.
+  api POST /readers/3/requests '{"book_id": 1, "language": "sme"}'
+  api GET /trips/1/packing-list
 
-### Ending a librarian's access
-An account can't be removed or demoted, so end its token.
-1. If they know ADMIN_TOKEN, replace it, and restart every copy of the server.
-2. If they have an account of their own, send `POST /accounts/:id/token` for it, and give the new token to nobody.
-3. A librarian can add accounts, and get a token for any but the first. If they may have done so, go through `GET /accounts`, and replace those tokens too, librarians' first.
+  # That visit is canceled. His request is reported as delayed, and her book is due in 21 days.
+  api POST /visits/1/cancel
+  api GET /loans/1
+)
+```
 
-### How large a library it can serve
-A change to the timetable or the policy plans every request again, and is refused if that takes too long. These were tried on a development build with four cores, and a year's timetable of 2,080 visits to 40 stops.
+The last reply is Elle's loan. Its due date is the `date` in `due`, which is 21 days from the day that you run this.
 
-| Readers | Each had | A cancellation |
-|-|-|-|
-| 3,000, with 3,000 books | 8 stays, a loan and up to 3 requests | Took about 3 s |
-| 150 | 100 stays and 100 waiting requests, which are the limits | Took 2 to 3 s |
-| 200 | The same | Took 3 s at best, and was mostly refused with 503 |
-| 500 | The same | Was refused with 500, at the limit of 5 s of CPU time |
-
-test/large_library.py builds the first of these with `SCALE=20`. There a change of policy took under 2 s, and each of eight renewals at once of the book that everybody wanted took up to about 2 s. Moving the visit with the most loans took under half a second. A shortest loan of 180 or 365 days added about half a second to planning every request. A packing list with 3,000 overdue loans took under a second.
-
-The other sizes depend on the stays. With readers at both limits who changed stops every four days, 50 took about 2 s and 150 were refused.
-
-After midnight, lapsed promises are planned again a book at a time, and other changes come in between. In the first library, 2,300 books took about a minute, and a return meanwhile took under 0.1 s. With 200 readers at both limits, 100 books took under 20 s. slow/missed_pickups.sh runs that case.
+```json
+{"id":1,"reader_id":2,"copy_id":1,"book_id":1,"language":"sme","status":"due","lent_on":"2027-01-08",
+ "due":{"id":2,"trip_id":2,"stop_id":1,"date":"2027-01-29","time":"10:30:00", …},"renewals":0,"returned_on":null}
+```
 
 ## Routes
 Bodies are JSON, of up to 64 KiB. Every route but `GET /healthz` needs a bearer token. An error is `{"error", "code"}`, though not all have a code. A list has up to 100 `items`, and if there are more, a `next` to send back as `?after=`. A write that's repeated with the same `Idempotency-Key` header gets the first reply. In the table, `?` marks what may be left out.
@@ -110,6 +121,42 @@ A reader may send 1,000 writes in 24 hours to each copy of the server, and then 
 - **Packing lists.** The lines are in the order of the visits. `pack` means take the copy from the library, `collect` that a reader is due to return it, and `pass_on` that it goes to the next reader after being collected on that trip, whether that return is still to come or has been recorded. A return that's recorded on a day of a trip counts as collected on it, also if it's early or overdue. A copy that was collected on an earlier trip is packed. `overdue` means collect or renew a book whose return was missed. Each overdue loan has one such line, among the `collect` lines of its borrower's next visit if they have one, and keeps its `collect` line at the missed visit.
 - **The end of a trip.** A trip has ended when at least one of its visits isn't canceled, and all of them, canceled or not, are on days before today. It then takes no more visits, so publish a new trip. The service can't know when the bus really gets home, so until a trip has ended, an added or moved visit means that the bus stays out until then. **If your crew is held up, move the visit before its day is over. To replace it instead, add the new visit before canceling the old one, and before your last day is over.**
 - **Delays.** A request's `delayed_by` lists the canceled visits that postponed it, and when it had been `promised_for`. That includes another reader's visit, if the copy was to come from them. If nothing was lost on the copy's own way, it lists the other canceled handovers of that book and language, or else the visits that were just canceled. A reader sees less: one entry for each pickup that they lost, whose `visit_id` is null unless that pickup itself was canceled.
+
+## Running it for a library
+The service needs an empty database on Postgres 14 or later, and creates its own tables. Several copies of the server can share one database. Run tmp/main with these in its environment:
+- DATABASE_URL names the database, as in `postgres://library:secret@localhost/library`.
+- ADMIN_TOKEN is a secret of at least 16 bytes. It signs in the first account, which is a librarian, and nothing else does.
+- HOST and PORT are where the server listens, by default 127.0.0.1 and 8080. HOSTS lists the names that it answers to.
+- TIME_ZONE, by default Europe/Oslo, is the zone of every `date` and `time`.
+
+### Changing the time zone
+A database remembers its zone by name, so Europe/Oslo and Europe/Stockholm count as different. With another TIME_ZONE, the server refuses to start if any visit that isn't canceled is today or later, by the remembered zone. Its error names both zones. With no such visit, the database takes the new zone.
+
+**Stop every copy of the server before changing zones.** The zone is only checked at startup, so a copy that's running would go on using the old one.
+
+**A database from a build that didn't remember its zone takes the one that it's next started with.** Nothing can check that, so upgrade with the TIME_ZONE in which its visits were published.
+
+### Ending a librarian's access
+An account can't be removed or demoted, so end its token.
+1. If they know ADMIN_TOKEN, replace it, and restart every copy of the server.
+2. If they have an account of their own, send `POST /accounts/:id/token` for it, and give the new token to nobody.
+3. A librarian can add accounts, and get a token for any but the first. If they may have done so, go through `GET /accounts`, and replace those tokens too, librarians' first.
+
+### How large a library it can serve
+A change to the timetable or the policy plans every request again, and is refused if that takes too long. These were tried on a development build with four cores, and a year's timetable of 2,080 visits to 40 stops.
+
+| Readers | Each had | A cancellation |
+|-|-|-|
+| 3,000, with 3,000 books | 8 stays, a loan and up to 3 requests | Took about 3 s |
+| 150 | 100 stays and 100 waiting requests, which are the limits | Took 2 to 3 s |
+| 200 | The same | Took 3 s at best, and was mostly refused with 503 |
+| 500 | The same | Was refused with 500, at the limit of 5 s of CPU time |
+
+test/large_library.py builds the first of these with `SCALE=20`. There a change of policy took under 2 s, and each of eight renewals at once of the book that everybody wanted took up to about 2 s. Moving the visit with the most loans took under half a second. A shortest loan of 180 or 365 days added about half a second to planning every request. A packing list with 3,000 overdue loans took under a second.
+
+The other sizes depend on the stays. With readers at both limits who changed stops every four days, 50 took about 2 s and 150 were refused.
+
+After midnight, lapsed promises are planned again a book at a time, and other changes come in between. In the first library, 2,300 books took about a minute, and a return meanwhile took under 0.1 s. With 200 readers at both limits, 100 books took under 20 s. slow/missed_pickups.sh runs that case.
 
 ## What one reader can learn of another
 No reply to a reader has another's name, id, stays, requests or loans, and asking for one of those gets the same 404 as if it didn't exist. This much does show, though never whom it's about:
@@ -169,4 +216,5 @@ The database refuses a commit that would break one of these, whichever route or 
 - **That only the latest ADMIN_TOKEN signs in the first account,** also on a database in which that account had a token. (10)
 - **That one book's lapsed promises hold up no other book,** by each kind of change at midnight while another book can't be planned, and on the built server after 100 missed pickups. A change at midnight has to get the same reply as if the lapsed promises had been planned first. (15)
 - **That the server refuses another zone just while visits are to come,** by examples and by random restarts in five zones. (17)
+- **That the example above runs as it's shown,** by test/readme_example.py.
 - Callers who race, retries, local times, a reader's limit on writes, and that the route refuses stays that fail the test for overlap.
