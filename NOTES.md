@@ -38,17 +38,14 @@ README.md gives the rest, and explains the words.
 - A copy can be promised at the very visit where it's due back, but it can't be lent until its return is recorded.
 - A copy that's overdue, or has no due date, is promised to nobody. Nor does anyone follow a reader who has no visit to return it at.
 - Nothing new is promised at a visit whose time has come. What was promised there doesn't lapse until the day ends, since the bus may be late, but an older request can still take its copy. The visit also stays the reader's next one until then.
-- A promise lapses if its pickup is missed, or its copy becomes overdue. It's planned again within about 15 minutes of midnight, and before any change that touches its book.
-- A reader who misses a pickup keeps their place. The request moves to their next meeting, until they or a librarian withdraw it.
-- A change of policy isn't a delay, and nor is a renewal that postpones the borrower's own request.
-- A request stops counting as delayed once it's fulfilled, or promised for its `promised_for` or earlier, which no move changes. One that had no promise isn't delayed.
+- A promise that has lapsed is planned again within about 15 minutes of midnight, and before any change that touches its book.
+- A change of policy isn't a delay, and nor is a renewal that postpones the borrower's own request. A request that had no promise is never delayed.
 - A change is refused if planning it outlasts the database's 3 s limit on an idle transaction, or 5 s of CPU time. That includes planning the lapsed promises of the books that it touches: all of a reader's for a change of stays, and every book for a change of the timetable or the policy.
 
 ### Trips and the bus
-- There's one bus, so two trips can't share a day. A trip's days run from its first visit that isn't canceled to its last.
+- A trip's days run from its first visit that isn't canceled to its last.
 - A visit can't be published in the past. A canceled one can't be restored, so publish another.
 - When a database takes another zone, its past and canceled visits keep their `date`, `time` and `arrives_at`.
 - A trip's packing closes at the start of its first day. After that it's only promised copies that were on its list then, or that come back on it. So a trip that's published on its own first day has nothing to pack, and one that's moved to begin today has what was on its list.
-- If all of a trip's visits so far are canceled or moved to later days, the bus is taken not to have left, and its packing opens again.
 - A bus that leaves a day late can't be packed that morning. Whenever its earlier days are canceled, it has only the list from the start of its new first day, once the lapsed promises had been planned again. A pickup on a canceled day puts nothing on that list. A reader who has since been promised another copy from the shelf loses that pickup, and is reported as delayed.
 - A returned copy is only passed on if the day of its return was a day of the trip then, and still is one. Otherwise it's packed.

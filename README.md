@@ -67,7 +67,7 @@ The last reply is Elle's loan. Its due date is the `date` in `due`, which is 21 
 ```
 
 ## Routes
-Bodies are JSON, of up to 64 KiB. Every route but `GET /healthz` needs a bearer token. An error is `{"error", "code"}`, though not all have a code. A list has up to 100 `items`, and if there are more, a `next` to send back as `?after=`. A write that's repeated with the same `Idempotency-Key` header gets the first reply. In the table, `?` marks what may be left out.
+Bodies are JSON, of up to 64 KiB. Every route but `GET /healthz` needs a bearer token. An error is `{"error", "code"}`, though not all have a code. A list has up to 100 `items`, and if there are more, a `next` to send back as `?after=`. A write that's repeated with the same `Idempotency-Key` header gets the first reply. If that was over 1 MiB, as a large cancellation's can be, it wasn't kept, and the repeat gets 409 `already_done`. Sending the cancellation again without the key does get its report. In the table, `?` marks what may be left out.
 
 | Route | Who | Takes | Notes |
 |-|-|-|-|
@@ -104,7 +104,7 @@ A reader may send 1,000 writes in 24 hours to each copy of the server, and then 
 
 ## How it decides
 - **Loans.** A loan gets 409 `retired` for a retired copy, or else `promised_to_another` if the copy wouldn't be due back in time for another reader's pickup, or else `on_loan`. If the reader already has the copy, as when the crew had no signal, send `"handed_over": true`. The loan is then never refused with `promised_to_another`. It's an ordinary loan, made on the day that it's recorded. The book's requests are planned again around it, which adds nothing to `delayed_by`. **To correct a due date that a mistyped visit has pushed far off, record the copy's return, and lend it again with `handed_over` true.** Don't do that with a retired copy, which can't be lent again.
-- **Due dates.** A loan's `due` is its reader's first meeting that's at least `shortest_loan_days` after the day it's lent. A meeting is a visit to the stop that they use that day. A later change of policy doesn't affect the loan. It's overdue once its due day has ended. With no such visit it's `unscheduled`, and can't be overdue. If the visit is canceled, or the reader moves away before it, the book is due at their first meeting after today that's no earlier than the old date.
+- **Due dates.** A loan's `due` is its reader's first meeting that's at least `shortest_loan_days` after the day it's lent. A later change of policy doesn't affect the loan. It's overdue once its due day has ended. With no such visit it's `unscheduled`, and can't be overdue. If the visit is canceled, or the reader moves away before it, the book is due at their first meeting after today that's no earlier than the old date.
 - **Renewals.** A renewed loan is due at the first meeting that's at least the present `shortest_loan_days` after its due date, or after today if it's overdue. A refusal changes nothing, and has the first of these codes that applies:
   1. `returned`.
   2. `retired`: the copy is retired.
@@ -120,7 +120,18 @@ A reader may send 1,000 writes in 24 hours to each copy of the server, and then 
 - **Promises.** Requests are served oldest first. Each gets the earliest `pickup` at which a copy is free of loans and of older requests' promises until its `due`, which counts from the pickup as a new loan's would. The plan is made again at each change, so a request's `pickup` and `due` can move either way.
 - **Packing lists.** The lines are in the order of the visits. `pack` means take the copy from the library, `collect` that a reader is due to return it, and `pass_on` that it goes to the next reader after being collected on that trip, whether that return is still to come or has been recorded. A return that's recorded on a day of a trip counts as collected on it, also if it's early or overdue. A copy that was collected on an earlier trip is packed. `overdue` means collect or renew a book whose return was missed. Each overdue loan has one such line, among the `collect` lines of its borrower's next visit if they have one, and keeps its `collect` line at the missed visit.
 - **The end of a trip.** A trip has ended when at least one of its visits isn't canceled, and all of them, canceled or not, are on days before today. It then takes no more visits, so publish a new trip. The service can't know when the bus really gets home, so until a trip has ended, an added or moved visit means that the bus stays out until then. **If your crew is held up, move the visit before its day is over. To replace it instead, add the new visit before canceling the old one, and before your last day is over.**
-- **Delays.** A request's `delayed_by` lists the canceled visits that postponed it, and when it had been `promised_for`. That includes another reader's visit, if the copy was to come from them. If nothing was lost on the copy's own way, it lists the other canceled handovers of that book and language, or else the visits that were just canceled. A reader sees less: one entry for each pickup that they lost, whose `visit_id` is null unless that pickup itself was canceled.
+- **A trip that hasn't left.** If all of a trip's visits so far are canceled or moved to later days, the bus is taken not to have left, and not to be staying out. Its packing opens again, and a copy that was returned on it is listed as `pack`. **So if the bus has left, keep at least one visit on its first day.**
+- **Delays.** A request's `delayed_by` lists the canceled visits that postponed it, and when it had been `promised_for`. That includes another reader's visit, if the copy was to come from them. If nothing was lost on the copy's own way, it lists the other canceled handovers of that book and language, or else the visits that were just canceled. A reader sees less: one entry for each pickup that they lost, whose `visit_id` is null unless that pickup itself was canceled. A delay ends when the request is fulfilled, or is promised for its `promised_for` or earlier. No move changes that time. So a reader who gets their first pickup back is still shown as delayed, if that visit has since been moved later.
+
+## Known limits
+- **The order in which visits are moved can cost someone a pickup,** since the plan is made again after each move. To make a whole trip later, move its last visit first.
+- **A move at short notice can leave a book overdue,** since its loan is still due at that visit. Canceling the visit, even afterward, gives the borrower a later day.
+- **A reader's stays can keep a copy without a due date indefinitely,** if they lead to no meeting. `GET /loans?status=unscheduled` finds those loans, and you can correct the stays or publish a visit.
+- **A change of stays can excuse a missed return until midnight.** The book is then due at a later meeting, and isn't overdue.
+- **A reader who never comes keeps others waiting,** since a missed pickup moves to their next meeting and they keep their place. You can withdraw their request.
+- **A promise may rest on a lent copy while another is on the shelf, or on a return that has just been missed.** You can take a spare copy along, and lending it fulfills the request.
+- **An unscheduled loan takes the first suitable trip that's published,** and an earlier one doesn't bring it forward. So publish trips in order of date.
+- **One reader's many writes can slow the librarians,** since changes take turns. Replacing that reader's token stops them.
 
 ## Running it for a library
 The service needs an empty database on Postgres 14 or later, and creates its own tables. Several copies of the server can share one database. Run tmp/main with these in its environment:
@@ -147,7 +158,7 @@ A change to the timetable or the policy plans every request again, and is refuse
 
 | Readers | Each had | A cancellation |
 |-|-|-|
-| 3,000, with 3,000 books | 8 stays, a loan and up to 3 requests | Took about 3 s |
+| 3,000, with 3,000 books | 8 stays, a loan and up to 3 requests | Of a whole trip, took about 3 s in some runs and 5 to 6 s in others |
 | 150 | 100 stays and 100 waiting requests, which are the limits | Took 2 to 3 s |
 | 200 | The same | Took 3 s at best, and was mostly refused with 503 |
 | 500 | The same | Was refused with 500, at the limit of 5 s of CPU time |
@@ -167,7 +178,7 @@ No reply to a reader has another's name, id, stays, requests or loans, and askin
 - **That someone is making a change.** Changes take turns, so one can slow another's reply. And a change just after midnight moves the lapsed promises of the books that it touches then, a little sooner than usual.
 
 ## What's proved, and what isn't
-The numbers are those of the rules in NOTES.md.
+The decisions about dates and promises are proved, which means that `stet prove` has checked them for every input. The database also refuses a change that would break the main rules. Everything else is only tested, by `stet test --scripts`, on examples and on random inputs. The numbers in brackets are those of the rules in NOTES.md.
 
 ### Proved
 These hold of the functions in src/rules/, whenever they return. They take the visits to be in order of time, the requests to be oldest first, and each copy to be listed once. The proofs stop there, and say nothing of SQL, routes or replies.
@@ -209,12 +220,11 @@ The database refuses a commit that would break one of these, whichever route or 
 - The first account has no stored token. The upgrade that added this ended any that it had. (10)
 
 ### Only tested
-- **That the server gives those functions the right rows, in order, and saves and shows their answers.** Random histories of the whole server, at the library and on the road, check rules 1 to 5, 11 to 14 and 16 after each step. They also check that each request has its earliest pickup, that a loan or a move is refused just when it should be, that a refused renewal changes nothing, that a move or a loan adds no delay, and that delays are reported until they end.
-- **What a reader can learn of another.** (6) Every route is tried with another reader's ids. Some scenes are played twice, with one reader's stop, request or loan changed, and another has to be sent the same bytes. In the random histories, a step for one reader may only affect those who wait behind them, and a reader's delays may name no visit but their own pickup. How long a reply takes isn't tested.
-- **Packing lists,** with their overdue lines, by examples and on random days on the road. Those also check that a trip which has left is never told to pack anything more, however late its first days are canceled, and that no list passes on a copy which came home at the end of its trip. (7, 8)
-- **That a trip which has ended gets no visit,** and that no other is refused for that, by examples, on random trips and in the random histories. (9)
-- **That only the latest ADMIN_TOKEN signs in the first account,** also on a database in which that account had a token. (10)
-- **That one book's lapsed promises hold up no other book,** by each kind of change at midnight while another book can't be planned, and on the built server after 100 missed pickups. A change at midnight has to get the same reply as if the lapsed promises had been planned first. (15)
-- **That the server refuses another zone just while visits are to come,** by examples and by random restarts in five zones. (17)
-- **That the example above runs as it's shown,** by test/readme_example.py.
-- Callers who race, retries, local times, a reader's limit on writes, and that the route refuses stays that fail the test for overlap.
+- **The server gives the proved functions the right rows, in order, and saves and shows their answers.** Random histories of the whole server, at the library and on the road, check rules 1 to 5, 11 to 14 and 16 after each step. They also check that each request has its earliest pickup, that a loan or a move is refused just when it should be, that a refused renewal changes nothing, that a move or a loan adds no delay, and that delays are reported until they end.
+- **A reader learns no more of another than is listed above.** Every route is tried with another reader's ids. Some scenes are played twice, with one reader's stop, request or loan changed, and another has to be sent the same bytes. In the random histories, a step for one reader may only affect those who wait behind them, and a reader's delays may name no visit but their own pickup. How long a reply takes isn't tested. (6)
+- **Packing lists say where each copy is, and which are overdue.** That's tested by examples and on random days on the road. Those also check that a trip which has left is never told to pack anything more, however late its first days are canceled, and that no list passes on a copy which came home at the end of its trip. (7, 8)
+- **A trip that has ended gets no visit, and no other is refused for that.** That's tested by examples, on random trips and in the random histories. (9)
+- **Only the latest ADMIN_TOKEN signs in the first account.** That's also tested on a database in which that account had a token. (10)
+- **One book's lapsed promises hold up no other book.** Each kind of change is tried at midnight while another book can't be planned, and on the built server after 100 missed pickups. A change at midnight has to get the same reply as if the lapsed promises had been planned first. (15)
+- **The server refuses another zone just while visits are to come.** That's tested by examples and by random restarts in five zones. (17)
+- Examples test callers who race, retries, local times, a reader's limit on writes, and that the route refuses stays which overlap. test/readme_example.py runs the example under "Lending a book".
