@@ -163,7 +163,7 @@ A change to the timetable or the policy plans every request again, and is refuse
 | 200 | The same | Took 3 s at best, and was mostly refused with 503 |
 | 500 | The same | Was refused with 500, at the limit of 5 s of CPU time |
 
-test/large_library.py builds the first of these with `SCALE=20`. There a change of policy took under 2 s, and each of eight renewals at once of the book that everybody wanted took up to about 2 s. Moving the visit with the most loans took under half a second. A shortest loan of 180 or 365 days added about half a second to planning every request. A packing list with 3,000 overdue loans took under a second.
+test/large_library.py builds the first of these with `SCALE=20`. There a change of policy took up to about 3 s, and so did each of eight renewals at once of the book that everybody wanted. Moving the visit with the most loans took about half a second. A shortest loan of 180 or 365 days added about half a second to planning every request. A packing list with 3,000 overdue loans took under a second.
 
 The other sizes depend on the stays. With readers at both limits who changed stops every four days, 50 took about 2 s and 150 were refused.
 
